@@ -1,0 +1,14 @@
+# Notes
+
+## Open questions about the spec
+- **What does a step count from?** From the part's minimum, so minimum 3 and step 5 allow 3, 8, 13 and so on. The other reading is "multiples of the step". The two agree whenever the minimum is a multiple of the step.
+- **What are interchangeable parts whose bounds differ?** A set of values is a split if it can be dealt out to the parts in some way, and it counts once however many ways there are.
+- **Which is "each part" when parts are interchangeable?** A split is given in ascending order, and a distribution is that of the smallest value, the second smallest and so on.
+
+## Rules that must always hold
+1. The parts that I draw add up to exactly my total.
+2. Every part is within its bounds and on its step, and no two are equal if I asked for distinct ones.
+3. Given fair bits, every valid split is exactly as likely as every other, and the same bits give the same split.
+4. The count is exact, and rearrangements of interchangeable parts count once.
+5. A part's distribution is exactly that of the splits that are drawn.
+6. My total is refused only if no split reaches it, and then I'm told the nearest totals below and above that can be reached.
