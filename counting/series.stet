@@ -1,0 +1,202 @@
+// Exact coefficients of a power series that's a product and quotient of factors 1 - x^gap.
+//
+// Every count in this package comes down to one. A part that takes k values, s apart, has the
+// series (1 - x^(k s)) / (1 - x^s), and in the product of several parts' series, the coefficient
+// of x^t is the number of ways for them to add up to t.
+//
+// There are three ways to work out a coefficient. They give the same answers, and a series picks
+// whichever looks cheapest.
+
+import big { Integer }
+import ./polynomial { Polynomial }
+import ./table { Table }
+import ./wide
+
+// No table gets more entries than this. Past it, a slower method is used that needs less memory.
+const largest_table = 1 << 23
+
+// Roughly what one operation on an Integer costs, where a table's pass costs 1 for each entry.
+const integer_cost = 25.0
+
+pub type Series {
+  // The highest power that may be asked for.
+  last: i128,
+  // About how many coefficients will be asked for. This affects only speed and memory.
+  lookups: Int,
+  // The gaps of the factors that multiply, and of those that divide.
+  above: List<i128> = [],
+  below: List<i128> = [],
+  form: Form,
+}
+
+type Form = tabulated(Table) | periodic(Polynomial, Periodic) | halving(Polynomial)
+
+// Returns the series 1.
+pub fn Series.one(last: i128, lookups: Int) -> Series {
+  require last >= 0
+
+  Series { last, lookups, form: :halving(Polynomial.one()) }
+}
+
+// Multiplies by 1 - x^gap for each gap in `above`, and divides by it for each in `below`.
+pub fn Series.multiply(edit self, above: [i128], below: [i128]) {
+  (new_above, new_below) = cancel(above, below, @last)
+  @above.extend(new_above)
+  @below.extend(new_below)
+  if edit @form is :tabulated(table) {
+    apply(edit table, new_above, new_below)
+  } else if @form is :periodic(numerator, _) | :halving(numerator) {
+    @form = @cheapest_form(numerator, new_above)
+  }
+}
+
+// Returns the coefficient of x^power, which is 0 for a negative power.
+pub fn Series.at(self, power: i128) -> Integer {
+  require power <= @last
+
+  if power < 0 { return Integer.from_int(0) }
+  match @form {
+    :tabulated(table) => table.at(Int(power))
+    :halving(numerator) => by_halving(numerator, @below, power)
+    :periodic(numerator, periodic) => {
+      var sum = Integer.from_int(0)
+      for term in numerator.terms {
+        if term.power > power { break }
+        sum = sum.add(term.coefficient.mul(periodic.at(power - term.power)))
+      }
+
+      sum
+    }
+  }
+}
+
+// Leaves out the factors that are on both sides, and those that change no power up to `last`.
+fn cancel(above: [i128], below: [i128], last: i128) -> (List<i128>, List<i128>) {
+  var exponents = Map<i128, Int>()
+  for gap in above { exponents.get_or_insert(gap, 0) += 1 }
+  for gap in below { exponents.get_or_insert(gap, 0) -= 1 }
+
+  var kept_above = List<i128>(), kept_below = List<i128>()
+  for gap, exponent in exponents {
+    if gap > last { continue }
+    if exponent > 0 {
+      kept_above.grow_by(exponent, gap)
+    } else {
+      kept_below.grow_by(-exponent, gap)
+    }
+  }
+
+  (kept_above, kept_below)
+}
+
+// `known` is the product of the factors above, apart from those in `pending`.
+fn Series.cheapest_form(self, known: Polynomial, pending: [i128]) -> Form {
+  period = period_of(@below)
+  var numerator = copy known
+  for gap in pending {
+    // Each factor can double the terms, so this gives up as soon as a table would do better.
+    if @prefers_table(numerator.terms.size, period) { return :tabulated(@tabulate()) }
+    numerator = numerator.times(:minus, gap, @last)
+  }
+
+  terms = numerator.terms.size
+  if @prefers_table(terms, period) { return :tabulated(@tabulate()) }
+  if period is some(length) and @periodic_cost(terms, length) < @halving_cost(terms) {
+    return :periodic(numerator, Periodic(@below, length))
+  }
+
+  :halving(numerator)
+}
+
+fn Series.prefers_table(self, terms: Int, period: Int?) -> Bool {
+  if @last >= largest_table { return false }
+  cost = F64(@last + 1) * F64(@above.size + @below.size + 1)
+  if period is some(length) and @periodic_cost(terms, length) < cost { return false }
+  cost < @halving_cost(terms)
+}
+
+fn Series.periodic_cost(self, terms: Int, period: Int) -> F64 {
+  order = F64(@below.size)
+  2.0 * order * order * F64(period) + F64(@lookups) * F64(terms) * 4.0 * order * integer_cost
+}
+
+fn Series.halving_cost(self, terms: Int) -> F64 {
+  length = min(F64(terms) * F64(@below.sum() + 1), F64(@last + 1))
+  F64(@lookups) * F64(@last + 2).log2() * F64(@below.size + 1) * length * integer_cost / 2.0
+}
+
+fn Series.tabulate(self) -> Table {
+  var table = Table.one(Int(@last))
+  apply(edit table, @above, @below)
+  table
+}
+
+fn apply(edit table: Table, above: [i128], below: [i128]) {
+  for gap in below { table.divide(Int(gap)) }
+  for gap in above { table.multiply(Int(gap)) }
+}
+
+// A series with n factors below and none above. Along every `period`th power, its coefficients
+// follow a polynomial of degree less than n, so n samples of each give all the rest.
+type Periodic {
+  period: Int,
+  order: Int,
+  // The entry at start + j * period is the jth forward difference of the samples from `start`.
+  differences: Table,
+}
+
+// Returns the gaps' least common multiple, or none if a Periodic can't be made for them.
+fn period_of(gaps: [i128]) -> Int? {
+  if gaps.is_empty() { return none }
+  var period: i128 = 1
+  for gap in gaps {
+    if gap > largest_table { return none }
+    period = period / wide.gcd(period, gap) * gap
+    if period * gaps.size > largest_table { return none }
+  }
+
+  Int(period)
+}
+
+fn Periodic.new(gaps: [i128], period: Int) -> Periodic {
+  var differences = Table.one(gaps.size * period - 1)
+  apply(edit differences, [], gaps)
+  for degree in 1..gaps.size { differences.take_differences(period, degree * period) }
+  Periodic { period, order: gaps.size, differences }
+}
+
+// This is Newton's forward formula, in Horner's form. It's scaled by a factorial, so that there's
+// just one division.
+fn Periodic.at(self, power: i128) -> Integer {
+  start = Int(power % @period)
+  periods = power / @period
+  degree = Int(min(periods, i128(@order - 1)))
+  var sum = @differences.at(start + degree * @period), scale = Integer.from_int(1)
+  for j in reverse 0..degree {
+    scale = scale.mul_int(j + 1)
+    sum = sum.mul(Integer.from_i128(periods - j))
+      .add(@differences.at(start + j * @period).mul(scale))
+  }
+
+  sum.div_rem_floor(scale)?.quotient else panic("a factorial is never 0")
+}
+
+// This is the method of Bostan and Mori. Multiplying both sides of the fraction by 1 + x^gap for
+// each odd gap leaves only even powers below. Then only the numerator's powers of one parity
+// matter, and every power can be halved.
+fn by_halving(numerator: Polynomial, below: [i128], power: i128) -> Integer {
+  var top = copy numerator, gaps = copy below, wanted = power
+  while wanted > 0 and not gaps.is_empty() {
+    decreases wanted
+
+    gaps.retain(gap => gap <= wanted)
+    for edit gap in gaps {
+      if gap % 2 == 0 { gap /= 2 } else { top = top.times(:plus, gap, wanted) }
+    }
+
+    top = top.halved(wanted % 2)
+    wanted /= 2
+  }
+
+  top.at(wanted)
+}
