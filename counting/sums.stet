@@ -1,0 +1,61 @@
+// Counts the ways for some parts to add up to a total.
+
+import big { Integer }
+import ./progression { Progression }
+import ./series { Series }
+import ./wide
+
+// Returns the lowest and the highest total that these parts can reach.
+pub fn extremes(parts: [Progression]) -> (i128, i128) {
+  (parts.sum(part => part.first), parts.sum(part => part.last))
+}
+
+// Returns a number that divides the difference between any two totals. Counting in this unit keeps
+// the series short when, say, amounts in cents are all whole dollars.
+pub fn unit_of(parts: [Progression]) -> i128 {
+  var unit: i128 = 0
+  for part in parts {
+    if part.size() > 1 { unit = wide.gcd(unit, part.step) }
+  }
+
+  max(unit, 1)
+}
+
+// The number of ways to reach each total in some range.
+pub type Sums { lowest: i128, highest: i128, unit: i128, series: Series }
+
+// Prepares to count the totals from `from` to `to`. About `lookups` of them will be asked for.
+pub fn Sums.new(parts: [Progression], from: i128, to: i128, lookups: Int) -> Sums {
+  (lowest, highest) = extremes(parts)
+  unit = unit_of(parts)
+  var above = List<i128>(), below = List<i128>()
+  for part in parts {
+    if part.size() == 1 { continue }
+    above.push(part.size() * part.step / unit)
+    below.push(part.step / unit)
+  }
+
+  // The counts read the same from either end, so a total is measured from the nearer one.
+  farthest = min(min(to - lowest, highest - from), (highest - lowest) / 2)
+  var series = Series.one(max(farthest, 0) / unit, lookups)
+  series.multiply(above, below)
+  Sums { lowest, highest, unit, series }
+}
+
+pub fn Sums.ways(self, total: i128) -> Integer {
+  distance = min(total - @lowest, @highest - total)
+  if distance < 0 or distance % @unit != 0 { return Integer.from_int(0) }
+  @series.at(distance / @unit)
+}
+
+// Returns the number of ways to reach any total from `from` to `to`.
+pub fn ways_between(parts: [Progression], from: i128, to: i128) -> Integer {
+  (lowest, highest) = extremes(parts)
+  unit = unit_of(parts)
+  low = max(from, lowest)
+  high = min(to - (to - lowest).floor_mod(unit), highest)
+  if low > high { return Integer.from_int(0) }
+
+  // One more part makes up the difference between each of those totals and the highest.
+  Sums(parts + [Progression(0, high - low, unit)], high, high, 1).ways(high)
+}

@@ -1,0 +1,23 @@
+// A slow, plain version of the package, written from SPEC.md. It tries every combination of values,
+// and calls none of the package's code.
+
+import ./splits { Part }
+
+pub fn values_of(part: Part) -> List<Int> {
+  var values = List<Int>()
+  for value in part.min..=part.max {
+    if (value - part.min) % part.step == 0 { values.push(value) }
+  }
+
+  values
+}
+
+// Returns the valid splits of every total, in ascending order.
+pub fn all_splits(parts: [Part]) -> List<List<Int>> {
+  var found: List<List<Int>> = [[]]
+  for part in parts {
+    found = found.flat_map(start => values_of(part).map(value => start + [value]))
+  }
+
+  found
+}
