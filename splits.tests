@@ -20,7 +20,10 @@ fn totals_around(all: [List<Int>]) -> List<Int> {
 fn check_total(total: Int, all: [List<Int>], make: fn() -> Splits fails Refusal) {
   valid = all.filter(split => split.sum() == total)
   if valid.is_empty() {
-    expect make() fails :unreachable
+    reached = all.map(split => split.sum())
+    below = reached.filter(other => other < total).max()
+    above = reached.filter(other => other > total).min()
+    expect make() fails :unreachable(Nearest { below, above })
     return
   }
 
@@ -41,7 +44,7 @@ test "three dice make 10 in 27 ways" {
 test "a step counts from the minimum" {
   parts = [Part { min: 3, max: 15, step: 5 }]
   expect Splits(each(3, 8, 13), parts) succeeds
-  expect Splits(each(5, 15), parts) fails :unreachable
+  expect Splits(each(5, 15), parts) fails :unreachable(_)
 }
 
 test "a part that makes no sense is refused" {
@@ -54,4 +57,25 @@ const any_int = Part { min: Int.min_value(), max: Int.max_value() }
 test "parts may span every Int" {
   expect "{Splits(-1, [any_int, any_int]).count}" == "18446744073709551616"
   expect "{Splits(Int.max_value(), [any_int, any_int]).count}" == "9223372036854775808"
+}
+
+test "the nearest totals can be far away" {
+  parts = [Part { min: 0, max: 1_000_000 }, Part { min: 0, max: 1 << 62, step: 1 << 40 }]
+  around_the_gap = Nearest { below: 1_000_000, above: 1 << 40 }
+  expect Splits(1 << 39, parts) fails :unreachable(around_the_gap)
+  expect Splits(Int.min_value(), parts) fails :unreachable(Nearest { below: none, above: 0 })
+}
+
+test "a total that doesn't fit in an Int isn't offered" {
+  parts = List.filled(2, Part { min: Int.max_value() - 1, max: Int.max_value() })
+  expect Splits(0, parts) fails :unreachable(Nearest { below: none, above: none })
+}
+
+fn message(below: Int?, above: Int?) -> Text { "{Refusal.unreachable(Nearest { below, above })}" }
+
+test message {
+  5, 10      => "no split has that total: the nearest are 5 and 10"
+  5, none    => "no split has that total: the nearest is 5"
+  none, 10   => "no split has that total: the nearest is 10"
+  none, none => "no split has that total, or any other"
 }
