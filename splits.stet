@@ -2,9 +2,10 @@
 
 pub module
 
-import big { Integer }
+import big { Integer, Nat }
 import ./counting/progression { Progression }
 import ./counting/sums
+import ./methods/ordered { Ordered }
 import ./nearest
 
 // What one part may be: `min`, `min + step`, `min + 2 * step` and so on, up to at most `max`.
@@ -31,13 +32,28 @@ Refusal is Shown {
   }
 }
 
-// All the valid splits of one total. There's at least one.
-pub type Splits { pub readonly total: Int, pub readonly count: Integer }
+pub data OutOfBits {}
+
+OutOfBits is Shown {
+  fn text(self) -> Text { "the random bytes ran out before a split was drawn" }
+}
+
+// All the valid splits of one total. There's at least one. Make this once, and draw from it often.
+pub type Splits {
+  pub readonly total: Int,
+  pub readonly parts: List<Part>,
+  // Exactly how many valid splits there are.
+  pub readonly count: Integer,
+  method: Ordered,
+}
 
 // Returns the splits of `total` that have one value for each of `parts`.
 pub fn Splits.new(total: Int, parts: [Part]) -> Splits fails Refusal {
+  claim if succeeds { result.total == total and result.parts == parts }
+
   values = progressions(parts)
-  count = sums.ways_between(values, total, total)
+  method = Ordered(values, total)
+  count = method.count()
   if count.is_zero() {
     (lowest, highest) = sums.extremes(values)
     fail :unreachable(nearest.search(total, lowest, highest, (from, to) => {
@@ -45,7 +61,7 @@ pub fn Splits.new(total: Int, parts: [Part]) -> Splits fails Refusal {
     }))
   }
 
-  Splits { total, count }
+  Splits { total, parts, count, method }
 }
 
 fn progressions(parts: [Part]) -> List<Progression> fails Refusal {
@@ -54,4 +70,80 @@ fn progressions(parts: [Part]) -> List<Progression> fails Refusal {
   }
 
   parts.map(part => Progression(part.min, part.max, part.step))
+}
+
+// Draws one split. Each call of `next_bits` has to return 64 random bits, as in
+// `splits.draw(() => rng.next())`. It's called until a split turns up, so a source that's stuck on
+// one value may be called forever.
+pub fn Splits.draw<E>(self, next_bits: fn() -> u64 fails E) -> List<Int> fails E {
+  claim if succeeds { @is_valid(result) }
+
+  loop {
+    var words = List<u64>()
+    for _ in 0..@bits_per_try().ceil_div(64) { words.push(next_bits()) }
+    if @try_once(Nat.from_limbs(words)) is some(values) { return values }
+  }
+}
+
+// Draws one split from the start of these random bytes, and fails if they run out. No split is
+// likelier than another to be lost that way. `enough_bytes` says how many to pass.
+pub fn Splits.draw_from(self, bytes: [u8]) -> List<Int> fails OutOfBits {
+  claim if succeeds { @is_valid(result) }
+
+  size = @bits_per_try().ceil_div(8)
+  var rest = bytes
+  while rest.size >= size {
+    if @try_once(Nat.from_bytes(rest[..size])) is some(values) { return values }
+    rest = rest[size..]
+  }
+
+  fail OutOfBits {}
+}
+
+// With this many random bytes, `draw_from` fails less than once in 2^64 calls.
+pub fn Splits.enough_bytes(self) -> Int {
+  // A try succeeds with some chance p, so 45 / p tries all fail with a chance below e^-45.
+  tries = Integer.from_int(45).shl(@bits_per_try()).div_rounded(@count, :ceiling)
+  (tries?.to_int() else panic("a try has a fair chance")) * @bits_per_try().ceil_div(8)
+}
+
+fn Splits.bits_per_try(self) -> Int { @count.sub_int(1).magnitude.bit_length() }
+
+// A number that's too large is thrown away, since folding it into range would favor some splits.
+fn Splits.try_once(self, bits: Nat) -> List<Int>? {
+  claim if result is some(values) { @is_valid(values) }
+
+  rank = bits.low_bits(@bits_per_try()).to_integer()
+  if rank.compare(@count) >= 0 { return none }
+  values = @method.nth(rank).map(value => Int(value))
+  if not @passes_check(values) { panic("drew a split that isn't valid") }
+  values
+}
+
+// This looks only at what the caller asked for, so a slip in the counting can't get past it.
+fn Splits.passes_check(self, values: [Int]) -> Bool {
+  claim result == @is_valid(values)
+
+  if values.size != @parts.size { return false }
+  var sum: i128 = 0
+  for at, value in values {
+    invariant sum == values[..at].sum()
+
+    part = @parts[at]
+    if not (part.min <= value <= part.max and part.step >= 1) { return false }
+    if (i128(value) - part.min) % part.step != 0 { return false }
+    sum += value
+  }
+
+  sum == @total
+}
+
+pub spec fn Part.allows(self, value: Int) -> Bool {
+  @min <= value <= @max and @step >= 1 and (value - @min) % @step == 0
+}
+
+pub spec fn Splits.is_valid(self, values: [Int]) -> Bool {
+  values.size == @parts.size
+    and values.sum() == @total
+    and every at, value in values { @parts[at].allows(value) }
 }

@@ -1,3 +1,4 @@
+import random
 import ./model
 
 // Parts that are small enough for the model, and close enough to overlap.
@@ -29,6 +30,18 @@ fn check_total(total: Int, all: [List<Int>], make: fn() -> Splits fails Refusal)
 
   splits = make()
   expect splits.count.to_int() == valid.size
+  check_draws(splits, valid)
+}
+
+// Tries every pattern of bits, and expects each valid split equally often, and nothing else.
+fn check_draws(splits: Splits, valid: [List<Int>]) {
+  var times = Map<List<Int>, Int>()
+  for pattern in 0..1 << splits.bits_per_try() {
+    if splits.try_once(Nat.from_u64(u64(pattern))) is some(split) { times.increment(split) }
+  }
+
+  expect times.keys().sorted() == valid.sorted()
+  expect times.values().min() == times.values().max()
 }
 
 test "ordered parts agree with the model" (shapes: Shapes) {
@@ -37,9 +50,7 @@ test "ordered parts agree with the model" (shapes: Shapes) {
   for total in totals_around(all) { check_total(total, all, () => Splits(total, parts)) }
 }
 
-test "three dice make 10 in 27 ways" {
-  expect "{Splits(10, List.filled(3, Part { min: 1, max: 6 })).count}" == "27"
-}
+test "three dice make 10 in 27 ways" { expect "{Splits(10, [die, die, die]).count}" == "27" }
 
 test "a step counts from the minimum" {
   parts = [Part { min: 3, max: 15, step: 5 }]
@@ -78,4 +89,66 @@ test message {
   5, none    => "no split has that total: the nearest is 5"
   none, 10   => "no split has that total: the nearest is 10"
   none, none => "no split has that total, or any other"
+}
+
+const die = Part { min: 1, max: 6 }
+
+test "every pair of bytes, taken together, gives each split equally often" {
+  splits = Splits(10, [die, die, die])
+  var times = Map<List<Int>, Int>(), failures = 0
+  for pair in 0..65_536 {
+    times.increment(splits.draw_from(u16(pair).be_bytes()) catch _ {
+      failures += 1
+      continue
+    })
+  }
+
+  // 40 of a byte's 256 values are thrown away, and then the second byte is tried.
+  expect failures == 40 * 40
+  expect times.size == 27 and times.all((_, seen) => seen == 8 * 256 + 40 * 8)
+}
+
+test "the bits are the split's place in dictionary order" {
+  splits = Splits(10, [die, die, die])
+  expect splits.draw_from([0]) == [1, 3, 6]
+  expect splits.draw_from([31, 26]) == [6, 3, 1]
+  expect splits.draw(() => 1) == [1, 4, 5]
+  expect splits.draw_from([]) fails OutOfBits {}
+  expect splits.enough_bytes() == 54
+}
+
+test "a total with one split needs no bits" {
+  expect Splits(12, [die, die]).draw_from([]) == [6, 6]
+  expect Splits(0, []).draw(() => panic("asked for bits")).is_empty()
+}
+
+test "a source's failure ends the draw" {
+  expect Splits(7, [die, die]).draw(() => fail OutOfBits {}) fails OutOfBits {}
+}
+
+test "the first and last of more than 2^64 splits can be drawn" {
+  splits = Splits(0, [any_int, any_int, any_int])
+  size = splits.bits_per_try().ceil_div(8)
+  last = splits.count.sub_int(1).magnitude.padded_bytes(size) else panic("it fits")
+  expect splits.draw_from(List.filled(size, u8(0))) == [Int.min_value(), 1, Int.max_value()]
+  expect splits.draw_from(last) == [Int.max_value(), 1, Int.min_value()]
+}
+
+test "a draw that needs several words reaches both halves of every part's range" {
+  splits = Splits(0, List.filled(4, any_int))
+  var rng = random.new(1), positives = [0; 4]
+  for _ in 0..200 {
+    for at, value in splits.draw(() => rng.next()) {
+      if value > 0 { positives[at] += 1 }
+    }
+  }
+
+  expect positives.all(count => 70 <= count <= 130)
+}
+
+test "the last check rejects a wrong sum, bound, step or length" {
+  splits = Splits(8, [die, Part { min: 0, max: 8, step: 2 }])
+  expect splits.passes_check([2, 6])
+  expect not splits.passes_check([2, 4]) and not splits.passes_check([0, 8])
+  expect not splits.passes_check([3, 5]) and not splits.passes_check([2, 6, 0])
 }
