@@ -6,10 +6,14 @@ import big { Integer, Nat }
 import ./counting/progression { Progression }
 import ./counting/sums
 import ./methods/ordered { Ordered }
+import ./methods/share
 import ./nearest
 
 // What one part may be: `min`, `min + step`, `min + 2 * step` and so on, up to at most `max`.
 pub data Part { min: Int, max: Int, step: Int = 1 }
+
+// A `value`, and the number of `ways`: the splits in which some part has that value.
+pub type Share = share.Share
 
 // The nearest totals that can be reached, as `below` and `above`. Each is none if there isn't one.
 pub type Nearest = nearest.Nearest
@@ -70,6 +74,20 @@ fn progressions(parts: [Part]) -> List<Progression> fails Refusal {
   }
 
   parts.map(part => Progression(part.min, part.max, part.step))
+}
+
+// Returns each value that the part at `position` can have, in ascending order, with the number of
+// splits that give it that value. That number over `count` is the value's exact probability. The
+// list is empty if no split has a part there.
+//
+// If a part has too many values to list, ask for just those from `from` to `to`.
+pub fn Splits.distribution(
+  self,
+  position: Size,
+  from: Int = Int.min_value(),
+  to: Int = Int.max_value(),
+) -> List<Share> {
+  if position < @parts.size { @method.distribution(position, from, to) } else { [] }
 }
 
 // Draws one split. Each call of `next_bits` has to return 64 random bits, as in

@@ -31,6 +31,22 @@ fn check_total(total: Int, all: [List<Int>], make: fn() -> Splits fails Refusal)
   splits = make()
   expect splits.count.to_int() == valid.size
   check_draws(splits, valid)
+  check_distributions(splits, valid)
+}
+
+fn check_distributions(splits: Splits, valid: [List<Int>]) {
+  longest = valid.map(split => split.size).max() else 0
+  for position in 0..=longest {
+    expected = tally(valid.filter_map(split => split.get(position)))
+    expect splits.distribution(position) == expected
+    expect splits.distribution(position, 1, 3) == expected.filter(line => 1 <= line.value <= 3)
+  }
+}
+
+fn tally(values: [Int]) -> List<Share> {
+  var different = values.sorted()
+  different.dedup()
+  different.map(value => Share { value, ways: Integer.from_int(values.count(v => v == value)) })
 }
 
 // Tries every pattern of bits, and expects each valid split equally often, and nothing else.
@@ -151,4 +167,10 @@ test "the last check rejects a wrong sum, bound, step or length" {
   expect splits.passes_check([2, 6])
   expect not splits.passes_check([2, 4]) and not splits.passes_check([0, 8])
   expect not splits.passes_check([3, 5]) and not splits.passes_check([2, 6, 0])
+}
+
+test "part of an enormous distribution can be listed" {
+  shares = Splits(0, [any_int, any_int, any_int]).distribution(1, from: 0, to: 1)
+  expect shares.map(line => "{line.value}: {line.ways}")
+    == ["0: 18446744073709551615", "1: 18446744073709551616"]
 }

@@ -18,5 +18,14 @@ pub fn Progression.size(self) -> i128 { (@last - @first) / @step + 1 }
 // Returns the value that's `index` steps above the first.
 pub fn Progression.at(self, index: i128) -> i128 { @first + index * @step }
 
+// Returns the values from `low` to `high`, or none if there aren't any.
+pub fn Progression.between(self, low: i128, high: i128) -> Progression? {
+  first = if low <= @first { @first } else { low + (@first - low).floor_mod(@step) }
+  last = min(high, @last)
+  if first <= last { Progression(first, last, @step) } else { none }
+}
+
 expect Progression(3, 17, 5).last == 13 and Progression(3, 17, 5).size() == 3
 expect Progression(3, 7, 5) == Progression(3, 3, 2)
+expect Progression(3, 18, 5).between(4, 17) == Progression(8, 13, 5)
+expect Progression(3, 18, 5).between(4, 7) is none

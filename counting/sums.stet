@@ -21,6 +21,13 @@ pub fn unit_of(parts: [Progression]) -> i128 {
   max(unit, 1)
 }
 
+// Returns the values of one part that leave the others a total within their extremes.
+pub fn plausible_values(parts: [Progression], position: Int, total: i128) -> Progression? {
+  (lowest, highest) = extremes(parts)
+  part = parts[position]
+  part.between(total - (highest - part.last), total - (lowest - part.first))
+}
+
 // The number of ways to reach each total in some range.
 pub type Sums { lowest: i128, highest: i128, unit: i128, series: Series }
 

@@ -4,13 +4,15 @@
 import big { Integer }
 import ../counting/progression { Progression }
 import ../counting/series { Series }
-import ../counting/sums
+import ../counting/sums { Sums }
+import ./share { Share }
 
 // About how many counts a few draws will read from each series.
 const expected_lookups = 100
 
 pub type Ordered {
   parts: List<Progression>,
+  total: i128,
   unit: i128,
   // How far the total is above the lowest one, in units. It's none if that's out of reach.
   slack: i128?,
@@ -33,7 +35,7 @@ pub fn Ordered.new(take parts: List<Progression>, total: i128) -> Ordered {
   }
 
   uncapped.reverse()
-  Ordered { parts, unit, slack, uncapped }
+  Ordered { parts, total, unit, slack, uncapped }
 }
 
 fn slack_of(parts: [Progression], total: i128, unit: i128) -> i128? {
@@ -86,4 +88,12 @@ pub fn Ordered.nth(self, rank: Integer) -> List<i128> {
   }
 
   values
+}
+
+// Returns the shares of one part's values from `from` to `to`.
+pub fn Ordered.distribution(self, position: Int, from: i128, to: i128) -> List<Share> {
+  values = sums.plausible_values(@parts, position, @total)?.between(from, to) else return []
+  others = @parts[..position] + @parts[position + 1..]
+  rest = Sums(others, @total - values.last, @total - values.first, Int(values.size()))
+  share.of_each(values, value => rest.ways(@total - value))
 }
