@@ -18,6 +18,12 @@ pub fn Progression.size(self) -> i128 { (@last - @first) / @step + 1 }
 // Returns the value that's `index` steps above the first.
 pub fn Progression.at(self, index: i128) -> i128 { @first + index * @step }
 
+pub fn Progression.values(self) -> List<i128> { List.filled_by(Int(@size()), index => @at(index)) }
+
+pub fn Progression.has(self, value: i128) -> Bool {
+  @first <= value <= @last and (value - @first) % @step == 0
+}
+
 // Returns the values from `low` to `high`, or none if there aren't any.
 pub fn Progression.between(self, low: i128, high: i128) -> Progression? {
   first = if low <= @first { @first } else { low + (@first - low).floor_mod(@step) }

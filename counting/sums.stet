@@ -21,11 +21,23 @@ pub fn unit_of(parts: [Progression]) -> i128 {
   max(unit, 1)
 }
 
-// Returns the values of one part that leave the others a total within their extremes.
-pub fn plausible_values(parts: [Progression], position: Int, total: i128) -> Progression? {
+// Returns each different part, and how many there are of it.
+pub fn kinds(parts: [Progression]) -> List<(Progression, Int)> {
+  var counts = Map<Progression, Int>()
+  for part in parts { counts.increment(part) }
+  counts.into_list()
+}
+
+// Leaves out the values that are too low or too high for a total from `from` to `to`, whatever the
+// other parts are. Returns none if that leaves a part with no values.
+pub fn narrowed(parts: [Progression], from: i128, to: i128) -> List<Progression>? {
   (lowest, highest) = extremes(parts)
-  part = parts[position]
-  part.between(total - (highest - part.last), total - (lowest - part.first))
+  var kept = List<Progression>()
+  for part in parts {
+    kept.push(try part.between(from - (highest - part.last), to - (lowest - part.first)))
+  }
+
+  kept
 }
 
 // The number of ways to reach each total in some range.

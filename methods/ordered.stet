@@ -92,7 +92,8 @@ pub fn Ordered.nth(self, rank: Integer) -> List<i128> {
 
 // Returns the shares of one part's values from `from` to `to`.
 pub fn Ordered.distribution(self, position: Int, from: i128, to: i128) -> List<Share> {
-  values = sums.plausible_values(@parts, position, @total)?.between(from, to) else return []
+  narrowed = sums.narrowed(@parts, @total, @total) else return []
+  values = narrowed[position].between(from, to) else return []
   others = @parts[..position] + @parts[position + 1..]
   rest = Sums(others, @total - values.last, @total - values.first, Int(values.size()))
   share.of_each(values, value => rest.ways(@total - value))

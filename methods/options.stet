@@ -1,0 +1,8 @@
+// What makes a split valid, apart from its total and each part's own values.
+
+pub data Options {
+  // Rearrangements of a split count as one outcome, which is given in ascending order.
+  is_interchangeable: Bool = false,
+  // No two parts may be equal.
+  is_distinct: Bool = false,
+}

@@ -1,0 +1,204 @@
+// Distinct or interchangeable parts with individual bounds.
+//
+// This sweeps through the possible values in ascending order, and decides at each how many parts
+// get it. Each split is one path through the resulting graph, so counting paths counts splits. The
+// work grows with the number of values times the number of sums.
+
+import big { Integer }
+import ../counting/progression { Progression }
+import ../counting/sums
+import ./options { Options }
+import ./share { Share }
+
+// How many parts of each kind still need a value.
+type Needs = List<Int>
+
+// Every Needs that the values so far could have left, in ascending order. If they can be dealt to
+// interchangeable parts in several ways, that's still one path, with several Needs.
+type State = List<Needs>
+
+// Gives the current value to these positions of the split, and goes to a node of the next stage.
+type Move { positions: List<Int>, next: Int }
+
+type Node {
+  moves: List<Move> = [],
+  // The extremes of what the paths to here add up to.
+  least_spent: i128,
+  most_spent: i128,
+  // For each sum, how many paths from here to the end add up to it.
+  ways: Map<i128, Integer> = Map(),
+}
+
+// There's a stage before each value, and one after the last.
+pub type Sweep { size: Int, values: List<i128>, stages: List<List<Node>> }
+
+// Finds the splits of every total from `from` to `to`.
+pub fn Sweep.new(parts: [Progression], options: Options, from: i128, to: i128) -> Sweep {
+  require options.is_distinct or options.is_interchangeable
+
+  var sweep = Sweep { size: parts.size, values: [], stages: [[]] }
+  if sums.narrowed(parts, from, to) is some(narrowed) {
+    sweep.add_stages(narrowed, options)
+    sweep.count_paths(from, to)
+  }
+
+  sweep
+}
+
+fn Sweep.add_stages(edit self, parts: [Progression], options: Options) {
+  // Ordered parts are told apart even when they have the same values.
+  kinds = if options.is_interchangeable { sums.kinds(parts) } else { parts.map(part => (part, 1)) }
+  kind_values = kinds.map(kind => kind.0)
+  @values = parts.flat_map(part => part.values()).sorted()
+  @values.dedup()
+  @stages = [[Node { least_spent: 0, most_spent: 0 }]]
+
+  var states: List<State> = [[kinds.map(kind => kind.1)]]
+  for stage, value in @values {
+    var reached = Map<State, Node>()
+    for at, state in states {
+      edit node = @stages[stage][at]
+      for (positions, after) in choices(state, kind_values, value, @size, options) {
+        // A kind whose last value has gone by can't be served any more.
+        open = after.filter(
+          needs => needs.size.all_below(k => needs[k] == 0 or kind_values[k].last > value)
+        )
+        if open.is_empty() { continue }
+        least_spent = node.least_spent + value * positions.size
+        most_spent = node.most_spent + value * positions.size
+        next = reached.position_or_insert(open, Node { least_spent, most_spent })
+        edit target = reached.value_at(next)
+        target.least_spent = min(target.least_spent, least_spent)
+        target.most_spent = max(target.most_spent, most_spent)
+        node.moves.push(Move { positions, next })
+      }
+    }
+
+    states = reached.keys()
+    @stages.push(reached.values())
+  }
+}
+
+// Returns each choice of the positions that get `value`, with the state that it leaves.
+fn choices(
+  state: State,
+  kinds: [Progression],
+  value: i128,
+  size: Int,
+  options: Options,
+) -> List<(List<Int>, State)> {
+  var found: List<(List<Int>, State)> = [([], state)]
+  takers = List.filled_by(kinds.size, kind => kind).filter(kind => kinds[kind].has(value))
+  if not options.is_interchangeable {
+    for part in takers {
+      if served(state[0], part) is some(needs) { found.push(([part], [needs])) }
+    }
+
+    return found
+  }
+
+  filled = size - state[0].sum()
+  for copies in 1..=if options.is_distinct { 1 } else { size - filled } {
+    before = found[copies - 1].1
+    var after = before.flat_map(needs => takers.filter_map(kind => served(needs, kind))).sorted()
+    after.dedup()
+    if after.is_empty() { break }
+    found.push((List.filled_by(copies, offset => filled + offset), after))
+  }
+
+  found
+}
+
+// Returns what's needed once a part of this kind has a value, or none if they all have one.
+fn served(needs: Needs, kind: Int) -> Needs? {
+  if needs[kind] == 0 { return none }
+  var after = copy needs
+  after[kind] -= 1
+  after
+}
+
+fn Sweep.count_paths(edit self, from: i128, to: i128) {
+  for edit end in @stages[@values.size] {
+    if from <= end.most_spent and end.least_spent <= to { end.ways[0] = Integer.from_int(1) }
+  }
+
+  for stage, value in reverse @values {
+    @stages.edit_two(stage, stage + 1, (edit nodes, edit later) => {
+      for edit node in nodes {
+        for move in node.moves {
+          for rest, ways in later[move.next].ways {
+            sum = rest + value * move.positions.size
+            if from - node.most_spent <= sum <= to - node.least_spent {
+              add_ways(edit node.ways, sum, ways)
+            }
+          }
+        }
+      }
+    })
+  }
+}
+
+fn add_ways(edit counts: Map<i128, Integer>, sum: i128, ways: Integer) {
+  edit count = counts.get_or_insert(sum, Integer.from_int(0))
+  count = count.add(ways)
+}
+
+// The number of splits, of all the totals that were asked for.
+pub fn Sweep.count(self) -> Integer {
+  var count = Integer.from_int(0)
+  for start in @stages[0] {
+    for _, ways in start.ways { count = count.add(ways) }
+  }
+
+  count
+}
+
+// Returns the split of `total` that has this rank.
+pub fn Sweep.nth(self, total: i128, rank: Integer) -> List<i128> {
+  var split = List.filled(@size, i128(0)), at = 0, left = total, rank_left = copy rank
+  for stage, value in @values {
+    for move in @stages[stage][at].moves {
+      rest = left - value * move.positions.size
+      ways = @stages[stage + 1][move.next].ways.get(rest) else continue
+      if rank_left.compare(ways) < 0 {
+        for position in move.positions { split[position] = value }
+        (at, left) = (move.next, rest)
+        break
+      }
+
+      rank_left = rank_left.sub(ways)
+    }
+  }
+
+  split
+}
+
+// Returns the shares of all the values at one position, among the splits of `total`.
+pub fn Sweep.distribution(self, total: i128, position: Int) -> List<Share> {
+  var shares = List<Share>()
+
+  // For each node of the stage, how many paths lead to it with each sum still to be spent.
+  var paths: List<Map<i128, Integer>> = [Map.of_pairs([(total, Integer.from_int(1))])]
+  for stage, value in @values {
+    later = @stages[stage + 1]
+    var next_paths = List.filled(later.size, Map<i128, Integer>()), ways = Integer.from_int(0)
+    for at, node in @stages[stage] {
+      for move in node.moves {
+        for left, leading in paths[at] {
+          rest = left - value * move.positions.size
+          following = later[move.next].ways.get(rest) else continue
+          if move.positions.has(position) {
+            ways = ways.add(leading.mul(following))
+          } else {
+            add_ways(edit next_paths[move.next], rest, leading)
+          }
+        }
+      }
+    }
+
+    if not ways.is_zero() { shares.push(Share { value: Int(value), ways }) }
+    paths = next_paths
+  }
+
+  shares
+}

@@ -1,0 +1,35 @@
+const interchangeable = Options { is_interchangeable: true }
+const distinct = Options { is_distinct: true }
+
+fn listed(parts: [Progression], options: Options, total: i128) -> List<List<i128>> {
+  sweep = Sweep(parts, options, total, total)
+  count = sweep.count().to_int() else panic("too many to list")
+  List.filled_by(count, rank => sweep.nth(total, Integer.from_int(rank))).sorted()
+}
+
+test "values that can be dealt in two ways are one split" {
+  parts = [Progression(1, 5, 1), Progression(2, 6, 1)]
+  expect listed(parts, interchangeable, 7) == [[1, 6], [2, 5], [3, 4]]
+}
+
+test "the part with the narrower range may take the larger value" {
+  parts = [Progression(0, 9, 1), Progression(4, 4, 1)]
+  expect listed(parts, interchangeable, 5) == [[1, 4]]
+  expect listed(parts, interchangeable, 11) == [[4, 7]]
+}
+
+test "distinct parts keep their places" {
+  parts = [Progression(1, 5, 1), Progression(1, 3, 1)]
+  expect listed(parts, distinct, 6) == [[4, 2], [5, 1]]
+  expect listed(parts, distinct, 2).is_empty() and listed(parts, distinct, 99).is_empty()
+}
+
+test "a distribution is of the values in ascending order" {
+  sweep = Sweep(List.filled(3, Progression(1, 6, 1)), interchangeable, 7, 7)
+  shares = sweep.distribution(7, 2).map(line => "{line.value}: {line.ways}")
+  expect shares == ["3: 2", "4: 1", "5: 1"]
+}
+
+test "a range of totals is counted together" {
+  expect Sweep([Progression(1, 6, 1), Progression(1, 6, 1)], distinct, 2, 12).count().to_int() == 30
+}
