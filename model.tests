@@ -1,7 +1,7 @@
 // A slow, plain version of the package, written from SPEC.md. It tries every combination of values,
 // and calls none of the package's code.
 
-import ./splits { Part }
+import ./splits { Options, Part }
 
 pub fn values_of(part: Part) -> List<Int> {
   var values = List<Int>()
@@ -12,12 +12,13 @@ pub fn values_of(part: Part) -> List<Int> {
   values
 }
 
-// Returns the valid splits of every total, in ascending order.
-pub fn all_splits(parts: [Part]) -> List<List<Int>> {
+// Returns the valid splits of every total, each once.
+pub fn all_splits(parts: [Part], options: Options) -> List<List<Int>> {
   var found: List<List<Int>> = [[]]
   for part in parts {
     found = found.flat_map(start => values_of(part).map(value => start + [value]))
   }
 
-  found
+  if options.is_distinct { found.retain(split => Set.of(split).size == split.size) }
+  if options.is_interchangeable { Set.of(found.map(split => split.sorted())).keys() } else { found }
 }

@@ -5,12 +5,17 @@ pub module
 import big { Integer, Nat }
 import ./counting/progression { Progression }
 import ./counting/sums
-import ./methods/ordered { Ordered }
+import ./methods/matching
+import ./methods/method { Method }
+import ./methods/options
 import ./methods/share
 import ./nearest
 
 // What one part may be: `min`, `min + step`, `min + 2 * step` and so on, up to at most `max`.
 pub data Part { min: Int, max: Int, step: Int = 1 }
+
+// Has `is_interchangeable` and `is_distinct`, which are both false by default.
+pub type Options = options.Options
 
 // A `value`, and the number of `ways`: the splits in which some part has that value.
 pub type Share = share.Share
@@ -46,26 +51,30 @@ OutOfBits is Shown {
 pub type Splits {
   pub readonly total: Int,
   pub readonly parts: List<Part>,
+  pub readonly options: Options,
   // Exactly how many valid splits there are.
   pub readonly count: Integer,
-  method: Ordered,
+  method: Method,
 }
 
 // Returns the splits of `total` that have one value for each of `parts`.
-pub fn Splits.new(total: Int, parts: [Part]) -> Splits fails Refusal {
-  claim if succeeds { result.total == total and result.parts == parts }
+pub fn Splits.new(total: Int, parts: [Part], options: Options = Options {}) -> Splits
+    fails Refusal {
+  claim if succeeds {
+    result.total == total and result.parts == parts and result.options == options
+  }
 
   values = progressions(parts)
-  method = Ordered(values, total)
-  count = method.count()
+  chosen = Method(values, options, total)
+  count = chosen.count()
   if count.is_zero() {
     (lowest, highest) = sums.extremes(values)
     fail :unreachable(nearest.search(total, lowest, highest, (from, to) => {
-      not sums.ways_between(values, from, to).is_zero()
+      method.reaches(values, options, from, to)
     }))
   }
 
-  Splits { total, parts, count, method }
+  Splits { total, parts, options, count, method: chosen }
 }
 
 fn progressions(parts: [Part]) -> List<Progression> fails Refusal {
@@ -78,7 +87,8 @@ fn progressions(parts: [Part]) -> List<Progression> fails Refusal {
 
 // Returns each value that the part at `position` can have, in ascending order, with the number of
 // splits that give it that value. That number over `count` is the value's exact probability. The
-// list is empty if no split has a part there.
+// list is empty if no split has a part there. If parts are interchangeable, position 0 is the
+// smallest.
 //
 // If a part has too many values to list, ask for just those from `from` to `to`.
 pub fn Splits.distribution(
@@ -133,14 +143,22 @@ fn Splits.try_once(self, bits: Nat) -> List<Int>? {
 
   rank = bits.low_bits(@bits_per_try()).to_integer()
   if rank.compare(@count) >= 0 { return none }
-  values = @method.nth(rank).map(value => Int(value))
+  drawn = @method.nth(rank)
+  dealt = if @options.is_interchangeable { @deal(drawn) } else { copy drawn }
+  values = dealt.map(value => Int(value))
   if not @passes_check(values) { panic("drew a split that isn't valid") }
-  values
+  if @options.is_interchangeable { values.sorted() } else { values }
+}
+
+// Puts interchangeable values in the order of some parts that allow them.
+fn Splits.deal(self, values: [i128]) -> List<i128> {
+  allowed = @parts.map(part => Progression(part.min, part.max, part.step))
+  matching.deal(values, allowed) else panic("drew values that the parts don't allow")
 }
 
 // This looks only at what the caller asked for, so a slip in the counting can't get past it.
 fn Splits.passes_check(self, values: [Int]) -> Bool {
-  claim result == @is_valid(values)
+  claim result == @fits_in_place(values)
 
   if values.size != @parts.size { return false }
   var sum: i128 = 0
@@ -150,18 +168,31 @@ fn Splits.passes_check(self, values: [Int]) -> Bool {
     part = @parts[at]
     if not (part.min <= value <= part.max and part.step >= 1) { return false }
     if (i128(value) - part.min) % part.step != 0 { return false }
+    if @options.is_distinct and values[..at].has(value) { return false }
     sum += value
   }
 
   sum == @total
 }
 
+// The claims above are written in terms of these definitions, which are never compiled.
+
 pub spec fn Part.allows(self, value: Int) -> Bool {
   @min <= value <= @max and @step >= 1 and (value - @min) % @step == 0
 }
 
-pub spec fn Splits.is_valid(self, values: [Int]) -> Bool {
+// The values make the total, each is allowed by the part in its place, and they differ if they
+// must.
+pub spec fn Splits.fits_in_place(self, values: [Int]) -> Bool {
   values.size == @parts.size
     and values.sum() == @total
-    and every at, value in values { @parts[at].allows(value) }
+    and (every at, value in values { @parts[at].allows(value) })
+    and (not @options.is_distinct or every at, value in values { not values[..at].has(value) })
+}
+
+pub spec fn Splits.is_valid(self, values: [Int]) -> Bool {
+  if not @options.is_interchangeable { return @fits_in_place(values) }
+  values.is_sorted()
+    and values.sum() == @total
+    and any dealt: List<Int> { is_permutation(dealt, values) and @fits_in_place(dealt) }
 }

@@ -60,10 +60,23 @@ fn check_draws(splits: Splits, valid: [List<Int>]) {
   expect times.values().min() == times.values().max()
 }
 
+fn check_parts(parts: [Part], options: Options) {
+  all = model.all_splits(parts, options)
+  for total in totals_around(all) { check_total(total, all, () => Splits(total, parts, options)) }
+}
+
+const distinct = Options { is_distinct: true }
+const interchangeable = Options { is_interchangeable: true }
+const both = Options { is_interchangeable: true, is_distinct: true }
+
 test "ordered parts agree with the model" (shapes: Shapes) {
-  parts = shapes.map(shape => shape.part())
-  all = model.all_splits(parts)
-  for total in totals_around(all) { check_total(total, all, () => Splits(total, parts)) }
+  check_parts(shapes.map(shape => shape.part()), Options {})
+}
+
+test "distinct or interchangeable parts agree with the model" (shapes: Shapes) {
+  for options in [distinct, interchangeable, both] {
+    check_parts(shapes.map(shape => shape.part()), options)
+  }
 }
 
 test "three dice make 10 in 27 ways" { expect "{Splits(10, [die, die, die]).count}" == "27" }
@@ -173,4 +186,20 @@ test "part of an enormous distribution can be listed" {
   shares = Splits(0, [any_int, any_int, any_int]).distribution(1, from: 0, to: 1)
   expect shares.map(line => "{line.value}: {line.ways}")
     == ["0: 18446744073709551615", "1: 18446744073709551616"]
+}
+
+test "the last check rejects equal parts that should be distinct" {
+  splits = Splits(8, [die, die], distinct)
+  expect splits.passes_check([5, 3]) and not splits.passes_check([4, 4])
+}
+
+test "three dice make 10 in 6 ways if their order doesn't matter, and 3 have no pair" {
+  expect "{Splits(10, [die, die, die], interchangeable).count}" == "6"
+  expect "{Splits(10, [die, die, die], both).count}" == "3"
+  expect "{Splits(10, [die, die, die], distinct).count}" == "18"
+}
+
+test "seven dice can't be distinct at any total" {
+  nothing = Nearest { below: none, above: none }
+  expect Splits(25, List.filled(7, die), each(distinct, both)) fails :unreachable(nothing)
 }

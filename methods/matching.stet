@@ -1,0 +1,54 @@
+// Deals values out to parts, so that each part gets one that it allows.
+
+import ../counting/progression { Progression }
+
+// Returns the values in the order of the parts that get them, or none if they can't be dealt. The
+// same values in the same order are always dealt the same way.
+pub fn deal(values: [i128], parts: [Progression]) -> List<i128>? {
+  require values.size == parts.size
+
+  // For each part, the position of the value that it holds.
+  var held: List<Int?> = List.filled(parts.size, none)
+  for newcomer in 0..values.size {
+    if not find_place(newcomer, values, parts, edit held) { return none }
+  }
+
+  held.map(position => values[position else panic("there's a value for every part")])
+}
+
+// Searches breadth first for a free part. To get there, a chain of values may have to move along.
+fn find_place(newcomer: Int, values: [i128], parts: [Progression], edit held: [Int?]) -> Bool {
+  // Each entry is a value that needs a place, the part it would leave, and the entry that wants it.
+  var queue: List<(Int, (Int, Int)?)> = [(newcomer, none)]
+  var is_seen = List.filled(parts.size, false), next = 0
+  while next < queue.size {
+    mover = queue[next].0
+    for part, allowed in parts {
+      if is_seen[part] or not allowed.has(values[mover]) { continue }
+      is_seen[part] = true
+      if held[part] is some(holder) {
+        queue.push((holder, (part, next)))
+        continue
+      }
+
+      held[part] = mover
+      var entry = next
+      while queue[entry].1 is some((left, wanting)) {
+        held[left] = queue[wanting].0
+        entry = wanting
+      }
+
+      return true
+    }
+
+    next += 1
+  }
+
+  false
+}
+
+test "a chain of values moves along to make room" {
+  parts = [Progression(1, 2, 1), Progression(2, 3, 1), Progression(3, 4, 1)]
+  expect deal([2, 3, 1], parts) == [1, 2, 3]
+  expect deal([1, 1, 3], parts) is none
+}
