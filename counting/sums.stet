@@ -1,6 +1,7 @@
 // Counts the ways for some parts to add up to a total.
 
 import big { Integer }
+import ./group { Group, singles }
 import ./progression { Progression }
 import ./series { Series }
 import ./wide
@@ -44,14 +45,20 @@ pub fn narrowed(parts: [Progression], from: i128, to: i128) -> List<Progression>
 pub type Sums { lowest: i128, highest: i128, unit: i128, series: Series }
 
 // Prepares to count the totals from `from` to `to`. About `lookups` of them will be asked for.
-pub fn Sums.new(parts: [Progression], from: i128, to: i128, lookups: Int) -> Sums {
-  (lowest, highest) = extremes(parts)
-  unit = unit_of(parts)
+// Each group has to have enough values for its parts.
+pub fn Sums.new(groups: [Group], from: i128, to: i128, lookups: Int) -> Sums {
+  totals = groups.map(group => group.totals() else panic("a group has too few values"))
+  (lowest, highest) = extremes(totals)
+  unit = unit_of(totals)
+
+  // A group's series is a Gaussian binomial, which for one part is 1 + x^step + x^(2 step) + ...
   var above = List<i128>(), below = List<i128>()
-  for part in parts {
-    if part.size() == 1 { continue }
-    above.push(part.size() * part.step / unit)
-    below.push(part.step / unit)
+  for group in groups {
+    if group.headroom() == 0 { continue }
+    for nth in 1..=group.size {
+      above.push((group.headroom() + nth) * group.values.step / unit)
+      below.push(group.values.step / unit * nth)
+    }
   }
 
   // The counts read the same from either end, so a total is measured from the nearer one.
@@ -76,5 +83,5 @@ pub fn ways_between(parts: [Progression], from: i128, to: i128) -> Integer {
   if low > high { return Integer.from_int(0) }
 
   // One more part makes up the difference between each of those totals and the highest.
-  Sums(parts + [Progression(0, high - low, unit)], high, high, 1).ways(high)
+  Sums(singles(parts + [Progression(0, high - low, unit)]), high, high, 1).ways(high)
 }

@@ -29,6 +29,9 @@ pub fn Table.at(self, power: Int) -> Integer {
   Nat.from_limbs(cell.map(limb => ~limb)).to_integer().add_int(1).neg()
 }
 
+// Forgets the powers above `last`.
+pub fn Table.truncate(edit self, last: Int) { @limbs.truncate((last + 1) * @width) }
+
 // Multiplies the series by 1 - x^gap.
 pub fn Table.multiply(edit self, gap: Int) { @take_differences(gap, gap) }
 

@@ -2,6 +2,7 @@
 // drawing one means drawing its number, or *rank*.
 
 import big { Integer }
+import ../counting/group
 import ../counting/progression { Progression }
 import ../counting/series { Series }
 import ../counting/sums { Sums }
@@ -94,7 +95,7 @@ pub fn Ordered.nth(self, rank: Integer) -> List<i128> {
 pub fn Ordered.distribution(self, position: Int, from: i128, to: i128) -> List<Share> {
   narrowed = sums.narrowed(@parts, @total, @total) else return []
   values = narrowed[position].between(from, to) else return []
-  others = @parts[..position] + @parts[position + 1..]
+  others = group.singles(@parts[..position] + @parts[position + 1..])
   rest = Sums(others, @total - values.last, @total - values.first, Int(values.size()))
   share.of_each(values, value => rest.ways(@total - value))
 }
