@@ -8,6 +8,7 @@
 // whichever looks cheapest.
 
 import big { Integer }
+import ./integers
 import ./polynomial { Polynomial }
 import ./table { Table }
 import ./wide
@@ -178,7 +179,7 @@ fn Periodic.at(self, power: i128) -> Integer {
       .add(@differences.at(start + j * @period).mul(scale))
   }
 
-  sum.div_rem_floor(scale)?.quotient else panic("a factorial is never 0")
+  integers.divide(sum, scale).0
 }
 
 // This is the method of Bostan and Mori. Multiplying both sides of the fraction by 1 + x^gap for

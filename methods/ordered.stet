@@ -8,9 +8,6 @@ import ../counting/series { Series }
 import ../counting/sums { Sums }
 import ./share { Share }
 
-// About how many counts a few draws will read from each series.
-const expected_lookups = 100
-
 pub type Ordered {
   parts: List<Progression>,
   total: i128,
@@ -22,12 +19,13 @@ pub type Ordered {
   uncapped: List<Series>,
 }
 
-pub fn Ordered.new(take parts: List<Progression>, total: i128) -> Ordered {
+// `lookups` is about how many counts will be read from each series. The default suits a few draws.
+pub fn Ordered.new(take parts: List<Progression>, total: i128, lookups: Int = 100) -> Ordered {
   unit = sums.unit_of(parts)
   slack = slack_of(parts, total, unit)
   var uncapped = List<Series>()
   if slack is some(last) {
-    var series = Series.one(last, expected_lookups), cap = List<i128>()
+    var series = Series.one(last, lookups), cap = List<i128>()
     for part in reverse parts {
       series.multiply(cap, [stride(part, unit)])
       uncapped.push(series)

@@ -5,6 +5,7 @@
 // work grows with the number of values times the number of sums.
 
 import big { Integer }
+import ../counting/integers
 import ../counting/progression { Progression }
 import ../counting/sums
 import ./options { Options }
@@ -145,12 +146,7 @@ fn add_ways(edit counts: Map<i128, Integer>, sum: i128, ways: Integer) {
 
 // The number of splits, of all the totals that were asked for.
 pub fn Sweep.count(self) -> Integer {
-  var count = Integer.from_int(0)
-  for start in @stages[0] {
-    for _, ways in start.ways { count = count.add(ways) }
-  }
-
-  count
+  integers.sum(@stages[0].flat_map(start => start.ways.values()))
 }
 
 // Returns the split of `total` that has this rank.
