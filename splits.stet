@@ -55,6 +55,7 @@ pub type Splits {
   // Exactly how many valid splits there are.
   pub readonly count: Integer,
   method: Method,
+  tickets: Integer,
 }
 
 // Returns the splits of `total` that have one value for each of `parts`.
@@ -70,11 +71,11 @@ pub fn Splits.new(total: Int, parts: [Part], options: Options = Options {}) -> S
   if count.is_zero() {
     (lowest, highest) = sums.extremes(values)
     fail :unreachable(nearest.search(total, lowest, highest, (from, to) => {
-      method.reaches(values, options, from, to)
+      method.reaches(values, options.is_distinct, from, to)
     }))
   }
 
-  Splits { total, parts, options, count, method: chosen }
+  Splits { total, parts, options, count, tickets: chosen.tickets(), method: chosen }
 }
 
 fn progressions(parts: [Part]) -> List<Progression> fails Refusal {
@@ -131,19 +132,20 @@ pub fn Splits.draw_from(self, bytes: [u8]) -> List<Int> fails OutOfBits {
 // With this many random bytes, `draw_from` fails less than once in 2^64 calls.
 pub fn Splits.enough_bytes(self) -> Int {
   // A try succeeds with some chance p, so 45 / p tries all fail with a chance below e^-45.
-  tries = Integer.from_int(45).shl(@bits_per_try()).div_rounded(@count, :ceiling)
+  winners = @count.mul(@method.tickets_per_split())
+  tries = Integer.from_int(45).shl(@bits_per_try()).div_rounded(winners, :ceiling)
   (tries?.to_int() else panic("a try has a fair chance")) * @bits_per_try().ceil_div(8)
 }
 
-fn Splits.bits_per_try(self) -> Int { @count.sub_int(1).magnitude.bit_length() }
+fn Splits.bits_per_try(self) -> Int { @tickets.sub_int(1).magnitude.bit_length() }
 
 // A number that's too large is thrown away, since folding it into range would favor some splits.
 fn Splits.try_once(self, bits: Nat) -> List<Int>? {
   claim if result is some(values) { @is_valid(values) }
 
-  rank = bits.low_bits(@bits_per_try()).to_integer()
-  if rank.compare(@count) >= 0 { return none }
-  drawn = @method.nth(rank)
+  ticket = bits.low_bits(@bits_per_try()).to_integer()
+  if ticket.compare(@tickets) >= 0 { return none }
+  drawn = try @method.redeem(ticket)
   dealt = if @options.is_interchangeable { @deal(drawn) } else { copy drawn }
   values = dealt.map(value => Int(value))
   if not @passes_check(values) { panic("drew a split that isn't valid") }

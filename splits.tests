@@ -57,7 +57,7 @@ fn check_draws(splits: Splits, valid: [List<Int>]) {
   }
 
   expect times.keys().sorted() == valid.sorted()
-  expect times.values().min() == times.values().max()
+  expect times.all((_, seen) => seen == splits.method.tickets_per_split().to_int())
 }
 
 fn check_parts(parts: [Part], options: Options) {
@@ -76,6 +76,14 @@ test "ordered parts agree with the model" (shapes: Shapes) {
 test "distinct or interchangeable parts agree with the model" (shapes: Shapes) {
   for options in [distinct, interchangeable, both] {
     check_parts(shapes.map(shape => shape.part()), options)
+  }
+}
+
+type FewParts = Int where 1 <= it <= 4
+
+test "alike parts agree with the model" (shape: Shape, size: FewParts) {
+  for options in [distinct, interchangeable, both] {
+    check_parts(List.filled(size, shape.part()), options)
   }
 }
 
@@ -202,4 +210,27 @@ test "three dice make 10 in 6 ways if their order doesn't matter, and 3 have no 
 test "seven dice can't be distinct at any total" {
   nothing = Nearest { below: none, above: none }
   expect Splits(25, List.filled(7, die), each(distinct, both)) fails :unreachable(nothing)
+}
+
+test "alike parts can have any total" {
+  parts = List.filled(3, Part { min: 1, max: Int.max_value() })
+  total = 6_000_000_000_000_000_000
+
+  // The partitions of n into three parts number n^2 / 12, rounded.
+  splits = Splits(total, parts, interchangeable)
+  expect "{splits.count}" == "3" + "0".repeat(36)
+  expect splits.distribution(0, to: 1).map(line => "{line.ways}") == ["{(total - 1) / 2}"]
+
+  var rng = random.new(2)
+  split = splits.draw_from(rng.bytes(splits.enough_bytes()))
+  expect split.sum() == total and split.is_sorted()
+}
+
+test "many interchangeable parts can crowd against either bound" {
+  parts = List.filled(60, Part { min: 0, max: 1_000_000_000 })
+  splits = Splits(each(60, 60_000_000_000 - 60), parts, interchangeable)
+  expect "{splits.count}" == "966467"  // These are all the partitions of 60.
+
+  var rng = random.new(3)
+  expect splits.draw(() => rng.next()).sum() == splits.total
 }

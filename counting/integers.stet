@@ -20,4 +20,16 @@ pub fn sum(numbers: [Integer]) -> Integer {
   total
 }
 
+// Lays ranges of these sizes end to end from 0. Returns which of them holds `number`, and how far
+// into that range it is.
+pub fn locate(number: Integer, sizes: [Integer]) -> (Int, Integer) {
+  var rest = copy number
+  for at, size in sizes {
+    if rest.compare(size) < 0 { return (at, rest) }
+    rest = rest.sub(size)
+  }
+
+  panic("the number is past the last range")
+}
+
 expect factorial(0).to_int() == 1 and factorial(5).to_int() == 120

@@ -1,28 +1,44 @@
 // Picks the way to count and draw that suits a request, and gives them all one interface.
+//
+// A draw is a lottery. A method has some number of *tickets*, and each either wins a split or
+// loses. Every split has the same number of winning tickets, so they're all equally likely.
 
 import big { Integer }
 import ../counting/progression { Progression }
 import ../counting/sums
+import ./alike { Alike }
 import ./options { Options }
 import ./ordered { Ordered }
 import ./share { Share }
 import ./sweep { Sweep }
 
-pub type Method = ordered(Ordered) | sweep(Sweep, i128)
+pub type Method = ordered(Ordered) | alike(Alike) | sweep(Sweep, i128)
 
 pub fn Method.new(parts: [Progression], options: Options, total: i128) -> Method {
   if not options.is_distinct and not options.is_interchangeable {
     return :ordered(Ordered(parts, total))
   }
 
+  if common_values(parts) is some(values) {
+    return :alike(Alike(values, [parts.size], options, total))
+  }
+
   :sweep(Sweep(parts, options, total, total), total)
 }
 
-// Whether some split has a total from `from` to `to`.
-pub fn reaches(parts: [Progression], options: Options, from: i128, to: i128) -> Bool {
-  // Order changes how many splits a total has, but not whether it has any.
-  count = if options.is_distinct {
-    Sweep(parts, Options { is_interchangeable: true, is_distinct: true }, from, to).count()
+fn common_values(parts: [Progression]) -> Progression? {
+  first = try parts.first()
+  if parts.all(part => part == first) { first } else { none }
+}
+
+// Whether some split has a total from `from` to `to`. The order of the parts makes no difference.
+pub fn reaches(parts: [Progression], is_distinct: Bool, from: i128, to: i128) -> Bool {
+  if common_values(parts) is some(values) {
+    return alike.reaches(values, [parts.size], is_distinct, from, to)
+  }
+
+  count = if is_distinct {
+    Sweep(parts, Options { is_interchangeable: true, is_distinct }, from, to).count()
   } else {
     sums.ways_between(parts, from, to)
   }
@@ -33,15 +49,31 @@ pub fn reaches(parts: [Progression], options: Options, from: i128, to: i128) -> 
 pub fn Method.count(self) -> Integer {
   match self {
     :ordered(method) => method.count()
+    :alike(method) => method.count()
     :sweep(method, _) => method.count()
   }
 }
 
-// Returns the split that has this rank, which is from 0 to `count() - 1`.
-pub fn Method.nth(self, rank: Integer) -> List<i128> {
+pub fn Method.tickets(self) -> Integer {
   match self {
-    :ordered(method) => method.nth(rank)
-    :sweep(method, total) => method.nth(total, rank)
+    :ordered(_) | :sweep(_, _) => @count()
+    :alike(method) => method.tickets()
+  }
+}
+
+pub fn Method.tickets_per_split(self) -> Integer {
+  match self {
+    :ordered(_) | :sweep(_, _) => Integer.from_int(1)
+    :alike(method) => method.tickets_per_split
+  }
+}
+
+// Returns the split that a ticket from 0 to `tickets() - 1` wins, or none if it loses.
+pub fn Method.redeem(self, ticket: Integer) -> List<i128>? {
+  match self {
+    :ordered(method) => method.nth(ticket)
+    :alike(method) => method.redeem(ticket)
+    :sweep(method, total) => method.nth(total, ticket)
   }
 }
 
@@ -49,6 +81,7 @@ pub fn Method.nth(self, rank: Integer) -> List<i128> {
 pub fn Method.distribution(self, position: Int, from: i128, to: i128) -> List<Share> {
   match self {
     :ordered(method) => method.distribution(position, from, to)
+    :alike(method) => method.distribution(position, from, to)
     :sweep(method, total) =>
       method.distribution(total, position).filter(line => from <= line.value <= to)
   }

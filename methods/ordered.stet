@@ -6,7 +6,7 @@ import ../counting/group
 import ../counting/progression { Progression }
 import ../counting/series { Series }
 import ../counting/sums { Sums }
-import ./share { Share }
+import ./share { Share, Tally }
 
 pub type Ordered {
   parts: List<Progression>,
@@ -95,5 +95,7 @@ pub fn Ordered.distribution(self, position: Int, from: i128, to: i128) -> List<S
   values = narrowed[position].between(from, to) else return []
   others = group.singles(@parts[..position] + @parts[position + 1..])
   rest = Sums(others, @total - values.last, @total - values.first, Int(values.size()))
-  share.of_each(values, value => rest.ways(@total - value))
+  var tally = Tally {}
+  for value in values.values() { tally.add(value, rest.ways(@total - value)) }
+  tally.shares()
 }

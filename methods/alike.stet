@@ -1,0 +1,182 @@
+// Distinct or interchangeable parts that all have the same values. Sorted and measured in steps,
+// their splits are the lists that fit in a frame.
+
+import big { Integer }
+import ../counting/group { Group }
+import ../counting/integers { factorial }
+import ../counting/progression { Progression }
+import ../counting/series { Series }
+import ../counting/sums { Sums }
+import ./frame { Frame }
+import ./options { Options }
+import ./share { Share, Tally }
+import ./staircase { Staircase }
+
+pub type Alike {
+  values: Progression,
+  options: Options,
+  total: i128,
+  layers: List<Layer>,
+  pub readonly tickets_per_split: Integer,
+}
+
+// The splits that have one number of parts.
+type Layer { frame: Frame, count: Integer, tickets: Integer }
+
+// Finds the splits whose number of parts is one of `lengths`, which are in ascending order.
+pub fn Alike.new(values: Progression, lengths: [Size], options: Options, total: i128) -> Alike {
+  require options.is_distinct or options.is_interchangeable
+
+  frames = lengths.filter_map(
+    size => frame_of(Group { values, size, is_distinct: options.is_distinct }, total)
+  )
+
+  // Every split needs the same number of tickets, whatever its length. The factorial of the longest
+  // length that uses a staircase is a multiple of what each of them gives.
+  tickets_per_split = factorial(frames.last_where(is_roomy)?.size else 0)
+  var layers = List<Layer>()
+  for at, lists in count_lists(frames, values.size(), options.is_distinct) {
+    frame = frames[at]
+    orders = arrangements(frame.size, options)
+    tickets = if is_roomy(frame) {
+      staircase_of(frame).tickets().mul(integers.divide(tickets_per_split, factorial(frame.size)).0)
+    } else {
+      lists.mul(tickets_per_split)
+    }
+
+    layers.push(Layer { frame, count: lists.mul(orders), tickets: tickets.mul(orders) })
+  }
+
+  Alike { values, options, total, layers, tickets_per_split }
+}
+
+// Returns none if the group can't reach the total.
+fn frame_of(group: Group, total: i128) -> Frame? {
+  totals = try group.totals()
+  if not totals.has(total) { return none }
+  Frame { size: group.size, height: group.headroom(), sum: (total - totals.first) / totals.step }
+}
+
+// Each frame's series is a Gaussian binomial, and follows from the one before.
+fn count_lists(frames: [Frame], value_count: i128, is_distinct: Bool) -> List<Integer> {
+  var series = Series.one(frames.map(frame => frame.nearer_sum()).max() else 0, frames.size)
+  var counts = List<Integer>(), size = 0
+  for frame in frames {
+    below = List.filled_by(frame.size - size, offset => i128(size + offset + 1))
+    above =
+      below.map(nth => if is_distinct { value_count + 1 - nth } else { value_count - 1 + nth })
+    series.multiply(above, below)
+    counts.push(series.at(frame.nearer_sum()))
+    size = frame.size
+  }
+
+  counts
+}
+
+// How many splits each sorted list stands for.
+fn arrangements(size: Size, options: Options) -> Integer {
+  factorial(if options.is_interchangeable { 0 } else { size })
+}
+
+// A staircase's try succeeds with a chance of about e^(-size^3 / (4 sum)) or better. Where that's
+// poor, the sum is small enough for the frame's own table.
+fn is_roomy(frame: Frame) -> Bool { F64(frame.nearer_sum()) > F64(frame.size).powi(3) / 8.0 }
+
+fn staircase_of(frame: Frame) -> Staircase {
+  numbers = Group { values: Progression(0, frame.height, 1), size: frame.size }
+  Staircase { groups: [numbers], total: frame.sum }
+}
+
+pub fn Alike.count(self) -> Integer { integers.sum(@layers.map(layer => layer.count)) }
+
+pub fn Alike.tickets(self) -> Integer { integers.sum(@layers.map(layer => layer.tickets)) }
+
+// Returns the split that a ticket wins, or none if it's a losing one.
+pub fn Alike.redeem(self, ticket: Integer) -> List<i128>? {
+  (at, place) = integers.locate(ticket, @layers.map(layer => layer.tickets))
+  frame = @layers[at].frame
+  (rest, order) = integers.divide(place, arrangements(frame.size, @options))
+  numbers = if is_roomy(frame) {
+    staircase = staircase_of(frame)
+    (try staircase.redeem(integers.divide(rest, staircase.tickets()).1))[0]
+  } else {
+    frame.nth(integers.divide(rest, @tickets_per_split).0)
+  }
+
+  var split = List.filled_by(frame.size, position => @value_of(position, numbers[position]))
+  if not @options.is_interchangeable { rearrange(edit split, order) }
+  split
+}
+
+fn Alike.value_of(self, position: Int, number: i128) -> i128 {
+  @values.at(if @options.is_distinct { number + position } else { number })
+}
+
+// A Fisher-Yates shuffle, whose choices are the digits of `order`, which is below size factorial.
+fn rearrange(edit values: [i128], order: Integer) {
+  var rest = copy order
+  for last in 1..values.size {
+    (quotient, digit) = integers.divide(rest, Integer.from_int(last + 1))
+    values.swap(last, digit.to_int() else panic("a digit is small"))
+    rest = quotient
+  }
+}
+
+// Returns the shares of the values from `from` to `to` at one position.
+pub fn Alike.distribution(self, position: Int, from: i128, to: i128) -> List<Share> {
+  wanted = @values.between(from, to) else return []
+  var tally = Tally {}
+  for layer in @layers {
+    if position >= layer.frame.size { continue }
+    if @options.is_interchangeable {
+      @tally_sorted(edit tally, layer.frame, position, wanted)
+    } else {
+      @tally_shuffled(edit tally, layer.frame, wanted)
+    }
+  }
+
+  tally.shares()
+}
+
+fn Alike.tally_sorted(self, edit tally: Tally, frame: Frame, position: Int, wanted: Progression) {
+  lowest = @value_of(position, 0)
+  low = (wanted.first - lowest) / @values.step
+  numbers = frame.candidates(position)?.between(low, low + wanted.size() - 1) else return
+  for at, ways in frame.ways_at(position, numbers) {
+    tally.add(@value_of(position, numbers.at(at)), ways)
+  }
+}
+
+// Every position of a shuffled set is alike, so this counts the sets that hold each value. Those
+// are the value plus a smaller set, less the smaller sets that hold it too, and so on down.
+fn Alike.tally_shuffled(self, edit tally: Tally, frame: Frame, wanted: Progression) {
+  others = Group { values: @values, size: frame.size - 1, is_distinct: true }
+  totals = others.totals() else panic("a larger set fits")
+  candidates = wanted.between(@total - totals.last, @total - totals.first) else return
+  var weight = factorial(others.size)
+  for copies in 1..=frame.size {
+    rest = Sums(
+      [Group { ..others, size: frame.size - copies }],
+      @total - candidates.last * copies,
+      @total - candidates.first * copies,
+      Int(candidates.size()),
+    )
+
+    for value in candidates.values() {
+      tally.add(value, rest.ways(@total - value * copies).mul(weight))
+    }
+
+    weight = weight.neg()
+  }
+}
+
+// Whether some split has a total from `from` to `to`.
+pub fn reaches(
+  values: Progression,
+  lengths: [Size],
+  is_distinct: Bool,
+  from: i128,
+  to: i128,
+) -> Bool {
+  lengths.any(size => Group { values, size, is_distinct }.totals()?.between(from, to) is not none)
+}
