@@ -12,3 +12,9 @@
 4. The count is exact, and rearrangements of interchangeable parts count once.
 5. A part's distribution is exactly that of the splits that are drawn.
 6. My total is refused only if no split reaches it, and then I'm told the nearest totals below and above that can be reached.
+
+## Other rules
+- Bounds, values and totals may be negative. A part whose `min` is above its `max`, or whose step is below 1, is refused.
+- A list of no parts has one split, the empty one, and its total is 0.
+- A reachable total that doesn't fit in an Int isn't offered as the nearest.
+- A free number of parts that aren't distinct needs a `most` whenever their range includes or spans 0, even for a total that they can't reach.

@@ -22,3 +22,10 @@ pub fn all_splits(parts: [Part], options: Options) -> List<List<Int>> {
   if options.is_distinct { found.retain(split => Set.of(split).size == split.size) }
   if options.is_interchangeable { Set.of(found.map(split => split.sorted())).keys() } else { found }
 }
+
+// The same, for every number of parts from `fewest` to `most`.
+pub fn all_lengths(part: Part, options: Options, fewest: Int, most: Int) -> List<List<Int>> {
+  var found = List<List<Int>>()
+  for length in fewest..=most { found.append(all_splits(List.filled(length, part), options)) }
+  found
+}

@@ -5,6 +5,7 @@ pub module
 import big { Integer, Nat }
 import ./counting/progression { Progression }
 import ./counting/sums
+import ./methods/lengths { Lengths }
 import ./methods/matching
 import ./methods/method { Method }
 import ./methods/options
@@ -26,12 +27,18 @@ pub type Nearest = nearest.Nearest
 pub type Refusal =
   // The part at this position has a `min` above its `max`, or a `step` below 1.
   | bad_part(Int)
+  // `fewest` is above `most`.
+  | bad_lengths
+  // Parts that can add up to 0 could be added without end, so their number needs a `most`.
+  | needs_most
   | unreachable(Nearest)
 
 Refusal is Shown {
   fn text(self) -> Text {
     match self {
       :bad_part(position) => "part {position} needs min <= max and step >= 1"
+      :bad_lengths => "the number of parts needs fewest <= most"
+      :needs_most => "these parts can add up to 0, so their number needs a `most`"
       :unreachable(totals) => match (totals.below, totals.above) {
         (some(below), some(above)) => "no split has that total: the nearest are {below} and {above}"
         (some(only), none) | (none, some(only)) => "no split has that total: the nearest is {only}"
@@ -50,7 +57,9 @@ OutOfBits is Shown {
 // All the valid splits of one total. There's at least one. Make this once, and draw from it often.
 pub type Splits {
   pub readonly total: Int,
+  // A split has a value for at least the first `fewest` of these parts, and at most all of them.
   pub readonly parts: List<Part>,
+  pub readonly fewest: Size,
   pub readonly options: Options,
   // Exactly how many valid splits there are.
   pub readonly count: Integer,
@@ -65,31 +74,79 @@ pub fn Splits.new(total: Int, parts: [Part], options: Options = Options {}) -> S
     result.total == total and result.parts == parts and result.options == options
   }
 
+  claim if succeeds { result.fewest == parts.size }
+
   values = progressions(parts)
-  chosen = Method(values, options, total)
-  count = chosen.count()
-  if count.is_zero() {
+  splits = prepare(total, parts, parts.size, options)
+  if splits.count.is_zero() {
     (lowest, highest) = sums.extremes(values)
     fail :unreachable(nearest.search(total, lowest, highest, (from, to) => {
       method.reaches(values, options.is_distinct, from, to)
     }))
   }
 
-  Splits { total, parts, options, count, tickets: chosen.tickets(), method: chosen }
+  splits
 }
+
+// Returns the splits of `total` into any number of parts like `part`, from `fewest` to `most`.
+// Every split is equally likely, so a number of parts that has more splits is drawn more often.
+pub fn Splits.any_number(
+  total: Int,
+  part: Part,
+  options: Options = Options {},
+  fewest: Size = 1,
+  most: Size? = none,
+) -> Splits fails Refusal {
+  claim if succeeds { result.total == total and result.options == options }
+  claim if succeeds {
+    result.fewest == fewest and result.parts.all(each => each == part)
+  }
+
+  claim if succeeds and most is some(limit) { result.parts.size <= limit }
+
+  values = progressions([part])[0]
+  is_distinct = options.is_distinct
+  if most is some(limit) and limit < fewest { fail :bad_lengths }
+  if most is none and lengths.is_endless(values, is_distinct) { fail :needs_most }
+
+  near = Lengths { fewest, most: most else Size.max_items() }.near(values, is_distinct, total)
+  if not near.reaches(values, is_distinct, total, total) {
+    fail :unreachable(nearest.search(total, Int.min_value(), Int.max_value(), (from, to) => {
+      near.reaches(values, is_distinct, from, to)
+    }))
+  }
+
+  prepare(total, List.filled(near.most, part), fewest, options)
+}
+
+// The result has no splits if the total is out of reach.
+fn prepare(total: Int, parts: [Part], fewest: Size, options: Options) -> Splits {
+  chosen = Method(parts.map(part => part.values()), fewest, options, total)
+  Splits {
+    total,
+    parts,
+    fewest,
+    options,
+    count: chosen.count(),
+    method: chosen,
+    tickets: chosen.tickets(),
+  }
+}
+
+fn Part.values(self) -> Progression { Progression(@min, @max, @step) }
 
 fn progressions(parts: [Part]) -> List<Progression> fails Refusal {
   if parts.find_where(part => part.min > part.max or part.step < 1) is some(position) {
     fail :bad_part(position)
   }
 
-  parts.map(part => Progression(part.min, part.max, part.step))
+  parts.map(part => part.values())
 }
 
 // Returns each value that the part at `position` can have, in ascending order, with the number of
 // splits that give it that value. That number over `count` is the value's exact probability. The
 // list is empty if no split has a part there. If parts are interchangeable, position 0 is the
-// smallest.
+// smallest. If their number is free, the splits that are too short for the position aren't counted.
 //
 // If a part has too many values to list, ask for just those from `from` to `to`.
 pub fn Splits.distribution(
@@ -100,6 +157,9 @@ pub fn Splits.distribution(
 ) -> List<Share> {
   if position < @parts.size { @method.distribution(position, from, to) } else { [] }
 }
+
+// Returns each number of parts that a split can have, in ascending order, with how many splits do.
+pub fn Splits.lengths(self) -> List<Share> { @method.lengths() }
 
 // Draws one split. Each call of `next_bits` has to return 64 random bits, as in
 // `splits.draw(() => rng.next())`. It's called until a split turns up, so a source that's stuck on
@@ -154,7 +214,7 @@ fn Splits.try_once(self, bits: Nat) -> List<Int>? {
 
 // Puts interchangeable values in the order of some parts that allow them.
 fn Splits.deal(self, values: [i128]) -> List<i128> {
-  allowed = @parts.map(part => Progression(part.min, part.max, part.step))
+  allowed = @parts.first_items(values.size).map(part => part.values())
   matching.deal(values, allowed) else panic("drew values that the parts don't allow")
 }
 
@@ -162,7 +222,7 @@ fn Splits.deal(self, values: [i128]) -> List<i128> {
 fn Splits.passes_check(self, values: [Int]) -> Bool {
   claim result == @fits_in_place(values)
 
-  if values.size != @parts.size { return false }
+  if not (@fewest <= values.size <= @parts.size) { return false }
   var sum: i128 = 0
   for at, value in values {
     invariant sum == values[..at].sum()
@@ -186,7 +246,7 @@ pub spec fn Part.allows(self, value: Int) -> Bool {
 // The values make the total, each is allowed by the part in its place, and they differ if they
 // must.
 pub spec fn Splits.fits_in_place(self, values: [Int]) -> Bool {
-  values.size == @parts.size
+  @fewest <= values.size <= @parts.size
     and values.sum() == @total
     and (every at, value in values { @parts[at].allows(value) })
     and (not @options.is_distinct or every at, value in values { not values[..at].has(value) })

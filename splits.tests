@@ -30,6 +30,7 @@ fn check_total(total: Int, all: [List<Int>], make: fn() -> Splits fails Refusal)
 
   splits = make()
   expect splits.count.to_int() == valid.size
+  expect splits.lengths() == tally(valid.map(split => split.size))
   check_draws(splits, valid)
   check_distributions(splits, valid)
 }
@@ -85,6 +86,62 @@ test "alike parts agree with the model" (shape: Shape, size: FewParts) {
   for options in [distinct, interchangeable, both] {
     check_parts(List.filled(size, shape.part()), options)
   }
+}
+
+type Length = Int where 0 <= it <= 4
+
+test "a free number of parts agrees with the model" (shape: Shape, a: Length, b: Length) {
+  (fewest, most) = (min(a, b), max(a, b))
+  for options in [Options {}, distinct, interchangeable, both] {
+    all = model.all_lengths(shape.part(), options, fewest, most)
+    for total in totals_around(all) {
+      check_total(total, all, () => Splits.any_number(total, shape.part(), options, fewest, most))
+    }
+  }
+}
+
+test "with no most, parts of one sign agree with the model" {
+  options = each(Options {}, distinct, interchangeable, both)
+  sign = each(1, -1)
+  (low, high, step) = each((2, 2, 1), (2, 5, 1), (3, 4, 1), (2, 8, 3), (5, 6, 1))
+  part = Part { min: min(low * sign, high * sign), max: max(low * sign, high * sign), step }
+
+  // Six parts are already past all these totals, so longer splits aren't needed.
+  all = model.all_lengths(part, options, 1, 6)
+  for size in -2..=11 {
+    check_total(size * sign, all, () => Splits.any_number(size * sign, part, options))
+  }
+}
+
+test "distinct parts need no most, whatever their signs" (shape: Shape) {
+  part = Part { ..shape.part(), max: min(shape.part().max, shape.low + 4 * shape.step) }
+  all = model.all_lengths(part, both, 1, 5)
+  for total in totals_around(all) {
+    check_total(total, all, () => Splits.any_number(total, part, both))
+  }
+}
+
+test "a free number of parts needs limits that make sense" {
+  expect Splits.any_number(5, Part { min: each(0, -1), max: 5 }) fails :needs_most
+  expect Splits.any_number(5, die, fewest: 3, most: 2) fails :bad_lengths
+  expect Splits.any_number(5, Part { min: 2, max: 1 }) fails :bad_part(0)
+}
+
+test "a refusal is quick even if a split would have too many parts to hold" {
+  fives = Part { min: 5, max: 5 }
+  nearby = Nearest { below: 1_000_000_000_000, above: 1_000_000_000_005 }
+  expect Splits.any_number(1_000_000_000_001, fives) fails :unreachable(nearby)
+}
+
+test "the compositions and partitions of 100" {
+  positive = Part { min: 1, max: Int.max_value() }
+  expect Splits.any_number(100, positive).count == Integer.from_int(2).pow(99)
+  expect "{Splits.any_number(100, positive, interchangeable).count}" == "190569292"
+
+  // Euler showed that as many have distinct parts as have odd ones.
+  expect "{Splits.any_number(100, positive, both).count}" == "444793"
+  odd = Part { ..positive, step: 2 }
+  expect "{Splits.any_number(100, odd, interchangeable).count}" == "444793"
 }
 
 test "three dice make 10 in 27 ways" { expect "{Splits(10, [die, die, die]).count}" == "27" }

@@ -8,6 +8,7 @@ import ../counting/progression { Progression }
 import ../counting/series { Series }
 import ../counting/sums { Sums }
 import ./frame { Frame }
+import ./lengths { Lengths }
 import ./options { Options }
 import ./share { Share, Tally }
 import ./staircase { Staircase }
@@ -23,13 +24,14 @@ pub type Alike {
 // The splits that have one number of parts.
 type Layer { frame: Frame, count: Integer, tickets: Integer }
 
-// Finds the splits whose number of parts is one of `lengths`, which are in ascending order.
-pub fn Alike.new(values: Progression, lengths: [Size], options: Options, total: i128) -> Alike {
+pub fn Alike.new(values: Progression, lengths: Lengths, options: Options, total: i128) -> Alike {
   require options.is_distinct or options.is_interchangeable
 
-  frames = lengths.filter_map(
-    size => frame_of(Group { values, size, is_distinct: options.is_distinct }, total)
-  )
+  var frames = List<Frame>()
+  for size in lengths.fewest..=lengths.most {
+    group = Group { values, size, is_distinct: options.is_distinct }
+    if frame_of(group, total) is some(frame) { frames.push(frame) }
+  }
 
   // Every split needs the same number of tickets, whatever its length. The factorial of the longest
   // length that uses a staircase is a multiple of what each of them gives.
@@ -87,7 +89,9 @@ fn staircase_of(frame: Frame) -> Staircase {
   Staircase { groups: [numbers], total: frame.sum }
 }
 
-pub fn Alike.count(self) -> Integer { integers.sum(@layers.map(layer => layer.count)) }
+pub fn Alike.lengths(self) -> List<Share> {
+  @layers.map(layer => Share { value: layer.frame.size, ways: layer.count })
+}
 
 pub fn Alike.tickets(self) -> Integer { integers.sum(@layers.map(layer => layer.tickets)) }
 
@@ -168,15 +172,4 @@ fn Alike.tally_shuffled(self, edit tally: Tally, frame: Frame, wanted: Progressi
 
     weight = weight.neg()
   }
-}
-
-// Whether some split has a total from `from` to `to`.
-pub fn reaches(
-  values: Progression,
-  lengths: [Size],
-  is_distinct: Bool,
-  from: i128,
-  to: i128,
-) -> Bool {
-  lengths.any(size => Group { values, size, is_distinct }.totals()?.between(from, to) is not none)
 }

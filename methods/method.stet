@@ -4,9 +4,11 @@
 // loses. Every split has the same number of winning tickets, so they're all equally likely.
 
 import big { Integer }
+import ../counting/integers
 import ../counting/progression { Progression }
 import ../counting/sums
 import ./alike { Alike }
+import ./lengths { Lengths }
 import ./options { Options }
 import ./ordered { Ordered }
 import ./share { Share }
@@ -14,13 +16,14 @@ import ./sweep { Sweep }
 
 pub type Method = ordered(Ordered) | alike(Alike) | sweep(Sweep, i128)
 
-pub fn Method.new(parts: [Progression], options: Options, total: i128) -> Method {
+// A split has a value for each part. If they're all alike, it may stop after `fewest` of them.
+pub fn Method.new(parts: [Progression], fewest: Size, options: Options, total: i128) -> Method {
   if not options.is_distinct and not options.is_interchangeable {
-    return :ordered(Ordered(parts, total))
+    return :ordered(Ordered(parts, fewest, total))
   }
 
   if common_values(parts) is some(values) {
-    return :alike(Alike(values, [parts.size], options, total))
+    return :alike(Alike(values, Lengths { fewest, most: parts.size }, options, total))
   }
 
   :sweep(Sweep(parts, options, total, total), total)
@@ -34,7 +37,7 @@ fn common_values(parts: [Progression]) -> Progression? {
 // Whether some split has a total from `from` to `to`. The order of the parts makes no difference.
 pub fn reaches(parts: [Progression], is_distinct: Bool, from: i128, to: i128) -> Bool {
   if common_values(parts) is some(values) {
-    return alike.reaches(values, [parts.size], is_distinct, from, to)
+    return Lengths { fewest: parts.size, most: parts.size }.reaches(values, is_distinct, from, to)
   }
 
   count = if is_distinct {
@@ -46,13 +49,16 @@ pub fn reaches(parts: [Progression], is_distinct: Bool, from: i128, to: i128) ->
   not count.is_zero()
 }
 
-pub fn Method.count(self) -> Integer {
+// How many splits have each number of parts.
+pub fn Method.lengths(self) -> List<Share> {
   match self {
-    :ordered(method) => method.count()
-    :alike(method) => method.count()
-    :sweep(method, _) => method.count()
+    :ordered(method) => method.lengths()
+    :alike(method) => method.lengths()
+    :sweep(method, _) => method.lengths()
   }
 }
+
+pub fn Method.count(self) -> Integer { integers.sum(@lengths().map(line => line.ways)) }
 
 pub fn Method.tickets(self) -> Integer {
   match self {

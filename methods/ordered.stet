@@ -1,8 +1,9 @@
-// Parts that keep their places and may be equal. The splits are numbered in dictionary order, so
-// drawing one means drawing its number, or *rank*.
+// Parts that keep their places and may be equal. The splits are numbered by length and then in
+// dictionary order, so drawing one means drawing its number, or *rank*.
 
 import big { Integer }
 import ../counting/group
+import ../counting/integers
 import ../counting/progression { Progression }
 import ../counting/series { Series }
 import ../counting/sums { Sums }
@@ -12,38 +13,43 @@ pub type Ordered {
   parts: List<Progression>,
   total: i128,
   unit: i128,
-  // How far the total is above the lowest one, in units. It's none if that's out of reach.
-  slack: i128?,
+  layers: List<Layer> = [],
   // For each part, the ways for it and the later ones to use up some slack, if this one had no
   // maximum. The difference of two of these counts the splits where it's in a range of values.
-  uncapped: List<Series>,
+  uncapped: List<Series> = [],
 }
 
+// The splits that use the parts from `start` on. Their `slack` is how far the total is above their
+// lowest one, in units.
+type Layer { start: Int, slack: i128, count: Integer }
+
+// Finds the splits that use the last `fewest` of the parts, or the last `fewest + 1`, and so on.
 // `lookups` is about how many counts will be read from each series. The default suits a few draws.
-pub fn Ordered.new(take parts: List<Progression>, total: i128, lookups: Int = 100) -> Ordered {
+pub fn Ordered.new(parts: [Progression], fewest: Size, total: i128, lookups: Int = 100) -> Ordered {
   unit = sums.unit_of(parts)
-  slack = slack_of(parts, total, unit)
-  var uncapped = List<Series>()
-  if slack is some(last) {
-    var series = Series.one(last, lookups), cap = List<i128>()
-    for part in reverse parts {
-      series.multiply(cap, [stride(part, unit)])
-      uncapped.push(series)
-      cap = [part.size() * stride(part, unit)]
+  var ordered = Ordered { parts, total, unit }, slacks = List<(Int, i128)>()
+  for start in reverse 0..=parts.size - fewest {
+    (lowest, highest) = sums.extremes(parts[start..])
+    if lowest <= total <= highest and (total - lowest) % unit == 0 {
+      slacks.push((start, (total - lowest) / unit))
     }
   }
 
-  uncapped.reverse()
-  Ordered { parts, total, unit, slack, uncapped }
-}
-
-fn slack_of(parts: [Progression], total: i128, unit: i128) -> i128? {
-  (lowest, highest) = sums.extremes(parts)
-  if lowest <= total <= highest and (total - lowest) % unit == 0 {
-    (total - lowest) / unit
-  } else {
-    none
+  most_slack = slacks.map(((_, slack)) => slack).max() else return ordered
+  var series = Series.one(most_slack, lookups), cap = List<i128>()
+  for part in reverse parts {
+    series.multiply(cap, [stride(part, unit)])
+    ordered.uncapped.push(series)
+    cap = [part.size() * stride(part, unit)]
   }
+
+  ordered.uncapped.reverse()
+  for (start, slack) in slacks {
+    count = ordered.ways(start, slack)
+    if not count.is_zero() { ordered.layers.push(Layer { start, slack, count }) }
+  }
+
+  ordered
 }
 
 // A part's step in units. For a part with one value, any would do.
@@ -51,18 +57,24 @@ fn stride(part: Progression, unit: i128) -> i128 {
   if part.size() == 1 { 1 } else { part.step / unit }
 }
 
-pub fn Ordered.count(self) -> Integer {
-  slack = @slack else return Integer.from_int(0)
-  part = @parts.first() else return Integer.from_int(1)
-  @uncapped[0].at(slack).sub(@uncapped[0].at(slack - part.size() * stride(part, @unit)))
+// The ways for the parts from `start` on to use up exactly this much slack.
+fn Ordered.ways(self, start: Int, slack: i128) -> Integer {
+  part = @parts.get(start) else return Integer.from_int(if slack == 0 { 1 } else { 0 })
+  @uncapped[start].at(slack).sub(@uncapped[start].at(slack - part.size() * stride(part, @unit)))
 }
 
-// Returns the split that has this rank, which is from 0 to `count() - 1`.
+pub fn Ordered.lengths(self) -> List<Share> {
+  @layers.map(layer => Share { value: @parts.size - layer.start, ways: layer.count })
+}
+
+// Returns the split that has this rank, counting from 0.
 pub fn Ordered.nth(self, rank: Integer) -> List<i128> {
-  var slack = @slack else panic("there are no splits to rank")
-  var rank_left = copy rank, values = List<i128>()
-  var later_room = @parts.sum(part => (part.last - part.first) / @unit)
-  for at, part in @parts {
+  (chosen, rank_in_layer) = integers.locate(rank, @layers.map(layer => layer.count))
+  start = @layers[chosen].start
+  var slack = @layers[chosen].slack, rank_left = rank_in_layer, values = List<i128>()
+  var later_room = @parts[start..].sum(part => (part.last - part.first) / @unit)
+  for at in start..@parts.size {
+    part = @parts[at]
     step = stride(part, @unit)
     later_room -= (part.size() - 1) * step
 
@@ -91,11 +103,16 @@ pub fn Ordered.nth(self, rank: Integer) -> List<i128> {
 
 // Returns the shares of one part's values from `from` to `to`.
 pub fn Ordered.distribution(self, position: Int, from: i128, to: i128) -> List<Share> {
-  narrowed = sums.narrowed(@parts, @total, @total) else return []
-  values = narrowed[position].between(from, to) else return []
-  others = group.singles(@parts[..position] + @parts[position + 1..])
-  rest = Sums(others, @total - values.last, @total - values.first, Int(values.size()))
   var tally = Tally {}
-  for value in values.values() { tally.add(value, rest.ways(@total - value)) }
+  for layer in @layers {
+    parts = @parts[layer.start..]
+    if position >= parts.size { continue }
+    narrowed = sums.narrowed(parts, @total, @total) else panic("a layer has a split")
+    values = narrowed[position].between(from, to) else continue
+    others = group.singles(parts[..position] + parts[position + 1..])
+    rest = Sums(others, @total - values.last, @total - values.first, Int(values.size()))
+    for value in values.values() { tally.add(value, rest.ways(@total - value)) }
+  }
+
   tally.shares()
 }

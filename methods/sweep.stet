@@ -149,6 +149,8 @@ pub fn Sweep.count(self) -> Integer {
   integers.sum(@stages[0].flat_map(start => start.ways.values()))
 }
 
+pub fn Sweep.lengths(self) -> List<Share> { [Share { value: @size, ways: @count() }] }
+
 // Returns the split of `total` that has this rank.
 pub fn Sweep.nth(self, total: i128, rank: Integer) -> List<i128> {
   var split = List.filled(@size, i128(0)), at = 0, left = total, rank_left = copy rank
