@@ -1,4 +1,5 @@
 import random
+import ./methods/distinct { Distinct }
 import ./model
 
 // Parts that are small enough for the model, and close enough to overlap.
@@ -28,7 +29,10 @@ fn check_total(total: Int, all: [List<Int>], make: fn() -> Splits fails Refusal)
     return
   }
 
-  splits = make()
+  check_splits(make(), valid)
+}
+
+fn check_splits(splits: Splits, valid: [List<Int>]) {
   expect splits.count.to_int() == valid.size
   expect splits.lengths() == tally(valid.map(split => split.size))
   check_draws(splits, valid)
@@ -66,7 +70,7 @@ fn check_parts(parts: [Part], options: Options) {
   for total in totals_around(all) { check_total(total, all, () => Splits(total, parts, options)) }
 }
 
-const distinct = Options { is_distinct: true }
+const all_different = Options { is_distinct: true }
 const interchangeable = Options { is_interchangeable: true }
 const both = Options { is_interchangeable: true, is_distinct: true }
 
@@ -75,15 +79,35 @@ test "ordered parts agree with the model" (shapes: Shapes) {
 }
 
 test "distinct or interchangeable parts agree with the model" (shapes: Shapes) {
-  for options in [distinct, interchangeable, both] {
+  for options in [all_different, interchangeable, both] {
     check_parts(shapes.map(shape => shape.part()), options)
   }
+}
+
+// Small parts would always be swept, so this tries the method that large ones get.
+fn check_method(parts: [Part], options: Options, make: fn([Progression], Int) -> Method) {
+  all = model.all_splits(parts, options)
+  for total in totals_around(all) {
+    valid = all.filter(split => split.sum() == total)
+    chosen = make(parts.map(part => part.values()), total)
+    expect chosen.count().to_int() == valid.size
+    if valid.is_empty() { continue }
+    check_splits(
+      Splits { ..Splits(total, parts, options), tickets: chosen.tickets(), method: chosen },
+      valid,
+    )
+  }
+}
+
+test "counting distinct parts by their ties agrees with the model" (shapes: Shapes) {
+  parts = shapes.map(shape => shape.part())
+  check_method(parts, all_different, (values, total) => :distinct(Distinct(values, total)))
 }
 
 type FewParts = Int where 1 <= it <= 4
 
 test "alike parts agree with the model" (shape: Shape, size: FewParts) {
-  for options in [distinct, interchangeable, both] {
+  for options in [all_different, interchangeable, both] {
     check_parts(List.filled(size, shape.part()), options)
   }
 }
@@ -92,7 +116,7 @@ type Length = Int where 0 <= it <= 4
 
 test "a free number of parts agrees with the model" (shape: Shape, a: Length, b: Length) {
   (fewest, most) = (min(a, b), max(a, b))
-  for options in [Options {}, distinct, interchangeable, both] {
+  for options in [Options {}, all_different, interchangeable, both] {
     all = model.all_lengths(shape.part(), options, fewest, most)
     for total in totals_around(all) {
       check_total(total, all, () => Splits.any_number(total, shape.part(), options, fewest, most))
@@ -101,7 +125,7 @@ test "a free number of parts agrees with the model" (shape: Shape, a: Length, b:
 }
 
 test "with no most, parts of one sign agree with the model" {
-  options = each(Options {}, distinct, interchangeable, both)
+  options = each(Options {}, all_different, interchangeable, both)
   sign = each(1, -1)
   (low, high, step) = each((2, 2, 1), (2, 5, 1), (3, 4, 1), (2, 8, 3), (5, 6, 1))
   part = Part { min: min(low * sign, high * sign), max: max(low * sign, high * sign), step }
@@ -254,19 +278,19 @@ test "part of an enormous distribution can be listed" {
 }
 
 test "the last check rejects equal parts that should be distinct" {
-  splits = Splits(8, [die, die], distinct)
+  splits = Splits(8, [die, die], all_different)
   expect splits.passes_check([5, 3]) and not splits.passes_check([4, 4])
 }
 
 test "three dice make 10 in 6 ways if their order doesn't matter, and 3 have no pair" {
   expect "{Splits(10, [die, die, die], interchangeable).count}" == "6"
   expect "{Splits(10, [die, die, die], both).count}" == "3"
-  expect "{Splits(10, [die, die, die], distinct).count}" == "18"
+  expect "{Splits(10, [die, die, die], all_different).count}" == "18"
 }
 
 test "seven dice can't be distinct at any total" {
   nothing = Nearest { below: none, above: none }
-  expect Splits(25, List.filled(7, die), each(distinct, both)) fails :unreachable(nothing)
+  expect Splits(25, List.filled(7, die), each(all_different, both)) fails :unreachable(nothing)
 }
 
 test "alike parts can have any total" {
@@ -290,4 +314,18 @@ test "many interchangeable parts can crowd against either bound" {
 
   var rng = random.new(3)
   expect splits.draw(() => rng.next()).sum() == splits.total
+}
+
+test "distinct parts with individual bounds can have any total" {
+  trillion = 1_000_000_000_000
+  parts = [Part { min: 0, max: trillion }, Part { min: 0, max: trillion, step: 2 }]
+
+  // The second part has half a trillion and one values, and one of those ties with the first.
+  splits = Splits(trillion, parts, all_different)
+  expect splits.count.to_int() == trillion / 2
+  expect splits.distribution(1, trillion / 2 - 2, trillion / 2 + 2).map(line => line.value)
+    == [trillion / 2 - 2, trillion / 2 + 2]
+
+  nearby = Nearest { below: 2 * trillion - 1, above: none }
+  expect Splits(2 * trillion, parts, all_different) fails :unreachable(nearby)
 }

@@ -1,5 +1,7 @@
 // The values that one part may take.
 
+import ./wide
+
 // The values from `first` to `last`, `step` apart. There's at least one, and a single value has a
 // step of 1, so that `==` compares the values.
 pub type Progression { pub readonly first: i128, pub readonly last: i128, pub readonly step: i128 }
@@ -30,6 +32,29 @@ pub fn Progression.between(self, low: i128, high: i128) -> Progression? {
   last = min(high, @last)
   if first <= last { Progression(first, last, @step) } else { none }
 }
+
+// Returns the values that are in both, or none if there aren't any. This is the Chinese remainder
+// theorem.
+pub fn Progression.intersection(self, other: Progression) -> Progression? {
+  divisor = wide.gcd(@step, other.step)
+  gap = other.first - @first
+  if gap % divisor != 0 { return none }
+
+  // Every `period`th of these values is on the other's step, starting at `index`.
+  period = other.step / divisor
+  index = (gap / divisor).floor_mod(period) * wide.inverse(@step / divisor, period) % period
+  if index >= @size() { return none }
+  Progression(@at(index), @last, @step * period).between(other.first, other.last)
+}
+
+// Returns each value multiplied by `factor`.
+pub fn Progression.times(self, factor: Int) -> Progression {
+  require factor >= 1
+
+  Progression(@first * factor, @last * factor, @step * factor)
+}
+
+pub fn Progression.sort_key(self) -> (i128, i128, i128) { (@first, @last, @step) }
 
 expect Progression(3, 17, 5).last == 13 and Progression(3, 17, 5).size() == 3
 expect Progression(3, 7, 5) == Progression(3, 3, 2)

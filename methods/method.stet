@@ -8,13 +8,14 @@ import ../counting/integers
 import ../counting/progression { Progression }
 import ../counting/sums
 import ./alike { Alike }
+import ./distinct { Distinct }
 import ./lengths { Lengths }
 import ./options { Options }
 import ./ordered { Ordered }
 import ./share { Share }
 import ./sweep { Sweep }
 
-pub type Method = ordered(Ordered) | alike(Alike) | sweep(Sweep, i128)
+pub type Method = ordered(Ordered) | alike(Alike) | sweep(Sweep, i128) | distinct(Distinct)
 
 // A split has a value for each part. If they're all alike, it may stop after `fewest` of them.
 pub fn Method.new(parts: [Progression], fewest: Size, options: Options, total: i128) -> Method {
@@ -26,7 +27,11 @@ pub fn Method.new(parts: [Progression], fewest: Size, options: Options, total: i
     return :alike(Alike(values, Lengths { fewest, most: parts.size }, options, total))
   }
 
-  :sweep(Sweep(parts, options, total, total), total)
+  if options.is_interchangeable or sweep.is_worthwhile(parts, total, total) {
+    return :sweep(Sweep(parts, options, total, total), total)
+  }
+
+  :distinct(Distinct(parts, total))
 }
 
 fn common_values(parts: [Progression]) -> Progression? {
@@ -40,10 +45,12 @@ pub fn reaches(parts: [Progression], is_distinct: Bool, from: i128, to: i128) ->
     return Lengths { fewest: parts.size, most: parts.size }.reaches(values, is_distinct, from, to)
   }
 
-  count = if is_distinct {
-    Sweep(parts, Options { is_interchangeable: true, is_distinct }, from, to).count()
-  } else {
+  count = if not is_distinct {
     sums.ways_between(parts, from, to)
+  } else if sweep.is_worthwhile(parts, from, to) {
+    Sweep(parts, Options { is_distinct }, from, to).count()
+  } else {
+    distinct.ways_between(parts, from, to)
   }
 
   not count.is_zero()
@@ -55,6 +62,7 @@ pub fn Method.lengths(self) -> List<Share> {
     :ordered(method) => method.lengths()
     :alike(method) => method.lengths()
     :sweep(method, _) => method.lengths()
+    :distinct(method) => method.lengths()
   }
 }
 
@@ -64,12 +72,13 @@ pub fn Method.tickets(self) -> Integer {
   match self {
     :ordered(_) | :sweep(_, _) => @count()
     :alike(method) => method.tickets()
+    :distinct(method) => method.tickets()
   }
 }
 
 pub fn Method.tickets_per_split(self) -> Integer {
   match self {
-    :ordered(_) | :sweep(_, _) => Integer.from_int(1)
+    :ordered(_) | :sweep(_, _) | :distinct(_) => Integer.from_int(1)
     :alike(method) => method.tickets_per_split
   }
 }
@@ -80,6 +89,7 @@ pub fn Method.redeem(self, ticket: Integer) -> List<i128>? {
     :ordered(method) => method.nth(ticket)
     :alike(method) => method.redeem(ticket)
     :sweep(method, total) => method.nth(total, ticket)
+    :distinct(method) => method.redeem(ticket)
   }
 }
 
@@ -90,5 +100,6 @@ pub fn Method.distribution(self, position: Int, from: i128, to: i128) -> List<Sh
     :alike(method) => method.distribution(position, from, to)
     :sweep(method, total) =>
       method.distribution(total, position).filter(line => from <= line.value <= to)
+    :distinct(method) => method.distribution(position, from, to)
   }
 }

@@ -33,6 +33,19 @@ type Node {
 // There's a stage before each value, and one after the last.
 pub type Sweep { size: Int, values: List<i128>, stages: List<List<Node>> }
 
+// Whether a sweep looks cheaper than inclusion and exclusion. This affects only speed and memory.
+pub fn is_worthwhile(parts: [Progression], from: i128, to: i128) -> Bool {
+  narrowed = sums.narrowed(parts, from, to) else return true
+  kinds = sums.kinds(narrowed)
+  (lowest, highest) = sums.extremes(narrowed)
+  values = F64(kinds.sum(kind => kind.0.size()))
+  totals = F64(min(to - lowest, highest - from) / sums.unit_of(narrowed) + 1)
+
+  // The other methods are slow to count many kinds of parts, and to draw parts that are crowded.
+  values * totals <= max(20_000.0, 4.0.powi(kinds.size + 2))
+    or totals <= F64(parts.size).powi(3) / 16.0
+}
+
 // Finds the splits of every total from `from` to `to`.
 pub fn Sweep.new(parts: [Progression], options: Options, from: i128, to: i128) -> Sweep {
   require options.is_distinct or options.is_interchangeable
