@@ -26,6 +26,10 @@ pub fn Progression.has(self, value: i128) -> Bool {
   @first <= value <= @last and (value - @first) % @step == 0
 }
 
+pub fn Progression.has_all(self, other: Progression) -> Bool {
+  @has(other.first) and @has(other.last) and (other.size() == 1 or other.step % @step == 0)
+}
+
 // Returns the values from `low` to `high`, or none if there aren't any.
 pub fn Progression.between(self, low: i128, high: i128) -> Progression? {
   first = if low <= @first { @first } else { low + (@first - low).floor_mod(@step) }
