@@ -1,5 +1,6 @@
 import random
 import ./methods/distinct { Distinct }
+import ./methods/overlapping { Overlapping }
 import ./model
 
 // Parts that are small enough for the model, and close enough to overlap.
@@ -102,6 +103,15 @@ fn check_method(parts: [Part], options: Options, make: fn([Progression], Int) ->
 test "counting distinct parts by their ties agrees with the model" (shapes: Shapes) {
   parts = shapes.map(shape => shape.part())
   check_method(parts, all_different, (values, total) => :distinct(Distinct(values, total)))
+}
+
+test "counting interchangeable parts by their layouts agrees with the model" (shapes: Shapes) {
+  parts = shapes.map(shape => shape.part())
+  for options in [interchangeable, both] {
+    check_method(parts, options, (values, total) => {
+      :overlapping(Overlapping(values, options.is_distinct, total))
+    })
+  }
 }
 
 type FewParts = Int where 1 <= it <= 4
@@ -328,4 +338,17 @@ test "distinct parts with individual bounds can have any total" {
 
   nearby = Nearest { below: 2 * trillion - 1, above: none }
   expect Splits(2 * trillion, parts, all_different) fails :unreachable(nearby)
+}
+
+test "interchangeable parts with individual bounds can have any total" {
+  trillion = 1_000_000_000_000
+  parts = [Part { min: 0, max: trillion }, Part { min: 0, max: trillion, step: 3 }]
+
+  // Each multiple of 3 is in a pair of its own, since the other value is never one too.
+  splits = Splits(trillion, parts, interchangeable)
+  expect splits.count.to_int() == trillion / 3 + 1
+  expect splits.distribution(0, to: 5).map(line => line.value) == [0, 1, 3, 4]
+
+  var rng = random.new(4)
+  expect splits.draw(() => rng.next()).any(value => value % 3 == 0)
 }

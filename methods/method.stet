@@ -12,10 +12,16 @@ import ./distinct { Distinct }
 import ./lengths { Lengths }
 import ./options { Options }
 import ./ordered { Ordered }
+import ./overlapping { Overlapping }
 import ./share { Share }
 import ./sweep { Sweep }
 
-pub type Method = ordered(Ordered) | alike(Alike) | sweep(Sweep, i128) | distinct(Distinct)
+pub type Method =
+  | ordered(Ordered)
+  | alike(Alike)
+  | sweep(Sweep, i128)
+  | distinct(Distinct)
+  | overlapping(Overlapping)
 
 // A split has a value for each part. If they're all alike, it may stop after `fewest` of them.
 pub fn Method.new(parts: [Progression], fewest: Size, options: Options, total: i128) -> Method {
@@ -27,11 +33,15 @@ pub fn Method.new(parts: [Progression], fewest: Size, options: Options, total: i
     return :alike(Alike(values, Lengths { fewest, most: parts.size }, options, total))
   }
 
-  if options.is_interchangeable or sweep.is_worthwhile(parts, total, total) {
+  if sweep.is_worthwhile(parts, total, total) {
     return :sweep(Sweep(parts, options, total, total), total)
   }
 
-  :distinct(Distinct(parts, total))
+  if options.is_interchangeable {
+    :overlapping(Overlapping(parts, options.is_distinct, total))
+  } else {
+    :distinct(Distinct(parts, total))
+  }
 }
 
 fn common_values(parts: [Progression]) -> Progression? {
@@ -63,6 +73,7 @@ pub fn Method.lengths(self) -> List<Share> {
     :alike(method) => method.lengths()
     :sweep(method, _) => method.lengths()
     :distinct(method) => method.lengths()
+    :overlapping(method) => method.lengths()
   }
 }
 
@@ -73,6 +84,7 @@ pub fn Method.tickets(self) -> Integer {
     :ordered(_) | :sweep(_, _) => @count()
     :alike(method) => method.tickets()
     :distinct(method) => method.tickets()
+    :overlapping(method) => method.staircase.tickets()
   }
 }
 
@@ -80,6 +92,7 @@ pub fn Method.tickets_per_split(self) -> Integer {
   match self {
     :ordered(_) | :sweep(_, _) | :distinct(_) => Integer.from_int(1)
     :alike(method) => method.tickets_per_split
+    :overlapping(method) => method.staircase.tickets_per_split()
   }
 }
 
@@ -90,6 +103,7 @@ pub fn Method.redeem(self, ticket: Integer) -> List<i128>? {
     :alike(method) => method.redeem(ticket)
     :sweep(method, total) => method.nth(total, ticket)
     :distinct(method) => method.redeem(ticket)
+    :overlapping(method) => method.redeem(ticket)
   }
 }
 
@@ -101,5 +115,6 @@ pub fn Method.distribution(self, position: Int, from: i128, to: i128) -> List<Sh
     :sweep(method, total) =>
       method.distribution(total, position).filter(line => from <= line.value <= to)
     :distinct(method) => method.distribution(position, from, to)
+    :overlapping(method) => method.distribution(position, from, to)
   }
 }

@@ -1,0 +1,146 @@
+// Interchangeable parts with individual bounds, at totals that are too large to sweep.
+//
+// Whether some values can be dealt to the parts depends only on how many lie in each region. So
+// this lists those *layouts*, and counts each as groups of alike parts. The work grows steeply with
+// the number of different parts, and hardly at all with the total.
+
+import big { Integer }
+import ../counting/group { Group }
+import ../counting/progression { Progression }
+import ../counting/sums { Sums }
+import ./matching
+import ./regions { Region }
+import ./share { Share, Tally }
+import ./staircase { Staircase }
+
+pub type Overlapping {
+  // Parts with the same values are next to each other, as they are in the staircase.
+  parts: List<Progression>,
+  is_distinct: Bool,
+  total: i128,
+  count: Integer,
+  pub readonly staircase: Staircase,
+}
+
+// The region of each value, in ascending order of regions.
+type Layout = List<Int>
+
+pub fn Overlapping.new(parts: [Progression], is_distinct: Bool, total: i128) -> Overlapping {
+  groups = sums.kinds(parts).map(((values, size)) => Group { values, size, is_distinct })
+  var overlapping = Overlapping {
+    parts: groups.flat_map(group => List.filled(group.size, group.values)),
+    is_distinct,
+    total,
+    count: Integer.from_int(0),
+    staircase: Staircase { groups, total },
+  }
+
+  overlapping.count = overlapping.count_where([], (_, _) => true)
+  overlapping
+}
+
+// Counts the splits whose layout passes a test.
+fn Overlapping.count_where(self, cuts: [i128], passes: fn([Region], Layout) -> Bool) -> Integer {
+  var count = Integer.from_int(0)
+  narrowed = sums.narrowed(@parts, @total, @total) else return count
+  all = regions.of_parts(narrowed, cuts)
+  var weights = Map<List<Group>, Int>()
+  for layout in layouts(all, @parts.size) {
+    lowest = layout.sum(at => all[at].low)
+    highest = layout.sum(at => all[at].high)
+    if not (lowest <= @total <= highest and passes(all, layout)) { continue }
+    for (groups, sign) in terms(all, layout, @is_distinct) {
+      key = groups.sorted_by(group => (group.values.sort_key(), group.size, group.is_distinct))
+      weights.get_or_insert(key, 0) += sign
+    }
+  }
+
+  for groups, weight in weights {
+    if weight == 0 { continue }
+    count = count.add(Sums(groups, @total, @total, 1).ways(@total).mul_int(weight))
+  }
+
+  count
+}
+
+// Returns each layout that comes from giving every part a region that it takes.
+fn layouts(all: [Region], size: Int) -> Set<Layout> {
+  var found = Set.of([List<Int>()])
+  for part in 0..size {
+    var longer = Set<Layout>()
+    for at, region in all {
+      if not region.takers.has(part) { continue }
+      for layout in found { longer.add((layout + [at]).sorted()) }
+    }
+
+    found = longer
+  }
+
+  found
+}
+
+// Returns lists of groups whose counts, each with its sign, add up to the layout's.
+fn terms(all: [Region], layout: Layout, is_distinct: Bool) -> List<(List<Group>, Int)> {
+  var product: List<(List<Group>, Int)> = [([], 1)]
+  for run in layout.chunks_by(at => at) {
+    choices = region_terms(all[run[0]], run.size, is_distinct)
+    product =
+      product.flat_map(((groups, sign)) => choices.map(((more, by)) => (groups + more, sign * by)))
+  }
+
+  product
+}
+
+// Shares `size` values among a region's pieces in every way. The series for sets and for multisets
+// are each other's inverses, up to sign. So a piece that's taken away is counted with its
+// distinctness reversed, and with a minus sign for each value.
+fn region_terms(region: Region, size: Int, is_distinct: Bool) -> List<(List<Group>, Int)> {
+  var found: List<(List<Group>, Int)> = [([], 1)]
+  for values, times in region.pieces {
+    for _ in 0..times.abs() {
+      for (groups, sign) in copy found {
+        for taken in 1..=size - groups.sum(group => group.size) {
+          added = Group { values, size: taken, is_distinct: is_distinct != (times < 0) }
+          if added.headroom() < 0 { break }
+          found.push((groups + [added], if times < 0 and taken % 2 == 1 { -sign } else { sign }))
+        }
+      }
+    }
+  }
+
+  found.filter(((groups, _)) => groups.sum(group => group.size) == size)
+}
+
+pub fn Overlapping.lengths(self) -> List<Share> { [Share { value: @parts.size, ways: @count }] }
+
+// Returns the split that a ticket wins, or none if it's a losing one. The staircase may deal the
+// same values to the kinds of parts in several ways, and only one of those wins.
+pub fn Overlapping.redeem(self, ticket: Integer) -> List<i128>? {
+  lists = try @staircase.redeem(ticket)
+  split = lists.flat_map(list => copy list).sorted()
+  if @is_distinct and Set.of(split).size < split.size { return none }
+  chosen = matching.deal(split, @parts) else panic("the staircase found a way to deal these")
+  var start = 0
+  for list in lists {
+    if chosen[start..start + list.size].sorted() != list { return none }
+    start += list.size
+  }
+
+  split
+}
+
+// Returns the shares of the values from `from` to `to` at one position. Each takes a whole count.
+pub fn Overlapping.distribution(self, position: Int, from: i128, to: i128) -> List<Share> {
+  narrowed = sums.narrowed(@parts, @total, @total) else return []
+
+  // In sorted order, no value is below the same place among the minimums, or above the maximums'.
+  low = max(from, narrowed.map(part => part.first).sorted()[position])
+  high = min(to, narrowed.map(part => part.last).sorted()[position])
+  var tally = Tally {}
+  for value in Set.of(narrowed.flat_map(part => part.between(low, high)?.values() else [])) {
+    ways = @count_where([value, value + 1], (all, layout) => all[layout[position]].low == value)
+    tally.add(value, ways)
+  }
+
+  tally.shares()
+}
