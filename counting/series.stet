@@ -23,7 +23,7 @@ pub type Series {
   // The highest power that may be asked for.
   last: i128,
   // About how many coefficients will be asked for. This affects only speed and memory.
-  lookups: Int,
+  lookups: i128,
   // The gaps of the factors that multiply, and of those that divide.
   above: List<i128> = [],
   below: List<i128> = [],
@@ -33,7 +33,7 @@ pub type Series {
 type Form = tabulated(Table) | periodic(Polynomial, Periodic) | halving(Polynomial)
 
 // Returns the series 1.
-pub fn Series.one(last: i128, lookups: Int) -> Series {
+pub fn Series.one(last: i128, lookups: i128) -> Series {
   require last >= 0
 
   Series { last, lookups, form: :halving(Polynomial.one()) }
@@ -96,34 +96,41 @@ fn Series.cheapest_form(self, known: Polynomial, pending: [i128]) -> Form {
   var numerator = copy known
   for gap in pending {
     // Each factor can double the terms, so this gives up as soon as a table would do better.
-    if @prefers_table(numerator.terms.size, period) { return :tabulated(@tabulate()) }
+    if @prefers_table(numerator, period) { return :tabulated(@tabulate()) }
     numerator = numerator.times(:minus, gap, @last)
   }
 
-  terms = numerator.terms.size
-  if @prefers_table(terms, period) { return :tabulated(@tabulate()) }
-  if period is some(length) and @periodic_cost(terms, length) < @halving_cost(terms) {
+  if @prefers_table(numerator, period) { return :tabulated(@tabulate()) }
+  if period is some(length) and @periodic_cost(numerator, length) < @halving_cost(numerator) {
     return :periodic(numerator, Periodic(@below, length))
   }
 
   :halving(numerator)
 }
 
-fn Series.prefers_table(self, terms: Int, period: Int?) -> Bool {
+fn Series.prefers_table(self, numerator: Polynomial, period: Int?) -> Bool {
   if @last >= largest_table { return false }
   cost = F64(@last + 1) * F64(@above.size + @below.size + 1)
-  if period is some(length) and @periodic_cost(terms, length) < cost { return false }
-  cost < @halving_cost(terms)
+  if period is some(length) and @periodic_cost(numerator, length) < cost { return false }
+  cost < @halving_cost(numerator)
 }
 
-fn Series.periodic_cost(self, terms: Int, period: Int) -> F64 {
+fn Series.periodic_cost(self, numerator: Polynomial, period: Int) -> F64 {
   order = F64(@below.size)
-  2.0 * order * order * F64(period) + F64(@lookups) * F64(terms) * 4.0 * order * integer_cost
+  per_lookup = F64(numerator.terms.size) * 4.0 * order * integer_cost
+  2.0 * order * order * F64(period) + F64(@lookups) * per_lookup
 }
 
-fn Series.halving_cost(self, terms: Int) -> F64 {
-  length = min(F64(terms) * F64(@below.sum() + 1), F64(@last + 1))
-  F64(@lookups) * F64(@last + 2).log2() * F64(@below.size + 1) * length * integer_cost / 2.0
+// Halving smears each term over as many powers as the gaps add up to, and close terms share those.
+fn Series.halving_cost(self, numerator: Polynomial) -> F64 {
+  smear = @below.sum() + 1
+  var powers: i128 = 0, next = @last + 1
+  for term in reverse numerator.terms {
+    powers += min(next - term.power, smear)
+    next = term.power
+  }
+
+  F64(@lookups) * F64(@last + 2).log2() * F64(@below.size + 1) * F64(powers) * integer_cost / 2.0
 }
 
 fn Series.tabulate(self) -> Table {

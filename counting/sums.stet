@@ -46,7 +46,7 @@ pub type Sums { lowest: i128, highest: i128, unit: i128, series: Series }
 
 // Prepares to count the totals from `from` to `to`. About `lookups` of them will be asked for.
 // Each group has to have enough values for its parts.
-pub fn Sums.new(groups: [Group], from: i128, to: i128, lookups: Int) -> Sums {
+pub fn Sums.new(groups: [Group], from: i128, to: i128, lookups: i128) -> Sums {
   totals = groups.map(group => group.totals() else panic("a group has too few values"))
   (lowest, highest) = extremes(totals)
   unit = unit_of(totals)

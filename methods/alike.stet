@@ -130,13 +130,11 @@ fn rearrange(edit values: [i128], order: Integer) {
 pub fn Alike.distribution(self, position: Int, from: i128, to: i128) -> List<Share> {
   wanted = @values.between(from, to) else return []
   var tally = Tally {}
-  for layer in @layers {
-    if position >= layer.frame.size { continue }
-    if @options.is_interchangeable {
-      @tally_sorted(edit tally, layer.frame, position, wanted)
-    } else {
-      @tally_shuffled(edit tally, layer.frame, wanted)
-    }
+  frames = @layers.map(layer => layer.frame).filter(frame => position < frame.size)
+  if @options.is_interchangeable {
+    for frame in frames { @tally_sorted(edit tally, frame, position, wanted) }
+  } else {
+    @tally_shuffled(edit tally, frames.map(frame => frame.size), wanted)
   }
 
   tally.shares()
@@ -153,23 +151,30 @@ fn Alike.tally_sorted(self, edit tally: Tally, frame: Frame, position: Int, want
 
 // Every position of a shuffled set is alike, so this counts the sets that hold each value. Those
 // are the value plus a smaller set, less the smaller sets that hold it too, and so on down.
-fn Alike.tally_shuffled(self, edit tally: Tally, frame: Frame, wanted: Progression) {
-  others = Group { values: @values, size: frame.size - 1, is_distinct: true }
-  totals = others.totals() else panic("a larger set fits")
-  candidates = wanted.between(@total - totals.last, @total - totals.first) else return
-  var weight = factorial(others.size)
-  for copies in 1..=frame.size {
-    rest = Sums(
-      [Group { ..others, size: frame.size - copies }],
-      @total - candidates.last * copies,
-      @total - candidates.first * copies,
-      Int(candidates.size()),
-    )
+fn Alike.tally_shuffled(self, edit tally: Tally, sizes: [Size], wanted: Progression) {
+  longest = sizes.last() else return
+  orders = sizes.map(size => factorial(size - 1))
+  for smaller in 0..longest {
+    set = Group { values: @values, size: smaller, is_distinct: true }
+    totals = set.totals() else panic("a larger set fits")
 
-    for value in candidates.values() {
-      tally.add(value, rest.ways(@total - value * copies).mul(weight))
+    // The set is used with each number of copies of the value that makes up one of the sizes.
+    var asked = List<(Progression, Int, Integer)>()
+    for at, size in sizes {
+      copies = size - smaller
+      if copies < 1 { continue }
+      low = -(totals.last - @total).floor_div(copies)
+      values = wanted.between(low, (@total - totals.first).floor_div(copies)) else continue
+      asked.push((values, copies, if copies % 2 == 1 { orders[at] } else { orders[at].neg() }))
     }
 
-    weight = weight.neg()
+    from = asked.map(((values, copies, _)) => @total - values.last * copies).min() else continue
+    to = asked.map(((values, copies, _)) => @total - values.first * copies).max() else continue
+    rest = Sums([set], from, to, asked.sum(((values, _, _)) => values.size()))
+    for (values, copies, weight) in asked {
+      for value in values.values() {
+        tally.add(value, rest.ways(@total - value * copies).mul(weight))
+      }
+    }
   }
 }

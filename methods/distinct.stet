@@ -89,7 +89,7 @@ pub fn Distinct.distribution(self, position: Int, from: i128, to: i128) -> List<
     for (joined, others, factor) in placements(wanted, ties) {
       spent = joined.values.times(joined.size)
       groups = group.singles(totals_of(others))
-      rest = Sums(groups, @total - spent.last, @total - spent.first, Int(spent.size()))
+      rest = Sums(groups, @total - spent.last, @total - spent.first, spent.size())
       scale = weight.mul_int(factor)
       for value in joined.values.values() {
         tally.add(value, rest.ways(@total - value * joined.size).mul(scale))

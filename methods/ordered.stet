@@ -2,11 +2,10 @@
 // dictionary order, so drawing one means drawing its number, or *rank*.
 
 import big { Integer }
-import ../counting/group
 import ../counting/integers
 import ../counting/progression { Progression }
 import ../counting/series { Series }
-import ../counting/sums { Sums }
+import ../counting/sums
 import ./share { Share, Tally }
 
 pub type Ordered {
@@ -40,7 +39,7 @@ pub fn Ordered.new(parts: [Progression], fewest: Size, total: i128, lookups: Int
   for part in reverse parts {
     series.multiply(cap, [stride(part, unit)])
     ordered.uncapped.push(series)
-    cap = [part.size() * stride(part, unit)]
+    cap = [reach(part, unit)]
   }
 
   ordered.uncapped.reverse()
@@ -57,10 +56,13 @@ fn stride(part: Progression, unit: i128) -> i128 {
   if part.size() == 1 { 1 } else { part.step / unit }
 }
 
+// The slack that would take a part one step past its maximum.
+fn reach(part: Progression, unit: i128) -> i128 { part.size() * stride(part, unit) }
+
 // The ways for the parts from `start` on to use up exactly this much slack.
 fn Ordered.ways(self, start: Int, slack: i128) -> Integer {
   part = @parts.get(start) else return Integer.from_int(if slack == 0 { 1 } else { 0 })
-  @uncapped[start].at(slack).sub(@uncapped[start].at(slack - part.size() * stride(part, @unit)))
+  @uncapped[start].at(slack).sub(@uncapped[start].at(slack - reach(part, @unit)))
 }
 
 pub fn Ordered.lengths(self) -> List<Share> {
@@ -101,17 +103,29 @@ pub fn Ordered.nth(self, rank: Integer) -> List<i128> {
   values
 }
 
-// Returns the shares of one part's values from `from` to `to`.
+// Returns the shares of one part's values from `from` to `to`. Parts are all alike if there are
+// several layers, so the part can be taken out just once, and each layer adds to the last's series.
 pub fn Ordered.distribution(self, position: Int, from: i128, to: i128) -> List<Share> {
-  var tally = Tally {}
+  part = @parts[position]
+  others = @parts[..position] + @parts[position + 1..]
+  most_slack = @layers.map(layer => layer.slack).max() else return []
+  wanted = part.between(from, to) else return []
+  lookups = min(wanted.size(), min(most_slack, others.sum(other => reach(other, @unit))) + 1)
+  var series = Series.one(most_slack, lookups), end = others.size, tally = Tally {}
   for layer in @layers {
-    parts = @parts[layer.start..]
-    if position >= parts.size { continue }
-    narrowed = sums.narrowed(parts, @total, @total) else panic("a layer has a split")
-    values = narrowed[position].between(from, to) else continue
-    others = group.singles(parts[..position] + parts[position + 1..])
-    rest = Sums(others, @total - values.last, @total - values.first, Int(values.size()))
-    for value in values.values() { tally.add(value, rest.ways(@total - value)) }
+    if position >= @parts.size - layer.start { continue }
+    added = others[layer.start..end]
+    end = layer.start
+    series.multiply(
+      added.map(other => reach(other, @unit)),
+      added.map(other => stride(other, @unit)),
+    )
+
+    (lowest, highest) = sums.extremes(others[layer.start..])
+    values = wanted.between(@total - highest, @total - lowest) else continue
+    for value in values.values() {
+      tally.add(value, series.at((@total - value - lowest) / @unit))
+    }
   }
 
   tally.shares()
