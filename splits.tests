@@ -352,3 +352,9 @@ test "interchangeable parts with individual bounds can have any total" {
   var rng = random.new(4)
   expect splits.draw(() => rng.next()).any(value => value % 3 == 0)
 }
+
+test "two kinds of parts agree with the model, however they're interleaved" {
+  kinds = [Part { min: 0, max: 4 }, Part { min: 1, max: 7, step: 2 }]
+  parts = List.filled_by(4, _ => kinds[each(0, 1)])
+  check_parts(parts, each(all_different, interchangeable, both))
+}

@@ -32,4 +32,14 @@ pub fn locate(number: Integer, sizes: [Integer]) -> (Int, Integer) {
   panic("the number is past the last range")
 }
 
+// A Fisher-Yates shuffle, whose choices are the digits of `order`, which is below size factorial.
+pub fn rearrange(edit values: [i128], order: Integer) {
+  var rest = copy order
+  for last in 1..values.size {
+    (quotient, digit) = divide(rest, Integer.from_int(last + 1))
+    values.swap(last, digit.to_int() else panic("a digit is small"))
+    rest = quotient
+  }
+}
+
 expect factorial(0).to_int() == 1 and factorial(5).to_int() == 120

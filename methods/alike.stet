@@ -108,22 +108,12 @@ pub fn Alike.redeem(self, ticket: Integer) -> List<i128>? {
   }
 
   var split = List.filled_by(frame.size, position => @value_of(position, numbers[position]))
-  if not @options.is_interchangeable { rearrange(edit split, order) }
+  if not @options.is_interchangeable { integers.rearrange(edit split, order) }
   split
 }
 
 fn Alike.value_of(self, position: Int, number: i128) -> i128 {
   @values.at(if @options.is_distinct { number + position } else { number })
-}
-
-// A Fisher-Yates shuffle, whose choices are the digits of `order`, which is below size factorial.
-fn rearrange(edit values: [i128], order: Integer) {
-  var rest = copy order
-  for last in 1..values.size {
-    (quotient, digit) = integers.divide(rest, Integer.from_int(last + 1))
-    values.swap(last, digit.to_int() else panic("a digit is small"))
-    rest = quotient
-  }
 }
 
 // Returns the shares of the values from `from` to `to` at one position.

@@ -3,9 +3,12 @@
 // This sweeps through the possible values in ascending order, and decides at each how many parts
 // get it. Each split is one path through the resulting graph, so counting paths counts splits. The
 // work grows with the number of values times the number of sums.
+//
+// A path fills the ordered parts of one kind from left to right, and stands for every way to
+// shuffle them afterward.
 
 import big { Integer }
-import ../counting/integers
+import ../counting/integers { factorial }
 import ../counting/progression { Progression }
 import ../counting/sums
 import ./options { Options }
@@ -30,8 +33,14 @@ type Node {
   ways: Map<i128, Integer> = Map(),
 }
 
-// There's a stage before each value, and one after the last.
-pub type Sweep { size: Int, values: List<i128>, stages: List<List<Node>> }
+pub type Sweep {
+  size: Int,
+  // The positions of each kind of part, if the parts are ordered.
+  shuffled: List<List<Int>> = [],
+  values: List<i128> = [],
+  // There's a stage before each value, and one after the last.
+  stages: List<List<Node>> = [[]],
+}
 
 // Whether a sweep looks cheaper than inclusion and exclusion. This affects only speed and memory.
 pub fn is_worthwhile(parts: [Progression], from: i128, to: i128) -> Bool {
@@ -50,7 +59,7 @@ pub fn is_worthwhile(parts: [Progression], from: i128, to: i128) -> Bool {
 pub fn Sweep.new(parts: [Progression], options: Options, from: i128, to: i128) -> Sweep {
   require options.is_distinct or options.is_interchangeable
 
-  var sweep = Sweep { size: parts.size, values: [], stages: [[]] }
+  var sweep = Sweep { size: parts.size }
   if sums.narrowed(parts, from, to) is some(narrowed) {
     sweep.add_stages(narrowed, options)
     sweep.count_paths(from, to)
@@ -60,10 +69,14 @@ pub fn Sweep.new(parts: [Progression], options: Options, from: i128, to: i128) -
 }
 
 fn Sweep.add_stages(edit self, parts: [Progression], options: Options) {
-  // Ordered parts are told apart even when they have the same values.
-  kinds = if options.is_interchangeable { sums.kinds(parts) } else { parts.map(part => (part, 1)) }
+  kinds = sums.kinds(parts)
   kind_values = kinds.map(kind => kind.0)
-  @values = parts.flat_map(part => part.values()).sorted()
+  if not options.is_interchangeable {
+    everywhere = List.filled_by(parts.size, position => position)
+    @shuffled = kind_values.map(kind => everywhere.filter(position => parts[position] == kind))
+  }
+
+  @values = kind_values.flat_map(kind => kind.values()).sorted()
   @values.dedup()
   @stages = [[Node { least_spent: 0, most_spent: 0 }]]
 
@@ -71,8 +84,9 @@ fn Sweep.add_stages(edit self, parts: [Progression], options: Options) {
   for stage, value in @values {
     var reached = Map<State, Node>()
     for at, state in states {
+      choices = @choices(state, kind_values, value, options)
       edit node = @stages[stage][at]
-      for (positions, after) in choices(state, kind_values, value, @size, options) {
+      for (positions, after) in choices {
         // A kind whose last value has gone by can't be served any more.
         open = after.filter(
           needs => needs.size.all_below(k => needs[k] == 0 or kind_values[k].last > value)
@@ -94,25 +108,26 @@ fn Sweep.add_stages(edit self, parts: [Progression], options: Options) {
 }
 
 // Returns each choice of the positions that get `value`, with the state that it leaves.
-fn choices(
+fn Sweep.choices(
+  self,
   state: State,
   kinds: [Progression],
   value: i128,
-  size: Int,
   options: Options,
 ) -> List<(List<Int>, State)> {
   var found: List<(List<Int>, State)> = [([], state)]
   takers = List.filled_by(kinds.size, kind => kind).filter(kind => kinds[kind].has(value))
   if not options.is_interchangeable {
-    for part in takers {
-      if served(state[0], part) is some(needs) { found.push(([part], [needs])) }
+    for kind in takers {
+      needs = served(state[0], kind) else continue
+      found.push(([@shuffled[kind][@shuffled[kind].size - state[0][kind]]], [needs]))
     }
 
     return found
   }
 
-  filled = size - state[0].sum()
-  for copies in 1..=if options.is_distinct { 1 } else { size - filled } {
+  filled = @size - state[0].sum()
+  for copies in 1..=if options.is_distinct { 1 } else { @size - filled } {
     before = found[copies - 1].1
     var after = before.flat_map(needs => takers.filter_map(kind => served(needs, kind))).sorted()
     after.dedup()
@@ -159,13 +174,35 @@ fn add_ways(edit counts: Map<i128, Integer>, sum: i128, ways: Integer) {
 
 // The number of splits, of all the totals that were asked for.
 pub fn Sweep.count(self) -> Integer {
-  integers.sum(@stages[0].flat_map(start => start.ways.values()))
+  integers.sum(@stages[0].flat_map(start => start.ways.values())).mul(@shuffles())
+}
+
+// How many splits each path stands for.
+fn Sweep.shuffles(self) -> Integer {
+  var product = Integer.from_int(1)
+  for positions in @shuffled { product = product.mul(factorial(positions.size)) }
+  product
 }
 
 pub fn Sweep.lengths(self) -> List<Share> { [Share { value: @size, ways: @count() }] }
 
 // Returns the split of `total` that has this rank.
 pub fn Sweep.nth(self, total: i128, rank: Integer) -> List<i128> {
+  (path, shuffle) = integers.divide(rank, @shuffles())
+  var split = @follow(total, path), orders = shuffle
+  for positions in @shuffled {
+    (rest, order) = integers.divide(orders, factorial(positions.size))
+    var values = positions.map(position => split[position])
+    integers.rearrange(edit values, order)
+    for at, position in positions { split[position] = values[at] }
+    orders = rest
+  }
+
+  split
+}
+
+// Returns the values along the path that has this rank.
+fn Sweep.follow(self, total: i128, rank: Integer) -> List<i128> {
   var split = List.filled(@size, i128(0)), at = 0, left = total, rank_left = copy rank
   for stage, value in @values {
     for move in @stages[stage][at].moves {
@@ -186,6 +223,9 @@ pub fn Sweep.nth(self, total: i128, rank: Integer) -> List<i128> {
 
 // Returns the shares of all the values at one position, among the splits of `total`.
 pub fn Sweep.distribution(self, total: i128, position: Int) -> List<Share> {
+  // A shuffle is as likely to bring any position of the same kind to this one.
+  sources = @shuffled.first_where(positions => positions.has(position)) else [position]
+  weight = integers.divide(@shuffles(), Integer.from_int(sources.size)).0
   var shares = List<Share>()
 
   // For each node of the stage, how many paths lead to it with each sum still to be spent.
@@ -198,16 +238,19 @@ pub fn Sweep.distribution(self, total: i128, position: Int) -> List<Share> {
         for left, leading in paths[at] {
           rest = left - value * move.positions.size
           following = later[move.next].ways.get(rest) else continue
-          if move.positions.has(position) {
+          if move.positions.any(filled => sources.has(filled)) {
             ways = ways.add(leading.mul(following))
-          } else {
-            add_ways(edit next_paths[move.next], rest, leading)
           }
+
+          add_ways(edit next_paths[move.next], rest, leading)
         }
       }
     }
 
-    if not ways.is_zero() { shares.push(Share { value: Int(value), ways }) }
+    if not ways.is_zero() {
+      shares.push(Share { value: Int(value), ways: ways.mul(weight) })
+    }
+
     paths = next_paths
   }
 

@@ -33,3 +33,8 @@ test "a distribution is of the values in ascending order" {
 test "a range of totals is counted together" {
   expect Sweep([Progression(1, 6, 1), Progression(1, 6, 1)], distinct, 2, 12).count().to_int() == 30
 }
+
+test "many ordered parts of one kind are swept together" {
+  parts = List.filled(20, Progression(1, 20, 1)) + [Progression(0, 30, 1)]
+  expect Sweep(parts, distinct, 235, 235).count() == factorial(20)
+}
