@@ -111,7 +111,7 @@ pub fn Ordered.distribution(self, position: Int, from: i128, to: i128) -> List<S
   most_slack = @layers.map(layer => layer.slack).max() else return []
   wanted = part.between(from, to) else return []
   lookups = min(wanted.size(), min(most_slack, others.sum(other => reach(other, @unit))) + 1)
-  var series = Series.one(most_slack, lookups), end = others.size, tally = Tally {}
+  var series = Series.one(most_slack, lookups * @layers.size), end = others.size, tally = Tally {}
   for layer in @layers {
     if position >= @parts.size - layer.start { continue }
     added = others[layer.start..end]
