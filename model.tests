@@ -4,9 +4,10 @@
 import ./splits { Options, Part }
 
 pub fn values_of(part: Part) -> List<Int> {
-  var values = List<Int>()
-  for value in part.min..=part.max {
-    if (value - part.min) % part.step == 0 { values.push(value) }
+  var values = List<Int>(), value = i128(part.min)
+  while value <= part.max {
+    values.push(Int(value))
+    value += part.step
   }
 
   values

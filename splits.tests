@@ -19,11 +19,13 @@ fn totals_around(all: [List<Int>]) -> List<Int> {
   List.filled_by((reached.max() else 0) + 4 - low, offset => low + offset)
 }
 
+fn exact_sum(split: [Int]) -> i128 { split.sum(value => i128(value)) }
+
 // Checks all that the package says about one total against `all`, the splits of every total.
 fn check_total(total: Int, all: [List<Int>], make: fn() -> Splits fails Refusal) {
-  valid = all.filter(split => split.sum() == total)
+  valid = all.filter(split => exact_sum(split) == total)
   if valid.is_empty() {
-    reached = all.map(split => split.sum())
+    reached = all.filter_map(split => Int.of(exact_sum(split)))
     below = reached.filter(other => other < total).max()
     above = reached.filter(other => other > total).min()
     expect make() fails :unreachable(Nearest { below, above })
@@ -357,4 +359,37 @@ test "two kinds of parts agree with the model, however they're interleaved" {
   kinds = [Part { min: 0, max: 4 }, Part { min: 1, max: 7, step: 2 }]
   parts = List.filled_by(4, _ => kinds[each(0, 1)])
   check_parts(parts, each(all_different, interchangeable, both))
+}
+
+// A part with up to three values, anywhere among the Ints.
+type Gaps = Int where 0 <= it <= 2
+type AnyStep = Int where it >= 1
+data FarShape { low: Int, step: AnyStep, gaps: Gaps }
+type FarShapes = List<FarShape> where 1 <= it.size <= 3
+
+fn FarShape.part(self) -> Part {
+  Part { min: @low, max: Int(min(@low + i128(@step) * @gaps, Int.max_value())), step: @step }
+}
+
+// Checks the totals that `all` reaches, their neighbors, and the ends of the Ints.
+fn check_far_totals(all: [List<Int>], make: fn(Int) -> Splits fails Refusal) {
+  reached = Set.of(all.map(exact_sum)).keys()
+  nearby = reached.flat_map(sum => [sum - 1, sum, sum + 1].filter_map(total => Int.of(total)))
+  for total in nearby + [Int.min_value(), 0, Int.max_value()] {
+    check_total(total, all, () => make(total))
+  }
+}
+
+test "enormous bounds and steps agree with the model" (shapes: FarShapes) {
+  parts = shapes.map(shape => shape.part())
+  for options in [Options {}, all_different, interchangeable, both] {
+    check_far_totals(model.all_splits(parts, options), total => Splits(total, parts, options))
+  }
+}
+
+test "a free number of enormous parts agrees with the model" (shape: FarShape) {
+  for options in [Options {}, all_different, interchangeable, both] {
+    all = model.all_lengths(shape.part(), options, 0, 3)
+    check_far_totals(all, total => Splits.any_number(total, shape.part(), options, 0, 3))
+  }
 }
