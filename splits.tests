@@ -393,3 +393,15 @@ test "a free number of enormous parts agrees with the model" (shape: FarShape) {
     check_far_totals(all, total => Splits.any_number(total, shape.part(), options, 0, 3))
   }
 }
+
+// This generated case once built many tables of millions of entries, for its 18 splits.
+test "the nearest totals of a few widely spaced values are found quickly" {
+  parts = [
+    Part { min: 8, max: 1_160_197_672_014_728_962, step: 1_160_197_672_014_728_954 },
+    Part { min: 18, max: 2_018, step: 1_000 },
+    Part { min: -13, max: 16_777_203, step: 8_388_608 },
+  ]
+
+  options = each(Options {}, all_different, interchangeable, both)
+  check_far_totals(model.all_splits(parts, options), total => Splits(total, parts, options))
+}

@@ -130,7 +130,20 @@ fn Series.halving_cost(self, numerator: Polynomial) -> F64 {
     next = term.power
   }
 
-  F64(@lookups) * F64(@last + 2).log2() * F64(@below.size + 1) * F64(powers) * integer_cost / 2.0
+  // But a gap that has few multiples to use fills only a few of those powers, however wide it is.
+  var combinations = 1.0
+  for gap in @below {
+    if combinations >= F64(powers) { break }
+    combinations *= 2.0 * F64(min(@multiples(gap), gap))
+  }
+
+  terms = min(F64(powers), combinations * F64(@above.size + 1))
+  F64(@lookups) * F64(@last + 2).log2() * F64(@below.size + 1) * terms * integer_cost / 2.0
+}
+
+// About how many multiples of a gap below are used, before a factor above cuts them off.
+fn Series.multiples(self, gap: i128) -> i128 {
+  (@above.filter(other => other % gap == 0).min() else @last + gap) / gap
 }
 
 fn Series.tabulate(self) -> Table {

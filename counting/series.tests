@@ -83,3 +83,10 @@ test "gaps with an enormous period need no table" {
   expect series.at(2 * a + 999_999 * b).to_int() == 1
   expect series.at(3 * a + 999_999 * b).is_zero()
 }
+
+test "wide gaps with few multiples need no table" {
+  var series = Series.one(8_000_000, 1)
+  series.multiply([3_000, 3 * 1_000_003, 5_000_000], [1_000, 1_000_003, 1])
+  expect series.form is :halving(_)
+  expect series.at(4_000_000).to_int() == 9
+}
