@@ -109,7 +109,7 @@ pub fn Splits.any_number(
   if most is some(limit) and limit < fewest { fail :bad_lengths }
   if most is none and lengths.is_endless(values, is_distinct) { fail :needs_most }
 
-  near = Lengths { fewest, most: most else Size.max_items() }.near(values, is_distinct, total)
+  near = Lengths { fewest, most: most else Size.largest() }.near(values, is_distinct, total)
   if not near.reaches(values, is_distinct, total, total) {
     fail :unreachable(nearest.search(total, Int.min_value(), Int.max_value(), (from, to) => {
       near.reaches(values, is_distinct, from, to)

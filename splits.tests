@@ -163,6 +163,12 @@ test "a free number of parts needs limits that make sense" {
   expect Splits.any_number(5, Part { min: 2, max: 1 }) fails :bad_part(0)
 }
 
+test "the fewest parts may be any size" {
+  nearby = Nearest { below: none, above: 5 * Size.largest() }
+  fives = Part { min: 5, max: 5 }
+  expect Splits.any_number(6, fives, fewest: Size.largest()) fails :unreachable(nearby)
+}
+
 test "a refusal is quick even if a split would have too many parts to hold" {
   fives = Part { min: 5, max: 5 }
   nearby = Nearest { below: 1_000_000_000_000, above: 1_000_000_000_005 }
