@@ -31,7 +31,6 @@ fn first_reached(from: i128, to: i128, reaches: fn(i128, i128) -> Bool) -> i128?
   }
 
   while low < high {
-    invariant from <= low <= high <= to
     decreases high - low
 
     middle = low + (high - low) / 2

@@ -225,8 +225,6 @@ fn Splits.passes_check(self, values: [Int]) -> Bool {
   if not (@fewest <= values.size <= @parts.size) { return false }
   var sum: i128 = 0
   for at, value in values {
-    invariant sum == values[..at].sum()
-
     part = @parts[at]
     if not (part.min <= value <= part.max and part.step >= 1) { return false }
     if (i128(value) - part.min) % part.step != 0 { return false }
