@@ -40,7 +40,7 @@ demo/main.stet is a longer program.
 | `Splits(total, parts, options)` | Prepares the splits that have one value for each part. Do this once, and draw often. |
 | `Splits.any_number(total, part, options, fewest, most)` | The same for a free number of alike parts, by default 1 or more. Lengths that have more splits are drawn more often. |
 | `count` | The exact number of splits, as a `big.Integer`. |
-| `draw(next_bits)` | Draws a split, calling `next_bits` for 64 random bits at a time. |
+| `draw(next_bits)` | Draws a split, calling `next_bits` for 64 random bits at a time. It retries until it has one, so a source that's stuck on one value may never return. |
 | `draw_from(bytes)` | Draws a split from random bytes, and fails with `OutOfBits` if they run out. With `enough_bytes()` of them, that happens less than once in 2^64 draws. |
 | `distribution(position, from, to)` | Lists each `value` of one part, with the `ways`: how many splits give it that value. `from` and `to` are optional, for a part with too many values to list. |
 | `lengths()` | The same for the number of parts. |
@@ -50,7 +50,7 @@ Both options are off by default. With `is_distinct`, no two parts are equal. Wit
 A total that can't be reached fails with `:unreachable(nearest)`, where `nearest.below` and `nearest.above` are the closest that can be, or none. The other refusals are `:bad_part(position)`, `:bad_lengths`, and `:needs_most` for a free number of parts that could add up to 0.
 
 ## How large a request can be
-Any Int can be a total or a bound, and the package sets no limits. But exact counting is hard in general, so a request far past these sizes will take very long or run out of memory. The times are from one desktop core.
+Any Int can be a total or a bound, and the package sets no limits. But exact counting is hard in general, so a request far past these sizes will take very long or run out of memory. The times are from one core, and are only a guide.
 
 | Parts | Total | To prepare | To draw |
 |-|-|-|-|
@@ -66,7 +66,7 @@ Any Int can be a total or a bound, and the package sets no limits. But exact cou
 | 10 with individual bounds, distinct | 10^5 | 1.5 s | 0.1 ms |
 | 7 with individual bounds, interchangeable | 10^5 | 0.2 s | 0.5 s |
 
-With individual bounds, each further *different* part multiplies the work, unless the parts are ordered, may be equal and have a total below a few million. Several large steps with no common factor are slow too, if their parts have many values. A whole distribution takes from milliseconds for 10 ordered parts to minutes for 100 interchangeable ones, or for six with individual bounds and thousands of values.
+With individual bounds, each further *different* part multiplies the work, unless the parts are ordered, may be equal and have a total below a few million. Several large steps with no common factor are slow too, if their parts have many values. A whole distribution takes 20 ms for 10 alike, ordered parts that make 10^5, and 12 s for 20 interchangeable ones that make 10^6. For interchangeable parts with individual bounds and a large total, each value takes as long as preparing did, so ask for a range.
 
 ## What's proved and what's tested
 **Checked on every draw.** A drawn split adds up to exactly your total, has an allowed number of parts, keeps to each part's bounds and step, and has no equal parts if you asked for distinct ones. Interchangeable parts come in ascending order, and meet those rules in some order. It's proved that no draw returns a split that breaks these rules. That holds because each split is checked before it's returned, and a wrong one would panic. That it never does panic is only tested.
