@@ -57,11 +57,30 @@ fn tally(values: [Int]) -> List<Share> {
   different.map(value => Share { value, ways: Integer.from_int(values.count(v => v == value)) })
 }
 
+// Gives each public draw the bits of just one try. Returns the split that both of them drew, or
+// none if both asked for more.
+fn draw_once(splits: Splits, pattern: u64) -> List<Int>? {
+  bytes = pattern.be_bytes()
+  by_bytes: List<Int>? = splits.draw_from(
+    bytes.last_items(splits.bits_per_try().ceil_div(8))
+  ) catch OutOfBits {} {
+    none
+  }
+
+  var word: u64? = pattern
+  by_word: List<Int>? = splits.draw(() => word.take() else fail OutOfBits {}) catch OutOfBits {} {
+    none
+  }
+
+  expect by_bytes == by_word
+  by_bytes
+}
+
 // Tries every pattern of bits, and expects each valid split equally often, and nothing else.
 fn check_draws(splits: Splits, valid: [List<Int>]) {
   var times = Map<List<Int>, Int>()
   for pattern in 0..1 << splits.bits_per_try() {
-    if splits.try_once(Nat.from_u64(u64(pattern))) is some(split) { times.increment(split) }
+    if draw_once(splits, u64(pattern)) is some(split) { times.increment(split) }
   }
 
   expect times.keys().sorted() == valid.sorted()
