@@ -85,6 +85,24 @@ fn check_draws(splits: Splits, valid: [List<Int>]) {
 
   expect times.keys().sorted() == valid.sorted()
   expect times.all((_, seen) => seen == splits.method.tickets_per_split().to_int())
+  check_enough_bytes(splits, times.values().sum())
+}
+
+// `wins` is how many patterns of bits were seen to give a split.
+fn check_enough_bytes(splits: Splits, wins: Int) {
+  bits = splits.bits_per_try()
+  if bits == 0 {
+    expect splits.enough_bytes() == 0
+    return
+  }
+
+  // Of the 2^(bits * tries) ways to fill the tries, fewer than one in 2^64 lose them all.
+  tries = splits.enough_bytes() / bits.ceil_div(8)
+  all_lost = Nat.from_u64(u64((1 << bits) - wins)).pow(tries)
+  expect all_lost.shl(64).compare(Nat.from_u64(1).shl(bits * tries)) < 0
+
+  // Nor does it ask for more than it means to, which is 45 times what an average draw uses.
+  expect splits.enough_bytes() == (45 << bits).ceil_div(wins) * bits.ceil_div(8)
 }
 
 fn check_parts(parts: [Part], options: Options) {
@@ -270,6 +288,31 @@ test "the bits are the split's place in dictionary order" {
   expect splits.draw(() => 1) == [1, 4, 5]
   expect splits.draw_from([]) fails OutOfBits {}
   expect splits.enough_bytes() == 54
+}
+
+// These have too many patterns of bits to try them all, so the losses are sampled.
+test "enough_bytes allows for the losing tickets of a large request" {
+  wide = Part { min: 0, max: 1 << 40 }
+  splits = match each(0..4) {
+    0 => Splits(1 << 41, List.filled(4, wide), interchangeable)
+    1 => Splits.any_number(1 << 40, Part { min: 1, max: 1 << 40 }, interchangeable, most: 4)
+    2 => Splits(1 << 40, [die, die, die, die, wide, wide], all_different)
+    else => Splits(1 << 40, [die, die, die, wide, wide], interchangeable)
+  }
+
+  var rng = random.new(5), words = 0
+  for _ in 0..400 {
+    _ = splits.draw(() => {
+      words += 1
+      rng.next()
+    })
+  }
+
+  average_tries = F64(words / splits.bits_per_try().ceil_div(64)) / 400.0
+  tries = F64(splits.enough_bytes() / splits.bits_per_try().ceil_div(8))
+
+  // The average's standard error is under 5%.
+  expect 0.85 < tries / (45.0 * average_tries) < 1.15
 }
 
 test "a total with one split needs no bits" {
