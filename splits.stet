@@ -167,21 +167,66 @@ pub fn Splits.lengths(self) -> List<Share> { @method.lengths() }
 pub fn Splits.draw<E>(self, next_bits: fn() -> u64 fails E) -> List<Int> fails E {
   claim if succeeds { @is_valid(result) }
 
+  // Each try gets the next words that no other has had, and enough of them for a whole ticket.
+  claim before Splits.try_once(_, bits) {
+    start = Splits.try_once.calls.size * @words_per_try()
+    words_taken().size == start + @words_per_try()
+      and bits.value() == big.limbs_value(words_taken()[start..])
+  }
+
+  // The first try that wins is the answer.
+  claim before Splits.try_once(_, _) { has_only_lost() }
+  claim if succeeds {
+    last Splits.try_once returned some(values) and values == result
+  }
+
   loop {
+    invariant has_only_lost()
+    invariant words_taken().size == Splits.try_once.calls.size * @words_per_try()
+
+    spec start = words_taken().size
     var words = List<u64>()
-    for _ in 0..@bits_per_try().ceil_div(64) { words.push(next_bits()) }
+    for taken in 0..@bits_per_try().ceil_div(64) {
+      invariant words_taken().size == start + taken and words == words_taken()[start..]
+
+      words.push(take_word(next_bits))
+    }
+
     if @try_once(Nat.from_limbs(words)) is some(values) { return values }
   }
 }
+
+// A claim can't name a closure's calls, so `draw` makes them all through this.
+fn take_word<E>(next_bits: fn() -> u64 fails E) -> u64 fails E { next_bits() }
 
 // Draws one split from the start of these random bytes, and fails if they run out. No split is
 // likelier than another to be lost that way. `enough_bytes` says how many to pass.
 pub fn Splits.draw_from(self, bytes: [u8]) -> List<Int> fails OutOfBits {
   claim if succeeds { @is_valid(result) }
 
+  // Each try gets the next bytes that no other has had, and enough of them for a whole ticket.
+  claim before Splits.try_once(_, bits) {
+    end = (Splits.try_once.calls.size + 1) * @bytes_per_try()
+    end <= bytes.size and bits.value() == big_endian(bytes[end - @bytes_per_try()..end])
+  }
+
+  // The first try that wins is the answer, and the draw fails only once every whole try has lost.
+  claim before Splits.try_once(_, _) { has_only_lost() }
+  claim if succeeds {
+    last Splits.try_once returned some(values) and values == result
+  }
+
+  claim if fails {
+    has_only_lost() and Splits.try_once.calls.size == bytes.size / @bytes_per_try()
+  }
+
   size = @bits_per_try().ceil_div(8)
   var rest = bytes
   while rest.size >= size {
+    invariant has_only_lost()
+    invariant Splits.try_once.calls.size * size <= bytes.size
+    invariant rest == bytes[Splits.try_once.calls.size * size..]
+
     if @try_once(Nat.from_bytes(rest[..size])) is some(values) { return values }
     rest = rest[size..]
   }
@@ -197,11 +242,25 @@ pub fn Splits.enough_bytes(self) -> Int {
   (tries?.to_int() else panic("a try has a fair chance")) * @bits_per_try().ceil_div(8)
 }
 
-fn Splits.bits_per_try(self) -> Int { @tickets.sub_int(1).magnitude.bit_length() }
+fn Splits.bits_per_try(self) -> Int {
+  // These are the fewest bits that can spell every ticket.
+  claim if @tickets.value() >= 1 {
+    @tickets.value() <= big.power(2, result) < 2 * @tickets.value()
+  }
+
+  @tickets.sub_int(1).magnitude.bit_length()
+}
 
 // A number that's too large is thrown away, since folding it into range would favor some splits.
 fn Splits.try_once(self, bits: Nat) -> List<Int>? {
   claim if result is some(values) { @is_valid(values) }
+
+  // The ticket is the lowest bits as they are, and the try wins exactly when its method says so.
+  spec number = bits.value() % big.power(2, @bits_per_try())
+
+  claim before Method.redeem(_, offered) { offered.value() == number < @tickets.value() }
+  claim if number < @tickets.value() { Method.redeem called }
+  claim (result is not none) == Method.redeem returned some(_)
 
   ticket = bits.low_bits(@bits_per_try()).to_integer()
   if ticket.compare(@tickets) >= 0 { return none }
@@ -255,4 +314,14 @@ pub spec fn Splits.is_valid(self, values: [Int]) -> Bool {
   values.is_sorted()
     and values.sum() == @total
     and any dealt: List<Int> { is_permutation(dealt, values) and @fits_in_place(dealt) }
+}
+
+spec fn Splits.bytes_per_try(self) -> Int { (@bits_per_try() + 7) / 8 }
+
+spec fn Splits.words_per_try(self) -> Int { (@bits_per_try() + 63) / 64 }
+
+spec fn words_taken() -> [u64] { take_word.calls.map(call => call.result else 0) }
+
+spec fn has_only_lost() -> Bool {
+  every Splits.try_once returned outcome { outcome is none }
 }
