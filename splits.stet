@@ -11,6 +11,7 @@ import ./methods/method { Method }
 import ./methods/options
 import ./methods/share
 import ./nearest
+import ./odds
 
 // What one part may be: `min`, `min + step`, `min + 2 * step` and so on, up to at most `max`.
 pub data Part { min: Int, max: Int, step: Int = 1 }
@@ -121,6 +122,9 @@ pub fn Splits.any_number(
 
 // The result has no splits if the total is out of reach.
 fn prepare(total: Int, parts: [Part], fewest: Size, options: Options) -> Splits {
+  claim result.total == total and result.parts == parts
+  claim result.fewest == fewest and result.options == options
+
   chosen = Method(parts.map(part => part.values()), fewest, options, total)
   Splits {
     total,
@@ -234,12 +238,21 @@ pub fn Splits.draw_from(self, bytes: [u8]) -> List<Int> fails OutOfBits {
   fail OutOfBits {}
 }
 
-// With this many random bytes, `draw_from` fails less than once in 2^64 calls.
+// With this many random bytes, `draw_from` fails less than once in 2^64 calls. This panics if tries
+// win so seldom that the number doesn't fit in an Int.
 pub fn Splits.enough_bytes(self) -> Int {
-  // A try succeeds with some chance p, so 45 / p tries all fail with a chance below e^-45.
-  winners = @count.mul(@method.tickets_per_split())
-  tries = Integer.from_int(45).shl(@bits_per_try()).div_rounded(winners, :ceiling)
-  (tries?.to_int() else panic("a try has a fair chance")) * @bits_per_try().ceil_div(8)
+  // That this many patterns of bits really do win is only tested.
+  spec winners = @count.value() * @method.tickets_per_split().value()
+  spec patterns = big.power(2, @bits_per_try())
+
+  claim if 1 <= winners <= patterns and @bytes_per_try() > 0 {
+    odds.is_almost_sure(winners, patterns, result / @bytes_per_try())
+  }
+
+  bits = @bits_per_try()
+  tries = odds.enough_tries(@count.mul(@method.tickets_per_split()), bits)
+  tries.mul_int(bits.ceil_div(8)).to_int()
+    else panic("a draw needs more bytes than an Int can count")
 }
 
 fn Splits.bits_per_try(self) -> Int {

@@ -1,4 +1,6 @@
 import random
+import sim
+import tasks
 import ./methods/distinct { Distinct }
 import ./methods/overlapping { Overlapping }
 import ./model
@@ -313,6 +315,15 @@ test "enough_bytes allows for the losing tickets of a large request" {
 
   // The average's standard error is under 5%.
   expect 0.85 < tries / (45.0 * average_tries) < 1.15
+}
+
+// Nearly every try has a tie among the coins. README.md gives this limit.
+test "enough_bytes stops rather than promise too few, if no Int is enough" {
+  coins = List.filled(50, Part { min: 1, max: 2 })
+  splits =
+    Splits(1_000_000, coins + List.filled(2, Part { min: 1, max: 1_000_000 }), interchangeable)
+  sim.allow_panics(1)
+  expect tasks.isolated(() => splits.enough_bytes()) fails tasks.StopReport { .. }
 }
 
 test "a total with one split needs no bits" {
