@@ -75,7 +75,14 @@ pub fn Splits.new(total: Int, parts: [Part], options: Options = Options {}) -> S
     result.total == total and result.parts == parts and result.options == options
   }
 
-  claim if succeeds { result.fewest == parts.size }
+  claim if succeeds { result.fewest == parts.size and result.count.value() != 0 }
+
+  // If every part makes sense, only the total can be refused.
+  claim if parts.all(part => part.makes_sense()) {
+    succeeds or fails :unreachable(_)
+  } else {
+    fails :bad_part(position) and 0 <= position < parts.size and not parts[position].makes_sense()
+  }
 
   values = progressions(parts)
   splits = prepare(total, parts, parts.size, options)
@@ -104,6 +111,11 @@ pub fn Splits.any_number(
   }
 
   claim if succeeds and most is some(limit) { result.parts.size <= limit }
+
+  // Each of the other refusals comes exactly when its comment says.
+  claim (fails :bad_part(_)) == not part.makes_sense()
+  claim (fails :bad_lengths) == (part.makes_sense() and most is some(limit) and limit < fewest)
+  claim (fails :needs_most) == (most is none and not options.is_distinct and part.spans_zero())
 
   values = progressions([part])[0]
   is_distinct = options.is_distinct
@@ -137,7 +149,12 @@ fn prepare(total: Int, parts: [Part], fewest: Size, options: Options) -> Splits 
   }
 }
 
-fn Part.values(self) -> Progression { Progression(@min, @max, @step) }
+fn Part.values(self) -> Progression {
+  // What's counted is what the caller allowed, no more and no less.
+  claim every value: Int { result.has(value) == @allows(value) }
+
+  Progression(@min, @max, @step)
+}
 
 fn progressions(parts: [Part]) -> List<Progression> fails Refusal {
   if parts.find_where(part => part.min > part.max or part.step < 1) is some(position) {
@@ -308,6 +325,13 @@ fn Splits.passes_check(self, values: [Int]) -> Bool {
 }
 
 // The claims above are written in terms of these definitions, which are never compiled.
+
+pub spec fn Part.makes_sense(self) -> Bool { @min <= @max and @step >= 1 }
+
+// The part's lowest value is at most 0, and its highest is at least 0.
+pub spec fn Part.spans_zero(self) -> Bool {
+  @makes_sense() and @min <= 0 <= @min + (@max - @min) / @step * @step
+}
 
 pub spec fn Part.allows(self, value: Int) -> Bool {
   @min <= value <= @max and @step >= 1 and (value - @min) % @step == 0

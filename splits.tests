@@ -198,8 +198,13 @@ test "distinct parts need no most, whatever their signs" (shape: Shape) {
 
 test "a free number of parts needs limits that make sense" {
   expect Splits.any_number(5, Part { min: each(0, -1), max: 5 }) fails :needs_most
+  expect Splits.any_number(-5, Part { min: -5, max: each(0, 1) }) fails :needs_most
   expect Splits.any_number(5, die, fewest: 3, most: 2) fails :bad_lengths
   expect Splits.any_number(5, Part { min: 2, max: 1 }) fails :bad_part(0)
+}
+
+test "a maximum that's off the step doesn't make a part span 0" {
+  expect "{Splits.any_number(-5, Part { min: -5, max: 1, step: 4 }).count}" == "2"
 }
 
 test "the fewest parts may be any size" {
@@ -264,6 +269,13 @@ test message {
   5, none    => "no split has that total: the nearest is 5"
   none, 10   => "no split has that total: the nearest is 10"
   none, none => "no split has that total, or any other"
+}
+
+test "the other failures say what to change" {
+  expect "{Refusal.bad_part(2)}" == "part 2 needs min <= max and step >= 1"
+  expect "{Refusal.bad_lengths}" == "the number of parts needs fewest <= most"
+  expect "{Refusal.needs_most}" == "these parts can add up to 0, so their number needs a `most`"
+  expect "{OutOfBits {}}" == "the random bytes ran out before a split was drawn"
 }
 
 const die = Part { min: 1, max: 6 }
