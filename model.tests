@@ -1,6 +1,7 @@
 // A slow, plain version of the package, written from SPEC.md. It tries every combination of values,
-// and calls none of the package's code.
+// or adds up counts a value at a time, and calls none of the package's code.
 
+import big { Integer }
 import ./splits { Options, Part }
 
 pub fn values_of(part: Part) -> List<Int> {
@@ -29,4 +30,43 @@ pub fn all_lengths(part: Part, options: Options, fewest: Int, most: Int) -> List
   var found = List<List<Int>>()
   for length in fewest..=most { found.append(all_splits(List.filled(length, part), options)) }
   found
+}
+
+// For parts that are too many to combine. The map at each position has the number of ordered splits
+// of each total into the parts from there on. The last map is for no parts.
+pub fn count_tails(parts: [Part]) -> List<Map<Int, Integer>> {
+  var tails: List<Map<Int, Integer>> = [Map.of_pairs([(0, Integer.from_int(1))])]
+  for part in reverse parts { tails.push(with_one_more(tails[tails.size - 1], part)) }
+  tails.reversed()
+}
+
+fn with_one_more(counts: Map<Int, Integer>, part: Part) -> Map<Int, Integer> {
+  var longer = Map<Int, Integer>()
+  for value in values_of(part) {
+    for total, ways in counts {
+      edit sum = longer.get_or_insert(total + value, Integer.from_int(0))
+      sum = sum.add(ways)
+    }
+  }
+
+  longer
+}
+
+// Returns the number of ascending splits of `total` into `size` parts like this one.
+pub fn count_ascending(total: Int, part: Part, size: Int, is_distinct: Bool) -> Integer {
+  // For each length, the lists of the values so far that make each total.
+  var counts = List.filled(size + 1, Map<Int, Integer>())
+  counts[0][0] = Integer.from_int(1)
+  for value in values_of(part) {
+    before = copy counts
+    for length in 1..=size {
+      shorter = copy if is_distinct { before[length - 1] } else { counts[length - 1] }
+      for rest, ways in shorter {
+        edit sum = counts[length].get_or_insert(rest + value, Integer.from_int(0))
+        sum = sum.add(ways)
+      }
+    }
+  }
+
+  counts[size].get(total) else Integer.from_int(0)
 }
