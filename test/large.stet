@@ -6,6 +6,7 @@ import ../splits { Options, Part, Share, Splits }
 
 const distinct = Options { is_distinct: true }
 const interchangeable = Options { is_interchangeable: true }
+const sample_size = 400
 
 fn alike(count: Size, min: Int, max: Int) -> List<Part> { List.filled(count, Part { min, max }) }
 
@@ -30,15 +31,53 @@ fn check_draws(name: Str, splits: Splits) {
   Console.print("{name}: the count has {"{splits.count}".size} digits")
 }
 
-// The distributions are worked out apart from the count, so this compares the two.
+// Draws a sample with each of the two draws.
+fn samples(splits: Splits) -> List<List<List<Int>>> {
+  var rng = random.new(2)
+  by_words = List.filled_by(sample_size, _ => splits.draw(() => rng.next()))
+  by_bytes = List.filled_by(sample_size, _ => {
+    splits.draw_from(rng.bytes(splits.enough_bytes())) catch _ { panic("ran out of bytes") }
+  })
+
+  [by_words, by_bytes]
+}
+
+// Whether, for every value, the sample has about the right fraction at or below it. A fair sample
+// fails this less than once in 100,000, by the Dvoretzky-Kiefer-Wolfowitz inequality.
+fn follows(sample: [Int], shares: [Share], count: Integer) -> Bool {
+  sorted = sample.sorted()
+  var expected = 0.0
+  for share in shares {
+    expected += share.ways.divide_to_float(count) else panic("there's a split")
+    seen = F64(sorted.partition_point(value => value <= share.value)) / F64(sample_size)
+    if (seen - expected).abs() > 2.5 / F64(sample_size).sqrt() { return false }
+  }
+
+  true
+}
+
+// The count, the distributions and the draws are worked out apart, so this compares them.
 fn check_everything(name: Str, splits: Splits) {
   check_draws(name, splits)
+  drawn = samples(splits)
+  if not drawn.all(
+    sample => follows(sample.map(split => split.size), splits.lengths(), splits.count)
+  ) {
+    panic("{name}: the draws favor some lengths")
+  }
+
   var values = Integer.from_int(0)
   for position in 0..splits.parts.size {
     shares = splits.distribution(position)
     long_enough = weighted_sum(splits.lengths(), length => if length > position { 1 } else { 0 })
     if weighted_sum(shares, _ => 1) != long_enough {
       panic("{name}: part {position} is miscounted")
+    }
+
+    for sample in drawn {
+      if not follows(sample.filter_map(split => split.get(position)), shares, splits.count) {
+        panic("{name}: the draws favor some values of part {position}")
+      }
     }
 
     values = values.add(weighted_sum(shares, value => value))
@@ -56,6 +95,7 @@ fn main() {
   check_draws("8 distinct", Splits(quadrillion, individual(8, quadrillion / 4), distinct))
   check_draws("6 overlapping", Splits(quadrillion, individual(6, quadrillion / 3), interchangeable))
   check_draws("partitions", Splits.any_number(5_000, Part { min: 1, max: 5_000 }, interchangeable))
+  check_draws("compositions", Splits.any_number(1_000, Part { min: 1, max: 1_000 }))
 
   stepped = [1, 25, 99, 100, 997].map(step => Part { min: -500, max: 20_000, step })
   check_everything("mixed steps", Splits(50_000, stepped))
