@@ -55,9 +55,10 @@ pub fn Sums.new(groups: [Group], from: i128, to: i128, lookups: i128) -> Sums {
   var above = List<i128>(), below = List<i128>()
   for group in groups {
     if group.headroom() == 0 { continue }
+    stride = group.values.step / unit
     for nth in 1..=group.size {
-      above.push((group.headroom() + nth) * group.values.step / unit)
-      below.push(group.values.step / unit * nth)
+      above.push(stride * group.headroom() + stride * nth)
+      below.push(stride * nth)
     }
   }
 
