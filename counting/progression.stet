@@ -32,6 +32,10 @@ pub fn Progression.has_all(self, other: Progression) -> Bool {
 
 // Returns the values from `low` to `high`, or none if there aren't any.
 pub fn Progression.between(self, low: i128, high: i128) -> Progression? {
+  claim every value: i128 {
+    (result is some(kept) and kept.has(value)) == (@has(value) and low <= value <= high)
+  }
+
   first = if low <= @first { @first } else { low + (@first - low).floor_mod(@step) }
   last = min(high, @last)
   if first <= last { Progression(first, last, @step) } else { none }
