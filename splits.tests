@@ -230,6 +230,14 @@ test "the compositions and partitions of 100" {
   expect "{Splits.any_number(100, odd, interchangeable).count}" == "444793"
 }
 
+// If these went on to lengths that are past the total, they would never finish.
+test "the compositions and partitions of -100" {
+  negative = Part { min: Int.min_value(), max: -1 }
+  expect Splits.any_number(-100, negative).count == Integer.from_int(2).pow(99)
+  expect "{Splits.any_number(-100, negative, interchangeable).count}" == "190569292"
+  expect "{Splits.any_number(-100, negative, both).count}" == "444793"
+}
+
 test "three dice make 10 in 27 ways" { expect "{Splits(10, [die, die, die]).count}" == "27" }
 
 test "a step counts from the minimum" {
@@ -260,6 +268,9 @@ test "the nearest totals can be far away" {
 test "a total that doesn't fit in an Int isn't offered" {
   parts = List.filled(2, Part { min: Int.max_value() - 1, max: Int.max_value() })
   expect Splits(0, parts) fails :unreachable(Nearest { below: none, above: none })
+
+  negative = List.filled(2, Part { min: Int.min_value(), max: Int.min_value() + 1 })
+  expect Splits(0, negative) fails :unreachable(Nearest { below: none, above: none })
 }
 
 fn message(below: Int?, above: Int?) -> Text { "{Refusal.unreachable(Nearest { below, above })}" }

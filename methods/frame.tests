@@ -38,3 +38,13 @@ test "every way of counting a position's numbers agrees with the lists" {
     }
   }
 }
+
+// Only a tall frame has enough numbers to count them together, and a full one is flipped first.
+test "a tall frame's numbers are counted alike together and one at a time" {
+  size = each(2..6)
+  frame = Frame { size, height: 200, sum: size * each(60, 100, 140) + 1 }
+  position = each(0..size)
+  numbers = try frame.candidates(position)
+  expected = numbers.values().map(number => frame.ways_for_one(position, number))
+  expect frame.ways_at(position, numbers) == expected
+}
