@@ -12,9 +12,10 @@
 4. The count is exact, and rearrangements of interchangeable parts count once.
 5. A part's distribution is exactly that of the splits that are drawn.
 6. My total is refused only if no split reaches it, and then I'm told the nearest totals below and above that can be reached.
+7. Given `enough_bytes()` of fair bytes, my draw runs out less than once in 2^64.
 
 ## Other rules
 - Bounds, values and totals may be negative. A part whose `min` is above its `max`, or whose step is below 1, is refused.
 - A list of no parts has one split, the empty one, and its total is 0.
 - A reachable total that doesn't fit in an Int isn't offered as the nearest.
-- A free number of parts that aren't distinct needs a `most` whenever their range includes or spans 0, even for a total that they can't reach.
+- A free number of parts that aren't distinct needs a `most` whenever their lowest value is at most 0 and their highest is at least 0, even for a total that they can't reach.

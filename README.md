@@ -79,7 +79,18 @@ With individual bounds, each further *different* part multiplies the work, unles
 ## What's proved and what's tested
 **Checked on every draw.** A drawn split adds up to exactly your total, has an allowed number of parts, keeps to each part's bounds and step, and has no equal parts if you asked for distinct ones. Interchangeable parts come in ascending order, and meet those rules in some order. It's proved that no draw returns a split that breaks these rules. That holds because each split is checked before it's returned, and a wrong one would panic. That it never does panic is only tested.
 
-**Only tested.** The counts, the distributions, the nearest totals, which totals are refused, and that all splits are equally likely. Small requests of every kind are compared with a model that tries all combinations, and are drawn with every possible pattern of bits to see that each split comes up equally often. Large ones are compared with known counts, and test/large.stet checks that their distributions agree with their counts and totals.
+**Proved,** for calls that return. A draw is a series of tries. Each turns bits into a ticket, which either wins a split or loses.
+- Both draws give each try the next bits that no other try has had, and enough of them to spell every ticket. The ticket is those bits as they are, and one that's too large loses. The answer is the first try that wins, and `draw_from` fails only once every whole try in your bytes has lost. Which split a ticket wins is only tested.
+- With `enough_bytes()` of fair bytes, the chance that every try loses is below 1 in 2^64. This takes the package's own count of the winning tickets as right, and that count is only tested.
+- `:bad_part`, `:bad_lengths` and `:needs_most` are given for just the requests that call for them. Which totals are `:unreachable` is only tested.
+
+The proofs about `draw` are checked with this package's own sources of bits, and suppose that yours doesn't itself draw a split. Nothing proves that a call ends, or that it doesn't panic or run out of memory.
+
+**Only tested.** The counts, the distributions, the nearest totals, which totals are refused, and that every split has equally many winning tickets. So that all splits are equally likely rests on these tests, as well as on the proofs above.
+- Small requests of every kind are compared with a model that tries all combinations. Each is drawn with every pattern of bits for one try, through both `draw` and `draw_from`, to see that each split comes up equally often. The patterns that lose give the exact chance that `enough_bytes()` runs out.
+- tests/bits.tests follows each bit through both draws, for tries of 2 to 200 bits, and past losing tries.
+- tests/many_parts.tests compares up to 32 parts with a model that adds up counts. For ordered parts that may be equal, it checks the count, a distribution and which split some tickets win. For alike, interchangeable ones it checks the count.
+- Larger requests are compared with some known counts. test/large.stet checks that their distributions agree with their counts and totals, and with samples from both draws. A sample shows only a large bias.
 
 ## How it works
-counting/ finds exact coefficients of the parts' generating functions. methods/ has a way to count and draw for each kind of request, and methods/method.stet picks among them. A draw turns bits into a ticket number, and throws away losing tickets in place of rounding them, so nothing is biased.
+counting/ finds exact coefficients of the parts' generating functions. methods/ has a way to count and draw for each kind of request, and methods/method.stet picks among them. A draw turns bits into a ticket number, and throws away losing tickets in place of rounding them, so nothing is biased. odds.stet works out how many tries are enough, and proofs/odds.stet shows why.
