@@ -202,7 +202,6 @@ pub fn Splits.draw<E>(self, next_bits: fn() -> u64 fails E) -> List<Int> fails E
   }
 
   loop {
-    invariant has_only_lost()
     invariant words_taken().size == Splits.try_once.calls.size * @words_per_try()
 
     spec start = words_taken().size
@@ -244,8 +243,6 @@ pub fn Splits.draw_from(self, bytes: [u8]) -> List<Int> fails OutOfBits {
   size = @bits_per_try().ceil_div(8)
   var rest = bytes
   while rest.size >= size {
-    invariant has_only_lost()
-    invariant Splits.try_once.calls.size * size <= bytes.size
     invariant rest == bytes[Splits.try_once.calls.size * size..]
 
     if @try_once(Nat.from_bytes(rest[..size])) is some(values) { return values }

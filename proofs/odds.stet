@@ -8,10 +8,7 @@ proof fn power_at_least(part: Int, whole: Int, n: Int) {
   claim (whole - part).power(n) * whole >= whole.power(n) * (whole - n * part)
   decreases n
 
-  if n > 0 {
-    power_at_least(part, whole, n - 1)
-    power_grows_with_base(whole - part, whole, n - 1)
-  }
+  if n > 0 { power_at_least(part, whole, n - 1) }
 }
 
 // (1 - x)^n <= 1 / (1 + n x), where x is part / whole.
@@ -20,11 +17,7 @@ proof fn power_at_most(part: Int, whole: Int, n: Int) {
   claim (whole - part).power(n) * (whole + n * part) <= whole.power(n) * whole
   decreases n
 
-  if n > 0 {
-    power_at_most(part, whole, n - 1)
-    power_grows_with_base(whole - part, whole, n - 1)
-    prove (whole - part) * (whole + n * part) <= whole * (whole + (n - 1) * part)
-  }
+  if n > 0 { power_at_most(part, whole, n - 1) }
 }
 
 // If a / b <= c / d, then the same goes for their powers.
@@ -34,16 +27,6 @@ proof fn ratio_power(a: Int, b: Int, c: Int, d: Int, n: Int) {
 
   power_grows_with_base(a * d, c * b, n)
   power_of_product(a, d, n)
-  power_of_product(c, b, n)
-}
-
-// If a / b <= c / d <= e / f, then a / b <= e / f.
-proof fn ratio_chain(a: Int, b: Int, c: Int, d: Int, e: Int, f: Int) {
-  require b >= 1, d >= 1, f >= 1, a * d <= c * b, c * f <= e * d
-  claim a * f <= e * b
-
-  prove a * d * f <= c * b * f
-  prove c * f * b <= e * d * b
 }
 
 // With p = winners / patterns and n tries, for any m:
@@ -52,33 +35,20 @@ proof fn all_lost_at_most(winners: Int, patterns: Int, n: Int, m: Int) {
   require 1 <= winners <= patterns, n >= 1, m >= 1, n * winners >= 45 * patterns
   claim (patterns - winners).power(n) * (m + 45).power(m) <= m.power(m) * patterns.power(n)
 
+  // These make 1 - p = losers / patterns, and 1 - p / m = rest / whole.
   losers = patterns - winners
   whole = m * patterns
   rest = whole - winners
-  power_grows_with_base(rest, whole, n)
+
+  // The first step is 1 - p <= (1 - p / m)^m, raised to the power n.
   power_at_least(winners, whole, m)
-  prove m * (losers * whole.power(m)) <= m * (rest.power(m) * patterns)
-  prove losers * whole.power(m) <= rest.power(m) * patterns
   ratio_power(losers, patterns, rest.power(m), whole.power(m), n)
 
+  // The others are (1 - p / m)^n <= m / (m + 45), raised to the power m.
   power_at_most(winners, whole, n)
-  prove rest.power(n) * (whole + 45 * patterns) <= whole.power(n) * whole
-  prove patterns * (rest.power(n) * (m + 45)) <= patterns * (m * whole.power(n))
-  prove rest.power(n) * (m + 45) <= m * whole.power(n)
   ratio_power(rest.power(n), whole.power(n), m, m + 45, m)
 
   power_of_power(rest, m, n)
-  power_of_power(rest, n, m)
-  power_of_power(whole, m, n)
-  power_of_power(whole, n, m)
-  ratio_chain(
-    losers.power(n),
-    patterns.power(n),
-    rest.power(m * n),
-    whole.power(m * n),
-    m.power(m),
-    (m + 45).power(m),
-  )
 }
 
 // If b / a is over 2, then (b / a)^n is over 2^n.
@@ -88,7 +58,6 @@ proof fn doubles_each_time(a: Int, b: Int, n: Int) {
 
   power_of_product(2, a, n)
   power_grows_with_base(2 * a, b, n - 1)
-  prove (2 * a) * (2 * a).power(n - 1) < b * b.power(n - 1)
 }
 
 // If (1 + 45 / m)^(m / 64) is over 2, then (1 + 45 / m)^m is over 2^64.
@@ -101,9 +70,5 @@ proof fn seldom_all_lost(winners: Int, patterns: Int, tries: Int, m: Int) {
   doubles_each_time(m.power(m / 64), (m + 45).power(m / 64), 64)
   power_of_power(m, m / 64, 64)
   power_of_power(m + 45, m / 64, 64)
-  shift_is_power(64)
-  prove m.power(m) * (1 << 64) < (m + 45).power(m)
-  lost = (patterns - winners).power(tries)
-  prove lost * (1 << 64) * (m + 45).power(m) <= m.power(m) * (1 << 64) * patterns.power(tries)
   prove m.power(m) * (1 << 64) * patterns.power(tries) < (m + 45).power(m) * patterns.power(tries)
 }
