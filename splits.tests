@@ -219,6 +219,19 @@ test "a refusal is quick even if a split would have too many parts to hold" {
   expect Splits.any_number(1_000_000_000_001, fives) fails :unreachable(nearby)
 }
 
+test "a refusal is quick however many numbers of parts there are to rule out" {
+  trillion = 1_000_000_000_000
+  evens = Part { min: 2, max: trillion, step: 2 }
+  nearby = Nearest { below: trillion, above: trillion + 2 }
+  expect Splits.any_number(trillion + 1, evens) fails :unreachable(nearby)
+
+  with_zero = Part { min: 0, max: 10, step: 2 }
+  expect Splits.any_number(5, with_zero, most: trillion) fails :unreachable(Nearest {
+    below: 4,
+    above: 6,
+  })
+}
+
 test "the compositions and partitions of 100" {
   positive = Part { min: 1, max: Int.max_value() }
   expect Splits.any_number(100, positive).count == Integer.from_int(2).pow(99)
