@@ -232,6 +232,35 @@ test "a refusal is quick however many numbers of parts there are to rule out" {
   })
 }
 
+type Height = Int where 0 <= it <= 40
+
+// Every total is a multiple of 3, so the ones next to a total that's reached have it as nearest.
+test "a refusal names the nearest total, however many parts that takes" (
+  shape: Shape,
+  height: Height,
+  seed: u64,
+) {
+  var rng = random.new(seed)
+  options = each(Options {}, all_different, interchangeable, both)
+  size = 1 + rng.below(1 << if options.is_distinct { height / 2 + 7 } else { height })
+  (sign, low, step) = (each(1, -1), 3 * shape.low, 3 * shape.step)
+  high = low + step * (shape.spread + if options.is_distinct { size } else { 0 })
+  part = Part { min: min(low * sign, high * sign), max: max(low * sign, high * sign), step }
+
+  stairs = if options.is_distinct { size * (size - 1) / 2 } else { 0 }
+  reached = sign * (size * low + step * (stairs + rng.below(size * shape.spread + 1)))
+  (fewest, most) = (rng.below(size + 1), size + rng.below(1 << 50))
+  expect Splits.any_number(reached + 1, part, options, fewest, most) fails :unreachable(Nearest {
+    below: some(found),
+    ..,
+  }) and found == reached
+
+  expect Splits.any_number(reached - 1, part, options, fewest, most) fails :unreachable(Nearest {
+    above: some(found),
+    ..,
+  }) and found == reached
+}
+
 test "the compositions and partitions of 100" {
   positive = Part { min: 1, max: Int.max_value() }
   expect Splits.any_number(100, positive).count == Integer.from_int(2).pow(99)
