@@ -122,14 +122,13 @@ pub fn Splits.any_number(
   if most is some(limit) and limit < fewest { fail :bad_lengths }
   if most is none and lengths.is_endless(values, is_distinct) { fail :needs_most }
 
-  near = Lengths { fewest, most: most else Size.largest() }.near(values, is_distinct, total)
-  if not near.reaches(values, is_distinct, total, total) {
-    fail :unreachable(nearest.search(total, Int.min_value(), Int.max_value(), (from, to) => {
-      near.reaches(values, is_distinct, from, to)
+  allowed = Lengths { fewest, most: most else Size.largest() }
+  longest = allowed.longest(values, is_distinct, total)
+    else fail :unreachable(nearest.search(total, Int.min_value(), Int.max_value(), (from, to) => {
+      allowed.reaches(values, is_distinct, from, to)
     }))
-  }
 
-  prepare(total, List.filled(near.most, part), fewest, options)
+  prepare(total, List.filled(longest, part), fewest, options)
 }
 
 // The result has no splits if the total is out of reach.

@@ -62,6 +62,8 @@ pub fn Progression.times(self, factor: Int) -> Progression {
   Progression(@first * factor, @last * factor, @step * factor)
 }
 
+pub fn Progression.negated(self) -> Progression { Progression(-@last, -@first, @step) }
+
 pub fn Progression.sort_key(self) -> (i128, i128, i128) { (@first, @last, @step) }
 
 expect Progression(3, 17, 5).last == 13 and Progression(3, 17, 5).size() == 3

@@ -36,5 +36,21 @@ pub fn inverse(number: i128, modulus: i128) -> i128 {
   factor.floor_mod(modulus)
 }
 
+// Returns the sum of (start + i * slope) / divisor, rounded down, for each i below `count`. That
+// counts the grid points under a line, and swapping the axes shrinks it as in Euclid's algorithm.
+pub fn sum_of_quotients(count: i128, start: i128, slope: i128, divisor: i128) -> i128 {
+  require count >= 0, start >= 0, slope >= 0, divisor >= 1
+
+  var sum: i128 = 0
+  var columns = count, offset = start, rise = slope, run = divisor
+  loop {
+    sum += offset / run * columns + rise / run * (columns * (columns - 1) / 2)
+    end = offset % run + rise % run * columns
+    if end < run { return sum }
+    (columns, offset, rise, run) = (end / run, end % run, run, rise % run)
+  }
+}
+
+expect sum_of_quotients(4, 3, 6, 10) == 0 + 0 + 1 + 2 and sum_of_quotients(0, 9, 9, 2) == 0
 expect inverse(3, 7) == 5 and inverse(10, 7) == 5 and inverse(4, 1) == 0
 expect gcd(12, 18) == 6 and gcd(0, 7) == 7 and gcd(7, 0) == 7
