@@ -1,6 +1,4 @@
 import random
-import sim
-import tasks
 import ./methods/distinct { Distinct }
 import ./methods/overlapping { Overlapping }
 import ./model
@@ -382,13 +380,12 @@ test "enough_bytes allows for the losing tickets of a large request" {
   expect 0.85 < tries / (45.0 * average_tries) < 1.15
 }
 
-// Nearly every try has a tie among the coins. README.md gives this limit.
-test "enough_bytes stops rather than promise too few, if no Int is enough" {
+test "fifty coins and two wide parts can be drawn" {
   coins = List.filled(50, Part { min: 1, max: 2 })
   splits =
     Splits(1_000_000, coins + List.filled(2, Part { min: 1, max: 1_000_000 }), interchangeable)
-  sim.allow_panics(1)
-  expect tasks.isolated(() => splits.enough_bytes()) fails tasks.StopReport { .. }
+  var rng = random.new(6)
+  expect splits.draw_from(rng.bytes(splits.enough_bytes())).sum() == 1_000_000
 }
 
 test "a total with one split needs no bits" {
