@@ -388,6 +388,26 @@ test "fifty coins and two wide parts can be drawn" {
   expect splits.draw_from(rng.bytes(splits.enough_bytes())).sum() == 1_000_000
 }
 
+type Crowd = Int where 1 <= it <= 12
+
+test "a crowd of narrow parts needs at most a few thousand tries for a draw" (
+  shape: Shape,
+  crowd: Crowd,
+  seed: u64,
+) {
+  var rng = random.new(seed)
+  options = each(all_different, interchangeable, both)
+  step = shape.step << (30 * rng.below(2))
+  gaps = shape.spread / 2 + if options.is_distinct { crowd - 1 } else { 0 }
+  narrow = Part { min: shape.low, max: shape.low + gaps * step, step }
+  wide = List.filled_by(2, _ => Part { min: rng.below(2), max: 1 << 40 })
+  splits = Splits(1 << 40, List.filled(crowd, narrow) + wide, options)
+
+  // `enough_bytes` allows for 45 times the tries of an average draw.
+  expect splits.enough_bytes() <= 45 * 2_000 * splits.bits_per_try().ceil_div(8)
+  expect splits.draw_from(rng.bytes(splits.enough_bytes())).sum() == 1 << 40
+}
+
 test "a total with one split needs no bits" {
   expect Splits(12, [die, die]).draw_from([]) == [6, 6]
   expect Splits(0, []).draw(() => panic("asked for bits")).is_empty()
