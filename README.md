@@ -68,11 +68,13 @@ Any Int can be a total or a bound, and the package sets no limits. But exact cou
 | 20 with individual bounds | 10^8 | 0.2 s | 5 s |
 | 50 with individual bounds | 10^6 | 2 s, 1.7 GB | 1 ms |
 | 10 with individual bounds, distinct | 10^5 | 1.5 s | 0.1 ms |
-| 7 with individual bounds, interchangeable | 10^5 | 0.2 s | 0.5 s |
+| 7 with individual bounds, interchangeable | 10^5 | 0.4 s | 3 ms |
+| 100 dice and 2 wide parts, interchangeable | 10^12 | 3 ms | 3 ms |
+| 20 from 1 to 20 and 2 wide parts, distinct | 10^6 | 0.1 s | 0.2 ms |
 
 **A free number of ordered parts is limited to totals of about 3,000,** if the parts start at 1 and may be equal, which is what `any_number` does with no options. Its memory grows with the cube of the total, so `Splits.any_number(10_000, Part { min: 1, max: 10_000 })` runs out of 8 GB within seconds, as a total of 4,000 does. A lower `max` hardly helps. What does is to allow fewer parts, by a `most` or a higher `min`: a total of 10^4 takes under 50 MB if it can have 100 parts, and 3.5 GB if it can have 1,000.
 
-**Many narrow parts beside two wide ones are slow to draw,** if they're distinct or interchangeable, since nearly every try loses. They're still quick to prepare and to count. With two parts of up to 10^6 and that total, 10 interchangeable dice take 20 ms a draw, and 15 take 3 s. Ten distinct parts from 1 to 10 take 1 s. `enough_bytes()` grows with the work, and shows it before you draw: it's 1 MB for those 15 dice, and 54 MB for 20. It panics if the number doesn't fit in an Int.
+**Many narrow parts beside wide ones that have several unrelated steps can be slow to draw,** if they're distinct or interchangeable, since nearly every try loses. Beside four parts with steps of 2, 3, 5 and 7, twelve distinct parts from 1 to 12 take 1 s a draw, and fifteen from 1 to 15 take over 15 s. `enough_bytes()` grows with the work, and shows it before you draw. It panics if the number doesn't fit in an Int.
 
 With individual bounds, each further *different* part multiplies the work, unless the parts are ordered, may be equal and have a total below a few million. Several large steps with no common factor are slow too, if their parts have many values. A whole distribution takes 20 ms for 10 alike, ordered parts that make 10^5, and 12 s for 20 interchangeable ones that make 10^6. For interchangeable parts with individual bounds and a large total, each value takes as long as preparing did, so ask for a range.
 

@@ -1,4 +1,5 @@
 import random
+import ./methods/crowded
 import ./methods/distinct { Distinct }
 import ./methods/overlapping { Overlapping }
 import ./model
@@ -149,6 +150,20 @@ test "counting interchangeable parts by their layouts agrees with the model" (sh
   for options in [interchangeable, both] {
     check_method(parts, options, (values, total) => {
       :overlapping(Overlapping(values, options.is_distinct, total))
+    })
+  }
+}
+
+test "numbering the splits of crowded parts agrees with the model" (shapes: Shapes) {
+  parts = shapes.map(shape => shape.part())
+  for options in [all_different, interchangeable, both] {
+    check_method(parts, options, (values, total) => {
+      counter = Method(values, values.size, options, total)
+      if counter.count().is_zero() { return counter }
+      :crowded(
+        counter,
+        crowded.prepare(values, options, total, F64.infinity()) else panic("no limit"),
+      )
     })
   }
 }
@@ -406,6 +421,14 @@ test "a crowd of narrow parts needs at most a few thousand tries for a draw" (
   // `enough_bytes` allows for 45 times the tries of an average draw.
   expect splits.enough_bytes() <= 45 * 2_000 * splits.bits_per_try().ceil_div(8)
   expect splits.draw_from(rng.bytes(splits.enough_bytes())).sum() == 1 << 40
+}
+
+// Their regions have so many holes that numbering the splits would take gigabytes.
+test "crowded parts beside many different steps are still drawn by tries" {
+  stepped = [2, 3, 5, 7].map(step => Part { min: 0, max: 20_000, step })
+  splits = Splits(50_000, List.filled(8, Part { min: 1, max: 8 }) + stepped, all_different)
+  var rng = random.new(7)
+  expect splits.method is :distinct(_) and splits.draw(() => rng.next()).sum() == 50_000
 }
 
 test "a total with one split needs no bits" {

@@ -8,6 +8,7 @@ import ../counting/integers
 import ../counting/progression { Progression }
 import ../counting/sums
 import ./alike { Alike }
+import ./crowded { Crowded }
 import ./distinct { Distinct }
 import ./lengths { Lengths }
 import ./options { Options }
@@ -22,6 +23,16 @@ pub type Method =
   | sweep(Sweep, i128)
   | distinct(Distinct)
   | overlapping(Overlapping)
+  // Counts by the inner method, which would lose too many tries if it drew.
+  | crowded(Method, Crowded)
+
+// A draw that takes no more tries than this on average is about as quick as a Crowded one.
+const few_tries = 100.0
+
+// A Crowded may count this many terms for each try that it saves a draw, up to `most_terms`, which
+// is some seconds' work.
+const terms_per_try = 10.0
+const most_terms = 1_000_000.0
 
 // A split has a value for each part. If they're all alike, it may stop after `fewest` of them.
 pub fn Method.new(parts: [Progression], fewest: Size, options: Options, total: i128) -> Method {
@@ -37,11 +48,19 @@ pub fn Method.new(parts: [Progression], fewest: Size, options: Options, total: i
     return :sweep(Sweep(parts, options, total, total), total)
   }
 
-  if options.is_interchangeable {
+  method: Method = if options.is_interchangeable {
     :overlapping(Overlapping(parts, options.is_distinct, total))
   } else {
     :distinct(Distinct(parts, total))
   }
+
+  winners = method.count().mul(method.tickets_per_split())
+  if winners.is_zero() { return method }
+  tries = method.tickets().divide_to_float(winners) else F64.infinity()
+  if tries <= few_tries { return method }
+  numbered = crowded.prepare(parts, options, total, min(tries * terms_per_try, most_terms))
+    else return method
+  :crowded(method, numbered)
 }
 
 fn common_values(parts: [Progression]) -> Progression? {
@@ -74,6 +93,7 @@ pub fn Method.lengths(self) -> List<Share> {
     :sweep(method, _) => method.lengths()
     :distinct(method) => method.lengths()
     :overlapping(method) => method.lengths()
+    :crowded(method, _) => method.lengths()
   }
 }
 
@@ -85,12 +105,13 @@ pub fn Method.tickets(self) -> Integer {
     :alike(method) => method.tickets()
     :distinct(method) => method.tickets()
     :overlapping(method) => method.staircase.tickets()
+    :crowded(_, method) => method.count()
   }
 }
 
 pub fn Method.tickets_per_split(self) -> Integer {
   match self {
-    :ordered(_) | :sweep(_, _) | :distinct(_) => Integer.from_int(1)
+    :ordered(_) | :sweep(_, _) | :distinct(_) | :crowded(_, _) => Integer.from_int(1)
     :alike(method) => method.tickets_per_split
     :overlapping(method) => method.staircase.tickets_per_split()
   }
@@ -104,6 +125,7 @@ pub fn Method.redeem(self, ticket: Integer) -> List<i128>? {
     :sweep(method, total) => method.nth(total, ticket)
     :distinct(method) => method.redeem(ticket)
     :overlapping(method) => method.redeem(ticket)
+    :crowded(_, method) => method.nth(ticket)
   }
 }
 
@@ -116,5 +138,6 @@ pub fn Method.distribution(self, position: Int, from: i128, to: i128) -> List<Sh
       method.distribution(total, position).filter(line => from <= line.value <= to)
     :distinct(method) => method.distribution(position, from, to)
     :overlapping(method) => method.distribution(position, from, to)
+    :crowded(method, _) => method.distribution(position, from, to)
   }
 }

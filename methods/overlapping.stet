@@ -23,7 +23,7 @@ pub type Overlapping {
 }
 
 // The region of each value, in ascending order of regions.
-type Layout = List<Int>
+pub type Layout = List<Int>
 
 pub fn Overlapping.new(parts: [Progression], is_distinct: Bool, total: i128) -> Overlapping {
   groups = sums.kinds(parts).map(((values, size)) => Group { values, size, is_distinct })
@@ -46,9 +46,7 @@ fn Overlapping.count_where(self, cuts: [i128], passes: fn([Region], Layout) -> B
   all = regions.of_parts(narrowed, cuts)
   var weights = Map<List<Group>, Int>()
   for layout in layouts(all, @parts.size) {
-    lowest = layout.sum(at => all[at].low)
-    highest = layout.sum(at => all[at].high)
-    if not (lowest <= @total <= highest and passes(all, layout)) { continue }
+    if not (spans(all, layout, @total) and passes(all, layout)) { continue }
     for (groups, sign) in terms(all, layout, @is_distinct) {
       key = groups.sorted_by(group => (group.values.sort_key(), group.size, group.is_distinct))
       weights.get_or_insert(key, 0) += sign
@@ -79,8 +77,13 @@ fn layouts(all: [Region], size: Int) -> Set<Layout> {
   found
 }
 
+// Whether the layout's regions are neither too low nor too high for the total.
+pub fn spans(all: [Region], layout: Layout, total: i128) -> Bool {
+  layout.sum(at => all[at].low) <= total <= layout.sum(at => all[at].high)
+}
+
 // Returns lists of groups whose counts, each with its sign, add up to the layout's.
-fn terms(all: [Region], layout: Layout, is_distinct: Bool) -> List<(List<Group>, Int)> {
+pub fn terms(all: [Region], layout: [Int], is_distinct: Bool) -> List<(List<Group>, Int)> {
   var product: List<(List<Group>, Int)> = [([], 1)]
   for run in layout.chunks_by(at => at) {
     choices = region_terms(all[run[0]], run.size, is_distinct)

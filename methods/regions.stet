@@ -13,6 +13,18 @@ pub data Region {
   pieces: Map<Progression, Int>,
 }
 
+pub fn Region.size(self) -> i128 { @pieces.map((piece, times) => piece.size() * times).sum() }
+
+// Returns the region without its values below `low`.
+pub fn Region.starting_at(self, low: i128) -> Region {
+  var pieces = Map<Progression, Int>()
+  for piece, times in @pieces {
+    if piece.between(low, @high) is some(kept) { pieces.get_or_insert(kept, 0) += times }
+  }
+
+  Region { ..self, low, pieces }
+}
+
 // No region has values both below one of `cuts` and at or above it.
 pub fn of_parts(parts: [Progression], cuts: [i128]) -> List<Region> {
   var edges = (cuts + parts.map(part => part.first) + parts.map(part => part.last + 1)).sorted()
@@ -40,9 +52,8 @@ fn between(parts: [Progression], low: i128, high: i128) -> List<Region> {
     }
 
     pieces.retain((_, times) => times != 0)
-    if pieces.map((piece, times) => piece.size() * times).sum() > 0 {
-      regions.push(Region { low, high, takers, pieces })
-    }
+    region = Region { low, high, takers, pieces }
+    if region.size() > 0 { regions.push(region) }
   }
 
   regions

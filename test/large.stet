@@ -105,6 +105,12 @@ fn main() {
   check_everything("mixed steps, distinct", Splits(50_000, stepped, distinct))
   check_everything("4 overlapping", Splits(3_000, individual(4, 1_500), interchangeable))
   check_everything("7 overlapping", Splits(200, individual(7, 25), interchangeable))
+  crowd = alike(20, 1, 6) + individual(2, 2_000)
+  check_everything("crowded", Splits(2_000, crowd, interchangeable))
+  check_everything(
+    "crowded, distinct",
+    Splits(2_000, alike(9, 1, 10) + individual(2, 2_000), distinct),
+  )
   for options in [Options {}, distinct, interchangeable] {
     check_everything("any number", Splits.any_number(1_000, Part { min: 40, max: 300 }, options))
   }

@@ -1,0 +1,153 @@
+// Draws distinct or interchangeable parts with individual bounds, without ever losing a try.
+//
+// The splits are numbered by their layout, then by their values, and last by how those are dealt to
+// ordered parts. Finding one takes a count for each bit of each value, so this is kept for parts
+// that are so crowded that the other methods would lose nearly every try.
+
+import big { Integer }
+import ../counting/integers
+import ../counting/progression { Progression }
+import ../counting/sums { Sums }
+import ./options { Options }
+import ./overlapping { Layout }
+import ./regions { Region }
+
+pub type Crowded {
+  options: Options,
+  total: i128,
+  regions: List<Region>,
+  layouts: List<Layout>,
+  // How many splits have each of those layouts.
+  counts: List<Integer> = [],
+  // For the first 0, 1, 2 and more parts, the ways to deal them each layout's values.
+  deals: List<Map<Layout, Integer>>,
+}
+
+// Returns none if the layouts could have more than `most_terms` terms to count. The total has to
+// have a split.
+pub fn prepare(parts: [Progression], options: Options, total: i128, most_terms: F64) -> Crowded? {
+  require options.is_distinct or options.is_interchangeable
+
+  all = regions.of_parts(sums.narrowed(parts, total, total) else panic("there's a split"), [])
+  var deals: List<Map<Layout, Integer>> = [Map.of_pairs([(List<Int>(), Integer.from_int(1))])]
+  for part in 0..parts.size {
+    deals.push(deal_one_more(deals[part], all, part, options.is_distinct))
+    if F64(deals[part + 1].size) > most_terms { return none }
+  }
+
+  layouts = deals[parts.size].keys().filter(layout => overlapping.spans(all, layout, total))
+  if layouts.sum(layout => most_terms_of(all, layout)) > most_terms { return none }
+
+  var crowded = Crowded { options, total, regions: all, layouts, deals }
+  crowded.counts =
+    layouts.map(layout => crowded.ways(all, layout, total).mul(crowded.orders(layout)))
+  crowded
+}
+
+// Extends the deals to the parts before `part`, by giving it a value from any region that it takes.
+fn deal_one_more(
+  deals: Map<Layout, Integer>,
+  all: [Region],
+  part: Int,
+  is_distinct: Bool,
+) -> Map<Layout, Integer> {
+  var extended = Map<Layout, Integer>()
+  for at, region in all {
+    if not region.takers.has(part) { continue }
+    room = region.size()
+    for layout, ways in deals {
+      choices = layout.count(other => other == at) + 1
+      if is_distinct and choices > room { continue }
+      edit sum = extended.get_or_insert((layout + [at]).sorted(), Integer.from_int(0))
+      sum = sum.add(ways.mul_int(choices))
+    }
+  }
+
+  extended
+}
+
+// A layout has at most a term for each way to share every region's values among its pieces.
+fn most_terms_of(all: [Region], layout: Layout) -> F64 {
+  var terms = 1.0
+  for run in layout.chunks_by(at => at) {
+    pieces = all[run[0]].pieces.values().sum(times => times.abs())
+    for nth in 1..=run.size { terms *= F64(pieces - 1 + nth) / F64(nth) }
+  }
+
+  terms
+}
+
+// The ways to choose a layout's values from these regions so that they make `total`.
+fn Crowded.ways(self, all: [Region], layout: [Int], total: i128) -> Integer {
+  terms = overlapping.terms(all, layout, @options.is_distinct)
+  integers.sum(
+    terms.map(((groups, sign)) => Sums(groups, total, total, 1).ways(total).mul_int(sign))
+  )
+}
+
+// How many splits each choice of a layout's values stands for.
+fn Crowded.orders(self, layout: Layout) -> Integer {
+  if @options.is_interchangeable { return Integer.from_int(1) }
+  @deals[layout.size].get(layout) else Integer.from_int(0)
+}
+
+pub fn Crowded.count(self) -> Integer { integers.sum(@counts) }
+
+// Returns the split that has this rank, counting from 0.
+pub fn Crowded.nth(self, rank: Integer) -> List<i128> {
+  (chosen, rank_in_layout) = integers.locate(rank, @counts)
+  layout = @layouts[chosen]
+  (choice, order) = integers.divide(rank_in_layout, @orders(layout))
+  values = @choose(layout, choice)
+  if @options.is_interchangeable { values } else { @deal(layout, values, order) }
+}
+
+// Returns the layout's values that have this rank in dictionary order.
+fn Crowded.choose(self, layout: Layout, rank: Integer) -> List<i128> {
+  var all = copy @regions, left = @total, rank_left = copy rank, values = List<i128>()
+  for position, at in layout {
+    // Raising the region's floor skips the choices that have a lower value here. Find the highest
+    // floor that skips no more than the rank.
+    region = copy all[at]
+    var remaining = @ways(all, layout[position..], left), low = region.low, high = region.high
+    threshold = remaining.sub(rank_left)
+    while low < high {
+      decreases high - low
+
+      middle = high - (high - low) / 2
+      all[at] = region.starting_at(middle)
+      ways = @ways(all, layout[position..], left)
+      if ways.compare(threshold) >= 0 {
+        (low, remaining) = (middle, ways)
+      } else {
+        high = middle - 1
+      }
+    }
+
+    all[at] = region.starting_at(if @options.is_distinct { low + 1 } else { low })
+    left -= low
+    rank_left = remaining.sub(threshold)
+    values.push(low)
+  }
+
+  values
+}
+
+// Returns the layout's values in the order of the parts, as the deal with this rank gives them out.
+fn Crowded.deal(self, layout: Layout, values: [i128], rank: Integer) -> List<i128> {
+  var places = copy layout, undealt = copy values, rank_left = copy rank, split = List<i128>()
+  for part in reverse 0..values.size {
+    // For each value that this part might get, the ways to deal the others to the earlier parts.
+    ways = List.filled_by(places.size, taken => {
+      is_allowed = @regions[places[taken]].takers.has(part)
+      if is_allowed { @orders(places[..taken] + places[taken + 1..]) } else { Integer.from_int(0) }
+    })
+
+    (taken, rest) = integers.locate(rank_left, ways)
+    split.push(undealt.remove(taken))
+    _ = places.remove(taken)
+    rank_left = rest
+  }
+
+  split.reversed()
+}
