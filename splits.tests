@@ -473,6 +473,13 @@ test "part of an enormous distribution can be listed" {
     == ["0: 18446744073709551615", "1: 18446744073709551616"]
 }
 
+test "a wide part that has only a few values in any split can be listed" {
+  trillion = 1_000_000_000_000
+  parts = [Part { min: 0, max: trillion }, Part { min: 0, max: trillion, step: trillion / 5 }]
+  splits = Splits(trillion, parts, each(Options {}, all_different))
+  expect splits.distribution(0) == tally(model.values_of(parts[1]))
+}
+
 test "the last check rejects equal parts that should be distinct" {
   splits = Splits(8, [die, die], all_different)
   expect splits.passes_check([5, 3]) and not splits.passes_check([4, 4])
