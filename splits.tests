@@ -585,6 +585,35 @@ test "a free number of enormous parts agrees with the model" (shape: FarShape) {
   }
 }
 
+type TwoShapes = List<Shape> where 1 <= it.size <= 2
+
+// The model tries the parts that have few values, and the wide part takes what's left.
+test "distributions beside a very wide part agree with the model" (shapes: TwoShapes, seed: u64) {
+  var rng = random.new(seed)
+  few = shapes.map(shape => {
+    scale = 1 << (36 * rng.below(2))
+    Part {
+      min: shape.low * scale,
+      max: (shape.low + shape.spread / 2) * scale,
+      step: shape.step * scale,
+    }
+  })
+
+  wide = Part { min: -(1 << 40), max: 1 << 40, step: 1 + rng.below(3) }
+  (total, place) = (rng.below(7) << (36 * rng.below(2)), rng.below(few.size + 1))
+  options = each(Options {}, all_different, interchangeable, both)
+  var valid = Set<List<Int>>()
+  for values in model.all_splits(few, Options {}) {
+    last = Part { min: total - values.sum(), max: total - values.sum() }
+    if (last.min - wide.min) % wide.step != 0 { continue }
+    fixed = values.map(value => Part { min: value, max: value })
+    valid.extend(model.all_splits(fixed[..place] + [last] + fixed[place..], options))
+  }
+
+  if valid.is_empty() { return }
+  check_distributions(Splits(total, few[..place] + [wide] + few[place..], options), valid.keys())
+}
+
 // This generated case once built many tables of millions of entries, for its 18 splits.
 test "the nearest totals of a few widely spaced values are found quickly" {
   parts = [
