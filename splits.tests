@@ -480,6 +480,15 @@ test "a wide part that has only a few values in any split can be listed" {
   expect splits.distribution(0) == tally(model.values_of(parts[1]))
 }
 
+// With the last two parts both 0, the first could have any of a trillion values.
+test "values that only a tie would allow aren't looked at" {
+  trillion = 1_000_000_000_000
+  wide = Part { min: 0, max: trillion }
+  ends = Part { ..wide, step: trillion }
+  splits = Splits(trillion + 3, [wide, wide, ends, ends], all_different)
+  expect splits.distribution(0) == tally([1, 1, 2, 2])
+}
+
 test "the last check rejects equal parts that should be distinct" {
   splits = Splits(8, [die, die], all_different)
   expect splits.passes_check([5, 3]) and not splits.passes_check([4, 4])

@@ -5,12 +5,12 @@
 // hardly at all with the total.
 
 import big { Integer }
-import ../counting/group
 import ../counting/integers
 import ../counting/progression { Progression }
-import ../counting/sums { Sums }
+import ../counting/sums
+import ../counting/tails { Tails }
 import ./ordered { Ordered }
-import ./share { Share, Tally }
+import ./share { Share }
 
 pub type Distinct { parts: List<Progression>, total: i128, count: Integer, with_ties: Ordered }
 
@@ -84,18 +84,21 @@ pub fn Distinct.redeem(self, ticket: Integer) -> List<i128>? {
 pub fn Distinct.distribution(self, position: Int, from: i128, to: i128) -> List<Share> {
   narrowed = sums.narrowed(@parts, @total, @total) else return []
   wanted = narrowed[position].between(from, to) else return []
-  var tally = Tally {}
-  for ties, weight in tie_patterns(@parts[..position] + @parts[position + 1..]) {
-    for (joined, others, factor) in placements(wanted, ties) {
-      spent = joined.values.times(joined.size)
-      groups = group.singles(totals_of(others))
-      rest = Sums(groups, @total - spent.last, @total - spent.first, spent.size())
-      scale = weight.mul_int(factor)
-      for value in joined.values.values() {
-        tally.add(value, rest.ways(@total - value * joined.size).mul(scale))
+  patterns = tie_patterns(@parts[..position] + @parts[position + 1..])
+
+  // Each round prepares every pattern again, so many pieces are quicker than halves.
+  share.search([wanted], 64, floors => {
+    var counts = List.filled(floors.size, Integer.from_int(0))
+    for ties, weight in patterns {
+      for (joined, others, factor) in placements(wanted, ties) {
+        tails = Tails(joined.values.times(joined.size), totals_of(others), @total, floors.size)
+        scale = weight.mul_int(factor)
+        for at, floor in floors {
+          counts[at] = counts[at].add(tails.ways_from(floor * joined.size).mul(scale))
+        }
       }
     }
-  }
 
-  tally.shares()
+    counts
+  })
 }

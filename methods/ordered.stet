@@ -6,6 +6,7 @@ import ../counting/integers
 import ../counting/progression { Progression }
 import ../counting/series { Series }
 import ../counting/sums
+import ../counting/tails { Tails }
 import ./share { Share, Tally }
 
 pub type Ordered {
@@ -103,26 +104,35 @@ pub fn Ordered.nth(self, rank: Integer) -> List<i128> {
   values
 }
 
-// Returns the shares of one part's values from `from` to `to`. Parts are all alike if there are
-// several layers, so the part can be taken out just once, and each layer adds to the last's series.
+// Returns the shares of one part's values from `from` to `to`.
 pub fn Ordered.distribution(self, position: Int, from: i128, to: i128) -> List<Share> {
   part = @parts[position]
+  if @parts.all(other => other == part) { return @alike_distribution(position, from, to) }
+
   others = @parts[..position] + @parts[position + 1..]
+  (lowest, highest) = sums.extremes(others)
+  wanted = part.between(max(from, @total - highest), min(to, @total - lowest)) else return []
+  tails = Tails(wanted, others, @total, wanted.size() + 1)
+  share.search([wanted], 2, floors => floors.map(floor => tails.ways_from(floor)))
+}
+
+// Only alike parts can have several layers, and each adds to the last's series. The other parts'
+// totals have no gaps, so every value that's looked at has a share.
+fn Ordered.alike_distribution(self, position: Int, from: i128, to: i128) -> List<Share> {
+  part = @parts[position]
   most_slack = @layers.map(layer => layer.slack).max() else return []
   wanted = part.between(from, to) else return []
-  lookups = min(wanted.size(), min(most_slack, others.sum(other => reach(other, @unit))) + 1)
-  var series = Series.one(most_slack, lookups * @layers.size), end = others.size, tally = Tally {}
+  lookups = min(wanted.size(), most_slack + 1) * @layers.size
+  var series = Series.one(most_slack, lookups), others = 0, tally = Tally {}
   for layer in @layers {
-    if position >= @parts.size - layer.start { continue }
-    added = others[layer.start..end]
-    end = layer.start
-    series.multiply(
-      added.map(other => reach(other, @unit)),
-      added.map(other => stride(other, @unit)),
-    )
+    size = @parts.size - layer.start
+    if position >= size { continue }
+    added = size - 1 - others
+    series.multiply(List.filled(added, reach(part, @unit)), List.filled(added, stride(part, @unit)))
+    others = size - 1
 
-    (lowest, highest) = sums.extremes(others[layer.start..])
-    values = wanted.between(@total - highest, @total - lowest) else continue
+    lowest = part.first * others
+    values = wanted.between(@total - part.last * others, @total - lowest) else continue
     for value in values.values() {
       tally.add(value, series.at((@total - value - lowest) / @unit))
     }

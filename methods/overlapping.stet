@@ -10,7 +10,7 @@ import ../counting/progression { Progression }
 import ../counting/sums { Sums }
 import ./matching
 import ./regions { Region }
-import ./share { Share, Tally }
+import ./share { Share }
 import ./staircase { Staircase }
 
 pub type Overlapping {
@@ -139,11 +139,7 @@ pub fn Overlapping.distribution(self, position: Int, from: i128, to: i128) -> Li
   // In sorted order, no value is below the same place among the minimums, or above the maximums'.
   low = max(from, narrowed.map(part => part.first).sorted()[position])
   high = min(to, narrowed.map(part => part.last).sorted()[position])
-  var tally = Tally {}
-  for value in Set.of(narrowed.flat_map(part => part.between(low, high)?.values() else [])) {
-    ways = @count_where([value, value + 1], (all, layout) => all[layout[position]].low == value)
-    tally.add(value, ways)
-  }
-
-  tally.shares()
+  share.search(narrowed.filter_map(part => part.between(low, high)), 2, floors => {
+    floors.map(floor => @count_where([floor], (all, layout) => all[layout[position]].low >= floor))
+  })
 }
