@@ -313,6 +313,13 @@ test "parts may span every Int" {
   expect "{Splits(Int.max_value(), [any_int, any_int]).count}" == "9223372036854775808"
 }
 
+test "the highest total of many different parts can be used, as a refusal suggests" {
+  parts = List.filled_by(40, at => Part { min: 0, max: 1_000_000_000 + (1 << at) })
+  highest = parts.sum(part => part.max)
+  expect Splits(highest + 1, parts) fails :unreachable(Nearest { below: highest, above: none })
+  expect Splits(highest, parts).draw_from([]) == parts.map(part => part.max)
+}
+
 test "the nearest totals can be far away" {
   parts = [Part { min: 0, max: 1_000_000 }, Part { min: 0, max: 1 << 62, step: 1 << 40 }]
   around_the_gap = Nearest { below: 1_000_000, above: 1 << 40 }
