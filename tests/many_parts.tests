@@ -86,3 +86,38 @@ test "many interchangeable parts have the model's count" (seed: u64, size: Sever
   splits = Splits(total, List.filled(size, part), Options { is_interchangeable: true, is_distinct })
   expect splits.count == model.count_ascending(total, part, size, is_distinct)
 }
+
+type Distance = Int where 0 <= it <= 8
+
+// No part can be further from its end than the total is, so the model needs only those values.
+test "many wide parts agree with the model near either end of their totals" (
+  seed: u64,
+  size: Several,
+  distance: Distance,
+) {
+  var rng = random.new(seed)
+  is_high = each(false, true)
+  var parts = List<Part>(), ends = List<Part>()
+  for _ in 0..size {
+    step = if parts.is_empty() { 1 } else { 1 + rng.below(5) }
+    low = rng.below(1 << 40) - (1 << 39)
+    high = low + step * (distance + rng.below(1 << 40))
+    parts.push(Part { min: low, max: high, step })
+    first = if is_high { high - distance / step * step } else { low }
+    ends.push(Part { min: first, max: first + distance / step * step, step })
+  }
+
+  total = if is_high {
+    parts.sum(part => part.max) - distance
+  } else {
+    parts.sum(part => part.min) + distance
+  }
+
+  splits = Splits(total, parts)
+  tails = model.count_tails(ends)
+  expected =
+    model.values_of(ends[0]).map(value => Share { value, ways: ways(tails[1], total - value) })
+  expect splits.distribution(0) == expected.filter(share => not share.ways.is_zero())
+  expect splits.count == ways(tails[0], total)
+  expect splits.draw(() => rng.next()).sum() == total
+}
