@@ -76,7 +76,7 @@ Any Int can be a total or a bound, and the package sets no limits. But exact cou
 
 **Many narrow parts beside wide ones that have several unrelated steps can be slow to draw,** if they're distinct or interchangeable, since nearly every try loses. Beside four parts with steps of 2, 3, 5 and 7, twelve distinct parts from 1 to 12 take 1 s a draw, and fifteen from 1 to 15 take over 15 s. `enough_bytes()` grows with the work, and shows it before you draw. It panics if the number doesn't fit in an Int.
 
-With individual bounds, each further *different* part multiplies the work, unless the parts are ordered, may be equal and have a total below a few million. Several large steps with no common factor are slow too, if their parts have many values. A whole distribution takes 20 ms for 10 alike, ordered parts that make 10^5, and 12 s for 20 interchangeable ones that make 10^6. For interchangeable parts with individual bounds and a large total, each value takes as long as preparing did, so ask for a range.
+With individual bounds, each further *different* part multiplies the work, unless the parts are ordered, may be equal and have a total within a few million of their lowest or their highest. Several large steps with no common factor are slow too, if their parts have many values. A whole distribution takes 20 ms for 10 alike, ordered parts that make 10^5, and 12 s for 20 interchangeable ones that make 10^6. For interchangeable parts with individual bounds and a large total, each value takes as long as preparing did, so ask for a range.
 
 ## What's proved and what's tested
 **Checked on every draw.** A drawn split adds up to exactly your total, has an allowed number of parts, keeps to each part's bounds and step, and has no equal parts if you asked for distinct ones. Interchangeable parts come in ascending order, and meet those rules in some order. It's proved that no draw returns a split that breaks these rules. That holds because each split is checked before it's returned, and a wrong one would panic. That it never does panic is only tested.

@@ -20,22 +20,24 @@ pub type Ordered {
 }
 
 // The splits that use the parts from `start` on. Their `slack` is how far the total is above their
-// lowest one, in units.
-type Layer { start: Int, slack: i128, count: Integer }
+// lowest one, in units. If it's nearer their highest, everything is measured down from the top
+// instead, which gives the same counts from shorter series.
+type Layer { start: Int, slack: i128, is_from_top: Bool, count: Integer = Integer.from_int(0) }
 
 // Finds the splits that use the last `fewest` of the parts, or the last `fewest + 1`, and so on.
 // `lookups` is about how many counts will be read from each series. The default suits a few draws.
 pub fn Ordered.new(parts: [Progression], fewest: Size, total: i128, lookups: Int = 100) -> Ordered {
   unit = sums.unit_of(parts)
-  var ordered = Ordered { parts, total, unit }, slacks = List<(Int, i128)>()
+  var ordered = Ordered { parts, total, unit }, layers = List<Layer>()
   for start in reverse 0..=parts.size - fewest {
     (lowest, highest) = sums.extremes(parts[start..])
     if lowest <= total <= highest and (total - lowest) % unit == 0 {
-      slacks.push((start, (total - lowest) / unit))
+      slack = min(total - lowest, highest - total) / unit
+      layers.push(Layer { start, slack, is_from_top: highest - total < total - lowest })
     }
   }
 
-  most_slack = slacks.map(((_, slack)) => slack).max() else return ordered
+  most_slack = layers.map(layer => layer.slack).max() else return ordered
   var series = Series.one(most_slack, lookups), cap = List<i128>()
   for part in reverse parts {
     series.multiply(cap, [stride(part, unit)])
@@ -44,9 +46,9 @@ pub fn Ordered.new(parts: [Progression], fewest: Size, total: i128, lookups: Int
   }
 
   ordered.uncapped.reverse()
-  for (start, slack) in slacks {
-    count = ordered.ways(start, slack)
-    if not count.is_zero() { ordered.layers.push(Layer { start, slack, count }) }
+  for layer in layers {
+    count = ordered.ways(layer.start, layer.slack)
+    if not count.is_zero() { ordered.layers.push(Layer { ..layer, count }) }
   }
 
   ordered
@@ -73,10 +75,16 @@ pub fn Ordered.lengths(self) -> List<Share> {
 // Returns the split that has this rank, counting from 0.
 pub fn Ordered.nth(self, rank: Integer) -> List<i128> {
   (chosen, rank_in_layer) = integers.locate(rank, @layers.map(layer => layer.count))
-  start = @layers[chosen].start
-  var slack = @layers[chosen].slack, rank_left = rank_in_layer, values = List<i128>()
-  var later_room = @parts[start..].sum(part => (part.last - part.first) / @unit)
-  for at in start..@parts.size {
+  layer = @layers[chosen]
+  var rank_left = if layer.is_from_top {
+    layer.count.sub_int(1).sub(rank_in_layer)
+  } else {
+    rank_in_layer
+  }
+
+  var slack = layer.slack, values = List<i128>()
+  var later_room = @parts[layer.start..].sum(part => (part.last - part.first) / @unit)
+  for at in layer.start..@parts.size {
     part = @parts[at]
     step = stride(part, @unit)
     later_room -= (part.size() - 1) * step
@@ -98,7 +106,7 @@ pub fn Ordered.nth(self, rank: Integer) -> List<i128> {
 
     slack -= low * step
     rank_left = @uncapped[at].at(slack).sub(threshold)
-    values.push(part.at(low))
+    values.push(part.at(if layer.is_from_top { part.size() - 1 - low } else { low }))
   }
 
   values
@@ -131,10 +139,11 @@ fn Ordered.alike_distribution(self, position: Int, from: i128, to: i128) -> List
     series.multiply(List.filled(added, reach(part, @unit)), List.filled(added, stride(part, @unit)))
     others = size - 1
 
-    lowest = part.first * others
-    values = wanted.between(@total - part.last * others, @total - lowest) else continue
+    (least, most) = (@total - part.last * others, @total - part.first * others)
+    values = wanted.between(least, most) else continue
     for value in values.values() {
-      tally.add(value, series.at((@total - value - lowest) / @unit))
+      slack = if layer.is_from_top { value - least } else { most - value }
+      tally.add(value, series.at(slack / @unit))
     }
   }
 
