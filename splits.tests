@@ -1,4 +1,5 @@
 import random
+import tasks
 import ./methods/crowded
 import ./methods/distinct { Distinct }
 import ./methods/overlapping { Overlapping }
@@ -272,6 +273,14 @@ test "a refusal names the nearest total, however many parts that takes" (
     above: some(found),
     ..,
   }) and found == reached
+}
+
+const modest = tasks.Limits { cpu: :total(10s), memory: 200 << 20 }
+
+test "three heads among 20,000 coins take little memory" {
+  coins = List.filled(20_000, Part { min: 0, max: 1 })
+  count = tasks.isolated(limits: modest, () => Splits(3, coins).count)
+  expect count.to_int() == 20_000 * 19_999 * 19_998 / 6
 }
 
 test "the compositions and partitions of 100" {
