@@ -283,6 +283,27 @@ test "three heads among 20,000 coins take little memory" {
   expect count.to_int() == 20_000 * 19_999 * 19_998 / 6
 }
 
+// Anything that grew with the square of this size would be far over the limits.
+test "very many parts with little to share out take little time and memory" {
+  size = 50_000
+  options = each(Options {}, interchangeable)
+  part = Part { min: 100_000, max: 100_001 }
+  total = size * part.min + each(3, size - 3)
+  is_free = each(false, true)
+  split = tasks.isolated(limits: modest, () => {
+    splits = if is_free {
+      Splits.any_number(total, part, options)
+    } else {
+      Splits(total, List.filled(size, part), options)
+    }
+
+    var rng = random.new(8)
+    splits.draw(() => rng.next())
+  })
+
+  expect split.size == size and split.sum() == total
+}
+
 test "the compositions and partitions of 100" {
   positive = Part { min: 1, max: Int.max_value() }
   expect Splits.any_number(100, positive).count == Integer.from_int(2).pow(99)
