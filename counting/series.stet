@@ -24,7 +24,8 @@ pub type Series {
   last: i128,
   // About how many coefficients will be asked for. This affects only speed and memory.
   lookups: i128,
-  // The gaps of the factors that multiply, and of those that divide.
+  // The gaps of the factors that multiply, and of those that divide. A table doesn't need them, so
+  // it keeps none, and a copy of it is small however many factors there have been.
   above: List<i128> = [],
   below: List<i128> = [],
   form: Form,
@@ -42,12 +43,13 @@ pub fn Series.one(last: i128, lookups: i128) -> Series {
 // Multiplies by 1 - x^gap for each gap in `above`, and divides by it for each in `below`.
 pub fn Series.multiply(edit self, above: [i128], below: [i128]) {
   (new_above, new_below) = cancel(above, below, @last)
-  @above.extend(new_above)
-  @below.extend(new_below)
   if edit @form is :tabulated(table) {
     apply(edit table, new_above, new_below)
   } else if @form is :periodic(numerator, _) | :halving(numerator) {
+    @above.extend(new_above)
+    @below.extend(new_below)
     @form = @cheapest_form(numerator, new_above)
+    if @form is :tabulated(_) { (@above, @below) = ([], []) }
   }
 }
 

@@ -7,6 +7,9 @@ import ../counting/progression { Progression }
 pub fn deal(values: [i128], parts: [Progression]) -> List<i128>? {
   require values.size == parts.size
 
+  // The search would find this deal too, but in time that grows with the square of the size.
+  if values.size.all_below(at => parts[at].has(values[at])) { return copy values }
+
   // For each part, the position of the value that it holds.
   var held: List<Int?> = List.filled(parts.size, none)
   for newcomer in 0..values.size {

@@ -29,8 +29,13 @@ type Layer { start: Int, slack: i128, is_from_top: Bool, count: Integer = Intege
 pub fn Ordered.new(parts: [Progression], fewest: Size, total: i128, lookups: Int = 100) -> Ordered {
   unit = sums.unit_of(parts)
   var ordered = Ordered { parts, total, unit }, layers = List<Layer>()
+  var (lowest, highest) = sums.extremes(parts[parts.size - fewest..])
   for start in reverse 0..=parts.size - fewest {
-    (lowest, highest) = sums.extremes(parts[start..])
+    if start < parts.size - fewest {
+      lowest += parts[start].first
+      highest += parts[start].last
+    }
+
     if lowest <= total <= highest and (total - lowest) % unit == 0 {
       slack = min(total - lowest, highest - total) / unit
       layers.push(Layer { start, slack, is_from_top: highest - total < total - lowest })
