@@ -671,3 +671,14 @@ test "the nearest totals of a few widely spaced values are found quickly" {
   options = each(Options {}, all_different, interchangeable, both)
   check_far_totals(model.all_splits(parts, options), total => Splits(total, parts, options))
 }
+
+const slight = tasks.Limits { cpu: :total(5s), memory: 4 << 20 }
+
+test "six small parts with steps in the millions are refused quickly" {
+  millions = Part { min: -3, max: 7_000_000, step: 2_000_000 }
+  parts = List.filled(3, millions) + List.filled(3, Part { min: -2, max: 36, step: 6 })
+  expect tasks.isolated(
+    limits: slight,
+    () => Splits(4_000_105, parts).count,
+  ) fails Refusal.unreachable(Nearest { below: 4_000_093, above: 5_999_985 })
+}
