@@ -1,5 +1,6 @@
 import random
 import tasks
+import ./counting/integers
 import ./methods/crowded
 import ./methods/distinct { Distinct }
 import ./methods/overlapping { Overlapping }
@@ -681,4 +682,28 @@ test "six small parts with steps in the millions are refused quickly" {
     limits: slight,
     () => Splits(4_000_105, parts).count,
   ) fails Refusal.unreachable(Nearest { below: 4_000_093, above: 5_999_985 })
+}
+
+type Kinds = List<Shape> where 2 <= it.size <= 3
+
+// Each kind of part has small steps or ones in the millions, and there are two of it.
+test "parts with few values take little memory, however far apart those are" (
+  kinds: Kinds,
+  seed: u64,
+) {
+  var rng = random.new(seed)
+  parts = kinds.flat_map(shape => {
+    step = shape.step * if rng.below(2) == 0 { 1 } else { 1_000_000 }
+    List.filled(2, Part { min: shape.low, max: shape.low + (1 + shape.spread) * step, step })
+  })
+
+  reached = model.count_tails(parts)[0]
+  total = reached.keys()[rng.below(reached.size)]
+  (count, shares) = tasks.isolated(limits: slight, () => {
+    splits = Splits(total, parts)
+    (splits.count, splits.distribution(0))
+  })
+
+  expect count == reached.get(total)
+  expect integers.sum(shares.map(line => line.ways)) == count
 }
