@@ -60,7 +60,8 @@ pub fn Series.at(self, power: i128) -> Integer {
   if power < 0 { return Integer.from_int(0) }
   match @form {
     :tabulated(table) => table.at(Int(power))
-    :halving(numerator) => by_halving(numerator, @below, power)
+    :halving(numerator) =>
+      by_halving(numerator, @below, power, F64.infinity()) else panic("there was no limit")
     :periodic(numerator, periodic) => {
       var sum = Integer.from_int(0)
       for term in numerator.terms {
@@ -94,33 +95,46 @@ fn cancel(above: [i128], below: [i128], last: i128) -> (List<i128>, List<i128>) 
 
 // `known` is the product of the factors above, apart from those in `pending`.
 fn Series.cheapest_form(self, known: Polynomial, pending: [i128]) -> Form {
-  period = period_of(@below)
   var numerator = copy known
   for gap in pending {
-    // Each factor can double the terms, so this gives up as soon as a table would do better.
-    if @prefers_table(numerator, period) { return :tabulated(@tabulate()) }
+    // Each factor can double the terms, so this gives up once a table costs less than reading them.
+    if @table_cost() < F64(@lookups * numerator.terms.size) * integer_cost {
+      return :tabulated(@tabulate())
+    }
+
     numerator = numerator.times(:minus, gap, @last)
   }
 
-  if @prefers_table(numerator, period) { return :tabulated(@tabulate()) }
-  if period is some(length) and @periodic_cost(numerator, length) < @halving_cost(numerator) {
-    return :periodic(numerator, Periodic(@below, length))
+  halving_cost = @halving_cost(numerator)
+  if period_of(@below) is some(period)
+      and @periodic_cost(numerator, period) < min(halving_cost, @table_cost()) {
+    if @halves_within(numerator, @samples_cost(period)) { return :halving(numerator) }
+    return :periodic(numerator, Periodic(@below, period))
   }
 
-  :halving(numerator)
+  if halving_cost <= @table_cost() or @halves_within(numerator, @table_cost()) {
+    return :halving(numerator)
+  }
+
+  :tabulated(@tabulate())
 }
 
-fn Series.prefers_table(self, numerator: Polynomial, period: Int?) -> Bool {
-  if @last >= largest_table { return false }
-  cost = F64(@last + 1) * F64(@above.size + @below.size + 1)
-  if period is some(length) and @periodic_cost(numerator, length) < cost { return false }
-  cost < @halving_cost(numerator)
+fn Series.table_cost(self) -> F64 {
+  if @last >= largest_table { return F64.infinity() }
+  F64(@last + 1) * F64(@above.size + @below.size + 1)
 }
+
+// Halving's estimate is far too high where wide gaps have a common factor, since their multiples
+// then coincide. So before a table is built, this spends a fraction of its `cost` on a real lookup.
+fn Series.halves_within(self, numerator: Polynomial, cost: F64) -> Bool {
+  by_halving(numerator, @below, @last, cost / F64(@lookups + 3) / integer_cost) is not none
+}
+
+fn Series.samples_cost(self, period: Int) -> F64 { 2.0 * F64(@below.size).powi(2) * F64(period) }
 
 fn Series.periodic_cost(self, numerator: Polynomial, period: Int) -> F64 {
-  order = F64(@below.size)
-  per_lookup = F64(numerator.terms.size) * 4.0 * order * integer_cost
-  2.0 * order * order * F64(period) + F64(@lookups) * per_lookup
+  per_lookup = F64(numerator.terms.size) * 4.0 * F64(@below.size) * integer_cost
+  @samples_cost(period) + F64(@lookups) * per_lookup
 }
 
 // Halving smears each term over as many powers as the gaps add up to, and close terms share those.
@@ -207,13 +221,17 @@ fn Periodic.at(self, power: i128) -> Integer {
 // This is the method of Bostan and Mori. Multiplying both sides of the fraction by 1 + x^gap for
 // each odd gap leaves only even powers below. Then only the numerator's powers of one parity
 // matter, and every power can be halved.
-fn by_halving(numerator: Polynomial, below: [i128], power: i128) -> Integer {
-  var top = copy numerator, gaps = copy below, wanted = power
+//
+// Returns none if that would go through more than `most_terms` terms.
+fn by_halving(numerator: Polynomial, below: [i128], power: i128, most_terms: F64) -> Integer? {
+  var top = copy numerator, gaps = copy below, wanted = power, terms = 0
   while wanted > 0 and not gaps.is_empty() {
     decreases wanted
 
     gaps.retain(gap => gap <= wanted)
     for edit gap in gaps {
+      terms += top.terms.size
+      if F64(terms) > most_terms { return none }
       if gap % 2 == 0 { gap /= 2 } else { top = top.times(:plus, gap, wanted) }
     }
 
