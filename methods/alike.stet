@@ -142,7 +142,7 @@ fn Alike.tally_sorted(self, edit tally: Tally, frame: Frame, position: Int, want
 // Every position of a shuffled set is alike, so this counts the sets that hold each value. Those
 // are the value plus a smaller set, less the smaller sets that hold it too, and so on down.
 fn Alike.tally_shuffled(self, edit tally: Tally, sizes: [Size], wanted: Progression) {
-  longest = sizes.last() else return
+  longest = sizes.last() else panic("some split has this position")
   orders = sizes.map(size => factorial(size - 1))
   for smaller in 0..longest {
     set = Group { values: @values, size: smaller, is_distinct: true }

@@ -82,7 +82,7 @@ pub fn Distinct.redeem(self, ticket: Integer) -> List<i128>? {
 
 // Returns the shares of one part's values from `from` to `to`.
 pub fn Distinct.distribution(self, position: Int, from: i128, to: i128) -> List<Share> {
-  narrowed = sums.narrowed(@parts, @total, @total) else return []
+  narrowed = sums.narrowed(@parts, @total, @total) else panic("there's a split")
   wanted = narrowed[position].between(from, to) else return []
   patterns = tie_patterns(@parts[..position] + @parts[position + 1..])
 

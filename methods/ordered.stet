@@ -133,7 +133,7 @@ pub fn Ordered.distribution(self, position: Int, from: i128, to: i128) -> List<S
 // totals have no gaps, so every value that's looked at has a share.
 fn Ordered.alike_distribution(self, position: Int, from: i128, to: i128) -> List<Share> {
   part = @parts[position]
-  most_slack = @layers.map(layer => layer.slack).max() else return []
+  most_slack = @layers.map(layer => layer.slack).max() else panic("there's a split")
   wanted = part.between(from, to) else return []
   lookups = min(wanted.size(), most_slack + 1) * @layers.size
   var series = Series.one(most_slack, lookups), others = 0, tally = Tally {}

@@ -134,7 +134,7 @@ pub fn Overlapping.redeem(self, ticket: Integer) -> List<i128>? {
 
 // Returns the shares of the values from `from` to `to` at one position. Each takes a whole count.
 pub fn Overlapping.distribution(self, position: Int, from: i128, to: i128) -> List<Share> {
-  narrowed = sums.narrowed(@parts, @total, @total) else return []
+  narrowed = sums.narrowed(@parts, @total, @total) else panic("there's a split")
 
   // In sorted order, no value is below the same place among the minimums, or above the maximums'.
   low = max(from, narrowed.map(part => part.first).sorted()[position])
