@@ -72,17 +72,17 @@ Any Int can be a total or a bound, and the package sets no limits. But exact cou
 | 100 dice and 2 wide parts, interchangeable | 10^12 | 3 ms | 3 ms |
 | 20 from 1 to 20 and 2 wide parts, distinct | 10^6 | 0.1 s | 0.2 ms |
 
-**A free number of ordered parts is limited to totals of about 3,000,** if the parts start at 1 and may be equal, which is what `any_number` does with no options. Its memory grows with the cube of the total, so `Splits.any_number(10_000, Part { min: 1, max: 10_000 })` runs out of 8 GB within seconds, as a total of 4,000 does. A lower `max` hardly helps. What does is to allow fewer parts, by a `most` or a higher `min`: a total of 10^4 takes under 50 MB if it can have 100 parts, and 3.5 GB if it can have 1,000.
+**A free number of ordered parts is limited to totals of about 3,000,** if the parts start at 1 and may be equal, which is what `any_number` does with no options. Its memory grows with the cube of the total, so `Splits.any_number(10_000, Part { min: 1, max: 10_000 })` runs out of 8 GB within seconds, as a total of 4,000 does. A lower `max` hardly helps. What does is to allow fewer parts, by a `most` or a higher `min`: a total of 10^4 takes under 50 MB if it can have 100 parts, and 3.5 GB if it can have 1,000. Thousands of fixed, ordered parts meet the same limit unless their total is near an end of its range: 3 heads among 20,000 coins take 10 ms, but 5,000 among 10,000 take over 4 GB.
 
 **Many narrow parts beside wide ones that have several unrelated steps can be slow to draw,** if they're distinct or interchangeable, since nearly every try loses. Beside four parts with steps of 2, 3, 5 and 7, twelve distinct parts from 1 to 12 take 1 s a draw, and fifteen from 1 to 15 take over 15 s. `enough_bytes()` grows with the work, and shows it before you draw. It panics if the number doesn't fit in an Int.
 
-With individual bounds, each further *different* part multiplies the work, unless the parts are ordered, may be equal and have a total within a few million of their lowest or their highest. Several large steps with no common factor are slow too, if their parts have many values. A whole distribution takes 20 ms for 10 alike, ordered parts that make 10^5, and 12 s for 20 interchangeable ones that make 10^6. For interchangeable parts with individual bounds and a large total, each value takes as long as preparing did, so ask for a range.
+With individual bounds, each further *different* part multiplies the work, unless the parts are ordered, may be equal and have a total within a few million of their lowest or their highest. Several large steps with no common factor are slow too, if their parts have many values. A whole distribution takes 20 ms for 10 alike, ordered parts that make 10^5, and 12 s for 20 interchangeable ones that make 10^6. For any number of interchangeable parts from 1 up, it takes 1 s at a total of 1,000 and 26 s at 3,000. Values that no split has are skipped in bulk. But for interchangeable parts with individual bounds and a large total, each value that's listed takes at least as long as preparing did, so ask for a range.
 
 ## What's proved and what's tested
 **Checked on every draw.** A drawn split adds up to exactly your total, has an allowed number of parts, keeps to each part's bounds and step, and has no equal parts if you asked for distinct ones. Interchangeable parts come in ascending order, and meet those rules in some order. It's proved that no draw returns a split that breaks these rules. That holds because each split is checked before it's returned, and a wrong one would panic. That it never does panic is only tested.
 
 **Proved,** for calls that return. A draw is a series of tries. Each turns bits into a ticket, which either wins a split or loses.
-- Both draws give each try the next bits that no other try has had, and enough of them to spell every ticket. The ticket is those bits as they are, and one that's too large loses. The answer is the first try that wins, and `draw_from` fails only once every whole try in your bytes has lost. Which split a ticket wins is only tested.
+- Both draws give each try the next bits that no other try has had, and enough of them to spell every ticket. The ticket is those bits as they are, and one that's too large loses. The answer is the first try that wins, and `draw_from` fails only once every whole try in your bytes has lost. Which split a ticket wins is only tested. So is the one line through which `draw` calls your source, since no claim can name that call.
 - With `enough_bytes()` of fair bytes, the chance that every try loses is below 1 in 2^64. This takes the package's own count of the winning tickets as right, and that count is only tested.
 - `:bad_part`, `:bad_lengths` and `:needs_most` are given for just the requests that call for them. Which totals are `:unreachable` is only tested.
 
@@ -92,7 +92,8 @@ The proofs about `draw` are checked with this package's own sources of bits, and
 - Small requests of every kind are compared with a model that tries all combinations. Each is drawn with every pattern of bits for one try, through both `draw` and `draw_from`, to see that each split comes up equally often. The patterns that lose give the exact chance that `enough_bytes()` runs out.
 - tests/bits.tests follows each bit through both draws, for tries of 2 to 200 bits, and past losing tries.
 - tests/many_parts.tests compares up to 32 parts with a model that adds up counts. For ordered parts that may be equal, it checks the count, a distribution and which split some tickets win. For alike, interchangeable ones it checks the count.
+- Parts that are too wide to list are compared with the model where their splits are few: near either end of their totals, or beside parts with few values. Some tests also limit the time, memory or tries that a request may take.
 - Larger requests are compared with some known counts. test/large.stet checks that their distributions agree with their counts and totals, and with samples from both draws. A sample shows only a large bias.
 
 ## How it works
-counting/ finds exact coefficients of the parts' generating functions. methods/ has a way to count and draw for each kind of request, and methods/method.stet picks among them. A draw turns bits into a ticket number, and throws away losing tickets in place of rounding them, so nothing is biased. odds.stet works out how many tries are enough, and proofs/odds.stet shows why.
+counting/ finds exact coefficients of the parts' generating functions. methods/ has a way to count and draw for each kind of request, and methods/method.stet picks among them. A draw turns bits into a ticket number, and throws away losing tickets in place of rounding them, so nothing is biased. Where most tickets would lose, methods/crowded.stet numbers the splits directly. odds.stet works out how many tries are enough, and proofs/odds.stet shows why.

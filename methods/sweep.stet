@@ -42,7 +42,8 @@ pub type Sweep {
   stages: List<List<Node>> = [[]],
 }
 
-// Whether a sweep looks cheaper than inclusion and exclusion. This affects only speed and memory.
+// Whether a sweep looks cheaper than inclusion and exclusion. Either is exact and fair, but they
+// number the splits differently, so this decides which split some bits give.
 pub fn is_worthwhile(parts: [Progression], from: i128, to: i128) -> Bool {
   narrowed = sums.narrowed(parts, from, to) else return true
   kinds = sums.kinds(narrowed)
