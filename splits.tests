@@ -1,4 +1,5 @@
 import random
+import sim
 import tasks
 import ./counting/integers
 import ./methods/crowded
@@ -433,12 +434,25 @@ test "enough_bytes allows for the losing tickets of a large request" {
   expect 0.85 < tries / (45.0 * average_tries) < 1.15
 }
 
-test "fifty coins and two wide parts can be drawn" {
+fn coins_and_wide_parts() -> Splits {
   coins = List.filled(50, Part { min: 1, max: 2 })
-  splits =
-    Splits(1_000_000, coins + List.filled(2, Part { min: 1, max: 1_000_000 }), interchangeable)
+  Splits(1_000_000, coins + List.filled(2, Part { min: 1, max: 1_000_000 }), interchangeable)
+}
+
+test "fifty coins and two wide parts can be drawn" {
+  splits = coins_and_wide_parts()
   var rng = random.new(6)
   expect splits.draw_from(rng.bytes(splits.enough_bytes())).sum() == 1_000_000
+}
+
+// If these are made to draw by tries, nearly every try has a tie among the coins.
+test "enough_bytes stops rather than promise too few, if no Int is enough" {
+  splits = coins_and_wide_parts()
+  values = splits.parts.map(part => part.values())
+  chosen = Method.overlapping(Overlapping(values, false, splits.total))
+  by_tries = Splits { ..splits, tickets: chosen.tickets(), method: chosen }
+  sim.allow_panics(1)
+  expect tasks.isolated(() => by_tries.enough_bytes()) fails tasks.StopReport { .. }
 }
 
 type Crowd = Int where 1 <= it <= 12
