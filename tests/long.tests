@@ -1,0 +1,58 @@
+// Requests with thousands of ordered, alike parts.
+
+import random
+import tasks
+import ../splits { Nearest, Part, Refusal, Splits }
+
+const modest = tasks.Limits { cpu: :total(60s), memory: 200 << 20 }
+const stepped = Part { min: -7, max: 8, step: 5 }
+
+fn check_split(split: [Int], total: Int, part: Part, fewest: Int, most: Int) {
+  expect fewest <= split.size <= most and split.sum() == total
+  expect split.all(value => part.min <= value <= part.max and (value - part.min) % part.step == 0)
+}
+
+fn draw_both_ways(splits: Splits, seed: u64) -> List<List<Int>> {
+  var rng = random.new(seed)
+  [splits.draw(() => rng.next()), splits.draw_from(rng.bytes(splits.enough_bytes()))]
+}
+
+test "thousands of parts are counted and drawn in little memory" {
+  (size, part, total, digits, start, end) = each(
+    (5_000, Part { min: 1, max: 5 }, 21_000, 2_637, "438094151396", "875059556270"),
+    (3_000, Part { min: 1, max: 6 }, 10_500, 2_333, "121236735469", "652637176376"),
+    (10_000, Part { min: 0, max: 1 }, 5_000, 3_009, "159179026353", "440553649120"),
+    (4_000, stepped, 3_000, 2_405, "179512832585", "882899333200"),
+  )
+
+  (count, drawn) = tasks.isolated(limits: modest, () => {
+    splits = Splits(total, List.filled(size, part))
+    ("{splits.count}", draw_both_ways(splits, 1))
+  })
+
+  expect count.size == digits and count.starts_with(start) and count.ends_with(end)
+  for split in drawn { check_split(split, total, part, size, size) }
+}
+
+test "the distribution of one of 5,000 ratings that average 4.2" {
+  (count, shares) = tasks.isolated(limits: modest, () => {
+    splits = Splits(21_000, List.filled(5_000, Part { min: 1, max: 5 }))
+    (splits.count, splits.distribution(0))
+  })
+
+  millionths = shares.filter_map(line => {
+    line.ways.mul_int(1_000_000).div_rounded(count, :floor)?.to_int()
+  })
+
+  expect shares.map(line => line.value) == [1, 2, 3, 4, 5]
+  expect millionths == [28_946, 59_911, 123_980, 256_517, 530_643]
+}
+
+test "a total that's off the step of 4,000 parts is refused at once" {
+  slight = tasks.Limits { cpu: :total(1s), memory: 4 << 20 }
+  parts = List.filled(4_000, stepped)
+  nearby = Nearest { below: 3_000, above: 3_005 }
+  expect tasks.isolated(limits: slight, () => Splits(3_001, parts).count) fails Refusal.unreachable(
+    nearby
+  )
+}
