@@ -2,6 +2,7 @@
 
 import random
 import tasks
+import ../counting/integers
 import ../splits { Nearest, Part, Refusal, Splits }
 
 const modest = tasks.Limits { cpu: :total(60s), memory: 200 << 20 }
@@ -55,4 +56,38 @@ test "a total that's off the step of 4,000 parts is refused at once" {
   expect tasks.isolated(limits: slight, () => Splits(3_001, parts).count) fails Refusal.unreachable(
     nearby
   )
+}
+
+type Thousands = Int where 6_000 <= it <= 9_000
+type Low = Int where -3 <= it <= 3
+type Step = Int where 1 <= it <= 3
+type Doublings = Int where 0 <= it <= 12
+type Spare = Int where 0 <= it <= 4
+
+// The total is thousands of steps from either end. With no `spare`, the number of parts is fixed.
+test "every call on a long request takes little memory, whatever its parts" (
+  size: Thousands,
+  spare: Spare,
+  low: Low,
+  step: Step,
+  doublings: Doublings,
+  is_mirrored: Bool,
+) {
+  sign = if is_mirrored { -1 } else { 1 }
+  high = low + (step << doublings)
+  part = Part { min: min(low * sign, high * sign), max: max(low * sign, high * sign), step }
+  total = sign * (size * low + 2_000 * step)
+  (count, lengths, shares, drawn) = tasks.isolated(limits: modest, () => {
+    splits = if spare == 0 {
+      Splits(total, List.filled(size, part))
+    } else {
+      Splits.any_number(total, part, fewest: size - spare, most: size + spare)
+    }
+
+    (splits.count, splits.lengths(), splits.distribution(0), draw_both_ways(splits, u64(size)))
+  })
+
+  expect integers.sum(lengths.map(line => line.ways)) == count
+  expect integers.sum(shares.map(line => line.ways)) == count
+  for split in drawn { check_split(split, total, part, size - spare, size + spare) }
 }
