@@ -4,6 +4,7 @@ import tasks
 import ./counting/integers
 import ./methods/crowded
 import ./methods/distinct { Distinct }
+import ./methods/long { Long }
 import ./methods/overlapping { Overlapping }
 import ./model
 
@@ -188,6 +189,23 @@ test "a free number of parts agrees with the model" (shape: Shape, a: Length, b:
     for total in totals_around(all) {
       check_total(total, all, () => Splits.any_number(total, shape.part(), options, fewest, most))
     }
+  }
+}
+
+// Only thousands of parts would get a Long, so this gives one to a request that's small.
+fn as_long(splits: Splits, part: Part) -> Splits {
+  allowed = Lengths { fewest: splits.fewest, most: splits.parts.size }
+  chosen = Method.long(Long(part.values(), allowed, splits.total))
+  Splits { ..splits, count: chosen.count(), tickets: chosen.tickets(), method: chosen }
+}
+
+test "the method for long splits agrees with the model" (shape: Shape, a: Length, b: Length) {
+  (part, fewest, most) = (shape.part(), min(a, b), max(a, b))
+  all = model.all_lengths(part, Options {}, fewest, most)
+  for total in totals_around(all) {
+    check_total(total, all, () => {
+      as_long(Splits.any_number(total, part, Options {}, fewest, most), part)
+    })
   }
 }
 
@@ -644,6 +662,23 @@ test "a free number of enormous parts agrees with the model" (shape: FarShape) {
     all = model.all_lengths(shape.part(), options, 0, 3)
     check_far_totals(all, total => Splits.any_number(total, shape.part(), options, 0, 3))
   }
+}
+
+test "the method for long splits agrees with the model on enormous parts" (shape: FarShape) {
+  part = shape.part()
+  check_far_totals(model.all_lengths(part, Options {}, 0, 3), total => {
+    as_long(Splits.any_number(total, part, Options {}, 0, 3), part)
+  })
+}
+
+test "the method for long splits works near either end of parts that span every Int" {
+  total = each(Int.min_value() + 2, Int.max_value() - 2)
+  check_splits(as_long(Splits(total, [any_int]), any_int), [[total]])
+
+  negative = Part { min: Int.min_value(), max: 0 }
+  near_top = model.all_splits(List.filled(5, Part { min: -3, max: 0 }), Options {})
+  splits = as_long(Splits(-3, List.filled(5, negative)), negative)
+  check_splits(splits, near_top.filter(split => split.sum() == -3))
 }
 
 type TwoShapes = List<Shape> where 1 <= it.size <= 2

@@ -18,6 +18,11 @@ pub fn Polynomial.at(self, power: i128) -> Integer {
   @terms.first_where(term => term.power == power)?.coefficient else Integer.from_int(0)
 }
 
+// How much memory the powers and the coefficients take.
+pub fn Polynomial.bytes(self) -> Int {
+  @terms.sum(term => 16 + 8 * term.coefficient.magnitude.limbs.size)
+}
+
 // Returns the product with 1 + x^gap or 1 - x^gap, without the powers above `last`.
 pub fn Polynomial.times(self, sign: Sign, gap: i128, last: i128) -> Polynomial {
   require gap >= 1

@@ -74,6 +74,15 @@ pub fn Series.at(self, power: i128) -> Integer {
   }
 }
 
+// At least how much memory a copy of the series takes.
+pub fn Series.bytes(self) -> Int {
+  16 * (@above.size + @below.size) + match @form {
+    :tabulated(table) => table.bytes()
+    :halving(numerator) => numerator.bytes()
+    :periodic(numerator, periodic) => numerator.bytes() + periodic.differences.bytes()
+  }
+}
+
 // Leaves out the factors that are on both sides, and those that change no power up to `last`.
 fn cancel(above: [i128], below: [i128], last: i128) -> (List<i128>, List<i128>) {
   var exponents = Map<i128, Int>()

@@ -19,6 +19,9 @@ pub fn Table.one(last: Int) -> Table {
 // The highest power of x that the table holds.
 pub fn Table.last(self) -> Int { @limbs.size / @width - 1 }
 
+// How much memory the coefficients take.
+pub fn Table.bytes(self) -> Int { 8 * @limbs.size }
+
 // Returns the coefficient of x^power, which is 0 for a negative power.
 pub fn Table.at(self, power: Int) -> Integer {
   require power <= @last()

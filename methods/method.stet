@@ -11,6 +11,7 @@ import ./alike { Alike }
 import ./crowded { Crowded }
 import ./distinct { Distinct }
 import ./lengths { Lengths }
+import ./long { Long }
 import ./options { Options }
 import ./ordered { Ordered }
 import ./overlapping { Overlapping }
@@ -19,6 +20,7 @@ import ./sweep { Sweep }
 
 pub type Method =
   | ordered(Ordered)
+  | long(Long)
   | alike(Alike)
   | sweep(Sweep, i128)
   | distinct(Distinct)
@@ -34,10 +36,13 @@ const few_tries = 100.0
 const terms_per_try = 10.0
 const most_terms = 1_000_000.0
 
+// An Ordered draws fastest, so it's used for as long as its series fit in this many bytes.
+const most_series_bytes = F64(1 << 30)
+
 // A split has a value for each part. If they're all alike, it may stop after `fewest` of them.
 pub fn Method.new(parts: [Progression], fewest: Size, options: Options, total: i128) -> Method {
   if not options.is_distinct and not options.is_interchangeable {
-    return :ordered(Ordered(parts, fewest, total))
+    return ordered_method(parts, fewest, total)
   }
 
   if common_values(parts) is some(values) {
@@ -61,6 +66,17 @@ pub fn Method.new(parts: [Progression], fewest: Size, options: Options, total: i
   numbered = crowded.prepare(parts, options, total, min(tries * terms_per_try, most_terms))
     else return method
   :crowded(method, numbered)
+}
+
+fn ordered_method(parts: [Progression], fewest: Size, total: i128) -> Method {
+  values = common_values(parts) else return :ordered(Ordered(parts, fewest, total))
+  lengths = Lengths { fewest, most: parts.size }
+
+  // A Long's rows grow with the total and a series needn't, so a Long isn't always the smaller.
+  most_bytes = max(most_series_bytes, long.most_bytes(values, lengths, total))
+  method = ordered.prepare(parts, fewest, total, most_bytes)
+    else return :long(Long(values, lengths, total))
+  :ordered(method)
 }
 
 fn common_values(parts: [Progression]) -> Progression? {
@@ -89,6 +105,7 @@ pub fn reaches(parts: [Progression], is_distinct: Bool, from: i128, to: i128) ->
 pub fn Method.lengths(self) -> List<Share> {
   match self {
     :ordered(method) => method.lengths()
+    :long(method) => method.lengths()
     :alike(method) => method.lengths()
     :sweep(method, _) => method.lengths()
     :distinct(method) => method.lengths()
@@ -101,7 +118,7 @@ pub fn Method.count(self) -> Integer { integers.sum(@lengths().map(line => line.
 
 pub fn Method.tickets(self) -> Integer {
   match self {
-    :ordered(_) | :sweep(_, _) => @count()
+    :ordered(_) | :long(_) | :sweep(_, _) => @count()
     :alike(method) => method.tickets()
     :distinct(method) => method.tickets()
     :overlapping(method) => method.staircase.tickets()
@@ -111,7 +128,7 @@ pub fn Method.tickets(self) -> Integer {
 
 pub fn Method.tickets_per_split(self) -> Integer {
   match self {
-    :ordered(_) | :sweep(_, _) | :distinct(_) | :crowded(_, _) => Integer.from_int(1)
+    :ordered(_) | :long(_) | :sweep(_, _) | :distinct(_) | :crowded(_, _) => Integer.from_int(1)
     :alike(method) => method.tickets_per_split
     :overlapping(method) => method.staircase.tickets_per_split()
   }
@@ -121,6 +138,7 @@ pub fn Method.tickets_per_split(self) -> Integer {
 pub fn Method.redeem(self, ticket: Integer) -> List<i128>? {
   match self {
     :ordered(method) => method.nth(ticket)
+    :long(method) => method.nth(ticket)
     :alike(method) => method.redeem(ticket)
     :sweep(method, total) => method.nth(total, ticket)
     :distinct(method) => method.redeem(ticket)
@@ -133,6 +151,7 @@ pub fn Method.redeem(self, ticket: Integer) -> List<i128>? {
 pub fn Method.distribution(self, position: Int, from: i128, to: i128) -> List<Share> {
   match self {
     :ordered(method) => method.distribution(position, from, to)
+    :long(method) => method.distribution(position, from, to)
     :alike(method) => method.distribution(position, from, to)
     :sweep(method, total) =>
       method.distribution(total, position).filter(line => from <= line.value <= to)

@@ -24,9 +24,27 @@ pub type Ordered {
 // instead, which gives the same counts from shorter series.
 type Layer { start: Int, slack: i128, is_from_top: Bool, count: Integer = Integer.from_int(0) }
 
+const lookups_for_few_draws = 100
+
 // Finds the splits that use the last `fewest` of the parts, or the last `fewest + 1`, and so on.
-// `lookups` is about how many counts will be read from each series. The default suits a few draws.
-pub fn Ordered.new(parts: [Progression], fewest: Size, total: i128, lookups: Int = 100) -> Ordered {
+// `lookups` is about how many counts will be read from each series.
+pub fn Ordered.new(
+  parts: [Progression],
+  fewest: Size,
+  total: i128,
+  lookups: Int = lookups_for_few_draws,
+) -> Ordered {
+  prepare(parts, fewest, total, F64.infinity(), lookups) else panic("there was no limit")
+}
+
+// The same, but returns none if the series would take more than `most_bytes`.
+pub fn prepare(
+  parts: [Progression],
+  fewest: Size,
+  total: i128,
+  most_bytes: F64,
+  lookups: Int = lookups_for_few_draws,
+) -> Ordered? {
   unit = sums.unit_of(parts)
   var ordered = Ordered { parts, total, unit }, layers = List<Layer>()
   var (lowest, highest) = sums.extremes(parts[parts.size - fewest..])
@@ -43,9 +61,14 @@ pub fn Ordered.new(parts: [Progression], fewest: Size, total: i128, lookups: Int
   }
 
   most_slack = layers.map(layer => layer.slack).max() else return ordered
-  var series = Series.one(most_slack, lookups), cap = List<i128>()
-  for part in reverse parts {
+  var series = Series.one(most_slack, lookups), cap = List<i128>(), bytes = 0.0
+  for at, part in reverse parts {
     series.multiply(cap, [stride(part, unit)])
+
+    // The series grow, so counting this one for each earlier part too gives up long before the
+    // limit.
+    bytes += F64(series.bytes())
+    if bytes + F64(at) * F64(series.bytes()) > most_bytes { return none }
     ordered.uncapped.push(series)
     cap = [reach(part, unit)]
   }

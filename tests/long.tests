@@ -91,3 +91,12 @@ test "every call on a long request takes little memory, whatever its parts" (
   expect integers.sum(shares.map(line => line.ways)) == count
   for split in drawn { check_split(split, total, part, size - spare, size + spare) }
 }
+
+test "the same bits give the same long split, whatever was drawn before" {
+  coins = List.filled(9_000, Part { min: 0, max: 1 })
+  splits = Splits(2_000, coins)
+  first = draw_both_ways(splits, 1)
+  second = draw_both_ways(splits, 2)
+  expect first != second and draw_both_ways(splits, 1) == first
+  expect draw_both_ways(Splits(2_000, coins), 2) == second
+}
