@@ -23,10 +23,9 @@ pub fn Long.new(values: Progression, lengths: Lengths, total: i128) -> Long {
   Long { values, layers, counts }
 }
 
-// At most about how much memory the rows of a Long would take at one time.
-pub fn most_bytes(values: Progression, lengths: Lengths, total: i128) -> F64 {
-  depth = layers_of(values, lengths, total).first()?.depth else return 0.0
-  2.0 * row.most_bytes(lengths.most, values.size() - 1, depth)
+// How many steps the total is from its nearer end, for the length where that's most.
+pub fn deepest(values: Progression, lengths: Lengths, total: i128) -> i128 {
+  layers_of(values, lengths, total).first()?.depth else 0
 }
 
 // Returns a layer for each length that reaches the total, with the shortest first.
@@ -63,11 +62,14 @@ pub fn Long.nth(self, rank: Integer) -> List<i128> {
   @nth_of(@layers[at].size, @layers[at].sum, rank_in_layer)
 }
 
+// The same, among the splits whose `size` parts are `sum` steps above their minimum.
 fn Long.nth_of(self, size: Size, sum: i128, rank: Integer) -> List<i128> {
   claim terminates
 
   if size <= 1 or sum == 0 { return List.filled(size, @values.at(sum)) }
   cut = cut_in_half(size, @values.size() - 1, sum, rank)
+
+  // allow(deep-input): the size halves at each level.
   @nth_of(size / 2, cut.left_sum, cut.left_rank)
     + @nth_of(size - size / 2, sum - cut.left_sum, cut.right_rank)
 }

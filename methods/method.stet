@@ -6,6 +6,7 @@
 import big { Integer }
 import ../counting/integers
 import ../counting/progression { Progression }
+import ../counting/row
 import ../counting/sums
 import ./alike { Alike }
 import ./crowded { Crowded }
@@ -39,6 +40,11 @@ const most_terms = 1_000_000.0
 // An Ordered draws fastest, so it's used for as long as its series fit in this many bytes.
 const most_series_bytes = F64(1 << 30)
 
+// With this many alike parts, and a total that's this many steps from either end, tables don't fit,
+// and the other forms of a series take a minute or more to prepare.
+const many_parts = 1_500
+const many_steps = 5_000
+
 // A split has a value for each part. If they're all alike, it may stop after `fewest` of them.
 pub fn Method.new(parts: [Progression], fewest: Size, options: Options, total: i128) -> Method {
   if not options.is_distinct and not options.is_interchangeable {
@@ -71,10 +77,14 @@ pub fn Method.new(parts: [Progression], fewest: Size, options: Options, total: i
 fn ordered_method(parts: [Progression], fewest: Size, total: i128) -> Method {
   values = common_values(parts) else return :ordered(Ordered(parts, fewest, total))
   lengths = Lengths { fewest, most: parts.size }
+  depth = long.deepest(values, lengths, total)
+  long_bytes = 2.0 * row.most_bytes(parts.size, values.size() - 1, depth)
+  if parts.size >= many_parts and depth >= many_steps and long_bytes <= most_series_bytes {
+    return :long(Long(values, lengths, total))
+  }
 
-  // A Long's rows grow with the total and a series needn't, so a Long isn't always the smaller.
-  most_bytes = max(most_series_bytes, long.most_bytes(values, lengths, total))
-  method = ordered.prepare(parts, fewest, total, most_bytes)
+  // A Long's two rows grow with the total and a series needn't, so a Long isn't always the smaller.
+  method = ordered.prepare(parts, fewest, total, max(most_series_bytes, long_bytes))
     else return :long(Long(values, lengths, total))
   :ordered(method)
 }

@@ -96,6 +96,7 @@ fn main() {
   check_draws("6 overlapping", Splits(quadrillion, individual(6, quadrillion / 3), interchangeable))
   check_draws("partitions", Splits.any_number(5_000, Part { min: 1, max: 5_000 }, interchangeable))
   check_draws("compositions", Splits.any_number(1_000, Part { min: 1, max: 1_000 }))
+  check_draws("long compositions", Splits.any_number(5_000, Part { min: 1, max: 5_000 }))
 
   stepped = [1, 25, 99, 100, 997].map(step => Part { min: -500, max: 20_000, step })
   check_everything("mixed steps", Splits(50_000, stepped))

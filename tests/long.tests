@@ -24,6 +24,8 @@ test "thousands of parts are counted and drawn in little memory" {
     (3_000, Part { min: 1, max: 6 }, 10_500, 2_333, "121236735469", "652637176376"),
     (10_000, Part { min: 0, max: 1 }, 5_000, 3_009, "159179026353", "440553649120"),
     (4_000, stepped, 3_000, 2_405, "179512832585", "882899333200"),
+    // These are too wide for tables. The count is 19,999 choose 2,999.
+    (3_000, Part { min: 1, max: 20_000 }, 20_000, 3_669, "476655426437", "940626014560"),
   )
 
   (count, drawn) = tasks.isolated(limits: modest, () => {
