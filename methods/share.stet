@@ -18,8 +18,10 @@ pub fn Tally.add(edit self, value: i128, ways: Integer) {
 
 // Returns the values that some split has, in ascending order.
 pub fn Tally.shares(self) -> List<Share> {
-  lines = @ways.map((value, ways) => Share { value: Int(value), ways })
-  lines.filter(line => not line.ways.is_zero()).sorted_by(line => line.value)
+  var lines = @ways.map((value, ways) => Share { value: Int(value), ways })
+  lines.retain(line => not line.ways.is_zero())
+  lines.sort_by(line => line.value)
+  lines
 }
 
 // The candidates from `low` to just below `end`, with what `ways_from` gave for those two.
