@@ -1,0 +1,78 @@
+// Makes every call on long, ordered splits at their full size, within limits of time and memory.
+import big { Integer }
+import random
+import tasks
+import ../counting/integers
+import ../splits { Part, Share, Splits }
+
+// The limit on memory is a loose one, so this is a third of the 1 GB that a request may take.
+const limits = tasks.Limits { cpu: :total(2m), memory: 330 << 20 }
+
+data Report { count: Integer, lengths: List<Share>, first_part: List<Share> }
+
+fn demand(holds: Bool, what: Str) {
+  if not holds { panic("wrong: {what}") }
+}
+
+// With no `size`, the number of parts is free.
+fn run(total: Int, part: Part, size: Size? = none) -> Report {
+  Console.print("{total} in parts from {part.min} to {part.max}")
+  report = tasks.isolated(limits: limits, () => {
+    splits = if size is some(fixed) {
+      Splits(total, List.filled(fixed, part))
+    } else {
+      Splits.any_number(total, part)
+    }
+
+    var rng = random.new(1)
+    for split in [
+      splits.draw(() => rng.next()),
+      splits.draw_from(rng.bytes(splits.enough_bytes())),
+    ] {
+      demand(split.sum() == total and (size is none or size == split.size), "a sum or a length")
+      for value in split {
+        demand(part.min <= value <= part.max and (value - part.min) % part.step == 0, "a value")
+      }
+    }
+
+    Report { count: splits.count, lengths: splits.lengths(), first_part: splits.distribution(0) }
+  })
+
+  demand(integers.sum(report.lengths.map(line => line.ways)) == report.count, "the lengths")
+  demand(integers.sum(report.first_part.map(line => line.ways)) == report.count, "the distribution")
+  report
+}
+
+fn check_count(report: Report, digits: Int, start: Str, end: Str) {
+  count = "{report.count}"
+  demand(count.size == digits and count.starts_with(start) and count.ends_with(end), "the count")
+}
+
+fn share(value: Int, ways: Int) -> Share { Share { value, ways: Integer.from_int(ways) } }
+
+fn main() {
+  two = Integer.from_int(2)
+  cents = run(10_000, Part { min: 1, max: 10_000 })
+  demand(cents.count == two.pow(9_999) and cents.lengths.size == 10_000, "the count or the lengths")
+  demand(cents.lengths[..3] == [share(1, 1), share(2, 9_999), share(3, 49_985_001)], "the shortest")
+  demand(cents.first_part[0] == Share { value: 1, ways: two.pow(9_998) }, "the share of 1")
+
+  lines = run(100_000, Part { min: 100, max: 5_000 })
+  check_count(lines, 1_474, "858840709011", "588893803814")
+  demand(lines.lengths.map(line => line.value) == List.filled_by(981, at => 20 + at), "the lengths")
+  demand(lines.lengths[0] == share(20, 1) and lines.lengths[980] == share(1_000, 1), "the ends")
+
+  check_count(run(21_000, Part { min: 1, max: 5 }, 5_000), 2_637, "438094151396", "875059556270")
+  check_count(run(10_500, Part { min: 1, max: 6 }, 3_000), 2_333, "121236735469", "652637176376")
+  check_count(run(5_000, Part { min: 0, max: 1 }, 10_000), 3_009, "159179026353", "440553649120")
+  stepped = Part { min: -7, max: 8, step: 5 }
+  check_count(run(3_000, stepped, 4_000), 2_405, "179512832585", "882899333200")
+
+  // Trying a series for each of these would take minutes. The count is 99,999 choose 1,999.
+  check_count(
+    run(100_000, Part { min: 1, max: 100_000 }, 2_000),
+    4_255,
+    "109744996846",
+    "347791337984",
+  )
+}
