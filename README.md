@@ -47,6 +47,8 @@ demo/main.stet is a longer program.
 
 Both options are off by default. With `is_distinct`, no two parts are equal. With `is_interchangeable`, rearrangements are one outcome, which is given in ascending order, so position 0 is the smallest value. If such parts have different bounds, the values fit them in some order, which needn't be that one.
 
+**The same request and bits give the same split within one version,** whatever was drawn before. A later version may give another, so a test that keeps a seed may get a different split when you upgrade.
+
 A total that can't be reached fails with `:unreachable(nearest)`, where `nearest.below` and `nearest.above` are the closest that can be, or none. The other refusals are `:bad_part(position)`, `:bad_lengths`, and `:needs_most` for a free number of parts that could add up to 0.
 
 ## How large a request can be
@@ -59,8 +61,15 @@ Any Int can be a total or a bound, and the package sets no limits. But exact cou
 | 100 alike, ordered | 10^8 | 10 ms | 0.7 s |
 | 100 alike, interchangeable | 10^6 | 8 s | 0.5 s |
 | 1,000 dice, ordered | 3,500 | 0.4 s, 400 MB | 1 ms |
+| 3,000 dice, ordered | 10,500 | 70 ms, 30 MB | 40 ms |
+| 20,000 dice, ordered | 70,000 | 0.5 s, 250 MB | 2 s |
+| 5,000 from 1 to 5, ordered | 21,000 | 40 ms, 20 MB | 50 ms |
+| 10,000 coins, ordered | 5,000 | 30 ms, 15 MB | 30 ms |
+| 2,000 from 1 up, ordered | 10^5 | 0.5 s, 180 MB | 2 s |
 | Any number from 1 up, ordered | 1,000 | 0.1 s, 170 MB | 2 ms |
-| Any number from 1 up, ordered | 3,000 | 3 s, 4.3 GB | 15 ms |
+| Any number from 1 up, ordered | 3,000 | 0.4 s, 40 MB | 5 ms |
+| Any number from 1 up, ordered | 10^4 | 9 s, 35 MB | 50 ms |
+| Any number from 100 to 5,000, ordered | 10^5 | 10 s, 60 MB | 0.1 s |
 | Any number up to a `most` of 100, ordered | 10^8 | 10 ms | 30 ms |
 | Any number from 1 up, ordered and distinct | 10^4 | 30 ms | 3 ms |
 | Any number from 1 up, interchangeable | 10^4 | 0.7 s | 70 ms |
@@ -72,7 +81,10 @@ Any Int can be a total or a bound, and the package sets no limits. But exact cou
 | 100 dice and 2 wide parts, interchangeable | 10^12 | 3 ms | 3 ms |
 | 20 from 1 to 20 and 2 wide parts, distinct | 10^6 | 0.1 s | 0.2 ms |
 
-**A free number of ordered parts is limited to totals of about 3,000,** if the parts start at 1 and may be equal, which is what `any_number` does with no options. Its memory grows with the cube of the total, so `Splits.any_number(10_000, Part { min: 1, max: 10_000 })` runs out of 8 GB within seconds, as a total of 4,000 does. A lower `max` hardly helps. What does is to allow fewer parts, by a `most` or a higher `min`: a total of 10^4 takes under 50 MB if it can have 100 parts, and 3.5 GB if it can have 1,000. Thousands of fixed, ordered parts meet the same limit unless their total is near an end of its range: 3 heads among 20,000 coins take 10 ms, but 5,000 among 10,000 take over 4 GB.
+**Ordered, alike parts that may be equal use up to about 1.1 GB to make their draws quick.** Past that, which is at about 1,400 dice, or a total of 1,900 for any number from 1 up, they use less memory and draw more slowly. These limits remain:
+- Memory grows with the count's digits times the total's distance, in steps, from the nearer end of its range. 50,000 dice that make 175,000 take 1.5 GB and 15 s a draw, and twice as many would take four times the memory.
+- With a free number of parts, the time to prepare also grows with the number of lengths. For parts from 1 up, it's 9 s at a total of 10,000 and 2 minutes at 20,000. A `most`, a `fewest` or a higher `min` helps. A distribution does that work again, and a whole one takes 22 s at 10,000.
+- Hundreds of parts with a total of many millions are slow to draw, and thousands are out of reach.
 
 **Many narrow parts beside wide ones that have several unrelated steps can be slow to draw,** if they're distinct or interchangeable, since nearly every try loses. Beside four parts with steps of 2, 3, 5 and 7, twelve distinct parts from 1 to 12 take 1 s a draw, and fifteen from 1 to 15 take over 15 s. `enough_bytes()` grows with the work, and shows it before you draw. It panics if the number doesn't fit in an Int.
 
@@ -92,8 +104,10 @@ The proofs about `draw` are checked with this package's own sources of bits, and
 - Small requests of every kind are compared with a model that tries all combinations. Each is drawn with every pattern of bits for one try, through both `draw` and `draw_from`, to see that each split comes up equally often. The patterns that lose give the exact chance that `enough_bytes()` runs out.
 - tests/bits.tests follows each bit through both draws, for tries of 2 to 200 bits, and past losing tries.
 - tests/many_parts.tests compares up to 32 parts with a model that adds up counts. For ordered parts that may be equal, it checks the count, a distribution and which split some tickets win. For alike, interchangeable ones it checks the count.
+- The method for long, ordered splits is given small requests too, and compared with the first model for every pattern of bits. Up to 40 parts, methods/long.tests checks its counts, its distributions and which split some tickets win. tests/long.tests makes every call on thousands of parts within 200 MB.
 - Parts that are too wide to list are compared with the model where their splits are few: near either end of their totals, or beside parts with few values. Some tests also limit the time, memory or tries that a request may take.
 - Larger requests are compared with some known counts. test/large.stet checks that their distributions agree with their counts and totals, and with samples from both draws. A sample shows only a large bias.
+- slow/long.stet checks the counts, draws and memory of the longest requests, such as any number of parts that make 10,000. It takes a minute, so run it by hand: `stet build slow/long.stet -o tmp/long && tmp/long`.
 
 ## How it works
-counting/ finds exact coefficients of the parts' generating functions. methods/ has a way to count and draw for each kind of request, and methods/method.stet picks among them. A draw turns bits into a ticket number, and throws away losing tickets in place of rounding them, so nothing is biased. Where most tickets would lose, methods/crowded.stet numbers the splits directly. odds.stet works out how many tries are enough, and proofs/odds.stet shows why.
+counting/ finds exact coefficients of the parts' generating functions. methods/ has a way to count and draw for each kind of request, and methods/method.stet picks among them. A draw turns bits into a ticket number, and throws away losing tickets in place of rounding them, so nothing is biased. Where most tickets would lose, methods/crowded.stet numbers the splits directly. Where tables for every part wouldn't fit, methods/long.stet draws the sum of each half in turn. odds.stet works out how many tries are enough, and proofs/odds.stet shows why.
