@@ -5,12 +5,12 @@ None.
 
 ## Rules that must always hold
 1. The parts that I draw add up to exactly my total.
-2. Every part is within its bounds and on its step, and no two are equal if I asked for distinct ones.
-3. Given fair bits, every valid split is exactly as likely as every other, however long it is.
+2. Every part is within its bounds and on its step, no two are equal if I asked for distinct ones, and the split has a length that I allowed.
+3. Given fair bits, every valid split is exactly as likely as every other, however long it is. Evenly or by weight, each length instead comes up with exactly the chance that I chose, and all splits of one length are equally likely.
 4. The count is exact, and rearrangements of interchangeable parts count once.
-5. A part's distribution is exactly that of the splits that are drawn.
-6. My total is refused only if no split reaches it, and then I'm told the nearest totals below and above that can be reached.
-7. Given `enough_bytes()` of fair bytes, my draw runs out less than once in 2^64.
+5. The chances that I'm told are exactly those of the splits that I draw. The count and the ways are plain numbers of valid splits, under any spread.
+6. My total is refused only if no split of an allowed length reaches it, and then I'm told the nearest totals below and above that one can reach.
+7. Given `enough_bytes()` of fair bytes, my draw runs out less than once in 2^64. Running out never falls more on one split than another, except that evenly or by weight it may fall more on one length.
 8. Within one version, the same request and bits give me the same split, whatever I drew before. A later version may give another.
 
 ## Other rules
@@ -23,10 +23,17 @@ The owner has settled these readings of SPEC.md:
   - any number of parts from 1 to 10,000 that make 10,000, or from 100 to 5,000 that make 100,000
   - 5,000 parts from 1 to 5 that make 21,000, 3,000 dice that make 10,500, and 5,000 heads among 10,000 coins
   - 4,000 parts from -7 to 8 with step 5 that make 3,000
+- So do these, drawn evenly:
+  - up to 10 parts from 100 to 100,000 that make 100,000, with any options. Preparing and 1,000 draws take about a second at most, and all of the first position's chances take seconds.
+  - the two requests above for any number of parts. Preparing, listing the lengths' chances and drawing once in each way takes under 1 GB and at most a minute.
+- Exact chances of values over hundreds of lengths may be slow, as a limit that README.md gives.
+- By weight, a length is allowed only if it's listed with a weight above 0, and is within the fewest and the most. One that can't reach the total is passed over at once, however long it is, and the rest share its chance.
+- A bad part is reported first, then a fewest above the most, then bad weights, and last an unreachable total.
 - Ordered, alike parts give up quick draws to save memory only if they'd need over 1 GB. 1,000 draws of 1,000 dice that make 3,500 take a second in all.
 
 SPEC.md doesn't give these either:
 - Bounds, values and totals may be negative. A part whose `min` is above its `max`, or whose step is below 1, is refused.
 - A list of no parts has one split, the empty one, and its total is 0.
 - A reachable total that doesn't fit in an Int isn't offered as the nearest.
-- A free number of parts that aren't distinct needs a `most` whenever their lowest value is at most 0 and their highest is at least 0, even for a total that they can't reach.
+- A free number of parts that aren't distinct needs a `most` whenever their lowest value is at most 0 and their highest is at least 0, even for a total that they can't reach. A request by weight never needs one.
+- A negative weight or a repeated length is refused even if that length is outside the fewest and the most. The first negative weight in the list is reported, or if there's none, the first entry that repeats an earlier length.
