@@ -2,7 +2,7 @@
 // or adds up counts a value at a time, and calls none of the package's code.
 
 import big { Integer }
-import ./splits { Options, Part }
+import ./splits { Chance, Fraction, Options, Part }
 
 pub fn values_of(part: Part) -> List<Int> {
   var values = List<Int>(), value = i128(part.min)
@@ -30,6 +30,39 @@ pub fn all_lengths(part: Part, options: Options, fewest: Int, most: Int) -> List
   var found = List<List<Int>>()
   for length in fewest..=most { found.append(all_splits(List.filled(length, part), options)) }
   found
+}
+
+pub fn fraction(numerator: Integer, denominator: Integer) -> Fraction {
+  var common = copy denominator, rest = copy numerator
+  while not rest.is_zero() {
+    (common, rest) = (rest, common.div_rem_floor(rest)?.remainder else panic("it isn't 0"))
+  }
+
+  Fraction {
+    numerator: numerator.div_rounded(common, :floor) else panic("it isn't 0"),
+    denominator: denominator.div_rounded(common, :floor) else panic("it isn't 0"),
+  }
+}
+
+fn plus(a: Fraction, b: Fraction) -> Fraction {
+  numerator = a.numerator.mul(b.denominator).add(b.numerator.mul(a.denominator))
+  fraction(numerator, a.denominator.mul(b.denominator))
+}
+
+// Returns the chance that each of one total's splits is drawn.
+pub fn split_chances(valid: [List<Int>]) -> Map<List<Int>, Fraction> {
+  Map.of(valid, split => (split, fraction(Integer.from_int(1), Integer.from_int(valid.size))))
+}
+
+// Adds up the chances of the splits that have each value.
+pub fn chances_by(splits: Map<List<Int>, Fraction>, value_of: fn([Int]) -> Int?) -> List<Chance> {
+  var sums = Map<Int, Fraction>()
+  for split, chance in splits {
+    value = value_of(split) else continue
+    sums[value] = if sums.get(value) is some(sum) { plus(sum, chance) } else { chance }
+  }
+
+  sums.map((value, probability) => Chance { value, probability }).sorted_by(line => line.value)
 }
 
 // For parts that are too many to combine. The map at each position has the number of ordered splits

@@ -3,6 +3,7 @@
 pub module
 
 import big { Integer, Nat }
+import ./counting/fraction
 import ./counting/progression { Progression }
 import ./counting/sums
 import ./methods/lengths { Lengths }
@@ -21,6 +22,12 @@ pub type Options = options.Options
 
 // A `value`, and the number of `ways`: the splits in which some part has that value.
 pub type Share = share.Share
+
+// A `numerator` and a `denominator`, which are each a `big.Integer`. It prints as in "1/4".
+pub type Fraction = fraction.Fraction
+
+// A value or a length, and the exact probability that a draw has it, in lowest terms.
+pub data Chance { value: Int, probability: Fraction }
 
 // The nearest totals that can be reached, as `below` and `above`. Each is none if there isn't one.
 pub type Nearest = nearest.Nearest
@@ -180,6 +187,26 @@ pub fn Splits.distribution(
 
 // Returns each number of parts that a split can have, in ascending order, with how many splits do.
 pub fn Splits.lengths(self) -> List<Share> { @method.lengths() }
+
+// Returns the same values as `distribution`, each with the chance that a draw has it at `position`.
+// With no range, these add up to the chance that a split is long enough to have that position.
+pub fn Splits.chances(
+  self,
+  position: Size,
+  from: Int = Int.min_value(),
+  to: Int = Int.max_value(),
+) -> List<Chance> {
+  @distribution(position, from, to).map(line => chance_of(line, @count))
+}
+
+// Returns the same lengths as `lengths`, each with the chance that a draw has that many parts.
+pub fn Splits.length_chances(self) -> List<Chance> {
+  @lengths().map(line => chance_of(line, @count))
+}
+
+fn chance_of(line: Share, whole: Integer) -> Chance {
+  Chance { value: line.value, probability: fraction.reduced(line.ways, whole) }
+}
 
 // Draws one split. Each call of `next_bits` has to return 64 random bits, as in
 // `splits.draw(() => rng.next())`. It's called until a split turns up, so a source that's stuck on

@@ -48,11 +48,18 @@ fn check_splits(splits: Splits, valid: [List<Int>]) {
 }
 
 fn check_distributions(splits: Splits, valid: [List<Int>]) {
+  drawn = model.split_chances(valid)
+  expect splits.length_chances() == model.chances_by(drawn, split => split.size)
+
   longest = valid.map(split => split.size).max() else 0
   for position in 0..=longest {
     expected = tally(valid.filter_map(split => split.get(position)))
     expect splits.distribution(position) == expected
     expect splits.distribution(position, 1, 3) == expected.filter(line => 1 <= line.value <= 3)
+
+    chances = model.chances_by(drawn, split => split.get(position))
+    expect splits.chances(position) == chances
+    expect splits.chances(position, 1, 3) == chances.filter(line => 1 <= line.value <= 3)
   }
 }
 

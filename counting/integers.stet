@@ -14,6 +14,8 @@ pub fn divide(number: Integer, divisor: Integer) -> (Integer, Integer) {
   (division.quotient, division.remainder)
 }
 
+pub fn gcd(a: Integer, b: Integer) -> Integer { a.magnitude.gcd(b.magnitude).to_integer() }
+
 pub fn sum(numbers: [Integer]) -> Integer {
   var total = Integer.from_int(0)
   for number in numbers { total = total.add(number) }
