@@ -143,7 +143,8 @@ fn prepare(total: Int, parts: [Part], fewest: Size, options: Options) -> Splits 
   claim result.total == total and result.parts == parts
   claim result.fewest == fewest and result.options == options
 
-  chosen = Method(parts.map(part => part.values()), fewest, options, total)
+  sizes = Lengths { fewest, most: parts.size }.list()
+  chosen = Method(parts.map(part => part.values()), sizes, options, total)
   Splits {
     total,
     parts,

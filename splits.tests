@@ -169,7 +169,7 @@ test "numbering the splits of crowded parts agrees with the model" (shapes: Shap
   parts = shapes.map(shape => shape.part())
   for options in [all_different, interchangeable, both] {
     check_method(parts, options, (values, total) => {
-      counter = Method(values, values.size, options, total)
+      counter = Method(values, [values.size], options, total)
       if counter.count().is_zero() { return counter }
       :crowded(
         counter,
@@ -202,7 +202,7 @@ test "a free number of parts agrees with the model" (shape: Shape, a: Length, b:
 // Only thousands of parts would get a Long, so this gives one to a request that's small.
 fn as_long(splits: Splits, part: Part) -> Splits {
   allowed = Lengths { fewest: splits.fewest, most: splits.parts.size }
-  chosen = Method.long(Long(part.values(), allowed, splits.total))
+  chosen = Method.long(Long(part.values(), allowed.list(), splits.total))
   Splits { ..splits, count: chosen.count(), tickets: chosen.tickets(), method: chosen }
 }
 

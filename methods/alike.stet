@@ -8,7 +8,6 @@ import ../counting/progression { Progression }
 import ../counting/series { Series }
 import ../counting/sums { Sums }
 import ./frame { Frame }
-import ./lengths { Lengths }
 import ./options { Options }
 import ./share { Share, Tally }
 import ./staircase { Staircase }
@@ -24,11 +23,11 @@ pub type Alike {
 // The splits that have one number of parts.
 type Layer { frame: Frame, count: Integer, tickets: Integer }
 
-pub fn Alike.new(values: Progression, lengths: Lengths, options: Options, total: i128) -> Alike {
+pub fn Alike.new(values: Progression, sizes: [Size], options: Options, total: i128) -> Alike {
   require options.is_distinct or options.is_interchangeable
 
   var frames = List<Frame>()
-  for size in lengths.fewest..=lengths.most {
+  for size in sizes {
     group = Group { values, size, is_distinct: options.is_distinct }
     if frame_of(group, total) is some(frame) { frames.push(frame) }
   }

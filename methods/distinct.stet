@@ -19,7 +19,7 @@ type Tie { values: Progression, size: Int }
 
 pub fn Distinct.new(parts: [Progression], total: i128) -> Distinct {
   count = ways_between(parts, total, total)
-  Distinct { parts, total, count, with_ties: Ordered(parts, parts.size, total) }
+  Distinct { parts, total, count, with_ties: Ordered(parts, [parts.size], total) }
 }
 
 // Returns the number of splits with any total from `from` to `to`.

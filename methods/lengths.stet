@@ -1,11 +1,15 @@
 // How many parts a split may have, when they all have the same values. There can be up to 2^56
-// lengths, so nothing here looks at each in turn.
+// lengths, so no search here looks at each in turn.
 
 import ../counting/group { Group }
 import ../counting/progression { Progression }
 import ../counting/wide
 
 pub data Lengths { fewest: Size, most: Size } where fewest <= most
+
+pub fn Lengths.list(self) -> List<Size> {
+  List.filled_by(@most - @fewest + 1, extra => Size(@fewest + extra))
+}
 
 // Whether any number of parts could make a total. That's so if some of them can add up to 0.
 pub fn is_endless(values: Progression, is_distinct: Bool) -> Bool {

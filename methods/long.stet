@@ -7,7 +7,6 @@ import ../counting/group { Group }
 import ../counting/integers
 import ../counting/progression { Progression }
 import ../counting/row { Row, depth_of }
-import ./lengths { Lengths }
 import ./share { Share, Tally }
 
 pub type Long { values: Progression, layers: List<Layer>, counts: List<Integer> }
@@ -16,22 +15,25 @@ pub type Long { values: Progression, layers: List<Layer>, counts: List<Integer> 
 // A row of this `depth` is enough for these splits and for all the longer ones.
 type Layer { size: Size, sum: i128, depth: i128 }
 
-pub fn Long.new(values: Progression, lengths: Lengths, total: i128) -> Long {
-  layers = layers_of(values, lengths, total)
+// Starting a row afresh costs about as much as this many calls of `Row.next`.
+const steps_per_fresh_row = 8
+
+pub fn Long.new(values: Progression, sizes: [Size], total: i128) -> Long {
+  layers = layers_of(values, sizes, total)
   var counts = List<Integer>()
   visit_rows(layers, values, 0, (layer, all) => counts.push(all.ways(layer.sum)))
   Long { values, layers, counts }
 }
 
 // How many steps the total is from its nearer end, for the length where that's most.
-pub fn deepest(values: Progression, lengths: Lengths, total: i128) -> i128 {
-  layers_of(values, lengths, total).first()?.depth else 0
+pub fn deepest(values: Progression, sizes: [Size], total: i128) -> i128 {
+  layers_of(values, sizes, total).first()?.depth else 0
 }
 
 // Returns a layer for each length that reaches the total, with the shortest first.
-fn layers_of(values: Progression, lengths: Lengths, total: i128) -> List<Layer> {
+fn layers_of(values: Progression, sizes: [Size], total: i128) -> List<Layer> {
   var layers = List<Layer>(), depth: i128 = 0
-  for size in reverse lengths.fewest..=lengths.most {
+  for size in reverse sizes {
     if Group { values, size }.totals() is some(totals) and totals.has(total) {
       sum = (total - totals.first) / values.step
       depth = max(depth, depth_of(size, values.size() - 1, sum))
@@ -47,7 +49,12 @@ fn visit_rows(layers: [Layer], values: Progression, left_out: Size, visit: fn(La
   shortest = layers.first() else return
   var current = Row(shortest.size - left_out, values.size() - 1, shortest.depth)
   for layer in layers {
-    for _ in current.size..layer.size - left_out { current = current.next(layer.depth) }
+    size = layer.size - left_out
+    if size - current.size > steps_per_fresh_row {
+      current = Row(size, values.size() - 1, layer.depth)
+    }
+
+    for _ in current.size..size { current = current.next(layer.depth) }
     visit(layer, current)
   }
 }

@@ -2,6 +2,7 @@ import big { Nat }
 import random
 import ../model
 import ../splits { Part }
+import ./lengths { Lengths }
 import ./ordered { Ordered }
 
 type Several = Int where 5 <= it <= 40
@@ -35,7 +36,7 @@ test "the rank of a split of many parts can be read back" (seed: u64, size: Seve
   total = rng.below(size * height + 1)
   tails = model.count_tails(List.filled(size, Part { min: 0, max: height }))
   count = ways(tails, size, total)
-  method = Long(Progression(0, height, 1), Lengths { fewest: size, most: size }, total)
+  method = Long(Progression(0, height, 1), [size], total)
   expect method.lengths() == [Share { value: size, ways: count }]
 
   var ranks: List<Integer> = [Integer.from_int(0), count.sub_int(1)]
@@ -59,8 +60,10 @@ test "many lengths have the same counts and distributions as in an Ordered" (
   values = Progression(low, low + step * height, step)
   total = most * low + step * rng.below(most * height + 1)
   fewest = rng.below(most + 1)
-  method = Long(values, Lengths { fewest, most }, total)
-  expected = Ordered(List.filled(most, values), fewest, total)
+  rarity = each(1, 2, 12)
+  sizes = Lengths { fewest, most }.list().filter(size => size == most or rng.below(rarity) == 0)
+  method = Long(values, sizes, total)
+  expected = Ordered(List.filled(most, values), sizes, total)
   expect method.lengths() == expected.lengths()
 
   (position, from, to) = (rng.below(most), low - 5 + rng.below(10), low + rng.below(60))

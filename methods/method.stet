@@ -45,15 +45,14 @@ const most_series_bytes = F64(1 << 30)
 const many_parts = 1_500
 const many_steps = 5_000
 
-// A split has a value for each part. If they're all alike, it may stop after `fewest` of them.
-pub fn Method.new(parts: [Progression], fewest: Size, options: Options, total: i128) -> Method {
+// `sizes` are the lengths that a split may have, in ascending order. The last is the number of
+// parts, and there can be others only if the parts are all alike.
+pub fn Method.new(parts: [Progression], sizes: [Size], options: Options, total: i128) -> Method {
   if not options.is_distinct and not options.is_interchangeable {
-    return ordered_method(parts, fewest, total)
+    return ordered_method(parts, sizes, total)
   }
 
-  if common_values(parts) is some(values) {
-    return :alike(Alike(values, Lengths { fewest, most: parts.size }, options, total))
-  }
+  if common_values(parts) is some(values) { return :alike(Alike(values, sizes, options, total)) }
 
   if sweep.is_worthwhile(parts, total, total) {
     return :sweep(Sweep(parts, options, total, total), total)
@@ -74,18 +73,17 @@ pub fn Method.new(parts: [Progression], fewest: Size, options: Options, total: i
   :crowded(method, numbered)
 }
 
-fn ordered_method(parts: [Progression], fewest: Size, total: i128) -> Method {
-  values = common_values(parts) else return :ordered(Ordered(parts, fewest, total))
-  lengths = Lengths { fewest, most: parts.size }
-  depth = long.deepest(values, lengths, total)
+fn ordered_method(parts: [Progression], sizes: [Size], total: i128) -> Method {
+  values = common_values(parts) else return :ordered(Ordered(parts, sizes, total))
+  depth = long.deepest(values, sizes, total)
   long_bytes = 2.0 * row.most_bytes(parts.size, values.size() - 1, depth)
   if parts.size >= many_parts and depth >= many_steps and long_bytes <= most_series_bytes {
-    return :long(Long(values, lengths, total))
+    return :long(Long(values, sizes, total))
   }
 
   // A Long's two rows grow with the total and a series needn't, so a Long isn't always the smaller.
-  method = ordered.prepare(parts, fewest, total, max(most_series_bytes, long_bytes))
-    else return :long(Long(values, lengths, total))
+  method = ordered.prepare(parts, sizes, total, max(most_series_bytes, long_bytes))
+    else return :long(Long(values, sizes, total))
   :ordered(method)
 }
 

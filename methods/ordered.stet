@@ -26,30 +26,31 @@ type Layer { start: Int, slack: i128, is_from_top: Bool, count: Integer = Intege
 
 const lookups_for_few_draws = 100
 
-// Finds the splits that use the last `fewest` of the parts, or the last `fewest + 1`, and so on.
+// For each of `sizes`, which ascend, finds the splits that use that many parts from the end.
 // `lookups` is about how many counts will be read from each series.
 pub fn Ordered.new(
   parts: [Progression],
-  fewest: Size,
+  sizes: [Size],
   total: i128,
   lookups: Int = lookups_for_few_draws,
 ) -> Ordered {
-  prepare(parts, fewest, total, F64.infinity(), lookups) else panic("there was no limit")
+  prepare(parts, sizes, total, F64.infinity(), lookups) else panic("there was no limit")
 }
 
 // The same, but returns none if the series would take more than `most_bytes`.
 pub fn prepare(
   parts: [Progression],
-  fewest: Size,
+  sizes: [Size],
   total: i128,
   most_bytes: F64,
   lookups: Int = lookups_for_few_draws,
 ) -> Ordered? {
   unit = sums.unit_of(parts)
   var ordered = Ordered { parts, total, unit }, layers = List<Layer>()
-  var (lowest, highest) = sums.extremes(parts[parts.size - fewest..])
-  for start in reverse 0..=parts.size - fewest {
-    if start < parts.size - fewest {
+  var lowest: i128 = 0, highest: i128 = 0, start = parts.size
+  for size in sizes {
+    while start > parts.size - size {
+      start -= 1
       lowest += parts[start].first
       highest += parts[start].last
     }

@@ -46,7 +46,7 @@ pub fn Staircase.tickets_per_split(self) -> Integer {
 // Returns each group's values in ascending order, or none if the ticket is a losing one.
 pub fn Staircase.redeem(self, ticket: Integer) -> List<List<i128>>? {
   (parts, total) = @raised()
-  drawn = Ordered(parts, parts.size, total, lookups_per_try).nth(ticket)
+  drawn = Ordered(parts, [parts.size], total, lookups_per_try).nth(ticket)
   var lists = List<List<i128>>(), start = 0
   for group in @groups {
     var values = drawn[start..start + group.size].sorted()
