@@ -2,7 +2,7 @@
 // or adds up counts a value at a time, and calls none of the package's code.
 
 import big { Integer }
-import ./splits { Chance, Fraction, Options, Part }
+import ./splits { Chance, Fraction, Options, Part, Spread }
 
 pub fn values_of(part: Part) -> List<Int> {
   var values = List<Int>(), value = i128(part.min)
@@ -50,8 +50,18 @@ fn plus(a: Fraction, b: Fraction) -> Fraction {
 }
 
 // Returns the chance that each of one total's splits is drawn.
-pub fn split_chances(valid: [List<Int>]) -> Map<List<Int>, Fraction> {
-  Map.of(valid, split => (split, fraction(Integer.from_int(1), Integer.from_int(valid.size))))
+pub fn split_chances(valid: [List<Int>], spread: Spread) -> Map<List<Int>, Fraction> {
+  var counts = Map<Int, Int>()
+  for split in valid { counts.increment(split.size) }
+
+  Map.of(valid, split => {
+    one_in = match spread {
+      :by_splits => valid.size
+      :evenly => counts.size * (counts.get(split.size) else panic("it was counted"))
+    }
+
+    (split, fraction(Integer.from_int(1), Integer.from_int(one_in)))
+  })
 }
 
 // Adds up the chances of the splits that have each value.

@@ -1,4 +1,5 @@
-// Breaks a whole number into random parts, with every valid split equally likely.
+// Breaks a whole number into random parts, with every valid split equally likely, or with a chosen
+// chance for each number of parts.
 
 pub module
 
@@ -10,15 +11,20 @@ import ./methods/lengths { Lengths }
 import ./methods/matching
 import ./methods/method { Method }
 import ./methods/options
-import ./methods/share
+import ./methods/share { Scales }
 import ./nearest
-import ./odds
+import ./odds { Risk }
+import ./pools { Pool, Pools }
+import ./spread as spreads
 
 // What one part may be: `min`, `min + step`, `min + 2 * step` and so on, up to at most `max`.
 pub data Part { min: Int, max: Int, step: Int = 1 }
 
 // Has `is_interchangeable` and `is_distinct`, which are both false by default.
 pub type Options = options.Options
+
+// How likely each number of parts is: `:by_splits` or `:evenly`.
+pub type Spread = spreads.Spread
 
 // A `value`, and the number of `ways`: the splits in which some part has that value.
 pub type Share = share.Share
@@ -69,10 +75,11 @@ pub type Splits {
   pub readonly parts: List<Part>,
   pub readonly fewest: Size,
   pub readonly options: Options,
+  pub readonly spread: Spread,
   // Exactly how many valid splits there are.
   pub readonly count: Integer,
   method: Method,
-  tickets: Integer,
+  pools: Pools,
 }
 
 // Returns the splits of `total` that have one value for each of `parts`.
@@ -83,6 +90,7 @@ pub fn Splits.new(total: Int, parts: [Part], options: Options = Options {}) -> S
   }
 
   claim if succeeds { result.fewest == parts.size and result.count.value() != 0 }
+  claim if succeeds { result.spread is :by_splits }
 
   // If every part makes sense, only the total can be refused.
   claim if parts.all(part => part.makes_sense()) {
@@ -92,7 +100,7 @@ pub fn Splits.new(total: Int, parts: [Part], options: Options = Options {}) -> S
   }
 
   values = progressions(parts)
-  splits = prepare(total, parts, parts.size, options)
+  splits = prepare(total, parts, parts.size, options, :by_splits)
   if splits.count.is_zero() {
     (lowest, highest) = sums.extremes(values)
     fail :unreachable(nearest.search(total, lowest, highest, (from, to) => {
@@ -104,15 +112,19 @@ pub fn Splits.new(total: Int, parts: [Part], options: Options = Options {}) -> S
 }
 
 // Returns the splits of `total` into any number of parts like `part`, from `fewest` to `most`.
-// Every split is equally likely, so a number of parts that has more splits is drawn more often.
+// `spread` says how likely each number is. Splits of the same length are always equally likely.
 pub fn Splits.any_number(
   total: Int,
   part: Part,
   options: Options = Options {},
   fewest: Size = 1,
   most: Size? = none,
+  spread: Spread = :by_splits,
 ) -> Splits fails Refusal {
-  claim if succeeds { result.total == total and result.options == options }
+  claim if succeeds {
+    result.total == total and result.options == options and result.spread == spread
+  }
+
   claim if succeeds {
     result.fewest == fewest and result.parts.all(each => each == part)
   }
@@ -135,13 +147,13 @@ pub fn Splits.any_number(
       allowed.reaches(values, is_distinct, from, to)
     }))
 
-  prepare(total, List.filled(longest, part), fewest, options)
+  prepare(total, List.filled(longest, part), fewest, options, spread)
 }
 
 // The result has no splits if the total is out of reach.
-fn prepare(total: Int, parts: [Part], fewest: Size, options: Options) -> Splits {
+fn prepare(total: Int, parts: [Part], fewest: Size, options: Options, spread: Spread) -> Splits {
   claim result.total == total and result.parts == parts
-  claim result.fewest == fewest and result.options == options
+  claim result.fewest == fewest and result.options == options and result.spread == spread
 
   sizes = Lengths { fewest, most: parts.size }.list()
   chosen = Method(parts.map(part => part.values()), sizes, options, total)
@@ -150,9 +162,10 @@ fn prepare(total: Int, parts: [Part], fewest: Size, options: Options) -> Splits 
     parts,
     fewest,
     options,
+    spread,
     count: chosen.count(),
+    pools: Pools(chosen, spread),
     method: chosen,
-    tickets: chosen.tickets(),
   }
 }
 
@@ -172,9 +185,9 @@ fn progressions(parts: [Part]) -> List<Progression> fails Refusal {
 }
 
 // Returns each value that the part at `position` can have, in ascending order, with the number of
-// splits that give it that value. That number over `count` is the value's exact probability. The
-// list is empty if no split has a part there. If parts are interchangeable, position 0 is the
-// smallest. If their number is free, the splits that are too short for the position aren't counted.
+// splits that give it that value. For its probability, see `chances`. The list is empty if no split
+// has a part there. If parts are interchangeable, position 0 is the smallest. If their number is
+// free, the splits that are too short for the position aren't counted.
 //
 // If a part has too many values to list, ask for just those from `from` to `to`.
 pub fn Splits.distribution(
@@ -183,7 +196,7 @@ pub fn Splits.distribution(
   from: Int = Int.min_value(),
   to: Int = Int.max_value(),
 ) -> List<Share> {
-  if position < @parts.size { @method.distribution(position, from, to) } else { [] }
+  if position < @parts.size { @method.distribution(position, from, to, Scales {}) } else { [] }
 }
 
 // Returns each number of parts that a split can have, in ascending order, with how many splits do.
@@ -197,16 +210,26 @@ pub fn Splits.chances(
   from: Int = Int.min_value(),
   to: Int = Int.max_value(),
 ) -> List<Chance> {
-  @distribution(position, from, to).map(line => chance_of(line, @count))
+  if position >= @parts.size { return [] }
+  (scales, whole) = @pools.split_chances(position)
+  @method.distribution(position, from, to, scales)
+    .map(line => chance_of(line.value, line.ways, whole))
 }
 
 // Returns the same lengths as `lengths`, each with the chance that a draw has that many parts.
 pub fn Splits.length_chances(self) -> List<Chance> {
-  @lengths().map(line => chance_of(line, @count))
+  if @spread is :by_splits {
+    return @lengths().map(line => chance_of(line.value, line.ways, @count))
+  }
+
+  @pools.all.map(pool => {
+    length = pool.length else panic("each length has its own pool")
+    chance_of(length, Integer.from_int(pool.weight), @pools.total_weight)
+  })
 }
 
-fn chance_of(line: Share, whole: Integer) -> Chance {
-  Chance { value: line.value, probability: fraction.reduced(line.ways, whole) }
+fn chance_of(value: Int, part: Integer, whole: Integer) -> Chance {
+  Chance { value, probability: fraction.reduced(part, whole) }
 }
 
 // Draws one split. Each call of `next_bits` has to return 64 random bits, as in
@@ -215,110 +238,180 @@ fn chance_of(line: Share, whole: Integer) -> Chance {
 pub fn Splits.draw<E>(self, next_bits: fn() -> u64 fails E) -> List<Int> fails E {
   claim if succeeds { @is_valid(result) }
 
-  // Each try gets the next words that no other has had, and enough of them for a whole ticket.
-  claim before Splits.try_once(_, bits) {
-    start = Splits.try_once.calls.size * @words_per_try()
-    words_taken().size == start + @words_per_try()
-      and bits.value() == big.limbs_value(words_taken()[start..])
+  // Each pick and each try gets the next words that no other has had, and enough of them.
+  claim before Pools.pick(_, bits) {
+    Splits.try_once never called
+      and is_next_words(bits, Pools.pick.calls.size * @per_pick(64), @per_pick(64))
   }
 
-  // The first try that wins is the answer.
-  claim before Splits.try_once(_, _) { has_only_lost() }
+  claim before Splits.try_once(_, at, bits) {
+    start = Pools.pick.calls.size * @per_pick(64) + Splits.try_once.calls.size * @per_try(at, 64)
+    is_next_words(bits, start, @per_try(at, 64))
+  }
+
+  // The first pick that wins sets the pool for every try, and the first try that wins is the
+  // answer.
+  claim before Pools.pick(_, _) { @picked() is none }
+  claim before Splits.try_once(_, at, _) { @picked() == at and has_only_lost() }
   claim if succeeds {
     last Splits.try_once returned some(values) and values == result
   }
 
-  loop {
-    invariant words_taken().size == Splits.try_once.calls.size * @words_per_try()
+  var picked = @only_pool()
+  while picked is none {
+    invariant words_taken().size == Pools.pick.calls.size * @per_pick(64)
 
-    spec start = words_taken().size
-    var words = List<u64>()
-    for taken in 0..@bits_per_try().ceil_div(64) {
-      invariant words_taken().size == start + taken and words == words_taken()[start..]
-
-      words.push(take_word(next_bits))
-    }
-
-    if @try_once(Nat.from_limbs(words)) is some(values) { return values }
+    picked = @pools.pick(take_bits(@pools.bits_per_pick(), next_bits))
   }
+
+  at = picked else panic("the loop has ended")
+  loop {
+    invariant words_taken().size
+      == Pools.pick.calls.size * @per_pick(64) + Splits.try_once.calls.size * @per_try(at, 64)
+
+    bits = take_bits(@pools.all[at].bits_per_try(), next_bits)
+    if @try_once(at, bits) is some(values) { return values }
+  }
+}
+
+// Takes enough whole words for this many bits.
+fn take_bits<E>(bits: Int, next_bits: fn() -> u64 fails E) -> Nat fails E {
+  spec start = words_taken().size
+  var words = List<u64>()
+  for taken in 0..bits.ceil_div(64) {
+    invariant words_taken().size == start + taken and words == words_taken()[start..]
+
+    words.push(take_word(next_bits))
+  }
+
+  Nat.from_limbs(words)
 }
 
 // A claim can't name a closure's calls, so `draw` makes them all through this.
 fn take_word<E>(next_bits: fn() -> u64 fails E) -> u64 fails E { next_bits() }
 
 // Draws one split from the start of these random bytes, and fails if they run out. No split is
-// likelier than another to be lost that way. `enough_bytes` says how many to pass.
+// likelier than another to be lost that way, except that evenly or by weight, one length may be.
+// `enough_bytes` says how many to pass.
 pub fn Splits.draw_from(self, bytes: [u8]) -> List<Int> fails OutOfBits {
   claim if succeeds { @is_valid(result) }
 
-  // Each try gets the next bytes that no other has had, and enough of them for a whole ticket.
-  claim before Splits.try_once(_, bits) {
-    end = (Splits.try_once.calls.size + 1) * @bytes_per_try()
-    end <= bytes.size and bits.value() == big_endian(bytes[end - @bytes_per_try()..end])
+  // Each pick and each try gets the next bytes that no other has had, and enough of them.
+  claim before Pools.pick(_, bits) {
+    Splits.try_once never called
+      and is_next_bytes(bits, bytes, Pools.pick.calls.size * @per_pick(8), @per_pick(8))
   }
 
-  // The first try that wins is the answer, and the draw fails only once every whole try has lost.
-  claim before Splits.try_once(_, _) { has_only_lost() }
+  claim before Splits.try_once(_, at, bits) {
+    start = Pools.pick.calls.size * @per_pick(8) + Splits.try_once.calls.size * @per_try(at, 8)
+    is_next_bytes(bits, bytes, start, @per_try(at, 8))
+  }
+
+  // The first pick that wins sets the pool for every try, and the first try that wins is the
+  // answer.
+  claim before Pools.pick(_, _) { @picked() is none }
+  claim before Splits.try_once(_, at, _) { @picked() == at and has_only_lost() }
   claim if succeeds {
     last Splits.try_once returned some(values) and values == result
   }
 
+  // The draw fails only once every whole pick has lost, or every whole try after the pick.
   claim if fails {
-    has_only_lost() and Splits.try_once.calls.size == bytes.size / @bytes_per_try()
+    left = bytes.size - Pools.pick.calls.size * @per_pick(8)
+    has_only_lost()
+      and if @picked() is some(at) {
+        Splits.try_once.calls.size == left / @per_try(at, 8)
+      } else {
+        left < @per_pick(8)
+      }
   }
 
-  size = @bits_per_try().ceil_div(8)
-  var rest = bytes
-  while rest.size >= size {
-    invariant rest == bytes[Splits.try_once.calls.size * size..]
+  var rest = bytes, picked = @only_pool()
+  while picked is none {
+    size = @pools.bits_per_pick().ceil_div(8)
+    if rest.size < size { fail OutOfBits {} }
+    picked = @pools.pick(Nat.from_bytes(rest[..size]))
+    rest = rest[size..]
+  }
 
-    if @try_once(Nat.from_bytes(rest[..size])) is some(values) { return values }
+  at = picked else panic("the loop has ended")
+  size = @pools.all[at].bits_per_try().ceil_div(8)
+  while rest.size >= size {
+    invariant rest
+      == bytes[Pools.pick.calls.size * @per_pick(8) + Splits.try_once.calls.size * size..]
+
+    if @try_once(at, Nat.from_bytes(rest[..size])) is some(values) { return values }
     rest = rest[size..]
   }
 
   fail OutOfBits {}
 }
 
+// If there's no choice of pool, no bits are spent on it.
+fn Splits.only_pool(self) -> Size? {
+  if @pools.all.size == 1 { 0 } else { none }
+}
+
 // With this many random bytes, `draw_from` fails less than once in 2^64 calls. This panics if tries
 // win so seldom that the number doesn't fit in an Int.
 pub fn Splits.enough_bytes(self) -> Int {
-  // That this many patterns of bits really do win is only tested.
-  spec winners = @count.value() * @method.tickets_per_split().value()
-  spec patterns = big.power(2, @bits_per_try())
+  // With one pool, the tries have all the bytes and all the risk.
+  claim if @pools.all is [only] { is_enough(result, @winners(only), only.bits_per_try(), 64) }
 
-  claim if 1 <= winners <= patterns and @bytes_per_try() > 0 {
-    odds.is_almost_sure(winners, patterns, result / @bytes_per_try())
+  // Otherwise the picks overrun their share less than once in 2^65, and whichever pool is picked,
+  // its tries overrun the rest no more often.
+  spec share = @bytes_to_pick()
+
+  claim if @pools.all.size != 1 {
+    is_enough(share, @pools.total_weight.value(), @pools.bits_per_pick(), 65)
+      and every pool in @pools.all {
+        is_enough(result - share, @winners(pool), pool.bits_per_try(), 65)
+      }
   }
 
-  bits = @bits_per_try()
-  tries = odds.enough_tries(@count.mul(@method.tickets_per_split()), bits)
-  tries.mul_int(bits.ceil_div(8)).to_int()
+  if @pools.all is [only] { return @bytes_to_try(only, :whole) }
+  most = @pools.all.map(pool => @bytes_to_try(pool, :half)).max() else panic("there's a split")
+  @bytes_to_pick() + most
+}
+
+fn Splits.bytes_to_pick(self) -> Int {
+  bytes_to_win(@pools.total_weight, @pools.bits_per_pick(), :half)
+}
+
+fn Splits.bytes_to_try(self, pool: Pool, risk: Risk) -> Int {
+  bytes_to_win(pool.count.mul(@method.tickets_per_split()), pool.bits_per_try(), risk)
+}
+
+fn bytes_to_win(winners: Integer, bits: Size, risk: Risk) -> Int {
+  claim is_enough(result, winners.value(), bits, risk.exponent)
+
+  odds.enough_tries(winners, bits, risk).mul_int(bits.ceil_div(8)).to_int()
     else panic("a draw needs more bytes than an Int can count")
 }
 
-fn Splits.bits_per_try(self) -> Int {
-  // These are the fewest bits that can spell every ticket.
-  claim if @tickets.value() >= 1 {
-    @tickets.value() <= big.power(2, result) < 2 * @tickets.value()
-  }
-
-  @tickets.sub_int(1).magnitude.bit_length()
-}
-
 // A number that's too large is thrown away, since folding it into range would favor some splits.
-fn Splits.try_once(self, bits: Nat) -> List<Int>? {
+fn Splits.try_once(self, at: Size, bits: Nat) -> List<Int>? {
+  require at < @pools.all.size
   claim if result is some(values) { @is_valid(values) }
 
-  // The ticket is the lowest bits as they are, and the try wins exactly when its method says so.
-  spec number = bits.value() % big.power(2, @bits_per_try())
+  // The ticket is the lowest bits as they are, counted from the pool's first, and the try wins
+  // exactly when its method says so.
+  spec tried = @pools.all[at]
+  spec number = bits.value() % big.power(2, tried.bits_per_try())
 
-  claim before Method.redeem(_, offered) { offered.value() == number < @tickets.value() }
-  claim if number < @tickets.value() { Method.redeem called }
+  claim before Method.redeem(_, offered) {
+    offered.value() - tried.first_ticket.value() == number < tried.tickets.value()
+  }
+
+  claim if number < tried.tickets.value() { Method.redeem called }
   claim (result is not none) == Method.redeem returned some(_)
+  claim if result is some(values) and tried.length is some(length) { values.size == length }
 
-  ticket = bits.low_bits(@bits_per_try()).to_integer()
-  if ticket.compare(@tickets) >= 0 { return none }
-  drawn = try @method.redeem(ticket)
+  pool = @pools.all[at]
+  ticket = bits.low_bits(pool.bits_per_try()).to_integer()
+  if ticket.compare(pool.tickets) >= 0 { return none }
+  drawn = try @method.redeem(pool.first_ticket.add(ticket))
+  if pool.length is some(length) and drawn.size != length { panic("drew the wrong length") }
   dealt = if @options.is_interchangeable { @deal(drawn) } else { copy drawn }
   values = dealt.map(value => Int(value))
   if not @passes_check(values) { panic("drew a split that isn't valid") }
@@ -377,9 +470,38 @@ pub spec fn Splits.is_valid(self, values: [Int]) -> Bool {
     and any dealt: List<Int> { is_permutation(dealt, values) and @fits_in_place(dealt) }
 }
 
-spec fn Splits.bytes_per_try(self) -> Int { (@bits_per_try() + 7) / 8 }
+// That this many of a pool's tickets really do win is only tested.
+spec fn Splits.winners(self, pool: Pool) -> Int {
+  pool.count.value() * @method.tickets_per_split().value()
+}
 
-spec fn Splits.words_per_try(self) -> Int { (@bits_per_try() + 63) / 64 }
+// The bytes hold so many tries of this many bits that they all lose less than once in 2^exponent.
+spec fn is_enough(bytes: Int, winners: Int, bits: Int, exponent: Int) -> Bool {
+  patterns = big.power(2, bits)
+  not (1 <= winners <= patterns and bits > 0)
+    or odds.is_almost_sure(winners, patterns, bytes / ((bits + 7) / 8), exponent)
+}
+
+// How many bytes or words, of `width` bits each, a pick takes.
+spec fn Splits.per_pick(self, width: Int) -> Int { (@pools.bits_per_pick() + width - 1) / width }
+
+// The same for a try in one pool.
+spec fn Splits.per_try(self, at: Int, width: Int) -> Int {
+  (@pools.all[at].bits_per_try() + width - 1) / width
+}
+
+// The pool that the draw has settled on so far.
+spec fn Splits.picked(self) -> Size? {
+  if last Pools.pick returned some(at) { at } else { @only_pool() }
+}
+
+spec fn is_next_bytes(bits: Nat, bytes: [u8], start: Int, size: Int) -> Bool {
+  start + size <= bytes.size and bits.value() == big_endian(bytes[start..start + size])
+}
+
+spec fn is_next_words(bits: Nat, start: Int, size: Int) -> Bool {
+  words_taken().size == start + size and bits.value() == big.limbs_value(words_taken()[start..])
+}
 
 spec fn words_taken() -> [u64] { take_word.calls.map(call => call.result else 0) }
 

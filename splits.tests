@@ -10,9 +10,9 @@ import ./model
 
 // Parts that are small enough for the model, and close enough to overlap.
 type Low = Int where -3 <= it <= 4
-type Spread = Int where 0 <= it <= 7
+type Width = Int where 0 <= it <= 7
 type Step = Int where 1 <= it <= 4
-data Shape { low: Low, spread: Spread, step: Step }
+data Shape { low: Low, spread: Width, step: Step }
 type Shapes = List<Shape> where it.size <= 4
 
 fn Shape.part(self) -> Part { Part { min: @low, max: @low + @spread, step: @step } }
@@ -48,7 +48,7 @@ fn check_splits(splits: Splits, valid: [List<Int>]) {
 }
 
 fn check_distributions(splits: Splits, valid: [List<Int>]) {
-  drawn = model.split_chances(valid)
+  drawn = model.split_chances(valid, splits.spread)
   expect splits.length_chances() == model.chances_by(drawn, split => split.size)
 
   longest = valid.map(split => split.size).max() else 0
@@ -69,35 +69,98 @@ fn tally(values: [Int]) -> List<Share> {
   different.map(value => Share { value, ways: Integer.from_int(values.count(v => v == value)) })
 }
 
-// Gives each public draw the bits of just one try. Returns the split that both of them drew, or
-// none if both asked for more.
-fn draw_once(splits: Splits, pattern: u64) -> List<Int>? {
-  bytes = pattern.be_bytes()
-  by_bytes: List<Int>? = splits.draw_from(
-    bytes.last_items(splits.bits_per_try().ceil_div(8))
+// For a request that has just one pool.
+fn Splits.bits_per_try(self) -> Int { @pools.all[0].bits_per_try() }
+
+fn Splits.with_method(self, chosen: Method) -> Splits {
+  Splits { ..self, count: chosen.count(), pools: Pools(chosen, @spread), method: chosen }
+}
+
+// The bits for one pick, or for one try.
+data Bits { width: Int, pattern: Int }
+
+// Gives each public draw just these bits. Returns the split that both of them drew, or none if both
+// asked for more.
+fn draw_with(splits: Splits, given: [Bits]) -> List<Int>? {
+  var bytes = List<u8>(), words = Deque<u64>()
+  for bits in given {
+    bytes.extend(u64(bits.pattern).be_bytes().last_items(bits.width.ceil_div(8)))
+    if bits.width > 0 { words.push_back(u64(bits.pattern)) }
+  }
+
+  by_bytes: List<Int>? = splits.draw_from(bytes) catch OutOfBits {} { none }
+  by_words: List<Int>? = splits.draw(
+    () => words.pop_front() else fail OutOfBits {}
   ) catch OutOfBits {} {
     none
   }
 
-  var word: u64? = pattern
-  by_word: List<Int>? = splits.draw(() => word.take() else fail OutOfBits {}) catch OutOfBits {} {
-    none
-  }
-
-  expect by_bytes == by_word
+  expect by_bytes == by_words
   by_bytes
 }
 
-// Tries every pattern of bits, and expects each valid split equally often, and nothing else.
+// Tries every pattern of bits, and expects each valid split as often as the spread says, and
+// nothing else.
 fn check_draws(splits: Splits, valid: [List<Int>]) {
+  if splits.spread is :by_splits or valid.all(split => split.size == valid[0].size) {
+    check_enough_bytes(splits, check_tries(splits, [], splits.bits_per_try(), valid))
+  } else {
+    check_picks(splits, valid)
+  }
+}
+
+// Follows `start` with every pattern for one try, and expects each valid split equally often.
+// Returns how many of them won.
+fn check_tries(splits: Splits, start: [Bits], width: Int, valid: [List<Int>]) -> Int {
   var times = Map<List<Int>, Int>()
-  for pattern in 0..1 << splits.bits_per_try() {
-    if draw_once(splits, u64(pattern)) is some(split) { times.increment(split) }
+  for pattern in 0..1 << width {
+    if draw_with(splits, start + [Bits { width, pattern }]) is some(split) {
+      times.increment(split)
+    }
   }
 
   expect times.keys().sorted() == valid.sorted()
   expect times.all((_, seen) => seen == splits.method.tickets_per_split().to_int())
-  check_enough_bytes(splits, times.values().sum())
+  times.values().sum()
+}
+
+fn check_picks(splits: Splits, valid: [List<Int>]) {
+  width = splits.pools.bits_per_pick()
+  var picked = List<Int>(), odds_of_tries = List<(Int, Int)>()
+  for pattern in 0..1 << width {
+    at = splits.pools.pick(Nat.from_u64(u64(pattern))) else continue
+    pool = splits.pools.all[at]
+    own = valid.filter(split => split.size == pool.length)
+    wins = check_tries(splits, [Bits { width, pattern }], pool.bits_per_try(), own)
+    picked.push(own[0].size)
+    odds_of_tries.push((wins, pool.bits_per_try()))
+  }
+
+  seen = tally(picked).map(line => {
+    Chance {
+      value: line.value,
+      probability: model.fraction(line.ways, Integer.from_int(picked.size)),
+    }
+  })
+
+  expect seen == model.chances_by(model.split_chances(valid, splits.spread), split => split.size)
+
+  // Each stage gets 46 times what it uses on average, and runs out less than once in 2^65.
+  for_picks = (46 << width).ceil_div(picked.size) * width.ceil_div(8)
+  for_tries = splits.enough_bytes() - for_picks
+  expect seldom_runs_out(for_picks, picked.size, width, 65)
+  expect odds_of_tries.all(
+    ((wins, bits)) => bits == 0 or seldom_runs_out(for_tries, wins, bits, 65)
+  )
+  expect for_tries
+    == odds_of_tries.map(((wins, bits)) => (46 << bits).ceil_div(wins) * bits.ceil_div(8)).max()
+}
+
+// Of the 2^(bits * tries) ways to fill the tries, fewer than one in 2^exponent lose them all.
+fn seldom_runs_out(bytes: Int, wins: Int, bits: Int, exponent: Int) -> Bool {
+  tries = bytes / bits.ceil_div(8)
+  all_lost = Nat.from_u64(u64((1 << bits) - wins)).pow(tries)
+  all_lost.shl(exponent).compare(Nat.from_u64(1).shl(bits * tries)) < 0
 }
 
 // `wins` is how many patterns of bits were seen to give a split.
@@ -108,10 +171,7 @@ fn check_enough_bytes(splits: Splits, wins: Int) {
     return
   }
 
-  // Of the 2^(bits * tries) ways to fill the tries, fewer than one in 2^64 lose them all.
-  tries = splits.enough_bytes() / bits.ceil_div(8)
-  all_lost = Nat.from_u64(u64((1 << bits) - wins)).pow(tries)
-  expect all_lost.shl(64).compare(Nat.from_u64(1).shl(bits * tries)) < 0
+  expect seldom_runs_out(splits.enough_bytes(), wins, bits, 64)
 
   // Nor does it ask for more than it means to, which is 45 times what an average draw uses.
   expect splits.enough_bytes() == (45 << bits).ceil_div(wins) * bits.ceil_div(8)
@@ -144,10 +204,7 @@ fn check_method(parts: [Part], options: Options, make: fn([Progression], Int) ->
     chosen = make(parts.map(part => part.values()), total)
     expect chosen.count().to_int() == valid.size
     if valid.is_empty() { continue }
-    check_splits(
-      Splits { ..Splits(total, parts, options), tickets: chosen.tickets(), method: chosen },
-      valid,
-    )
+    check_splits(Splits(total, parts, options).with_method(chosen), valid)
   }
 }
 
@@ -202,8 +259,7 @@ test "a free number of parts agrees with the model" (shape: Shape, a: Length, b:
 // Only thousands of parts would get a Long, so this gives one to a request that's small.
 fn as_long(splits: Splits, part: Part) -> Splits {
   allowed = Lengths { fewest: splits.fewest, most: splits.parts.size }
-  chosen = Method.long(Long(part.values(), allowed.list(), splits.total))
-  Splits { ..splits, count: chosen.count(), tickets: chosen.tickets(), method: chosen }
+  splits.with_method(:long(Long(part.values(), allowed.list(), splits.total)))
 }
 
 test "the method for long splits agrees with the model" (shape: Shape, a: Length, b: Length) {
@@ -213,6 +269,29 @@ test "the method for long splits agrees with the model" (shape: Shape, a: Length
     check_total(total, all, () => {
       as_long(Splits.any_number(total, part, Options {}, fewest, most), part)
     })
+  }
+}
+
+test "an even spread agrees with the model" (shape: Shape, a: Length, b: Length) {
+  (part, fewest, most) = (shape.part(), min(a, b), max(a, b))
+  for options in [Options {}, all_different, interchangeable, both] {
+    all = model.all_lengths(part, options, fewest, most)
+    check_spread(all, part, options, total => {
+      Splits.any_number(total, part, options, fewest, most, :evenly)
+    })
+  }
+}
+
+// Checks each total, and if the parts are ordered and may be equal, the method for long splits too.
+fn check_spread(
+  all: [List<Int>],
+  part: Part,
+  options: Options,
+  make: fn(Int) -> Splits fails Refusal,
+) {
+  for total in totals_around(all) {
+    check_total(total, all, () => make(total))
+    if options == (Options {}) { check_total(total, all, () => as_long(make(total), part)) }
   }
 }
 
@@ -475,7 +554,7 @@ test "enough_bytes stops rather than promise too few, if no Int is enough" {
   splits = coins_and_wide_parts()
   values = splits.parts.map(part => part.values())
   chosen = Method.overlapping(Overlapping(values, false, splits.total))
-  by_tries = Splits { ..splits, tickets: chosen.tickets(), method: chosen }
+  by_tries = splits.with_method(chosen)
   sim.allow_panics(1)
   expect tasks.isolated(() => by_tries.enough_bytes()) fails tasks.StopReport { .. }
 }

@@ -16,6 +16,8 @@ pub fn divide(number: Integer, divisor: Integer) -> (Integer, Integer) {
 
 pub fn gcd(a: Integer, b: Integer) -> Integer { a.magnitude.gcd(b.magnitude).to_integer() }
 
+pub fn lcm(a: Integer, b: Integer) -> Integer { a.mul(divide(b, gcd(a, b)).0) }
+
 pub fn sum(numbers: [Integer]) -> Integer {
   var total = Integer.from_int(0)
   for number in numbers { total = total.add(number) }

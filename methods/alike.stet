@@ -9,7 +9,7 @@ import ../counting/series { Series }
 import ../counting/sums { Sums }
 import ./frame { Frame }
 import ./options { Options }
-import ./share { Share, Tally }
+import ./share { Scales, Share, Tally }
 import ./staircase { Staircase }
 
 pub type Alike {
@@ -92,11 +92,13 @@ pub fn Alike.lengths(self) -> List<Share> {
   @layers.map(layer => Share { value: layer.frame.size, ways: layer.count })
 }
 
-pub fn Alike.tickets(self) -> Integer { integers.sum(@layers.map(layer => layer.tickets)) }
+pub fn Alike.tickets_by_length(self) -> List<Integer> { @layers.map(layer => layer.tickets) }
+
+pub fn Alike.tickets(self) -> Integer { integers.sum(@tickets_by_length()) }
 
 // Returns the split that a ticket wins, or none if it's a losing one.
 pub fn Alike.redeem(self, ticket: Integer) -> List<i128>? {
-  (at, place) = integers.locate(ticket, @layers.map(layer => layer.tickets))
+  (at, place) = integers.locate(ticket, @tickets_by_length())
   frame = @layers[at].frame
   (rest, order) = integers.divide(place, arrangements(frame.size, @options))
   numbers = if is_roomy(frame) {
@@ -116,33 +118,52 @@ fn Alike.value_of(self, position: Int, number: i128) -> i128 {
 }
 
 // Returns the shares of the values from `from` to `to` at one position.
-pub fn Alike.distribution(self, position: Int, from: i128, to: i128) -> List<Share> {
+pub fn Alike.distribution(
+  self,
+  position: Int,
+  from: i128,
+  to: i128,
+  scales: Scales,
+) -> List<Share> {
   wanted = @values.between(from, to) else return []
   var tally = Tally {}
   frames = @layers.map(layer => layer.frame).filter(frame => position < frame.size)
   if @options.is_interchangeable {
-    for frame in frames { @tally_sorted(edit tally, frame, position, wanted) }
+    for frame in frames { @tally_sorted(edit tally, frame, position, wanted, scales) }
   } else {
-    @tally_shuffled(edit tally, frames.map(frame => frame.size), wanted)
+    @tally_shuffled(edit tally, frames.map(frame => frame.size), wanted, scales)
   }
 
   tally.shares()
 }
 
-fn Alike.tally_sorted(self, edit tally: Tally, frame: Frame, position: Int, wanted: Progression) {
+fn Alike.tally_sorted(
+  self,
+  edit tally: Tally,
+  frame: Frame,
+  position: Int,
+  wanted: Progression,
+  scales: Scales,
+) {
   lowest = @value_of(position, 0)
   low = (wanted.first - lowest) / @values.step
   numbers = frame.candidates(position)?.between(low, low + wanted.size() - 1) else return
   for at, ways in frame.ways_at(position, numbers) {
-    tally.add(@value_of(position, numbers.at(at)), ways)
+    tally.add(@value_of(position, numbers.at(at)), scales.apply(frame.size, ways))
   }
 }
 
 // Every position of a shuffled set is alike, so this counts the sets that hold each value. Those
 // are the value plus a smaller set, less the smaller sets that hold it too, and so on down.
-fn Alike.tally_shuffled(self, edit tally: Tally, sizes: [Size], wanted: Progression) {
+fn Alike.tally_shuffled(
+  self,
+  edit tally: Tally,
+  sizes: [Size],
+  wanted: Progression,
+  scales: Scales,
+) {
   longest = sizes.last() else panic("some split has this position")
-  orders = sizes.map(size => factorial(size - 1))
+  orders = sizes.map(size => scales.apply(size, factorial(size - 1)))
   for smaller in 0..longest {
     set = Group { values: @values, size: smaller, is_distinct: true }
     totals = set.totals() else panic("a larger set fits")

@@ -7,7 +7,7 @@ import ../counting/group { Group }
 import ../counting/integers
 import ../counting/progression { Progression }
 import ../counting/row { Row, depth_of }
-import ./share { Share, Tally }
+import ./share { Scales, Share, Tally }
 
 pub type Long { values: Progression, layers: List<Layer>, counts: List<Integer> }
 
@@ -105,7 +105,7 @@ fn cut_in_half(size: Size, height: i128, sum: i128, rank: Integer) -> Cut {
 }
 
 // Returns the shares of one part's values from `from` to `to`.
-pub fn Long.distribution(self, position: Int, from: i128, to: i128) -> List<Share> {
+pub fn Long.distribution(self, position: Int, from: i128, to: i128, scales: Scales) -> List<Share> {
   wanted = @values.between(from, to) else return []
   var tally = Tally {}
   visit_rows(@layers.filter(layer => position < layer.size), @values, 1, (layer, others) => {
@@ -114,7 +114,7 @@ pub fn Long.distribution(self, position: Int, from: i128, to: i128) -> List<Shar
     lowest = highest - (@values.last - @values.first) * others.size
     values = wanted.between(lowest, highest) else return
     for value in values.values() {
-      tally.add(value, others.ways((highest - value) / @values.step))
+      tally.add(value, scales.apply(layer.size, others.ways((highest - value) / @values.step)))
     }
   })
 

@@ -67,5 +67,6 @@ test "many lengths have the same counts and distributions as in an Ordered" (
   expect method.lengths() == expected.lengths()
 
   (position, from, to) = (rng.below(most), low - 5 + rng.below(10), low + rng.below(60))
-  expect method.distribution(position, from, to) == expected.distribution(position, from, to)
+  expect method.distribution(position, from, to, Scales {})
+    == expected.distribution(position, from, to, Scales {})
 }

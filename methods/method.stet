@@ -16,7 +16,7 @@ import ./long { Long }
 import ./options { Options }
 import ./ordered { Ordered }
 import ./overlapping { Overlapping }
-import ./share { Share }
+import ./share { Scales, Share }
 import ./sweep { Sweep }
 
 pub type Method =
@@ -134,6 +134,15 @@ pub fn Method.tickets(self) -> Integer {
   }
 }
 
+// How many tickets are for each line of `lengths()`. They're numbered in that order.
+pub fn Method.tickets_by_length(self) -> List<Integer> {
+  match self {
+    :ordered(_) | :long(_) => @lengths().map(line => line.ways)
+    :alike(method) => method.tickets_by_length()
+    :sweep(_, _) | :distinct(_) | :overlapping(_) | :crowded(_, _) => [@tickets()]
+  }
+}
+
 pub fn Method.tickets_per_split(self) -> Integer {
   match self {
     :ordered(_) | :long(_) | :sweep(_, _) | :distinct(_) | :crowded(_, _) => Integer.from_int(1)
@@ -156,15 +165,22 @@ pub fn Method.redeem(self, ticket: Integer) -> List<i128>? {
 }
 
 // Returns the shares of the values from `from` to `to`, at a position that some split has.
-pub fn Method.distribution(self, position: Int, from: i128, to: i128) -> List<Share> {
+// `scales` is for a request with several lengths, so only the methods for alike parts read it.
+pub fn Method.distribution(
+  self,
+  position: Int,
+  from: i128,
+  to: i128,
+  scales: Scales,
+) -> List<Share> {
   match self {
-    :ordered(method) => method.distribution(position, from, to)
-    :long(method) => method.distribution(position, from, to)
-    :alike(method) => method.distribution(position, from, to)
+    :ordered(method) => method.distribution(position, from, to, scales)
+    :long(method) => method.distribution(position, from, to, scales)
+    :alike(method) => method.distribution(position, from, to, scales)
     :sweep(method, total) =>
       method.distribution(total, position).filter(line => from <= line.value <= to)
     :distinct(method) => method.distribution(position, from, to)
     :overlapping(method) => method.distribution(position, from, to)
-    :crowded(method, _) => method.distribution(position, from, to)
+    :crowded(method, _) => method.distribution(position, from, to, scales)
   }
 }

@@ -7,7 +7,7 @@ import ../counting/progression { Progression }
 import ../counting/series { Series }
 import ../counting/sums
 import ../counting/tails { Tails }
-import ./share { Share, Tally }
+import ./share { Scales, Share, Tally }
 
 pub type Ordered {
   parts: List<Progression>,
@@ -142,9 +142,15 @@ pub fn Ordered.nth(self, rank: Integer) -> List<i128> {
 }
 
 // Returns the shares of one part's values from `from` to `to`.
-pub fn Ordered.distribution(self, position: Int, from: i128, to: i128) -> List<Share> {
+pub fn Ordered.distribution(
+  self,
+  position: Int,
+  from: i128,
+  to: i128,
+  scales: Scales,
+) -> List<Share> {
   part = @parts[position]
-  if @parts.all(other => other == part) { return @alike_distribution(position, from, to) }
+  if @parts.all(other => other == part) { return @alike_distribution(position, from, to, scales) }
 
   others = @parts[..position] + @parts[position + 1..]
   (lowest, highest) = sums.extremes(others)
@@ -155,7 +161,13 @@ pub fn Ordered.distribution(self, position: Int, from: i128, to: i128) -> List<S
 
 // Only alike parts can have several layers, and each adds to the last's series. The other parts'
 // totals have no gaps, so every value that's looked at has a share.
-fn Ordered.alike_distribution(self, position: Int, from: i128, to: i128) -> List<Share> {
+fn Ordered.alike_distribution(
+  self,
+  position: Int,
+  from: i128,
+  to: i128,
+  scales: Scales,
+) -> List<Share> {
   part = @parts[position]
   most_slack = @layers.map(layer => layer.slack).max() else panic("there's a split")
   wanted = part.between(from, to) else return []
@@ -172,7 +184,7 @@ fn Ordered.alike_distribution(self, position: Int, from: i128, to: i128) -> List
     values = wanted.between(least, most) else continue
     for value in values.values() {
       slack = if layer.is_from_top { value - least } else { most - value }
-      tally.add(value, series.at(slack / @unit))
+      tally.add(value, scales.apply(size, series.at(slack / @unit)))
     }
   }
 

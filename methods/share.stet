@@ -6,6 +6,13 @@ import ../counting/progression { Progression }
 // A value, and the number of splits in which the part has it.
 pub data Share { value: Int, ways: Integer }
 
+// How many times a distribution counts each split of some length. If that's not listed, it's once.
+pub data Scales { by_length: Map<Int, Integer> = Map() }
+
+pub fn Scales.apply(self, length: Int, take ways: Integer) -> Integer {
+  if @by_length.get(length) is some(scale) { ways.mul(scale) } else { ways }
+}
+
 // A distribution that's being added up.
 pub type Tally { pub ways: Map<i128, Integer> = Map() }
 

@@ -1,4 +1,4 @@
-// Proves that 45 / p tries are enough. Claims use integers, so each fraction is cross-multiplied.
+// Proves that k / p tries are enough. Claims use integers, so each fraction is cross-multiplied.
 
 part of odds
 
@@ -30,10 +30,10 @@ proof fn ratio_power(a: Int, b: Int, c: Int, d: Int, n: Int) {
 }
 
 // With p = winners / patterns and n tries, for any m:
-// (1 - p)^n <= (1 - p / m)^(m n) <= (1 + n p / m)^-m <= (1 + 45 / m)^-m.
-proof fn all_lost_at_most(winners: Int, patterns: Int, n: Int, m: Int) {
-  require 1 <= winners <= patterns, n >= 1, m >= 1, n * winners >= 45 * patterns
-  claim (patterns - winners).power(n) * (m + 45).power(m) <= m.power(m) * patterns.power(n)
+// (1 - p)^n <= (1 - p / m)^(m n) <= (1 + n p / m)^-m <= (1 + k / m)^-m.
+proof fn all_lost_at_most(winners: Int, patterns: Int, n: Int, m: Int, k: Int) {
+  require 1 <= winners <= patterns, n >= 1, m >= 1, k >= 1, n * winners >= k * patterns
+  claim (patterns - winners).power(n) * (m + k).power(m) <= m.power(m) * patterns.power(n)
 
   // These make 1 - p = losers / patterns, and 1 - p / m = rest / whole.
   losers = patterns - winners
@@ -44,9 +44,9 @@ proof fn all_lost_at_most(winners: Int, patterns: Int, n: Int, m: Int) {
   power_at_least(winners, whole, m)
   ratio_power(losers, patterns, rest.power(m), whole.power(m), n)
 
-  // The others are (1 - p / m)^n <= m / (m + 45), raised to the power m.
+  // The others are (1 - p / m)^n <= m / (m + k), raised to the power m.
   power_at_most(winners, whole, n)
-  ratio_power(rest.power(n), whole.power(n), m, m + 45, m)
+  ratio_power(rest.power(n), whole.power(n), m, m + k, m)
 
   power_of_power(rest, m, n)
 }
@@ -60,15 +60,17 @@ proof fn doubles_each_time(a: Int, b: Int, n: Int) {
   power_grows_with_base(2 * a, b, n - 1)
 }
 
-// If (1 + 45 / m)^(m / 64) is over 2, then (1 + 45 / m)^m is over 2^64.
-proof fn seldom_all_lost(winners: Int, patterns: Int, tries: Int, m: Int) {
-  require 1 <= winners <= patterns, tries * winners >= 45 * patterns
-  require m >= 64, m % 64 == 0, 2 * m.power(m / 64) < (m + 45).power(m / 64)
-  claim is_almost_sure(winners, patterns, tries)
+// With m = 32 e, if (1 + k / m)^32 is over 2, then (1 + k / m)^m is over 2^e.
+proof fn seldom_all_lost(winners: Int, patterns: Int, tries: Int, k: Int, e: Int) {
+  require 1 <= winners <= patterns, k >= 1, tries * winners >= k * patterns
+  require e >= 1, 2 * (32 * e).power(32) < (32 * e + k).power(32)
+  claim is_almost_sure(winners, patterns, tries, e)
 
-  all_lost_at_most(winners, patterns, tries, m)
-  doubles_each_time(m.power(m / 64), (m + 45).power(m / 64), 64)
-  power_of_power(m, m / 64, 64)
-  power_of_power(m + 45, m / 64, 64)
-  prove m.power(m) * (1 << 64) * patterns.power(tries) < (m + 45).power(m) * patterns.power(tries)
+  m = 32 * e
+  all_lost_at_most(winners, patterns, tries, m, k)
+  doubles_each_time(m.power(32), (m + k).power(32), e)
+  power_of_power(m, 32, e)
+  power_of_power(m + k, 32, e)
+  prove m.power(m) * Int(2).power(e) * patterns.power(tries)
+    < (m + k).power(m) * patterns.power(tries)
 }

@@ -1,0 +1,99 @@
+// Shares out a method's tickets as a spread asks. A draw first picks a *pool*, by weight, and then
+// tries that pool's tickets until one wins. It never picks again after a losing ticket, since that
+// would favor the pools that lose least.
+
+import big { Integer, Nat }
+import ./counting/integers
+import ./methods/method { Method }
+import ./methods/share { Scales }
+import ./spread { Spread }
+
+// Some splits that are equally likely: those of one `length`, or if that's none, all there are.
+// They're won by the method's `tickets` tickets from `first_ticket` on.
+pub data Pool { length: Int?, weight: Int, count: Integer, first_ticket: Integer, tickets: Integer }
+  where weight >= 1
+
+pub type Pools { pub readonly all: List<Pool>, pub readonly total_weight: Integer }
+  claim @total_weight.value() == @all.sum(pool => pool.weight)
+
+pub fn Pools.new(method: Method, spread: Spread) -> Pools {
+  var all = List<Pool>(), first_ticket = Integer.from_int(0)
+  if spread is :by_splits {
+    all.push(Pool {
+      length: none,
+      weight: 1,
+      count: method.count(),
+      first_ticket,
+      tickets: method.tickets(),
+    })
+  } else {
+    tickets = method.tickets_by_length()
+    for at, line in method.lengths() {
+      all.push(Pool {
+        length: line.value,
+        weight: 1,
+        count: line.ways,
+        first_ticket,
+        tickets: tickets[at],
+      })
+
+      first_ticket = first_ticket.add(tickets[at])
+    }
+  }
+
+  Pools { total_weight: Integer.from_i128(all.sum(pool => i128(pool.weight))), all }
+}
+
+// Returns the position of the pool that these bits pick, or none if they spell too large a number.
+pub fn Pools.pick(self, bits: Nat) -> Size? {
+  // Each pool is picked by just as many numbers as its weight.
+  spec number = bits.value() % big.power(2, @bits_per_pick())
+
+  claim (result is not none) == (number < @total_weight.value())
+  claim if result is some(at) {
+    at < @all.size and 0 <= number - @all[..at].sum(pool => pool.weight) < @all[at].weight
+  }
+
+  var rest = bits.low_bits(@bits_per_pick()).to_integer().to_i128()
+    else panic("a list of Ints has a smaller sum")
+  for at, pool in @all {
+    if rest < pool.weight { return at }
+    rest -= pool.weight
+  }
+
+  none
+}
+
+pub fn Pools.bits_per_pick(self) -> Int { bits_to_spell(@total_weight) }
+
+pub fn Pool.bits_per_try(self) -> Int { bits_to_spell(@tickets) }
+
+fn bits_to_spell(tickets: Integer) -> Int {
+  // These are the fewest bits that can spell every ticket.
+  claim if tickets.value() >= 1 {
+    tickets.value() <= big.power(2, result) < 2 * tickets.value()
+  }
+
+  tickets.sub_int(1).magnitude.bit_length()
+}
+
+// Gives the chances of the splits that have this position a common denominator. Returns each
+// length's numerator for one split, and that denominator.
+pub fn Pools.split_chances(self, position: Size) -> (Scales, Integer) {
+  if @all is [only] { return (Scales {}, only.count) }
+
+  var common = Integer.from_int(1), scales = Scales {}
+  for pool in @all {
+    if pool.length is some(length) and position < length {
+      common = integers.lcm(common, pool.count)
+    }
+  }
+
+  for pool in @all {
+    if pool.length is some(length) and position < length {
+      scales.by_length[length] = integers.divide(common, pool.count).0.mul_int(pool.weight)
+    }
+  }
+
+  (scales, common.mul(@total_weight))
+}
