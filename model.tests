@@ -54,14 +54,22 @@ pub fn split_chances(valid: [List<Int>], spread: Spread) -> Map<List<Int>, Fract
   var counts = Map<Int, Int>()
   for split in valid { counts.increment(split.size) }
 
+  whole = Integer.from_i128(counts.keys().sum(length => i128(weight_of(length, spread))))
   Map.of(valid, split => {
-    one_in = match spread {
-      :by_splits => valid.size
-      :evenly => counts.size * (counts.get(split.size) else panic("it was counted"))
+    rivals = counts.get(split.size) else panic("it was counted")
+    chance = if spread is :by_splits {
+      fraction(Integer.from_int(1), Integer.from_int(valid.size))
+    } else {
+      fraction(Integer.from_int(weight_of(split.size, spread)), whole.mul_int(rivals))
     }
 
-    (split, fraction(Integer.from_int(1), Integer.from_int(one_in)))
+    (split, chance)
   })
+}
+
+pub fn weight_of(length: Int, spread: Spread) -> Int {
+  :by_weight(weights) = spread else return 1
+  weights.first_where(line => line.length == length)?.weight else 0
 }
 
 // Adds up the chances of the splits that have each value.

@@ -16,32 +16,48 @@ pub data Pool { length: Int?, weight: Int, count: Integer, first_ticket: Integer
 pub type Pools { pub readonly all: List<Pool>, pub readonly total_weight: Integer }
   claim @total_weight.value() == @all.sum(pool => pool.weight)
 
+// The method has to have just the lengths that the spread allows.
 pub fn Pools.new(method: Method, spread: Spread) -> Pools {
-  var all = List<Pool>(), first_ticket = Integer.from_int(0)
-  if spread is :by_splits {
-    all.push(Pool {
-      length: none,
-      weight: 1,
-      count: method.count(),
-      first_ticket,
-      tickets: method.tickets(),
-    })
-  } else {
-    tickets = method.tickets_by_length()
-    for at, line in method.lengths() {
-      all.push(Pool {
-        length: line.value,
-        weight: 1,
-        count: line.ways,
-        first_ticket,
-        tickets: tickets[at],
-      })
+  claim result.follow(spread)
 
-      first_ticket = first_ticket.add(tickets[at])
+  all: List<Pool> = match spread {
+    :by_splits => [one_for_all(method)]
+    :evenly => one_for_each_length(method, _ => 1)
+    :by_weight(weights) => {
+      listed = Map.of(weights, line => (Int(line.length), line.weight))
+      one_for_each_length(method, length => listed.get(length) else panic("the length is allowed"))
     }
   }
 
   Pools { total_weight: Integer.from_i128(all.sum(pool => i128(pool.weight))), all }
+}
+
+// Each pool has the weight that the caller chose for its length.
+pub spec fn Pools.follow(self, spread: Spread) -> Bool {
+  match spread {
+    :by_splits => @all is [only] and only.length is none and only.first_ticket.value() == 0
+    :evenly => every pool in @all { pool.length is not none and pool.weight == 1 }
+    :by_weight(weights) => every pool in @all {
+      any line in weights { line.length == pool.length and line.weight == pool.weight }
+    }
+  }
+}
+
+fn one_for_all(method: Method) -> Pool {
+  first_ticket = Integer.from_int(0)
+  Pool { length: none, weight: 1, count: method.count(), first_ticket, tickets: method.tickets() }
+}
+
+fn one_for_each_length(method: Method, weight_of: fn(Int) -> Int) -> List<Pool> {
+  tickets = method.tickets_by_length()
+  var pools = List<Pool>(), first_ticket = Integer.from_int(0)
+  for at, line in method.lengths() {
+    (length, weight) = (line.value, weight_of(line.value))
+    pools.push(Pool { length, weight, count: line.ways, first_ticket, tickets: tickets[at] })
+    first_ticket = first_ticket.add(tickets[at])
+  }
+
+  pools
 }
 
 // Returns the position of the pool that these bits pick, or none if they spell too large a number.

@@ -5,6 +5,7 @@ pub module
 
 import big { Integer, Nat }
 import ./counting/fraction
+import ./counting/group { Group }
 import ./counting/progression { Progression }
 import ./counting/sums
 import ./methods/lengths { Lengths }
@@ -23,8 +24,14 @@ pub data Part { min: Int, max: Int, step: Int = 1 }
 // Has `is_interchangeable` and `is_distinct`, which are both false by default.
 pub type Options = options.Options
 
-// How likely each number of parts is: `:by_splits` or `:evenly`.
+// How likely each number of parts is: `:by_splits`, `:evenly` or `:by_weight(weights)`.
 pub type Spread = spreads.Spread
+
+// A `length`, and its `weight`.
+pub type Weight = spreads.Weight
+
+// What's wrong with some weights: `:negative(length)`, `:repeated(length)` or `:none_allowed`.
+pub type BadWeights = spreads.BadWeights
 
 // A `value`, and the number of `ways`: the splits in which some part has that value.
 pub type Share = share.Share
@@ -44,7 +51,9 @@ pub type Refusal =
   // `fewest` is above `most`.
   | bad_lengths
   // Parts that can add up to 0 could be added without end, so their number needs a `most`.
+  // Weights are limit enough.
   | needs_most
+  | bad_weights(BadWeights)
   | unreachable(Nearest)
 
 Refusal is Shown {
@@ -53,6 +62,7 @@ Refusal is Shown {
       :bad_part(position) => "part {position} needs min <= max and step >= 1"
       :bad_lengths => "the number of parts needs fewest <= most"
       :needs_most => "these parts can add up to 0, so their number needs a `most`"
+      :bad_weights(problem) => "{problem}"
       :unreachable(totals) => match (totals.below, totals.above) {
         (some(below), some(above)) => "no split has that total: the nearest are {below} and {above}"
         (some(only), none) | (none, some(only)) => "no split has that total: the nearest is {only}"
@@ -100,7 +110,7 @@ pub fn Splits.new(total: Int, parts: [Part], options: Options = Options {}) -> S
   }
 
   values = progressions(parts)
-  splits = prepare(total, parts, parts.size, options, :by_splits)
+  splits = prepare(total, parts, [parts.size], parts.size, options, :by_splits)
   if splits.count.is_zero() {
     (lowest, highest) = sums.extremes(values)
     fail :unreachable(nearest.search(total, lowest, highest, (from, to) => {
@@ -134,28 +144,75 @@ pub fn Splits.any_number(
   // Each of the other refusals comes exactly when its comment says.
   claim (fails :bad_part(_)) == not part.makes_sense()
   claim (fails :bad_lengths) == (part.makes_sense() and most is some(limit) and limit < fewest)
-  claim (fails :needs_most) == (most is none and not options.is_distinct and part.spans_zero())
+  claim (fails :needs_most)
+    == (most is none
+      and not options.is_distinct
+      and part.spans_zero()
+      and spread is not :by_weight(_))
+  claim (fails :bad_weights(_))
+    == (part.makes_sense()
+      and fewest <= (most else Size.largest())
+      and spread is :by_weight(weights)
+      and not spreads.are_good(weights, fewest, most else Size.largest()))
 
   values = progressions([part])[0]
   is_distinct = options.is_distinct
   if most is some(limit) and limit < fewest { fail :bad_lengths }
-  if most is none and lengths.is_endless(values, is_distinct) { fail :needs_most }
 
   allowed = Lengths { fewest, most: most else Size.largest() }
+  sizes = if spread is :by_weight(weights) {
+    listed = spreads.allowed_lengths(weights, allowed.fewest, allowed.most) catch problem {
+      fail :bad_weights(problem)
+    }
+
+    those_that_reach(listed, values, is_distinct, total)
+  } else {
+    if most is none and lengths.is_endless(values, is_distinct) { fail :needs_most }
+    up_to_longest(allowed, values, is_distinct, total)
+  }
+
+  prepare(total, List.filled(sizes[sizes.size - 1], part), sizes, fewest, options, spread)
+}
+
+// Lists the allowed lengths, up to the longest that reaches the total.
+fn up_to_longest(allowed: Lengths, values: Progression, is_distinct: Bool, total: Int) -> List<Size>
+    fails Refusal {
   longest = allowed.longest(values, is_distinct, total)
     else fail :unreachable(nearest.search(total, Int.min_value(), Int.max_value(), (from, to) => {
       allowed.reaches(values, is_distinct, from, to)
     }))
 
-  prepare(total, List.filled(longest, part), fewest, options, spread)
+  Lengths { ..allowed, most: longest }.list()
+}
+
+fn those_that_reach(
+  allowed: [Size],
+  values: Progression,
+  is_distinct: Bool,
+  total: Int,
+) -> List<Size> fails Refusal {
+  reaching = allowed.filter(size => Group { values, size, is_distinct }.reaches(total, total))
+  if reaching.is_empty() {
+    fail :unreachable(nearest.search(total, Int.min_value(), Int.max_value(), (from, to) => {
+      allowed.any(size => Group { values, size, is_distinct }.reaches(from, to))
+    }))
+  }
+
+  reaching
 }
 
 // The result has no splits if the total is out of reach.
-fn prepare(total: Int, parts: [Part], fewest: Size, options: Options, spread: Spread) -> Splits {
+fn prepare(
+  total: Int,
+  parts: [Part],
+  sizes: [Size],
+  fewest: Size,
+  options: Options,
+  spread: Spread,
+) -> Splits {
   claim result.total == total and result.parts == parts
   claim result.fewest == fewest and result.options == options and result.spread == spread
 
-  sizes = Lengths { fewest, most: parts.size }.list()
   chosen = Method(parts.map(part => part.values()), sizes, options, total)
   Splits {
     total,
@@ -429,6 +486,11 @@ fn Splits.passes_check(self, values: [Int]) -> Bool {
   claim result == @fits_in_place(values)
 
   if not (@fewest <= values.size <= @parts.size) { return false }
+  if @spread is :by_weight(weights)
+      and not weights.any(line => line.length == values.size and line.weight > 0) {
+    return false
+  }
+
   var sum: i128 = 0
   for at, value in values {
     part = @parts[at]
@@ -458,6 +520,7 @@ pub spec fn Part.allows(self, value: Int) -> Bool {
 // must.
 pub spec fn Splits.fits_in_place(self, values: [Int]) -> Bool {
   @fewest <= values.size <= @parts.size
+    and @spread.allows(values.size)
     and values.sum() == @total
     and (every at, value in values { @parts[at].allows(value) })
     and (not @options.is_distinct or every at, value in values { not values[..at].has(value) })

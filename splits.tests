@@ -258,8 +258,9 @@ test "a free number of parts agrees with the model" (shape: Shape, a: Length, b:
 
 // Only thousands of parts would get a Long, so this gives one to a request that's small.
 fn as_long(splits: Splits, part: Part) -> Splits {
-  allowed = Lengths { fewest: splits.fewest, most: splits.parts.size }
-  splits.with_method(:long(Long(part.values(), allowed.list(), splits.total)))
+  allowed = Lengths { fewest: splits.fewest, most: splits.parts.size }.list()
+    .filter(size => model.weight_of(size, splits.spread) > 0)
+  splits.with_method(:long(Long(part.values(), allowed, splits.total)))
 }
 
 test "the method for long splits agrees with the model" (shape: Shape, a: Length, b: Length) {
@@ -278,6 +279,26 @@ test "an even spread agrees with the model" (shape: Shape, a: Length, b: Length)
     all = model.all_lengths(part, options, fewest, most)
     check_spread(all, part, options, total => {
       Splits.any_number(total, part, options, fewest, most, :evenly)
+    })
+  }
+}
+
+type Weights = List<(Length, Length)> where it.size <= 5
+
+test "a spread by weight agrees with the model" (shape: Shape, pairs: Weights, seed: u64) {
+  var rng = random.new(seed)
+  (part, fewest) = (shape.part(), rng.below(3))
+  most: Size? = if rng.below(2) == 0 { none } else { 2 + rng.below(3) }
+
+  // At least one length is allowed, and none is repeated.
+  var listed = Map.of_pairs(pairs)
+  listed[fewest + rng.below((most else 4) - fewest + 1)] = 1 + rng.below(4)
+  spread = Spread.by_weight(listed.map((length, weight) => Weight { length, weight }))
+  for options in [Options {}, all_different, interchangeable, both] {
+    all = model.all_lengths(part, options, fewest, most else 4)
+      .filter(split => model.weight_of(split.size, spread) > 0)
+    check_spread(all, part, options, total => {
+      Splits.any_number(total, part, options, fewest, most, spread)
     })
   }
 }
@@ -484,6 +505,10 @@ test "the other failures say what to change" {
   expect "{Refusal.bad_part(2)}" == "part 2 needs min <= max and step >= 1"
   expect "{Refusal.bad_lengths}" == "the number of parts needs fewest <= most"
   expect "{Refusal.needs_most}" == "these parts can add up to 0, so their number needs a `most`"
+  expect "{Refusal.bad_weights(:negative(2))}" == "length 2 has a negative weight"
+  expect "{Refusal.bad_weights(:repeated(3))}" == "length 3 is listed twice"
+  expect "{Refusal.bad_weights(:none_allowed)}"
+    == "no length from `fewest` to `most` has a weight above 0"
   expect "{OutOfBits {}}" == "the random bytes ran out before a split was drawn"
 }
 
@@ -623,6 +648,13 @@ test "the last check rejects a wrong sum, bound, step or length" {
   expect not splits.passes_check([3, 5]) and not splits.passes_check([2, 6, 0])
 }
 
+test "the last check rejects a length that has no weight" {
+  weights = [(1, 1), (2, 0), (4, 1)].map(((length, weight)) => Weight { length, weight })
+  splits = Splits.any_number(4, die, spread: :by_weight(weights))
+  expect splits.passes_check([4]) and splits.passes_check([1, 1, 1, 1])
+  expect not splits.passes_check([2, 2]) and not splits.passes_check([1, 1, 2])
+}
+
 test "part of an enormous distribution can be listed" {
   shares = Splits(0, [any_int, any_int, any_int]).distribution(1, from: 0, to: 1)
   expect shares.map(line => "{line.value}: {line.ways}")
@@ -747,6 +779,16 @@ test "a free number of enormous parts agrees with the model" (shape: FarShape) {
   for options in [Options {}, all_different, interchangeable, both] {
     all = model.all_lengths(shape.part(), options, 0, 3)
     check_far_totals(all, total => Splits.any_number(total, shape.part(), options, 0, 3))
+  }
+}
+
+test "the spreads agree with the model on enormous parts" (shape: FarShape) {
+  weights = [(3, 2), (0, 1), (1, 3)].map(((length, weight)) => Weight { length, weight })
+  spread = each(Spread.evenly, Spread.by_weight(weights))
+  for options in [Options {}, all_different, interchangeable, both] {
+    all = model.all_lengths(shape.part(), options, 0, 3)
+      .filter(split => model.weight_of(split.size, spread) > 0)
+    check_far_totals(all, total => Splits.any_number(total, shape.part(), options, 0, 3, spread))
   }
 }
 

@@ -21,6 +21,11 @@ pub fn Group.totals(self) -> Progression? {
   Progression(lowest, lowest + @headroom() * @size * @values.step, @values.step)
 }
 
+// Whether the group can reach a total from `from` to `to`.
+pub fn Group.reaches(self, from: i128, to: i128) -> Bool {
+  @totals()?.between(from, to) is not none
+}
+
 // Returns 1 + 2 + ... + n.
 pub fn triangle(n: Int) -> i128 { i128(n) * (n + 1) / 2 }
 

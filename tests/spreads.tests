@@ -1,9 +1,17 @@
 // Worked examples of the spreads, and of exact chances.
 
-import ../splits { Chance, Options, OutOfBits, Part, Share, Splits }
+import random
+import tasks
+import ../splits {
+  Chance, Nearest, Options, OutOfBits, Part, Refusal, Share, Splits, Spread, Weight,
+}
 
 const die = Part { min: 1, max: 6 }
 const around_zero = Part { min: -2, max: 2, step: 2 }
+
+fn weighted(pairs: [(Int, Int)]) -> Spread {
+  :by_weight(pairs.map(((length, weight)) => Weight { length, weight }))
+}
 
 fn ways(shares: [Share]) -> Text { shares.map(line => "{line.value}: {line.ways}").join(", ") }
 
@@ -70,4 +78,110 @@ test "dice that make 10, evenly, with each of the options" {
 
 test "evenly, parts that can add up to 0 need a most" {
   expect Splits.any_number(0, around_zero, fewest: each(0, 1), spread: :evenly) fails :needs_most
+}
+
+test "dice that make 10, by weight" {
+  spread = weighted([(4, 1), (1, 5), (3, 0), (2, 3)])
+  splits = Splits.any_number(10, die, spread: spread)
+  expect "{splits.count}" == "83" and ways(splits.lengths()) == "2: 3, 4: 80"
+  expect shown(splits.length_chances()) == "2: 3/4, 4: 1/4"
+  expect ways(splits.distribution(0)) == "1: 25, 2: 21, 3: 15, 4: 11, 5: 7, 6: 4"
+  expect shown(splits.chances(0)) == "1: 5/64, 2: 21/320, 3: 3/64, 4: 9/32, 5: 43/160, 6: 83/320"
+
+  short = Splits.any_number(10, die, most: 3, spread: spread)
+  expect "{short.count}" == "3" and shown(short.length_chances()) == "2: 1/1"
+}
+
+const slight = tasks.Limits { cpu: :total(1s), memory: 4 << 20 }
+
+test "a length that can't reach the total is passed over at once" {
+  part = Part { min: 10, max: 12 }
+  pairs: List<(Int, Int)> = [(2, 1), (5, 1), (each(1_000_000_000_000, Size.largest()), 1)]
+  expect tasks.isolated(limits: slight, () => {
+    Splits.any_number(33, part, spread: weighted(pairs)).count
+  }) fails Refusal.unreachable(Nearest { below: 24, above: 50 })
+
+  splits = tasks.isolated(limits: slight, () => {
+    Splits.any_number(33, part, spread: weighted(pairs + [(3, 1)]))
+  })
+
+  expect "{splits.count}" == "7"
+  var rng = random.new(1)
+  for _ in 0..50 { expect splits.draw(() => rng.next()).size == 3 }
+}
+
+test "the nearest total may be that of a length too long to hold" {
+  trillion = 1_000_000_000_000
+  nearby = Nearest { below: 12, above: trillion }
+  spread = weighted([(trillion, 1), (2, 1), (3, 0)])
+  expect Splits.any_number(13, die, spread: spread) fails :unreachable(nearby)
+}
+
+test "by weight, parts that can add up to 0 need no most, and may be none at all" {
+  spread = weighted([(0, 1), (2, 1), (3, 2)])
+  splits = Splits.any_number(0, around_zero, fewest: 0, spread: spread)
+  expect "{splits.count}" == "11" and shown(splits.length_chances()) == "0: 1/4, 2: 1/4, 3: 1/2"
+  expect shown(splits.chances(0)) == "-2: 19/84, 0: 25/84, 2: 19/84"
+
+  nonempty = Splits.any_number(0, around_zero, spread: spread)
+  expect "{nonempty.count}" == "10" and shown(nonempty.length_chances()) == "2: 1/3, 3: 2/3"
+}
+
+test "weights may add up to more than an Int" {
+  top = Int.max_value()
+  splits = Splits.any_number(4, die, spread: weighted([(1, top), (2, top)]))
+  expect shown(splits.length_chances()) == "1: 1/2, 2: 1/2"
+  expect shown(splits.chances(0)) == "1: 1/6, 2: 1/6, 3: 1/6, 4: 1/2"
+}
+
+// Each length has 2^63 - 1 of the numbers that 65 bits spell. These are the first and last of each.
+test "a pick that needs two words gives each length exactly its weight" {
+  top = Int.max_value()
+  splits =
+    Splits.any_number(0, Part { min: 0, max: 0 }, spread: weighted([(1, top), (2, top), (3, top)]))
+  length = each(1..=4)
+  number = i128(top) * (length - 1) + each(0, top - 1)
+  (high, low) = (u64(number >> 64), u64.wrap(number))
+  bytes = concat([[u8(high)], low.be_bytes()])
+  var words: List<u64> = [high, low]
+  if length <= 3 {
+    expect splits.draw_from(bytes).size == length
+    expect splits.draw(() => words.pop() else fail OutOfBits {}).size == length
+  } else {
+    expect splits.draw_from(bytes) fails OutOfBits {}
+    expect splits.draw(() => words.pop() else fail OutOfBits {}) fails OutOfBits {}
+  }
+}
+
+fn four(pairs: [(Int, Int)], most: Size? = none) -> Splits {
+  Splits.any_number(4, die, most: most, spread: weighted(pairs))
+}
+
+test "bad weights are refused, with what's wrong" {
+  expect four([(1, 1), (2, -1)]) fails :bad_weights(:negative(2))
+  expect four([(2, 1), (2, 0)]) fails :bad_weights(:repeated(2))
+  expect four([]) fails :bad_weights(:none_allowed)
+  expect four([(1, 0), (2, 0)]) fails :bad_weights(:none_allowed)
+  expect four([(3, 1)], most: 2) fails :bad_weights(:none_allowed)
+  expect four([(0, 1)]) fails :bad_weights(:none_allowed)
+  expect four([(5, 1)]) fails :unreachable(Nearest { below: none, above: 5 })
+}
+
+test "a bad weight is refused even if its length isn't allowed, and a negative one comes first" {
+  expect four([(1, 1), (3, -1)], most: 2) fails :bad_weights(:negative(3))
+  expect four([(1, 1), (3, 0), (3, 0), (1, 1)], most: 2) fails :bad_weights(:repeated(3))
+  expect four([(1, 1), (1, 1), (3, -1), (2, -1)]) fails :bad_weights(:negative(3))
+}
+
+test "a bad part comes first, then bad lengths, then bad weights, and last the total" {
+  bad = weighted([(3, 1), (2, -1)])
+  expect Splits.any_number(
+    99,
+    Part { min: 2, max: 1 },
+    fewest: 3,
+    most: 2,
+    spread: bad,
+  ) fails :bad_part(0)
+  expect Splits.any_number(99, die, fewest: 3, most: 2, spread: bad) fails :bad_lengths
+  expect Splits.any_number(99, die, spread: bad) fails :bad_weights(:negative(2))
 }
