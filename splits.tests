@@ -303,6 +303,15 @@ test "a spread by weight agrees with the model" (shape: Shape, pairs: Weights, s
   }
 }
 
+// Here the batches have several lengths, and different numbers of tickets for a split.
+test "weights for lengths that are far apart agree with the model" {
+  weights = [(7, 1), (1, 2), (6, 3), (2, 1)].map(((length, weight)) => Weight { length, weight })
+  spread = Spread.by_weight(weights)
+  (part, options) = (Part { min: -1, max: 2 }, each(Options {}, interchangeable))
+  all = weights.flat_map(line => model.all_lengths(part, options, line.length, line.length))
+  check_spread(all, part, options, total => Splits.any_number(total, part, options, spread: spread))
+}
+
 // Checks each total, and if the parts are ordered and may be equal, the method for long splits too.
 fn check_spread(
   all: [List<Int>],

@@ -9,6 +9,7 @@ import ../counting/progression { Progression }
 import ../counting/row
 import ../counting/sums
 import ./alike { Alike }
+import ./batches { Batches }
 import ./crowded { Crowded }
 import ./distinct { Distinct }
 import ./lengths { Lengths }
@@ -28,6 +29,7 @@ pub type Method =
   | overlapping(Overlapping)
   // Counts by the inner method, which would lose too many tries if it drew.
   | crowded(Method, Crowded)
+  | batches(Batches)
 
 // A draw that takes no more tries than this on average is about as quick as a Crowded one.
 const few_tries = 100.0
@@ -48,8 +50,26 @@ const many_steps = 5_000
 // `sizes` are the lengths that a split may have, in ascending order. The last is the number of
 // parts, and there can be others only if the parts are all alike.
 pub fn Method.new(parts: [Progression], sizes: [Size], options: Options, total: i128) -> Method {
+  cuts = batches.cut(sizes)
+  if cuts.size == 1 {
+    return one_method(parts, sizes, options, total, most_series_bytes)
+  }
+
+  :batches(Batches(cuts.map(own => {
+    one_method(parts[..own[own.size - 1]], own, options, total, most_series_bytes / F64(cuts.size))
+  })))
+}
+
+// `most_bytes` is this method's share of `most_series_bytes`.
+fn one_method(
+  parts: [Progression],
+  sizes: [Size],
+  options: Options,
+  total: i128,
+  most_bytes: F64,
+) -> Method {
   if not options.is_distinct and not options.is_interchangeable {
-    return ordered_method(parts, sizes, total)
+    return ordered_method(parts, sizes, total, most_bytes)
   }
 
   if common_values(parts) is some(values) { return :alike(Alike(values, sizes, options, total)) }
@@ -73,16 +93,16 @@ pub fn Method.new(parts: [Progression], sizes: [Size], options: Options, total: 
   :crowded(method, numbered)
 }
 
-fn ordered_method(parts: [Progression], sizes: [Size], total: i128) -> Method {
+fn ordered_method(parts: [Progression], sizes: [Size], total: i128, most_bytes: F64) -> Method {
   values = common_values(parts) else return :ordered(Ordered(parts, sizes, total))
   depth = long.deepest(values, sizes, total)
   long_bytes = 2.0 * row.most_bytes(parts.size, values.size() - 1, depth)
-  if parts.size >= many_parts and depth >= many_steps and long_bytes <= most_series_bytes {
+  if parts.size >= many_parts and depth >= many_steps and long_bytes <= most_bytes {
     return :long(Long(values, sizes, total))
   }
 
   // A Long's two rows grow with the total and a series needn't, so a Long isn't always the smaller.
-  method = ordered.prepare(parts, sizes, total, max(most_series_bytes, long_bytes))
+  method = ordered.prepare(parts, sizes, total, max(most_bytes, long_bytes))
     else return :long(Long(values, sizes, total))
   :ordered(method)
 }
@@ -119,6 +139,7 @@ pub fn Method.lengths(self) -> List<Share> {
     :distinct(method) => method.lengths()
     :overlapping(method) => method.lengths()
     :crowded(method, _) => method.lengths()
+    :batches(method) => method.lengths()
   }
 }
 
@@ -131,6 +152,7 @@ pub fn Method.tickets(self) -> Integer {
     :distinct(method) => method.tickets()
     :overlapping(method) => method.staircase.tickets()
     :crowded(_, method) => method.count()
+    :batches(method) => method.tickets()
   }
 }
 
@@ -139,6 +161,7 @@ pub fn Method.tickets_by_length(self) -> List<Integer> {
   match self {
     :ordered(_) | :long(_) => @lengths().map(line => line.ways)
     :alike(method) => method.tickets_by_length()
+    :batches(method) => method.tickets_by_length()
     :sweep(_, _) | :distinct(_) | :overlapping(_) | :crowded(_, _) => [@tickets()]
   }
 }
@@ -147,6 +170,7 @@ pub fn Method.tickets_per_split(self) -> Integer {
   match self {
     :ordered(_) | :long(_) | :sweep(_, _) | :distinct(_) | :crowded(_, _) => Integer.from_int(1)
     :alike(method) => method.tickets_per_split
+    :batches(method) => method.tickets_per_split
     :overlapping(method) => method.staircase.tickets_per_split()
   }
 }
@@ -161,6 +185,7 @@ pub fn Method.redeem(self, ticket: Integer) -> List<i128>? {
     :distinct(method) => method.redeem(ticket)
     :overlapping(method) => method.redeem(ticket)
     :crowded(_, method) => method.nth(ticket)
+    :batches(method) => method.redeem(ticket)
   }
 }
 
@@ -182,5 +207,6 @@ pub fn Method.distribution(
     :distinct(method) => method.distribution(position, from, to)
     :overlapping(method) => method.distribution(position, from, to)
     :crowded(method, _) => method.distribution(position, from, to, scales)
+    :batches(method) => method.distribution(position, from, to, scales)
   }
 }

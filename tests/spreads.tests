@@ -185,3 +185,21 @@ test "a bad part comes first, then bad lengths, then bad weights, and last the t
   expect Splits.any_number(99, die, fewest: 3, most: 2, spread: bad) fails :bad_lengths
   expect Splits.any_number(99, die, spread: bad) fails :bad_weights(:negative(2))
 }
+
+test "lengths that are far apart cost no more together than each does alone" {
+  options = Options { is_interchangeable: each(false, true) }
+  spread = weighted([(1, 1), (2, 1), (10_000, 2)])
+  (lengths, least, drawn) = tasks.isolated(
+    limits: tasks.Limits { cpu: :total(10s), memory: 50 << 20 },
+    () => {
+      splits =
+        Splits.any_number(1_000_000, Part { min: 100, max: 1_000_000 }, options, spread: spread)
+      var rng = random.new(1)
+      sizes = List.filled_by(20, _ => splits.draw(() => rng.next()).size)
+      (splits.length_chances(), splits.chances(2), Set.of(sizes))
+    },
+  )
+
+  expect shown(lengths) == "1: 1/4, 2: 1/4, 10000: 1/2" and shown(least) == "100: 1/2"
+  expect drawn.keys().sorted() == [1, 2, 10_000]
+}
