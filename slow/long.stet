@@ -14,6 +14,28 @@ fn demand(holds: Bool, what: Str) {
   if not holds { panic("wrong: {what}") }
 }
 
+fn check_draws(splits: Splits, total: Int, part: Part, size: Size?) {
+  var rng = random.new(1)
+  for split in [splits.draw(() => rng.next()), splits.draw_from(rng.bytes(splits.enough_bytes()))] {
+    demand(split.sum() == total and (size is none or size == split.size), "a sum or a length")
+    for value in split {
+      demand(part.min <= value <= part.max and (value - part.min) % part.step == 0, "a value")
+    }
+  }
+}
+
+fn run_evenly(total: Int, part: Part, shortest: Size, longest: Size) {
+  Console.print("{total} in parts from {part.min} to {part.max}, evenly")
+  chances = tasks.isolated(limits: tasks.Limits { ..limits, cpu: :total(1m) }, () => {
+    splits = Splits.any_number(total, part, spread: :evenly)
+    check_draws(splits, total, part, none)
+    splits.length_chances().map(line => "{line.value}: {line.probability}")
+  })
+
+  lengths = longest - shortest + 1
+  demand(chances == List.filled_by(lengths, at => "{shortest + at}: 1/{lengths}"), "the chances")
+}
+
 // With no `size`, the number of parts is free.
 fn run(total: Int, part: Part, size: Size? = none) -> Report {
   Console.print("{total} in parts from {part.min} to {part.max}")
@@ -24,17 +46,7 @@ fn run(total: Int, part: Part, size: Size? = none) -> Report {
       Splits.any_number(total, part)
     }
 
-    var rng = random.new(1)
-    for split in [
-      splits.draw(() => rng.next()),
-      splits.draw_from(rng.bytes(splits.enough_bytes())),
-    ] {
-      demand(split.sum() == total and (size is none or size == split.size), "a sum or a length")
-      for value in split {
-        demand(part.min <= value <= part.max and (value - part.min) % part.step == 0, "a value")
-      }
-    }
-
+    check_draws(splits, total, part, size)
     Report { count: splits.count, lengths: splits.lengths(), first_part: splits.distribution(0) }
   })
 
@@ -61,6 +73,9 @@ fn main() {
   check_count(lines, 1_474, "858840709011", "588893803814")
   demand(lines.lengths.map(line => line.value) == List.filled_by(981, at => 20 + at), "the lengths")
   demand(lines.lengths[0] == share(20, 1) and lines.lengths[980] == share(1_000, 1), "the ends")
+
+  run_evenly(10_000, Part { min: 1, max: 10_000 }, 1, 10_000)
+  run_evenly(100_000, Part { min: 100, max: 5_000 }, 20, 1_000)
 
   check_count(run(21_000, Part { min: 1, max: 5 }, 5_000), 2_637, "438094151396", "875059556270")
   check_count(run(10_500, Part { min: 1, max: 6 }, 3_000), 2_333, "121236735469", "652637176376")

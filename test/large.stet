@@ -2,7 +2,8 @@
 // whatever the right answer is.
 import big { Integer }
 import random
-import ../splits { Options, Part, Share, Splits }
+import tasks
+import ../splits { Chance, Fraction, Options, Part, Share, Splits }
 
 const distinct = Options { is_distinct: true }
 const interchangeable = Options { is_interchangeable: true }
@@ -21,7 +22,7 @@ fn weighted_sum(shares: [Share], weight: fn(Int) -> Int) -> Integer {
   sum
 }
 
-fn check_draws(name: Str, splits: Splits) {
+pub fn check_draws(name: Str, splits: Splits) {
   var rng = random.new(1)
   for _ in 0..3 {
     split = splits.draw_from(rng.bytes(splits.enough_bytes()))
@@ -32,7 +33,7 @@ fn check_draws(name: Str, splits: Splits) {
 }
 
 // Draws a sample with each of the two draws.
-fn samples(splits: Splits) -> List<List<List<Int>>> {
+pub fn samples(splits: Splits) -> List<List<List<Int>>> {
   var rng = random.new(2)
   by_words = List.filled_by(sample_size, _ => splits.draw(() => rng.next()))
   by_bytes = List.filled_by(sample_size, _ => {
@@ -44,16 +45,22 @@ fn samples(splits: Splits) -> List<List<List<Int>>> {
 
 // Whether, for every value, the sample has about the right fraction at or below it. A fair sample
 // fails this less than once in 100,000, by the Dvoretzky-Kiefer-Wolfowitz inequality.
-fn follows(sample: [Int], shares: [Share], count: Integer) -> Bool {
+pub fn follows(sample: [Int], chances: [Chance]) -> Bool {
   sorted = sample.sorted()
   var expected = 0.0
-  for share in shares {
-    expected += share.ways.divide_to_float(count) else panic("there's a split")
-    seen = F64(sorted.partition_point(value => value <= share.value)) / F64(sample_size)
+  for line in chances {
+    expected += to_float(line)
+    seen = F64(sorted.partition_point(value => value <= line.value)) / F64(sample_size)
     if (seen - expected).abs() > 2.5 / F64(sample_size).sqrt() { return false }
   }
 
   true
+}
+
+fn out_of(count: Integer, shares: [Share]) -> List<Chance> {
+  shares.map(line => {
+    Chance { value: line.value, probability: Fraction { numerator: line.ways, denominator: count } }
+  })
 }
 
 // The count, the distributions and the draws are worked out apart, so this compares them.
@@ -61,7 +68,7 @@ fn check_everything(name: Str, splits: Splits) {
   check_draws(name, splits)
   drawn = samples(splits)
   if not drawn.all(
-    sample => follows(sample.map(split => split.size), splits.lengths(), splits.count)
+    sample => follows(sample.map(split => split.size), out_of(splits.count, splits.lengths()))
   ) {
     panic("{name}: the draws favor some lengths")
   }
@@ -75,7 +82,10 @@ fn check_everything(name: Str, splits: Splits) {
     }
 
     for sample in drawn {
-      if not follows(sample.filter_map(split => split.get(position)), shares, splits.count) {
+      if not follows(
+        sample.filter_map(split => split.get(position)),
+        out_of(splits.count, shares),
+      ) {
         panic("{name}: the draws favor some values of part {position}")
       }
     }
@@ -84,6 +94,10 @@ fn check_everything(name: Str, splits: Splits) {
   }
 
   if values != splits.count.mul_int(splits.total) { panic("{name}: the means miss the total") }
+}
+
+pub fn to_float(line: Chance) -> F64 {
+  line.probability.numerator.divide_to_float(line.probability.denominator) else panic("it isn't 0")
 }
 
 fn main() {
