@@ -91,6 +91,7 @@ pub type Splits {
   method: Method,
   pools: Pools,
 }
+  claim @pools.follow(@spread)
 
 // Returns the splits of `total` that have one value for each of `parts`.
 pub fn Splits.new(total: Int, parts: [Part], options: Options = Options {}) -> Splits
@@ -373,18 +374,17 @@ pub fn Splits.draw_from(self, bytes: [u8]) -> List<Int> fails OutOfBits {
   }
 
   // The draw fails only once every whole pick has lost, or every whole try after the pick.
-  claim if fails {
-    left = bytes.size - Pools.pick.calls.size * @per_pick(8)
-    has_only_lost()
-      and if @picked() is some(at) {
-        Splits.try_once.calls.size == left / @per_try(at, 8)
-      } else {
-        left < @per_pick(8)
-      }
+  claim if fails { has_only_lost() }
+  claim if fails and @picked() is none { bytes.size < (Pools.pick.calls.size + 1) * @per_pick(8) }
+  claim if fails and @picked() is some(at) {
+    used = Pools.pick.calls.size * @per_pick(8) + Splits.try_once.calls.size * @per_try(at, 8)
+    used <= bytes.size < used + @per_try(at, 8)
   }
 
   var rest = bytes, picked = @only_pool()
   while picked is none {
+    invariant rest == bytes[Pools.pick.calls.size * @per_pick(8)..]
+
     size = @pools.bits_per_pick().ceil_div(8)
     if rest.size < size { fail OutOfBits {} }
     picked = @pools.pick(Nat.from_bytes(rest[..size]))
@@ -393,9 +393,10 @@ pub fn Splits.draw_from(self, bytes: [u8]) -> List<Int> fails OutOfBits {
 
   at = picked else panic("the loop has ended")
   size = @pools.all[at].bits_per_try().ceil_div(8)
+  spec start = Pools.pick.calls.size * @per_pick(8)
+  prove @picked() == at and size == @per_try(at, 8)
   while rest.size >= size {
-    invariant rest
-      == bytes[Pools.pick.calls.size * @per_pick(8) + Splits.try_once.calls.size * size..]
+    invariant rest == bytes[start + Splits.try_once.calls.size * size..]
 
     if @try_once(at, Nat.from_bytes(rest[..size])) is some(values) { return values }
     rest = rest[size..]
@@ -436,6 +437,8 @@ fn Splits.bytes_to_pick(self) -> Int {
 }
 
 fn Splits.bytes_to_try(self, pool: Pool, risk: Risk) -> Int {
+  claim is_enough(result, @winners(pool), pool.bits_per_try(), risk.exponent)
+
   bytes_to_win(pool.count.mul(@method.tickets_per_split()), pool.bits_per_try(), risk)
 }
 
@@ -541,8 +544,9 @@ spec fn Splits.winners(self, pool: Pool) -> Int {
 // The bytes hold so many tries of this many bits that they all lose less than once in 2^exponent.
 spec fn is_enough(bytes: Int, winners: Int, bits: Int, exponent: Int) -> Bool {
   patterns = big.power(2, bits)
-  not (1 <= winners <= patterns and bits > 0)
-    or odds.is_almost_sure(winners, patterns, bytes / ((bits + 7) / 8), exponent)
+  not (1 <= winners <= patterns) or any tries: Int {
+    tries * ((bits + 7) / 8) <= bytes and odds.is_almost_sure(winners, patterns, tries, exponent)
+  }
 }
 
 // How many bytes or words, of `width` bits each, a pick takes.

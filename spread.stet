@@ -32,6 +32,10 @@ pub BadWeights is Shown {
 // Returns the lengths from `fewest` to `most` that have a weight above 0, in ascending order.
 pub fn allowed_lengths(weights: [Weight], fewest: Size, most: Size) -> List<Size> fails BadWeights {
   claim fails == not are_good(weights, fewest, most)
+  claim if succeeds {
+    every length in result { fewest <= length <= most }
+  }
+
   claim if fails :negative(length) {
     weights.any(line => line.length == length and line.weight < 0)
   }
@@ -44,7 +48,11 @@ pub fn allowed_lengths(weights: [Weight], fewest: Size, most: Size) -> List<Size
   if weights.first_where(line => line.weight < 0) is some(line) { fail :negative(line.length) }
 
   var seen = Set<Size>()
-  for line in weights {
+  for at, line in weights {
+    invariant every length: Size {
+      seen.has(length) == weights[..at].any(earlier => earlier.length == length)
+    }
+
     if seen.has(line.length) { fail :repeated(line.length) }
     seen.add(line.length)
   }

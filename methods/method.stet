@@ -177,6 +177,11 @@ pub fn Method.tickets_per_split(self) -> Integer {
 
 // Returns the split that a ticket from 0 to `tickets() - 1` wins, or none if it loses.
 pub fn Method.redeem(self, ticket: Integer) -> List<i128>? {
+  if self is :batches(method) { method.redeem(ticket) } else { @redeem_in_batch(ticket) }
+}
+
+// This is apart from `redeem` because the claims about a try cover every call of that.
+pub fn Method.redeem_in_batch(self, ticket: Integer) -> List<i128>? {
   match self {
     :ordered(method) => method.nth(ticket)
     :long(method) => method.nth(ticket)
@@ -185,7 +190,7 @@ pub fn Method.redeem(self, ticket: Integer) -> List<i128>? {
     :distinct(method) => method.redeem(ticket)
     :overlapping(method) => method.redeem(ticket)
     :crowded(_, method) => method.nth(ticket)
-    :batches(method) => method.redeem(ticket)
+    :batches(_) => panic("batches don't nest")
   }
 }
 
