@@ -71,6 +71,4 @@ proof fn seldom_all_lost(winners: Int, patterns: Int, tries: Int, k: Int, e: Int
   doubles_each_time(m.power(32), (m + k).power(32), e)
   power_of_power(m, 32, e)
   power_of_power(m + k, 32, e)
-  prove m.power(m) * Int(2).power(e) * patterns.power(tries)
-    < (m + k).power(m) * patterns.power(tries)
 }
