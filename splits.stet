@@ -468,9 +468,10 @@ fn Splits.try_once(self, at: Size, bits: Nat) -> List<Int>? {
   claim if result is some(values) and tried.length is some(length) { values.size == length }
 
   pool = @pools.all[at]
-  ticket = bits.low_bits(pool.bits_per_try()).to_integer()
+  var ticket = bits.low_bits(pool.bits_per_try()).to_integer()
   if ticket.compare(pool.tickets) >= 0 { return none }
-  drawn = try @method.redeem(pool.first_ticket.add(ticket))
+  if not pool.first_ticket.is_zero() { ticket = ticket.add(pool.first_ticket) }
+  drawn = try @method.redeem(ticket)
   if pool.length is some(length) and drawn.size != length { panic("drew the wrong length") }
   dealt = if @options.is_interchangeable { @deal(drawn) } else { copy drawn }
   values = dealt.map(value => Int(value))

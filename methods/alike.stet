@@ -149,7 +149,7 @@ fn Alike.tally_sorted(
   low = (wanted.first - lowest) / @values.step
   numbers = frame.candidates(position)?.between(low, low + wanted.size() - 1) else return
   for at, ways in frame.ways_at(position, numbers) {
-    tally.add(@value_of(position, numbers.at(at)), scales.apply(frame.size, ways))
+    tally.add_scaled(@value_of(position, numbers.at(at)), ways, frame.size, scales)
   }
 }
 
@@ -163,7 +163,8 @@ fn Alike.tally_shuffled(
   scales: Scales,
 ) {
   longest = sizes.last() else panic("some split has this position")
-  orders = sizes.map(size => scales.apply(size, factorial(size - 1)))
+  orders =
+    sizes.map(size => factorial(size - 1).mul(scales.by_length.get(size) else Integer.from_int(1)))
   for smaller in 0..longest {
     set = Group { values: @values, size: smaller, is_distinct: true }
     totals = set.totals() else panic("a larger set fits")

@@ -114,7 +114,7 @@ pub fn Long.distribution(self, position: Int, from: i128, to: i128, scales: Scal
     lowest = highest - (@values.last - @values.first) * others.size
     values = wanted.between(lowest, highest) else return
     for value in values.values() {
-      tally.add(value, scales.apply(layer.size, others.ways((highest - value) / @values.step)))
+      tally.add_scaled(value, others.ways((highest - value) / @values.step), layer.size, scales)
     }
   })
 

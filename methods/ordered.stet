@@ -184,7 +184,7 @@ fn Ordered.alike_distribution(
     values = wanted.between(least, most) else continue
     for value in values.values() {
       slack = if layer.is_from_top { value - least } else { most - value }
-      tally.add(value, scales.apply(size, series.at(slack / @unit)))
+      tally.add_scaled(value, series.at(slack / @unit), size, scales)
     }
   }
 

@@ -9,10 +9,6 @@ pub data Share { value: Int, ways: Integer }
 // How many times a distribution counts each split of some length. If that's not listed, it's once.
 pub data Scales { by_length: Map<Int, Integer> = Map() }
 
-pub fn Scales.apply(self, length: Int, take ways: Integer) -> Integer {
-  if @by_length.get(length) is some(scale) { ways.mul(scale) } else { ways }
-}
-
 // A distribution that's being added up.
 pub type Tally { pub ways: Map<i128, Integer> = Map() }
 
@@ -21,6 +17,15 @@ pub fn Tally.add(edit self, value: i128, ways: Integer) {
   if ways.is_zero() { return }
   edit sum = @ways.get_or_insert(value, Integer.from_int(0))
   sum = sum.add(ways)
+}
+
+// The same, for splits of this length.
+pub fn Tally.add_scaled(edit self, value: i128, ways: Integer, length: Int, scales: Scales) {
+  if scales.by_length.get(length) is some(scale) {
+    @add(value, ways.mul(scale))
+  } else {
+    @add(value, ways)
+  }
 }
 
 // Returns the values that some split has, in ascending order.
