@@ -1,5 +1,5 @@
 # splits
-Breaks a whole number into random parts, each with its own minimum, maximum and step, with every valid split exactly as likely as every other. Use it for test data that has to add up, such as invoice lines that make a known total.
+Breaks a whole number into random parts, each with its own minimum, maximum and step, with every valid split exactly as likely as every other. Use it for test data that has to add up, such as invoice lines that make a known total. If the number of parts is free, you can instead choose how likely each number is.
 
 Add it to a Stet project with `stet add PATH_TO_THIS_FOLDER local/splits`.
 
@@ -38,18 +38,54 @@ demo/main.stet is a longer program.
 |-|-|
 | `Part { min, max, step }` | Allows `min`, `min + step` and so on, up to at most `max`. The step is 1 by default. |
 | `Splits(total, parts, options)` | Prepares the splits that have one value for each part. Do this once, and draw often. |
-| `Splits.any_number(total, part, options, fewest, most)` | The same for a free number of alike parts, by default 1 or more. Lengths that have more splits are drawn more often. |
+| `Splits.any_number(total, part, options, fewest, most, spread)` | The same for a free number of alike parts, by default 1 or more. The `spread`, below, says how likely each length is. |
 | `count` | The exact number of splits, as a `big.Integer`. |
 | `draw(next_bits)` | Draws a split, calling `next_bits` for 64 random bits at a time. It retries until it has one, so a source that's stuck on one value may never return. |
 | `draw_from(bytes)` | Draws a split from random bytes, and fails with `OutOfBits` if they run out. With `enough_bytes()` of them, that happens less than once in 2^64 draws. |
 | `distribution(position, from, to)` | Lists each `value` of one part, with the `ways`: how many splits give it that value. `from` and `to` are optional, for a part with too many values to list. |
 | `lengths()` | The same for the number of parts. |
+| `chances(position, from, to)` | Lists the same values as `distribution`, each with its exact `probability`: a `numerator` and a `denominator` in lowest terms, which print as in `1/4`. With no range, they add up to the chance that a split is long enough to have the position. |
+| `length_chances()` | The same for the number of parts. |
 
 Both options are off by default. With `is_distinct`, no two parts are equal. With `is_interchangeable`, rearrangements are one outcome, which is given in ascending order, so position 0 is the smallest value. If such parts have different bounds, the values fit them in some order, which needn't be that one.
 
 **The same request and bits give the same split within one version,** whatever was drawn before. A later version may give another, so a test that keeps a seed may get a different split when you upgrade.
 
-A total that can't be reached fails with `:unreachable(nearest)`, where `nearest.below` and `nearest.above` are the closest that can be, or none. The other refusals are `:bad_part(position)`, `:bad_lengths`, and `:needs_most` for a free number of parts that could add up to 0.
+A total that can't be reached fails with `:unreachable(nearest)`, where `nearest.below` and `nearest.above` are the closest that can be, or none. The other refusals are `:bad_part(position)`, `:bad_lengths`, `:bad_weights(problem)`, and `:needs_most` for a free number of parts that could add up to 0.
+
+## How likely each number of parts is
+Nearly all invoices of 1 to 10 lines that make $1,000.00 have 10 lines. To see short ones too, draw them evenly, or by weight:
+
+```stet
+import random
+import local/splits { Part, Splits, Weight }
+
+fn main() {
+  var rng = random.new(2027)
+  line = Part { min: 1_00, max: 1_000_00 }
+
+  // Each length from 1 to 10 has a chance of 1/10.
+  invoices = Splits.any_number(1_000_00, line, most: 10, spread: :evenly)
+  for _ in 0..5 { Console.print("{invoices.draw(() => rng.next())}") }
+
+  // This prints 3/4 for 1 line, and 1/4 for 10.
+  weights = [Weight { length: 1, weight: 3 }, Weight { length: 10, weight: 1 }]
+  mostly_short = Splits.any_number(1_000_00, line, spread: :by_weight(weights))
+  for chance in mostly_short.length_chances() {
+    Console.print("{chance.value}: {chance.probability}")
+  }
+}
+```
+
+| Spread | A length's chance |
+|-|-|
+| `:by_splits`, the default | Its share of all the splits, so every split is equally likely. |
+| `:evenly` | The same for every length that has a split. |
+| `:by_weight(weights)` | Its weight, over the sum of the weights of the allowed lengths that have a split. |
+
+Splits of one length are always equally likely. `count` and `ways` stay plain numbers of splits, so evenly or by weight, `ways` over `count` isn't a chance: ask for `chances`. Under those two, running out of bytes may fall more on one length than another, but never more on one split than another of its length.
+
+By weight, a length is allowed only if it's listed with a weight above 0, and is within `fewest` and `most`, so the empty split needs `fewest: 0`. No `most` is needed. Splits of other lengths are never drawn, counted or reported, and the nearest totals are those that an allowed length can reach. The `problem` with bad weights is `:negative(length)`, `:repeated(length)` or `:none_allowed`. A bad part is reported first, then bad lengths, then bad weights, and last an unreachable total.
 
 ## How large a request can be
 Any Int can be a total or a bound, and the package sets no limits. But exact counting is hard in general, so a request far past these sizes will take very long or run out of memory. The times are from one core, and are only a guide.
@@ -73,6 +109,10 @@ Any Int can be a total or a bound, and the package sets no limits. But exact cou
 | Any number up to a `most` of 100, ordered | 10^8 | 10 ms | 30 ms |
 | Any number from 1 up, ordered and distinct | 10^4 | 30 ms | 3 ms |
 | Any number from 1 up, interchangeable | 10^4 | 0.7 s | 70 ms |
+| 1 to 10 evenly, with any options | 10^5 | under 10 ms | 0.05 ms |
+| Any number from 1 up evenly, ordered | 10^4 | 8 s, 70 MB | 30 ms |
+| Any number from 100 to 5,000 evenly, ordered | 10^5 | 7 s, 60 MB | 0.1 s |
+| Any number from 1 up evenly, interchangeable | 10^4 | 0.6 s | 0.25 s |
 | 10 with individual bounds | 10^8 | under 1 ms | 15 ms |
 | 20 with individual bounds | 10^8 | 0.2 s | 5 s |
 | 50 with individual bounds | 10^6 | 2 s, 1.7 GB | 1 ms |
@@ -86,6 +126,8 @@ Any Int can be a total or a bound, and the package sets no limits. But exact cou
 - With a free number of parts, the time to prepare also grows with the number of lengths. For parts from 1 up, it's 9 s at a total of 10,000 and 2 minutes at 20,000. A `most`, a `fewest` or a higher `min` helps. A distribution does that work again, and a whole one takes 22 s at 10,000.
 - Hundreds of parts with a total of many millions are slow to draw, and thousands are out of reach.
 
+**Evenly or by weight, the exact chances of values are slow over many lengths,** since their common denominator grows with each length. For ordered parts from 100 up that make 100,000, all of one position's chances take 0.5 s over 10 lengths, 5 s over 30, and over 2 minutes and 1.1 GB over 100. So ask for a range. Over hundreds of lengths even that is slow: with the 981 lengths of parts from 100 to 5,000, one value takes 26 s and 400 MB, and its denominator has 875,000 digits. The chances of the lengths themselves are quick, and a weighted length that can't reach the total is passed over at once.
+
 **Many narrow parts beside wide ones that have several unrelated steps can be slow to draw,** if they're distinct or interchangeable, since nearly every try loses. Beside four parts with steps of 2, 3, 5 and 7, twelve distinct parts from 1 to 12 take 1 s a draw, and fifteen from 1 to 15 take over 15 s. `enough_bytes()` grows with the work, and shows it before you draw. It panics if the number doesn't fit in an Int.
 
 With individual bounds, each further *different* part multiplies the work, unless the parts are ordered, may be equal and have a total within a few million of their lowest or their highest. Several large steps with no common factor are slow too, if their parts have many values. A whole distribution takes 20 ms for 10 alike, ordered parts that make 10^5, and 12 s for 20 interchangeable ones that make 10^6. For any number of interchangeable parts from 1 up, it takes 1 s at a total of 1,000 and 26 s at 3,000. Values that no split has are skipped in bulk. But for interchangeable parts with individual bounds and a large total, each value that's listed takes at least as long as preparing did, so ask for a range.
@@ -93,21 +135,23 @@ With individual bounds, each further *different* part multiplies the work, unles
 ## What's proved and what's tested
 **Checked on every draw.** A drawn split adds up to exactly your total, has an allowed number of parts, keeps to each part's bounds and step, and has no equal parts if you asked for distinct ones. Interchangeable parts come in ascending order, and meet those rules in some order. It's proved that no draw returns a split that breaks these rules. That holds because each split is checked before it's returned, and a wrong one would panic. That it never does panic is only tested.
 
-**Proved,** for calls that return. A draw is a series of tries. Each turns bits into a ticket, which either wins a split or loses.
-- Both draws give each try the next bits that no other try has had, and enough of them to spell every ticket. The ticket is those bits as they are, and one that's too large loses. The answer is the first try that wins, and `draw_from` fails only once every whole try in your bytes has lost. Which split a ticket wins is only tested. So is the one line through which `draw` calls your source, since no claim can name that call.
-- With `enough_bytes()` of fair bytes, the chance that every try loses is below 1 in 2^64. This takes the package's own count of the winning tickets as right, and that count is only tested.
-- `:bad_part`, `:bad_lengths` and `:needs_most` are given for just the requests that call for them. Which totals are `:unreachable` is only tested.
+**Proved,** for calls that return. A draw is a series of tries. Each turns bits into a ticket, which either wins a split or loses. Evenly or by weight, if several lengths have splits, a series of picks comes first. Each turns bits into a number, which either gives the length or loses.
+- Both draws give each pick and each try the next bits that no other has had, and enough of them to spell every number or ticket. That is those bits as they are, and one that's too large loses. The answer is the first try that wins, and `draw_from` fails only once it has no whole pick or try left in your bytes. Which split a ticket wins is only tested. So is the one line through which `draw` calls your source, since no claim can name that call.
+- Each length that the package found splits for is given by exactly as many numbers as the weight that you listed, or by one if they're drawn evenly. The first pick that wins stands, however many tries then lose. That the split has that length is checked on every draw. That the package finds each allowed length that has a split, and finds it once, is only tested.
+- With `enough_bytes()` of fair bytes, the chance that every try loses is below 1 in 2^64. If there are picks, they and the tries each have a share of the bytes, which runs out less than once in 2^65 for any length. This takes the package's own count of the winning tickets as right, and that count is only tested.
+- `:bad_part`, `:bad_lengths`, `:needs_most` and `:bad_weights` are given for just the requests that call for them, and the problem that's found in your weights is one that they have. Which totals are `:unreachable` is only tested.
 
 The proofs about `draw` are checked with this package's own sources of bits, and suppose that yours doesn't itself draw a split. Nothing proves that a call ends, or that it doesn't panic or run out of memory.
 
-**Only tested.** The counts, the distributions, the nearest totals, which totals are refused, and that every split has equally many winning tickets. So that all splits are equally likely rests on these tests, as well as on the proofs above.
+**Only tested.** The counts, the distributions, the chances that you're told, the nearest totals, which totals are refused, and that every split has equally many winning tickets. So that all splits are equally likely, or evenly and by weight all those of one length, rests on these tests, as well as on the proofs above.
 - Small requests of every kind are compared with a model that tries all combinations. Each is drawn with every pattern of bits for one try, through both `draw` and `draw_from`, to see that each split comes up equally often. The patterns that lose give the exact chance that `enough_bytes()` runs out.
+- Small requests that are drawn evenly or by weight get the same, with every pattern for one try after each pick that wins. Their chances are compared exactly with the model's. tests/spreads.tests has worked examples, and test/spreads.stet compares the chances of larger requests with samples from both draws.
 - tests/bits.tests follows each bit through both draws, for tries of 2 to 200 bits, and past losing tries.
 - tests/many_parts.tests compares up to 32 parts with a model that adds up counts. For ordered parts that may be equal, it checks the count, a distribution and which split some tickets win. For alike, interchangeable ones it checks the count.
 - The method for long, ordered splits is given small requests too, and compared with the first model for every pattern of bits. Up to 40 parts, methods/long.tests checks its counts, its distributions and which split some tickets win. tests/long.tests makes every call on thousands of parts within 200 MB.
 - Parts that are too wide to list are compared with the model where their splits are few: near either end of their totals, or beside parts with few values. Some tests also limit the time, memory or tries that a request may take.
 - Larger requests are compared with some known counts. test/large.stet checks that their distributions agree with their counts and totals, and with samples from both draws. A sample shows only a large bias.
-- slow/long.stet checks the counts, draws and memory of the longest requests, such as any number of parts that make 10,000. It takes a minute, so run it by hand: `stet build slow/long.stet -o tmp/long && tmp/long`.
+- slow/long.stet checks the counts, draws and memory of the longest requests, such as any number of parts that make 10,000, by splits and evenly. It takes a minute, so run it by hand: `stet build slow/long.stet -o tmp/long && tmp/long`.
 
 ## How it works
-counting/ finds exact coefficients of the parts' generating functions. methods/ has a way to count and draw for each kind of request, and methods/method.stet picks among them. A draw turns bits into a ticket number, and throws away losing tickets in place of rounding them, so nothing is biased. Where most tickets would lose, methods/crowded.stet numbers the splits directly. Where tables for every part wouldn't fit, methods/long.stet draws the sum of each half in turn. odds.stet works out how many tries are enough, and proofs/odds.stet shows why.
+counting/ finds exact coefficients of the parts' generating functions. methods/ has a way to count and draw for each kind of request, and methods/method.stet picks among them. A draw turns bits into a ticket number, and throws away losing tickets in place of rounding them, so nothing is biased. Where most tickets would lose, methods/crowded.stet numbers the splits directly. Where tables for every part wouldn't fit, methods/long.stet draws the sum of each half in turn. Weighted lengths that are far apart are counted separately, by methods/batches.stet. spread.stet checks the weights, and pools.stet picks a length by them. odds.stet works out how many tries are enough, and proofs/odds.stet shows why.

@@ -51,7 +51,7 @@ pub type Refusal =
   // `fewest` is above `most`.
   | bad_lengths
   // Parts that can add up to 0 could be added without end, so their number needs a `most`.
-  // Weights are limit enough.
+  // A request by weight never does, since its list ends.
   | needs_most
   | bad_weights(BadWeights)
   | unreachable(Nearest)
@@ -82,6 +82,7 @@ OutOfBits is Shown {
 pub type Splits {
   pub readonly total: Int,
   // A split has a value for at least the first `fewest` of these parts, and at most all of them.
+  // By weight, its length also has a weight above 0.
   pub readonly parts: List<Part>,
   pub readonly fewest: Size,
   pub readonly options: Options,
