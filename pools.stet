@@ -80,17 +80,21 @@ pub fn Pools.pick(self, bits: Nat) -> Size? {
   none
 }
 
-pub fn Pools.bits_per_pick(self) -> Int { bits_to_spell(@total_weight) }
+pub fn Pools.bits_per_pick(self) -> Int {
+  claim is_fewest_bits(result, @total_weight.value())
 
-pub fn Pool.bits_per_try(self) -> Int { bits_to_spell(@tickets) }
+  @total_weight.sub_int(1).magnitude.bit_length()
+}
 
-fn bits_to_spell(tickets: Integer) -> Int {
-  // These are the fewest bits that can spell every ticket.
-  claim if tickets.value() >= 1 {
-    tickets.value() <= big.power(2, result) < 2 * tickets.value()
-  }
+pub fn Pool.bits_per_try(self) -> Int {
+  claim is_fewest_bits(result, @tickets.value())
 
-  tickets.sub_int(1).magnitude.bit_length()
+  @tickets.sub_int(1).magnitude.bit_length()
+}
+
+// These are the fewest bits that can spell this many numbers.
+pub spec fn is_fewest_bits(bits: Int, numbers: Int) -> Bool {
+  numbers < 1 or numbers <= big.power(2, bits) < 2 * numbers
 }
 
 // Gives the chances of the splits that have this position a common denominator. Returns each
