@@ -9,9 +9,11 @@ None.
 3. Given fair bits, every valid split is exactly as likely as every other, however long it is. Evenly or by weight, each length instead comes up with exactly the chance that I chose, and all splits of one length are equally likely.
 4. The count is exact, and rearrangements of interchangeable parts count once.
 5. The chances that I'm told are exactly those of the splits that I draw. The count and the ways are plain numbers of valid splits, under any spread.
-6. My total is refused only if no split of an allowed length reaches it, and then I'm told the nearest totals below and above that one can reach.
+6. My total is refused only if no split of an allowed length reaches it, and then I'm told the nearest totals below and above that one can reach. Leaving splits out is refused only if none would remain, and that refusal has no nearest totals.
 7. Given `enough_bytes()` of fair bytes, my draw runs out less than once in 2^64. Running out never falls more on one split than another, except that evenly or by weight it may fall more on one length.
 8. Within one version, the same request and bits give me the same split, whatever I drew before. A later version may give another.
+9. A split that I left out is no longer valid. It's never drawn, in either way of drawing, nor counted or reported, and every other split still can be drawn.
+10. Leaving splits out doesn't change the request that I started from.
 
 ## Other rules
 The owner has settled these readings of SPEC.md:
@@ -28,12 +30,16 @@ The owner has settled these readings of SPEC.md:
   - the two requests above for any number of parts. Preparing, listing the lengths' chances and drawing once in each way takes under 1 GB and at most a minute.
 - Exact chances of values over hundreds of lengths may be slow, as a limit that README.md gives.
 - By weight, a length is allowed only if it's listed with a weight above 0, and is within the fewest and the most. One that can't reach the total is passed over at once, however long it is, and the rest share its chance.
+- A negative weight or a repeated length is refused even if that length is outside the fewest and the most. The first negative weight in the list is reported, or if there's none, the first entry that repeats an earlier length.
 - A bad part is reported first, then a fewest above the most, then bad weights, and last an unreachable total.
 - Ordered, alike parts give up quick draws to save memory only if they'd need over 1 GB. 1,000 draws of 1,000 dice that make 3,500 take a second in all.
+- If a list leaves nothing out, every answer is as before, and so are the split for given bits and the speed.
+- Leaving splits out doesn't repeat the work of preparing. Leaving out 1,000 of README.md's three-line invoices and drawing 1,000 takes about a second at most.
 
 SPEC.md doesn't give these either:
 - Bounds, values and totals may be negative. A part whose `min` is above its `max`, or whose step is below 1, is refused.
 - A list of no parts has one split, the empty one, and its total is 0.
 - A reachable total that doesn't fit in an Int isn't offered as the nearest.
 - A free number of parts that aren't distinct needs a `most` whenever their lowest value is at most 0 and their highest is at least 0, even for a total that they can't reach. A request by weight never needs one.
-- A negative weight or a repeated length is refused even if that length is outside the fewest and the most. The first negative weight in the list is reported, or if there's none, the first entry that repeats an earlier length.
+- Evenly or by weight, a length whose splits are all left out is passed over, like one that can't reach the total, and the rest share its chance.
+- The split for given bits depends on which splits are left out, and not on their order or on how many calls left them out.
