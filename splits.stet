@@ -474,16 +474,19 @@ fn Splits.try_once(self, at: Size, bits: Nat) -> List<Int>? {
   if not pool.first_ticket.is_zero() { ticket = ticket.add(pool.first_ticket) }
   drawn = try @method.redeem(ticket)
   if pool.length is some(length) and drawn.size != length { panic("drew the wrong length") }
-  dealt = if @options.is_interchangeable { @deal(drawn) } else { copy drawn }
-  values = dealt.map(value => Int(value))
-  if not @passes_check(values) { panic("drew a split that isn't valid") }
-  if @options.is_interchangeable { values.sorted() } else { values }
+  split = @options.arrange(drawn.map(value => Int(value)))
+  if not @recognizes(split) { panic("drew a split that isn't valid") }
+  split
 }
 
-// Puts interchangeable values in the order of some parts that allow them.
-fn Splits.deal(self, values: [i128]) -> List<i128> {
-  allowed = @parts.first_items(values.size).map(part => part.values())
-  matching.deal(values, allowed) else panic("drew values that the parts don't allow")
+// Whether these values, which may be any at all, are a split. If they're interchangeable, they're
+// first put in the order of some parts that allow them.
+fn Splits.recognizes(self, values: [Int]) -> Bool {
+  if not @options.is_interchangeable { return @passes_check(values) }
+  if values.size > @parts.size { return false }
+  allowed = @parts[..values.size].map(part => part.values())
+  dealt = matching.deal(values.map(value => i128(value)), allowed) else return false
+  @passes_check(dealt.map(value => Int(value)))
 }
 
 // This looks only at what the caller asked for, so a slip in the counting can't get past it.

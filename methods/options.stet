@@ -6,3 +6,8 @@ pub data Options {
   // No two parts may be equal.
   is_distinct: Bool = false,
 }
+
+// Returns a split's values in the order that a draw gives them.
+pub fn Options.arrange(self, take values: List<Int>) -> List<Int> {
+  if @is_interchangeable { values.sorted() } else { values }
+}
