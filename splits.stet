@@ -89,7 +89,8 @@ pub type Splits {
   pub readonly spread: Spread,
   // Exactly how many valid splits there are.
   pub readonly count: Integer,
-  method: Method,
+  // This can take a gigabyte, so copies of a request share it.
+  method: Frozen<Method>,
   pools: Pools,
 }
   claim @pools.follow(@spread)
@@ -224,7 +225,7 @@ fn prepare(
     spread,
     count: chosen.count(),
     pools: Pools(chosen, spread),
-    method: chosen,
+    method: Frozen.of(chosen),
   }
 }
 

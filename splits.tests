@@ -73,7 +73,7 @@ fn tally(values: [Int]) -> List<Share> {
 fn Splits.bits_per_try(self) -> Int { @pools.all[0].bits_per_try() }
 
 fn Splits.with_method(self, chosen: Method) -> Splits {
-  Splits { ..self, count: chosen.count(), pools: Pools(chosen, @spread), method: chosen }
+  Splits { ..self, count: chosen.count(), pools: Pools(chosen, @spread), method: Frozen.of(chosen) }
 }
 
 // The bits for one pick, or for one try.

@@ -102,3 +102,13 @@ test "the same bits give the same long split, whatever was drawn before" {
   expect first != second and draw_both_ways(splits, 1) == first
   expect draw_both_ways(Splits(2_000, coins), 2) == second
 }
+
+// A hundred separate copies of these would be far over the limit.
+test "copies of a request share what was prepared" {
+  counts = tasks.isolated(limits: modest, () => {
+    splits = Splits(1_400, List.filled(400, Part { min: 1, max: 6 }))
+    List.filled(100, splits).map(each => each.count)
+  })
+
+  expect counts.size == 100 and counts.all(count => count == counts[0])
+}
