@@ -9,7 +9,7 @@ import ./methods/share { Scales }
 import ./spread { Spread }
 
 // Some splits that are equally likely: those of one `length`, or if that's none, all there are.
-// They're won by the method's `tickets` tickets from `first_ticket` on.
+// They're won by some of the method's `tickets` tickets from `first_ticket` on.
 pub data Pool { length: Int?, weight: Int, count: Integer, first_ticket: Integer, tickets: Integer }
   where weight >= 1
 
@@ -29,6 +29,23 @@ pub fn Pools.new(method: Method, spread: Spread) -> Pools {
     }
   }
 
+  weighed(all)
+}
+
+// Takes away one split for each of these lengths. A pool keeps its tickets and its weight, unless
+// it has no split left, since then no try in it could ever win.
+pub fn Pools.without(self, lengths: [Int]) -> Pools {
+  var gone = Map<Int, Int>()
+  for length in lengths { gone.increment(length) }
+
+  weighed(@all.filter_map(pool => {
+    own = if pool.length is some(length) { gone.get(length) else 0 } else { lengths.size }
+    count = pool.count.sub_int(own)
+    if count.is_zero() { none } else { Pool { ..pool, count } }
+  }))
+}
+
+fn weighed(take all: List<Pool>) -> Pools {
   Pools { total_weight: Integer.from_i128(all.sum(pool => i128(pool.weight))), all }
 }
 

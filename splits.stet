@@ -12,7 +12,7 @@ import ./methods/lengths { Lengths }
 import ./methods/matching
 import ./methods/method { Method }
 import ./methods/options
-import ./methods/share { Scales }
+import ./methods/share { Scales, Tally }
 import ./nearest
 import ./odds { Risk }
 import ./pools { Pool, Pools }
@@ -55,6 +55,8 @@ pub type Refusal =
   | needs_most
   | bad_weights(BadWeights)
   | unreachable(Nearest)
+  // `without` would leave out every split.
+  | none_left
 
 Refusal is Shown {
   fn text(self) -> Text {
@@ -68,6 +70,7 @@ Refusal is Shown {
         (some(only), none) | (none, some(only)) => "no split has that total: the nearest is {only}"
         (none, none) => "no split has that total, or any other"
       }
+      :none_left => "no split would remain if those were left out"
     }
   }
 }
@@ -92,6 +95,8 @@ pub type Splits {
   // This can take a gigabyte, so copies of a request share it.
   method: Frozen<Method>,
   pools: Pools,
+  // The method still counts and draws these, but `count` and the pools' counts don't include them.
+  left_out: Set<List<Int>> = Set(),
 }
   claim @pools.follow(@spread)
 
@@ -229,6 +234,22 @@ fn prepare(
   }
 }
 
+// Returns the same request, except that the splits in `used` are no longer valid. An entry that
+// isn't one of its splits is ignored. If parts are interchangeable, an entry's values may be in any
+// order. This request is unchanged, and the two share what was prepared.
+pub fn Splits.without(take self, used: [List<Int>]) -> Splits fails Refusal {
+  var sizes = List<Int>()
+  for entry in used {
+    split = @options.arrange(entry)
+    if @recognizes(split) and @left_out.add(split) { sizes.push(split.size) }
+  }
+
+  @count = @count.sub_int(sizes.size)
+  if @count.is_zero() { fail :none_left }
+  @pools = @pools.without(sizes)
+  self
+}
+
 fn Part.values(self) -> Progression {
   // What's counted is what the caller allowed, no more and no less.
   claim every value: Int { result.has(value) == @allows(value) }
@@ -256,11 +277,34 @@ pub fn Splits.distribution(
   from: Int = Int.min_value(),
   to: Int = Int.max_value(),
 ) -> List<Share> {
-  if position < @parts.size { @method.distribution(position, from, to, Scales {}) } else { [] }
+  if position < @parts.size { @shares(position, from, to, Scales {}) } else { [] }
+}
+
+fn Splits.shares(self, position: Size, from: Int, to: Int, scales: Scales) -> List<Share> {
+  lines = @method.distribution(position, from, to, scales)
+  @less_left_out(lines, scales, split => split.get(position))
+}
+
+// Takes the splits that are left out from the method's `lines`, each from the line for its value.
+fn Splits.less_left_out(
+  self,
+  take lines: List<Share>,
+  scales: Scales,
+  value_of: fn([Int]) -> Int?,
+) -> List<Share> {
+  var gone = Tally {}
+  for split in @left_out {
+    value = value_of(split) else continue
+    gone.add_scaled(value, Integer.from_int(1), split.size, scales)
+  }
+
+  gone.taken_from(lines)
 }
 
 // Returns each number of parts that a split can have, in ascending order, with how many splits do.
-pub fn Splits.lengths(self) -> List<Share> { @method.lengths() }
+pub fn Splits.lengths(self) -> List<Share> {
+  @less_left_out(@method.lengths(), Scales {}, split => split.size)
+}
 
 // Returns the same values as `distribution`, each with the chance that a draw has it at `position`.
 // With no range, these add up to the chance that a split is long enough to have that position.
@@ -272,8 +316,7 @@ pub fn Splits.chances(
 ) -> List<Chance> {
   if position >= @parts.size { return [] }
   (scales, whole) = @pools.split_chances(position)
-  @method.distribution(position, from, to, scales)
-    .map(line => chance_of(line.value, line.ways, whole))
+  @shares(position, from, to, scales).map(line => chance_of(line.value, line.ways, whole))
 }
 
 // Returns the same lengths as `lengths`, each with the chance that a draw has that many parts.
@@ -452,6 +495,7 @@ fn bytes_to_win(winners: Integer, bits: Size, risk: Risk) -> Int {
 }
 
 // A number that's too large is thrown away, since folding it into range would favor some splits.
+// So is a ticket for a split that's left out.
 fn Splits.try_once(self, at: Size, bits: Nat) -> List<Int>? {
   require at < @pools.all.size
   claim if result is some(values) { @is_valid(values) }
@@ -477,11 +521,11 @@ fn Splits.try_once(self, at: Size, bits: Nat) -> List<Int>? {
   if pool.length is some(length) and drawn.size != length { panic("drew the wrong length") }
   split = @options.arrange(drawn.map(value => Int(value)))
   if not @recognizes(split) { panic("drew a split that isn't valid") }
-  split
+  if @left_out.has(split) { none } else { split }
 }
 
-// Whether these values, which may be any at all, are a split. If they're interchangeable, they're
-// first put in the order of some parts that allow them.
+// Whether these values, which may be any at all, are a split, even one that's left out. If they're
+// interchangeable, they're first put in the order of some parts that allow them.
 fn Splits.recognizes(self, values: [Int]) -> Bool {
   if not @options.is_interchangeable { return @passes_check(values) }
   if values.size > @parts.size { return false }

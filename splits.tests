@@ -518,6 +518,7 @@ test "the other failures say what to change" {
   expect "{Refusal.bad_weights(:repeated(3))}" == "length 3 is listed twice"
   expect "{Refusal.bad_weights(:none_allowed)}"
     == "no length from `fewest` to `most` has a weight above 0"
+  expect "{Refusal.none_left}" == "no split would remain if those were left out"
   expect "{OutOfBits {}}" == "the random bytes ran out before a split was drawn"
 }
 

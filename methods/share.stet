@@ -36,6 +36,16 @@ pub fn Tally.shares(self) -> List<Share> {
   lines
 }
 
+// Subtracts this from each of `lines`, and returns those that still have some ways.
+pub fn Tally.taken_from(self, take lines: List<Share>) -> List<Share> {
+  for edit line in lines {
+    if @ways.get(line.value) is some(ways) { line.ways = line.ways.sub(ways) }
+  }
+
+  lines.retain(line => not line.ways.is_zero())
+  lines
+}
+
 // The candidates from `low` to just below `end`, with what `ways_from` gave for those two.
 type Span { low: i128, end: i128, from_low: Integer, from_end: Integer }
 

@@ -9,13 +9,13 @@ import ../splits {
 const die = Part { min: 1, max: 6 }
 const around_zero = Part { min: -2, max: 2, step: 2 }
 
-fn weighted(pairs: [(Int, Int)]) -> Spread {
+pub fn weighted(pairs: [(Int, Int)]) -> Spread {
   :by_weight(pairs.map(((length, weight)) => Weight { length, weight }))
 }
 
-fn ways(shares: [Share]) -> Text { shares.map(line => "{line.value}: {line.ways}").join(", ") }
+pub fn ways(shares: [Share]) -> Text { shares.map(line => "{line.value}: {line.ways}").join(", ") }
 
-fn shown(chances: [Chance]) -> Text {
+pub fn shown(chances: [Chance]) -> Text {
   chances.map(line => "{line.value}: {line.probability}").join(", ")
 }
 
