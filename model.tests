@@ -121,3 +121,13 @@ pub fn count_ascending(total: Int, part: Part, size: Int, is_distinct: Bool) -> 
 
   counts[size].get(total) else Integer.from_int(0)
 }
+
+// Returns the splits that no entry of `used` stands for.
+pub fn without(valid: [List<Int>], used: [List<Int>], options: Options) -> List<List<Int>> {
+  valid.filter(split => not used.any(entry => is_same_split(entry, split, options)))
+}
+
+fn is_same_split(a: [Int], b: [Int], options: Options) -> Bool {
+  if not options.is_interchangeable { return a == b }
+  a.size == b.size and a.all(value => a.count(v => v == value) == b.count(v => v == value))
+}
