@@ -7,8 +7,9 @@ import ../counting/progression { Progression }
 pub fn deal(values: [i128], parts: [Progression]) -> List<i128>? {
   require values.size == parts.size
 
-  // The search would find this deal too, but in time that grows with the square of the size.
+  // The search would give these answers too, but in time that grows with the square of the size.
   if values.size.all_below(at => parts[at].has(values[at])) { return copy values }
+  if not values.all(value => parts.any(part => part.has(value))) { return none }
 
   // For each part, the position of the value that it holds.
   var held: List<Int?> = List.filled(parts.size, none)

@@ -1,6 +1,7 @@
 // Worked examples of leaving splits out.
 
 import random
+import tasks
 import ../splits { Options, Part, Splits }
 import ./spreads { shown, ways, weighted }
 
@@ -82,4 +83,15 @@ test "by weight, the lengths that are left share the chance, and one with no wei
   pairs = rest.without([[1, 1, 1, 1]])
   expect shown(pairs.length_chances()) == "2: 1/1" and pairs.chances(2).is_empty()
   expect outcomes(pairs) == [[1, 3], [3, 1]]
+}
+
+// Only the last value is out of bounds, so a search for a deal would first place all the others.
+test "a long entry that isn't a split is ignored quickly" {
+  size = 50_000
+  count = tasks.isolated(limits: tasks.Limits { cpu: :total(5s) }, () => {
+    all = Splits(10 * size + 3, List.filled(size, Part { min: 10, max: 11 }), interchangeable)
+    all.without([List.filled(size - 1, 10) + [13]]).count
+  })
+
+  expect "{count}" == "1"
 }
