@@ -35,14 +35,39 @@ pub fn Pools.new(method: Method, spread: Spread) -> Pools {
 // Takes away one split for each of these lengths. A pool keeps its tickets and its weight, unless
 // it has no split left, since then no try in it could ever win.
 pub fn Pools.without(self, lengths: [Int]) -> Pools {
+  claim every spread: Spread {
+    if @follow(spread) and not result.all.is_empty() { result.follow(spread) }
+  }
+
+  // Just the pools that have a split left are kept, and only their counts change.
+  claim every pool in @all {
+    left = pool.count.value() - pool.share_of(lengths)
+    left == 0 or any kept in result.all {
+      kept.count.value() == left and identical(kept, Pool { ..pool, count: kept.count })
+    }
+  }
+
+  claim every kept in result.all { kept.count.value() != 0 }
+
   var gone = Map<Int, Int>()
-  for length in lengths { gone.increment(length) }
+  for at, length in lengths {
+    invariant every other: Int {
+      (gone.get(other) else 0) == lengths[..at].count(n => n == other)
+    }
+
+    gone.increment(length)
+  }
 
   weighed(@all.filter_map(pool => {
     own = if pool.length is some(length) { gone.get(length) else 0 } else { lengths.size }
     count = pool.count.sub_int(own)
     if count.is_zero() { none } else { Pool { ..pool, count } }
   }))
+}
+
+// How many of the splits that have these lengths are in this pool.
+spec fn Pool.share_of(self, lengths: [Int]) -> Int {
+  if @length is some(length) { lengths.count(n => n == length) } else { lengths.size }
 }
 
 fn weighed(take all: List<Pool>) -> Pools {

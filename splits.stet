@@ -98,7 +98,9 @@ pub type Splits {
   // The method still counts and draws these, but `count` and the pools' counts don't include them.
   left_out: Set<List<Int>> = Set(),
 }
+  claim @parts.all(part => part.makes_sense())
   claim @pools.follow(@spread)
+  claim if @spread is :by_splits { @pools.all.all(pool => pool.count.value() == @count.value()) }
 
 // Returns the splits of `total` that have one value for each of `parts`.
 pub fn Splits.new(total: Int, parts: [Part], options: Options = Options {}) -> Splits
@@ -218,6 +220,7 @@ fn prepare(
   options: Options,
   spread: Spread,
 ) -> Splits {
+  proved require parts.all(part => part.makes_sense())
   claim result.total == total and result.parts == parts
   claim result.fewest == fewest and result.options == options and result.spread == spread
 
@@ -238,6 +241,32 @@ fn prepare(
 // isn't one of its splits is ignored. If parts are interchangeable, an entry's values may be in any
 // order. This request is unchanged, and the two share what was prepared.
 pub fn Splits.without(take self, used: [List<Int>]) -> Splits fails Refusal {
+  claim if succeeds {
+    identical(result, Splits {
+      ..old self,
+      count: result.count,
+      pools: result.pools,
+      left_out: result.left_out,
+    })
+  }
+
+  // Just the entries that are splits are left out, along with those that already were.
+  claim if succeeds {
+    every split: List<Int> {
+      result.left_out.has(split)
+        == ((old @left_out).has(split)
+          or ((old self).recognizes(split)
+            and used.any(entry => (old @options).arrange(entry) == split)))
+    }
+  }
+
+  // Each of them comes off the count once.
+  claim if succeeds {
+    result.count.value() + result.left_out.size == (old @count).value() + (old @left_out).size
+  }
+
+  claim if succeeds { result.count.value() != 0 } else { fails :none_left }
+
   var sizes = List<Int>()
   for entry in used {
     split = @options.arrange(entry)
@@ -339,7 +368,7 @@ fn chance_of(value: Int, part: Integer, whole: Integer) -> Chance {
 // `splits.draw(() => rng.next())`. It's called until a split turns up, so a source that's stuck on
 // one value may be called forever.
 pub fn Splits.draw<E>(self, next_bits: fn() -> u64 fails E) -> List<Int> fails E {
-  claim if succeeds { @is_valid(result) }
+  claim if succeeds { @is_valid(result) and @recognizes(result) }
 
   // Each pick and each try gets the next words that no other has had, and enough of them.
   claim before Pools.pick(_, bits) {
@@ -397,7 +426,7 @@ fn take_word<E>(next_bits: fn() -> u64 fails E) -> u64 fails E { next_bits() }
 // likelier than another to be lost that way, except that evenly or by weight, one length may be.
 // `enough_bytes` says how many to pass.
 pub fn Splits.draw_from(self, bytes: [u8]) -> List<Int> fails OutOfBits {
-  claim if succeeds { @is_valid(result) }
+  claim if succeeds { @is_valid(result) and @recognizes(result) }
 
   // Each pick and each try gets the next bytes that no other has had, and enough of them.
   claim before Pools.pick(_, bits) {
@@ -498,10 +527,10 @@ fn bytes_to_win(winners: Integer, bits: Size, risk: Risk) -> Int {
 // So is a ticket for a split that's left out.
 fn Splits.try_once(self, at: Size, bits: Nat) -> List<Int>? {
   require at < @pools.all.size
-  claim if result is some(values) { @is_valid(values) }
+  claim if result is some(values) { @is_valid(values) and @recognizes(values) }
 
   // The ticket is the lowest bits as they are, counted from the pool's first, and the try wins
-  // exactly when its method says so.
+  // exactly when its method gives a split that isn't left out.
   spec tried = @pools.all[at]
   spec number = bits.value() % big.power(2, tried.bits_per_try())
 
@@ -510,7 +539,12 @@ fn Splits.try_once(self, at: Size, bits: Nat) -> List<Int>? {
   }
 
   claim if number < tried.tickets.value() { Method.redeem called }
-  claim (result is not none) == Method.redeem returned some(_)
+  claim if result is not none { Method.redeem returned some(_) }
+  claim if last Method.redeem returned some(won) {
+    split = @options.arrange(won.map(value => Int(value)))
+    if @left_out.has(split) { result is none } else { result == split }
+  }
+
   claim if result is some(values) and tried.length is some(length) { values.size == length }
 
   pool = @pools.all[at]
@@ -524,14 +558,17 @@ fn Splits.try_once(self, at: Size, bits: Nat) -> List<Int>? {
   if @left_out.has(split) { none } else { split }
 }
 
-// Whether these values, which may be any at all, are a split, even one that's left out. If they're
-// interchangeable, they're first put in the order of some parts that allow them.
+// Whether these values, which may be any at all, are a split as a draw gives it, even one that's
+// left out. If they're interchangeable, they're checked in the order of some parts that allow them.
 fn Splits.recognizes(self, values: [Int]) -> Bool {
+  claim if result { @fits(values) }
+
   if not @options.is_interchangeable { return @passes_check(values) }
   if values.size > @parts.size { return false }
   allowed = @parts[..values.size].map(part => part.values())
-  dealt = matching.deal(values.map(value => i128(value)), allowed) else return false
-  @passes_check(dealt.map(value => Int(value)))
+  deal = matching.deal(values.map(value => i128(value)), allowed) else return false
+  dealt = deal.map(value => Int(value))
+  dealt.sorted() == values and @passes_check(dealt)
 }
 
 // This looks only at what the caller asked for, so a slip in the counting can't get past it.
@@ -580,6 +617,10 @@ pub spec fn Splits.fits_in_place(self, values: [Int]) -> Bool {
 }
 
 pub spec fn Splits.is_valid(self, values: [Int]) -> Bool {
+  @fits(values) and not @left_out.has(values)
+}
+
+pub spec fn Splits.fits(self, values: [Int]) -> Bool {
   if not @options.is_interchangeable { return @fits_in_place(values) }
   values.is_sorted()
     and values.sum() == @total

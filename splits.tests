@@ -692,11 +692,11 @@ test "the last check rejects equal parts that should be distinct" {
   expect splits.passes_check([5, 3]) and not splits.passes_check([4, 4])
 }
 
-test "interchangeable values are recognized just if they can be dealt to the parts" {
+test "interchangeable values are recognized just if they ascend and can be dealt to the parts" {
   splits = Splits(7, [Part { min: 5, max: 6 }, die], interchangeable)
-  expect splits.recognizes([1, 6]) and splits.recognizes([6, 1])
+  expect splits.recognizes([1, 6]) and not splits.recognizes([6, 1])
   expect not splits.recognizes([3, 4]) and not splits.recognizes([2, 6])
-  expect not splits.recognizes([]) and not splits.recognizes([5, 1, 1])
+  expect not splits.recognizes([]) and not splits.recognizes([1, 1, 5])
 }
 
 test "three dice make 10 in 6 ways if their order doesn't matter, and 3 have no pair" {
