@@ -260,12 +260,26 @@ pub fn Splits.without(take self, used: [List<Int>]) -> Splits fails Refusal {
     }
   }
 
+  // Every draw is recognized, so with these, no entry can get past by seeming not to be a split.
+  claim if succeeds {
+    every split: List<Int> { result.recognizes(split) == (old self).recognizes(split) }
+  }
+
+  claim if succeeds {
+    every split: List<Int> {
+      if (old self).recognizes(split) and not result.left_out.has(split) {
+        is_new(split, used, old @options)
+      }
+    }
+  }
+
   // Each of them comes off the count once.
   claim if succeeds {
     result.count.value() + result.left_out.size == (old @count).value() + (old @left_out).size
   }
 
   claim if succeeds { result.count.value() != 0 } else { fails :none_left }
+  claim if used.size < (old @count).value() { succeeds }
 
   var sizes = List<Int>()
   for entry in used {
@@ -625,6 +639,13 @@ pub spec fn Splits.fits(self, values: [Int]) -> Bool {
   values.is_sorted()
     and values.sum() == @total
     and any dealt: List<Int> { is_permutation(dealt, values) and @fits_in_place(dealt) }
+}
+
+// No entry of `used` is this split.
+pub spec fn is_new(split: [Int], used: [List<Int>], options: Options) -> Bool {
+  every entry in used {
+    if options.is_interchangeable { not is_permutation(entry, split) } else { entry != split }
+  }
 }
 
 // That this many of a pool's tickets really do win is only tested.
