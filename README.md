@@ -46,12 +46,34 @@ demo/main.stet is a longer program.
 | `lengths()` | The same for the number of parts. |
 | `chances(position, from, to)` | Lists the same values as `distribution`, each with its exact `probability`: a `numerator` and a `denominator` in lowest terms, which print as in `1/4`. With no range, they add up to the chance that a split is long enough to have the position. |
 | `length_chances()` | The same for the number of parts. |
+| `without(used)` | Returns a request that leaves out a list of splits, as shown below. |
 
 Both options are off by default. With `is_distinct`, no two parts are equal. With `is_interchangeable`, rearrangements are one outcome, which is given in ascending order, so position 0 is the smallest value. If such parts have different bounds, the values fit them in some order, which needn't be that one.
 
 **The same request and bits give the same split within one version,** whatever was drawn before. A later version may give another, so a test that keeps a seed may get a different split when you upgrade.
 
 A total that can't be reached fails with `:unreachable(nearest)`, where `nearest.below` and `nearest.above` are the closest that can be, or none. The other refusals are `:bad_part(position)`, `:bad_lengths`, `:bad_weights(problem)`, and `:needs_most` for a free number of parts that could add up to 0.
+
+## Leaving out splits that you've used
+```stet
+import random
+import local/splits { Part, Splits }
+
+fn main() {
+  var rng = random.new(2027)
+  die = Part { min: 1, max: 6 }
+
+  // This prints the other four throws that make 7, once each.
+  var unused = Splits(7, [die, die]).without([[1, 6], [3, 4]])
+  loop {
+    split = unused.draw(() => rng.next())
+    Console.print("{split}")
+    unused = unused.without([split]) catch :none_left { break }
+  }
+}
+```
+
+A split that's left out is never drawn, counted or reported. `without` fails with `:none_left` if no split would remain. The request that you started from is unchanged, and the two share what was prepared. Repeats, and entries that aren't splits of this request, are ignored. Interchangeable values may be in any order. Evenly or by weight, a length with no split left is passed over, and the rest share its chance. Ask the new request for its own `enough_bytes()`, which may be more.
 
 ## How likely each number of parts is
 Nearly all invoices of 1 to 10 lines that make $1,000.00 have 10 lines. To see short ones too, draw them evenly, or by weight:
@@ -130,14 +152,17 @@ Any Int can be a total or a bound, and the package sets no limits. But exact cou
 
 **Many narrow parts beside wide ones that have several unrelated steps can be slow to draw,** if they're distinct or interchangeable, since nearly every try loses. Beside four parts with steps of 2, 3, 5 and 7, twelve distinct parts from 1 to 12 take 1 s a draw, and fifteen from 1 to 15 take over 15 s. `enough_bytes()` grows with the work, and shows it before you draw. It panics if the number doesn't fit in an Int.
 
+**Draws slow down as the splits run out,** since a try that finds one that's left out loses. With half of them left out, a draw takes twice the time and twice the `enough_bytes()`. Evenly or by weight, that goes for each length. Leaving out 1,000 of the 71,507 invoices above and drawing 1,000 takes 6 ms, and drawing them all, one by one, takes 3 s. With only one left, a draw takes 0.3 s, and `enough_bytes()` is 18 MB. If you go on using a request after calling `without` on it, that call copies the splits that it already leaves out.
+
 With individual bounds, each further *different* part multiplies the work, unless the parts are ordered, may be equal and have a total within a few million of their lowest or their highest. Several large steps with no common factor are slow too, if their parts have many values. A whole distribution takes 20 ms for 10 alike, ordered parts that make 10^5, and 12 s for 20 interchangeable ones that make 10^6. For any number of interchangeable parts from 1 up, it takes 1 s at a total of 1,000 and 26 s at 3,000. Values that no split has are skipped in bulk. But for interchangeable parts with individual bounds and a large total, each value that's listed takes at least as long as preparing did, so ask for a range.
 
 ## What's proved and what's tested
 **Checked on every draw.** A drawn split adds up to exactly your total, has an allowed number of parts, keeps to each part's bounds and step, and has no equal parts if you asked for distinct ones. Interchangeable parts come in ascending order, and meet those rules in some order. It's proved that no draw returns a split that breaks these rules. That holds because each split is checked before it's returned, and a wrong one would panic. That it never does panic is only tested.
 
 **Proved,** for calls that return. A draw is a series of tries. Each turns bits into a ticket, which either wins a split or loses. Evenly or by weight, if several lengths have splits, a series of picks comes first. Each turns bits into a number, which either gives the length or loses.
+- A split that you left out is never drawn, by either draw, whatever the order of its interchangeable values, and even after you leave out more. Nothing is left out but the splits that you listed, and each comes off the `count` once. The total, parts, options and spread stay the same. `without` never returns a request whose count is 0, its only refusal is `:none_left`, and it never refuses a list that's shorter than the count. A ticket loses for being left out only if its own split is. That every other split can still be drawn, and equally often, is only tested.
 - Both draws give each pick and each try the next bits that no other has had, and enough of them to spell every number or ticket. That is those bits as they are, and one that's too large loses. The answer is the first try that wins, and `draw_from` fails only once it has no whole pick or try left in your bytes. Which split a ticket wins is only tested. So is the one line through which `draw` calls your source, since no claim can name that call.
-- Each length that the package found splits for is given by exactly as many numbers as the weight that you listed, or by one if they're drawn evenly. The first pick that wins stands, however many tries then lose. That the split has that length is checked on every draw. That the package finds each allowed length that has a split, and finds it once, is only tested.
+- Each length that the package found splits for, and has some left of, is given by exactly as many numbers as the weight that you listed, or by one if they're drawn evenly. The first pick that wins stands, however many tries then lose. That the split has that length is checked on every draw. That the package finds each allowed length that has a split, and finds it once, is only tested.
 - With `enough_bytes()` of fair bytes, the chance that every try loses is below 1 in 2^64. If there are picks, they and the tries each have a share of the bytes, which runs out less than once in 2^65 for any length. This takes the package's own count of the winning tickets as right, and that count is only tested.
 - `:bad_part`, `:bad_lengths`, `:needs_most` and `:bad_weights` are given for just the requests that call for them, and the problem that's found in your weights is one that they have. Which totals are `:unreachable` is only tested.
 
@@ -146,6 +171,7 @@ The proofs about `draw` are checked with this package's own sources of bits, and
 **Only tested.** The counts, the distributions, the chances that you're told, the nearest totals, which totals are refused, and that every split has equally many winning tickets. So that all splits are equally likely, or evenly and by weight all those of one length, rests on these tests, as well as on the proofs above.
 - Small requests of every kind are compared with a model that tries all combinations. Each is drawn with every pattern of bits for one try, through both `draw` and `draw_from`, to see that each split comes up equally often. The patterns that lose give the exact chance that `enough_bytes()` runs out.
 - Small requests that are drawn evenly or by weight get the same, with every pattern for one try after each pick that wins. Their chances are compared exactly with the model's. tests/spreads.tests has worked examples, and test/spreads.stet compares the chances of larger requests with samples from both draws.
+- Small requests of every kind and spread get the same after lists of splits and near misses are left out. That tests what's counted and reported afterward, that `:none_left` comes just when no split would remain, and that a list that leaves nothing out changes no answer or draw. It also checks the request that you started from, which the language keeps `without` from changing. tests/without.tests has worked examples, and test/without.stet draws every invoice once, and limits the time and memory that leaving out takes.
 - tests/bits.tests follows each bit through both draws, for tries of 2 to 200 bits, and past losing tries.
 - tests/many_parts.tests compares up to 32 parts with a model that adds up counts. For ordered parts that may be equal, it checks the count, a distribution and which split some tickets win. For alike, interchangeable ones it checks the count.
 - The method for long, ordered splits is given small requests too, and compared with the first model for every pattern of bits. Up to 40 parts, methods/long.tests checks its counts, its distributions and which split some tickets win. tests/long.tests makes every call on thousands of parts within 200 MB.
@@ -154,4 +180,4 @@ The proofs about `draw` are checked with this package's own sources of bits, and
 - slow/long.stet checks the counts, draws and memory of the longest requests, such as any number of parts that make 10,000, by splits and evenly. It takes a minute, so run it by hand: `stet build slow/long.stet -o tmp/long && tmp/long`.
 
 ## How it works
-counting/ finds exact coefficients of the parts' generating functions. methods/ has a way to count and draw for each kind of request, and methods/method.stet picks among them. A draw turns bits into a ticket number, and throws away losing tickets in place of rounding them, so nothing is biased. Where most tickets would lose, methods/crowded.stet numbers the splits directly. Where tables for every part wouldn't fit, methods/long.stet draws the sum of each half in turn. Weighted lengths that are far apart are counted separately, by methods/batches.stet. spread.stet checks the weights, and pools.stet picks a length by them. odds.stet works out how many tries are enough, and proofs/odds.stet shows why.
+counting/ finds exact coefficients of the parts' generating functions. methods/ has a way to count and draw for each kind of request, and methods/method.stet picks among them. A draw turns bits into a ticket number, and throws away losing tickets in place of rounding them, so nothing is biased. Where most tickets would lose, methods/crowded.stet numbers the splits directly. Where tables for every part wouldn't fit, methods/long.stet draws the sum of each half in turn. Weighted lengths that are far apart are counted separately, by methods/batches.stet. spread.stet checks the weights, and pools.stet picks a length by them. The tickets of a split that's left out lose, and proved.stet shows that no draw gives it. odds.stet works out how many tries are enough, and proofs/odds.stet shows why.
