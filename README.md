@@ -160,7 +160,7 @@ With individual bounds, each further *different* part multiplies the work, unles
 **Checked on every draw.** A drawn split adds up to exactly your total, has an allowed number of parts, keeps to each part's bounds and step, and has no equal parts if you asked for distinct ones. Interchangeable parts come in ascending order, and meet those rules in some order. It's proved that no draw returns a split that breaks these rules. That holds because each split is checked before it's returned, and a wrong one would panic. That it never does panic is only tested.
 
 **Proved,** for calls that return. A draw is a series of tries. Each turns bits into a ticket, which either wins a split or loses. Evenly or by weight, if several lengths have splits, a series of picks comes first. Each turns bits into a number, which either gives the length or loses.
-- A split that you left out is never drawn, by either draw, whatever the order of its interchangeable values, and even after you leave out more. Nothing is left out but the splits that you listed, and each comes off the `count` once. The total, parts, options and spread stay the same. `without` never returns a request whose count is 0, its only refusal is `:none_left`, and it never refuses a list that's shorter than the count. A ticket loses for being left out only if its own split is. That every other split can still be drawn, and equally often, is only tested.
+- A split that you left out is never drawn, by either draw, whatever the order of its interchangeable values, and even after you leave out more. Nothing is left out but the splits that you listed, and each comes off the `count` once. The total, parts, options and spread stay the same. `without` never returns a request whose count is 0, its only refusal is `:none_left`, and it never refuses a list that's shorter than the count. A try that finds a split still wins, unless that split is left out. That every other split can still be drawn, and equally often, is only tested.
 - Both draws give each pick and each try the next bits that no other has had, and enough of them to spell every number or ticket. That is those bits as they are, and one that's too large loses. The answer is the first try that wins, and `draw_from` fails only once it has no whole pick or try left in your bytes. Which split a ticket wins is only tested. So is the one line through which `draw` calls your source, since no claim can name that call.
 - Each length that the package found splits for, and has some left of, is given by exactly as many numbers as the weight that you listed, or by one if they're drawn evenly. The first pick that wins stands, however many tries then lose. That the split has that length is checked on every draw. That the package finds each allowed length that has a split, and finds it once, is only tested.
 - With `enough_bytes()` of fair bytes, the chance that every try loses is below 1 in 2^64. If there are picks, they and the tries each have a share of the bytes, which runs out less than once in 2^65 for any length. This takes the package's own count of the winning tickets as right, and that count is only tested.
