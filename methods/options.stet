@@ -9,5 +9,12 @@ pub data Options {
 
 // Returns a split's values in the order that a draw gives them.
 pub fn Options.arrange(self, take values: List<Int>) -> List<Int> {
+  // Every order of the same interchangeable values gives the same answer.
+  claim every split: List<Int> {
+    if @is_interchangeable and split.is_sorted() and is_permutation(old values, split) {
+      result == split
+    }
+  }
+
   if @is_interchangeable { values.sorted() } else { values }
 }
