@@ -159,12 +159,14 @@ With individual bounds, each further *different* part multiplies the work, unles
 ## What's proved and what's tested
 **Checked on every draw.** A drawn split adds up to exactly your total, has an allowed number of parts, keeps to each part's bounds and step, and has no equal parts if you asked for distinct ones. Interchangeable parts come in ascending order, and meet those rules in some order. It's proved that no draw returns a split that breaks these rules. That holds because each split is checked before it's returned, and a wrong one would panic. That it never does panic is only tested.
 
-**Proved,** for calls that return. A draw is a series of tries. Each turns bits into a ticket, which either wins a split or loses. Evenly or by weight, if several lengths have splits, a series of picks comes first. Each turns bits into a number, which either gives the length or loses.
-- A split that you left out is never drawn, by either draw, whatever the order of its interchangeable values, and even after you leave out more. Nothing is left out but the splits that you listed, and each comes off the `count` once. The total, parts, options and spread stay the same. `without` never returns a request whose count is 0, its only refusal is `:none_left`, and it never refuses a list that's shorter than the count. A try that finds a split still wins, unless that split is left out. That every other split can still be drawn, and equally often, is only tested.
-- Both draws give each pick and each try the next bits that no other has had, and enough of them to spell every number or ticket. That is those bits as they are, and one that's too large loses. The answer is the first try that wins, and `draw_from` fails only once it has no whole pick or try left in your bytes. Which split a ticket wins is only tested. So is the one line through which `draw` calls your source, since no claim can name that call.
-- Each length that the package found splits for, and has some left of, is given by exactly as many numbers as the weight that you listed, or by one if they're drawn evenly. The first pick that wins stands, however many tries then lose. That the split has that length is checked on every draw. That the package finds each allowed length that has a split, and finds it once, is only tested.
-- With `enough_bytes()` of fair bytes, the chance that every try loses is below 1 in 2^64. If there are picks, they and the tries each have a share of the bytes, which runs out less than once in 2^65 for any length. This takes the package's own count of the winning tickets as right, and that count is only tested.
-- `:bad_part`, `:bad_lengths`, `:needs_most` and `:bad_weights` are given for just the requests that call for them, and the problem that's found in your weights is one that they have. Which totals are `:unreachable` is only tested.
+**Proved,** for calls that return. A draw is a series of *tries*. Each reads some bits as a number, its *ticket*, which either wins a split or loses. Evenly or by weight, if several lengths have splits, a series of *picks* comes first. Each reads some bits as a number, which either chooses the length or loses.
+- **A split that you left out is never drawn,** by either draw, whatever the order of its interchangeable values, and even after you leave out more. A try that finds any other split still wins. That every other split can still be drawn, and equally often, is only tested.
+- **`without` leaves out only splits that you listed,** and each one that it leaves out comes off the `count` once. That it recognizes every listed split, and so takes them all off the `count`, is only tested. The total, parts, options and spread stay the same.
+- **`without` never returns a request whose count is 0.** Its only refusal is `:none_left`, which never comes for a list that's shorter than the count.
+- **No bits are used twice.** In both draws, each pick and each try gets the next unused bits, and enough of them to spell any of its numbers. A number that's too large loses. The answer is the first try that wins, and `draw_from` fails only when too few bytes remain for the next pick or try. Which split a ticket wins is only tested. So is the one line through which `draw` calls your source.
+- **Lengths are picked by their weights.** Each length on offer is chosen by exactly as many numbers as its weight, or by one number if you draw evenly. The first pick that wins stands, however many tries then lose. That the split has that length is checked on every draw. Which lengths are on offer is only tested: they should be the allowed ones that have a split left, once each, both before and after `without`.
+- **With `enough_bytes()` of fair bytes, a draw runs out less than once in 2^64.** If there are picks, they and the tries each have a share of the bytes, which runs out less than once in 2^65 for any length. This relies on the package's own count of the winning tickets, which is only tested.
+- **A bad request gets the right refusal.** `:bad_part`, `:bad_lengths`, `:needs_most` and `:bad_weights` are given for just the requests that call for them, and a problem that's reported in your weights is one that they have. Which totals are `:unreachable` is only tested.
 
 The proofs about `draw` are checked with this package's own sources of bits, and suppose that yours doesn't itself draw a split. Nothing proves that a call ends, or that it doesn't panic or run out of memory.
 
