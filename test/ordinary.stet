@@ -1,0 +1,64 @@
+// Ordinary requests whose answers are known, within the time and memory that NOTES.md gives them.
+import big { Integer }
+import random
+import tasks
+import ../counting/integers
+import ../splits { Options, Part, Share, Splits }
+
+pub const distinct = Options { is_distinct: true }
+
+pub fn demand(holds: Bool, what: Str) {
+  if not holds { panic("wrong: {what}") }
+}
+
+// The limit on memory is a loose one, so this is a third of the 1 GB that a request may take.
+pub fn limits(time: Duration) -> tasks.Limits {
+  tasks.Limits { cpu: :total(time), memory: 330 << 20 }
+}
+
+pub data Report { count: Integer, shares: List<Share> }
+
+// Prepares, draws once and lists the distribution at `position`, if there is one.
+pub fn run(
+  time: Duration,
+  total: Int,
+  parts: [Part],
+  options: Options,
+  position: Size? = none,
+) -> Report {
+  Console.print("{total} in {parts.size} parts, from {parts[0]} to {parts[parts.size - 1]}")
+  (report, split) = tasks.isolated(limits: limits(time), () => {
+    splits = Splits(total, parts, options)
+    var rng = random.new(1)
+    shares = if position is some(at) { splits.distribution(at) } else { [] }
+    (Report { count: splits.count, shares }, splits.draw(() => rng.next()))
+  })
+
+  demand(split.size == parts.size and split.sum() == total, "a draw's length or sum")
+  demand(not options.is_distinct or Set.of(split).size == split.size, "a draw's equal parts")
+  for at, part in parts {
+    demand(part.min <= split[at] <= part.max and (split[at] - part.min) % part.step == 0, "a value")
+  }
+
+  ways = integers.sum(report.shares.map(line => line.ways))
+  demand(position is none or ways == report.count, "the distribution's sum")
+  report
+}
+
+fn invoice(step: Int) -> List<Part> {
+  List.filled_by(10, at => Part { min: 100, max: 20_000 + 1_000 * at, step })
+}
+
+fn check_ten_distinct_parts() {
+  dollars = run(10s, 100_000, invoice(100), distinct)
+  demand("{dollars.count}" == "641376224562860632800", "the count")
+
+  parts = List.filled_by(10, at => Part { min: 1, max: 300 + 10 * at })
+  counts = [500, 1_000, 1_750].map(total => "{run(10s, total, parts, distinct).count}")
+  demand(
+    counts == ["3217083983292009600", "1669063294404874856880", "25513028114033550080280"],
+    "the counts",
+  )
+}
+
+fn main() { check_ten_distinct_parts() }
