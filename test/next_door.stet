@@ -1,0 +1,36 @@
+// Draws requests that are like those in ordinary.stet, with other sizes, totals and bounds. Each
+// has to keep to the same time and memory, and its answers have to agree with each other.
+import random
+import ../splits { Options, Part }
+import ./ordinary { demand, distinct, run }
+
+// Returns a number from `low` to `high`.
+fn between(edit rng: random.Rng, low: Int, high: Int) -> Int { low + rng.below(high - low + 1) }
+
+// The first part is in one half of its values or the other, so those two counts make up the whole.
+fn check_by_halves(time: Duration, total: Int, parts: [Part]) {
+  first = parts[0]
+  middle = first.min + (first.max - first.min) / first.step / 2 * first.step
+  halves = [Part { ..first, max: middle }, Part { ..first, min: middle + first.step }]
+  counts = halves.map(half => run(time, total, [half] + parts[1..], distinct).count)
+  demand(counts[0].add(counts[1]) == run(time, total, parts, distinct).count, "the halves")
+}
+
+// These have from dozens to hundreds of values each.
+fn check_small_distinct_parts(edit rng: random.Rng) {
+  for size in [8, 9, 10, 10] {
+    (step, values) = (between(edit rng, 1, 100), 25 << rng.below(5))
+    spread = rng.below(2) * values / 10
+    parts = List.filled_by(size, at => {
+      low = 1 + rng.below(spread + 1)
+      Part { min: step * low, max: step * (values + at * values / 25), step }
+    })
+
+    check_by_halves(10s, step * size * between(edit rng, values / 3, values / 2), parts)
+  }
+}
+
+fn main() {
+  var rng = random.new(2027)
+  check_small_distinct_parts(edit rng)
+}
