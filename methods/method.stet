@@ -39,6 +39,14 @@ const few_tries = 100.0
 const terms_per_try = 10.0
 const most_terms = 1_000_000.0
 
+// A sweep of ordered parts can take gigabytes where counting takes a moment, so it's given up at
+// `few_entries` until the tries are known. Then it may have this many entries for each try that it
+// saves a draw, up to `most_entries`, or any number if a draw would need over `hopeless_tries`.
+const few_entries = 200_000.0
+const entries_per_try = 10_000.0
+const most_entries = 3_000_000.0
+const hopeless_tries = 1_000_000.0
+
 // An Ordered draws fastest, so it's used for as long as its series fit in this many bytes.
 const most_series_bytes = F64(1 << 30)
 
@@ -74,9 +82,7 @@ fn one_method(
 
   if common_values(parts) is some(values) { return :alike(Alike(values, sizes, options, total)) }
 
-  if sweep.is_worthwhile(parts, total, total) {
-    return :sweep(Sweep(parts, options, total, total), total)
-  }
+  if first_sweep(parts, options, total, total) is some(swept) { return :sweep(swept, total) }
 
   method: Method = if options.is_interchangeable {
     :overlapping(Overlapping(parts, options.is_distinct, total))
@@ -88,9 +94,30 @@ fn one_method(
   if winners.is_zero() { return method }
   tries = method.tickets().divide_to_float(winners) else F64.infinity()
   if tries <= few_tries { return method }
+  if second_sweep(parts, options, total, tries) is some(swept) { return :sweep(swept, total) }
   numbered = crowded.prepare(parts, options, total, min(tries * terms_per_try, most_terms))
     else return method
   :crowded(method, numbered)
+}
+
+// Returns a sweep if it's the best way whatever the tries would be.
+fn first_sweep(parts: [Progression], options: Options, from: i128, to: i128) -> Sweep? {
+  if not sweep.is_worthwhile(parts, from, to) { return none }
+  is_needed = options.is_interchangeable or sweep.is_packed(parts, from, to)
+  sweep.prepare(parts, options, from, to, if is_needed { F64.infinity() } else { few_entries })
+}
+
+// Returns a larger sweep, if it's worth saving a draw this many tries.
+fn second_sweep(parts: [Progression], options: Options, total: i128, tries: F64) -> Sweep? {
+  if not sweep.is_worthwhile(parts, total, total) { return none }
+  entries = min(tries * entries_per_try, most_entries)
+  sweep.prepare(
+    parts,
+    options,
+    total,
+    total,
+    if tries > hopeless_tries { F64.infinity() } else { entries },
+  )
 }
 
 fn ordered_method(parts: [Progression], sizes: [Size], total: i128, most_bytes: F64) -> Method {
@@ -120,8 +147,8 @@ pub fn reaches(parts: [Progression], is_distinct: Bool, from: i128, to: i128) ->
 
   count = if not is_distinct {
     sums.ways_between(parts, from, to)
-  } else if sweep.is_worthwhile(parts, from, to) {
-    Sweep(parts, Options { is_distinct }, from, to).count()
+  } else if first_sweep(parts, Options { is_distinct }, from, to) is some(swept) {
+    swept.count()
   } else {
     distinct.ways_between(parts, from, to)
   }

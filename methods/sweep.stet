@@ -42,34 +42,53 @@ pub type Sweep {
   stages: List<List<Node>> = [[]],
 }
 
-// Whether a sweep looks cheaper than inclusion and exclusion. Either is exact and fair, but they
+// Whether a sweep may be cheaper than inclusion and exclusion. Either is exact and fair, but they
 // number the splits differently, so this decides which split some bits give.
 pub fn is_worthwhile(parts: [Progression], from: i128, to: i128) -> Bool {
   narrowed = sums.narrowed(parts, from, to) else return true
   kinds = sums.kinds(narrowed)
-  (lowest, highest) = sums.extremes(narrowed)
   values = F64(kinds.sum(kind => kind.0.size()))
-  totals = F64(min(to - lowest, highest - from) / sums.unit_of(narrowed) + 1)
+  totals = totals_of(narrowed, from, to)
 
   // The other methods are slow to count many kinds of parts, and to draw parts that are crowded.
   values * totals <= max(20_000.0, 4.0.powi(kinds.size + 2))
     or totals <= F64(parts.size).powi(3) / 16.0
 }
 
-// Finds the splits of every total from `from` to `to`.
-pub fn Sweep.new(parts: [Progression], options: Options, from: i128, to: i128) -> Sweep {
+// Whether the parts have so little to share out that hardly any split has no two of them equal.
+pub fn is_packed(parts: [Progression], from: i128, to: i128) -> Bool {
+  narrowed = sums.narrowed(parts, from, to) else return true
+  totals_of(narrowed, from, to) <= F64(parts.size).powi(3) / 48.0
+}
+
+// How many totals there are from the nearer end of the parts' range to those that are wanted.
+fn totals_of(parts: [Progression], from: i128, to: i128) -> F64 {
+  (lowest, highest) = sums.extremes(parts)
+  F64(min(to - lowest, highest - from) / sums.unit_of(parts) + 1)
+}
+
+// Finds the splits of every total from `from` to `to`. Returns none if that takes more than
+// `most_entries` moves and counts, which are about 100 bytes each.
+pub fn prepare(
+  parts: [Progression],
+  options: Options,
+  from: i128,
+  to: i128,
+  most_entries: F64,
+) -> Sweep? {
   require options.is_distinct or options.is_interchangeable
 
   var sweep = Sweep { size: parts.size }
   if sums.narrowed(parts, from, to) is some(narrowed) {
-    sweep.add_stages(narrowed, options)
-    sweep.count_paths(from, to)
+    moves = try sweep.add_stages(narrowed, options, most_entries)
+    _ = try sweep.count_paths(from, to, most_entries - F64(moves))
   }
 
   sweep
 }
 
-fn Sweep.add_stages(edit self, parts: [Progression], options: Options) {
+// Returns how many moves it added, or none if it stopped at `most_moves`.
+fn Sweep.add_stages(edit self, parts: [Progression], options: Options, most_moves: F64) -> Int? {
   kinds = sums.kinds(parts)
   kind_values = kinds.map(kind => kind.0)
   if not options.is_interchangeable {
@@ -81,7 +100,7 @@ fn Sweep.add_stages(edit self, parts: [Progression], options: Options) {
   @values.dedup()
   @stages = [[Node { least_spent: 0, most_spent: 0 }]]
 
-  var states: List<State> = [[kinds.map(kind => kind.1)]]
+  var states: List<State> = [[kinds.map(kind => kind.1)]], moves = 0
   for stage, value in @values {
     var reached = Map<State, Node>()
     for at, state in states {
@@ -101,11 +120,16 @@ fn Sweep.add_stages(edit self, parts: [Progression], options: Options) {
         target.most_spent = max(target.most_spent, most_spent)
         node.moves.push(Move { positions, next })
       }
+
+      moves += node.moves.size
+      if F64(moves) > most_moves { return none }
     }
 
     states = reached.keys()
     @stages.push(reached.values())
   }
+
+  moves
 }
 
 // Returns each choice of the positions that get `value`, with the state that it leaves.
@@ -147,11 +171,13 @@ fn served(needs: Needs, kind: Int) -> Needs? {
   after
 }
 
-fn Sweep.count_paths(edit self, from: i128, to: i128) {
+// Returns how many counts it stored, or none if it stopped at `most_counts`.
+fn Sweep.count_paths(edit self, from: i128, to: i128, most_counts: F64) -> Int? {
   for edit end in @stages[@values.size] {
     if from <= end.most_spent and end.least_spent <= to { end.ways[0] = Integer.from_int(1) }
   }
 
+  var counts = 0
   for stage, value in reverse @values {
     @stages.edit_two(stage, stage + 1, (edit nodes, edit later) => {
       for edit node in nodes {
@@ -165,7 +191,12 @@ fn Sweep.count_paths(edit self, from: i128, to: i128) {
         }
       }
     })
+
+    counts += @stages[stage].sum(node => node.ways.size)
+    if F64(counts) > most_counts { return none }
   }
+
+  counts
 }
 
 fn add_ways(edit counts: Map<i128, Integer>, sum: i128, ways: Integer) {

@@ -1,6 +1,10 @@
 const interchangeable = Options { is_interchangeable: true }
 const distinct = Options { is_distinct: true }
 
+fn Sweep.new(parts: [Progression], options: Options, from: i128, to: i128) -> Sweep {
+  prepare(parts, options, from, to, F64.infinity()) else panic("there was no limit")
+}
+
 fn listed(parts: [Progression], options: Options, total: i128) -> List<List<i128>> {
   sweep = Sweep(parts, options, total, total)
   count = sweep.count().to_int() else panic("too many to list")
@@ -37,4 +41,15 @@ test "a range of totals is counted together" {
 test "many ordered parts of one kind are swept together" {
   parts = List.filled(20, Progression(1, 20, 1)) + [Progression(0, 30, 1)]
   expect Sweep(parts, distinct, 235, 235).count() == factorial(20)
+}
+
+test "preparing gives up just when the entries don't fit" {
+  parts = List.filled_by(each(1..6), at => Progression(1, 8 + at, 1))
+  total = 4 * parts.size
+  nodes = Sweep(parts, distinct, total, total).stages.flat_map(stage => copy stage)
+
+  // The last node's one count is there from the start.
+  entries = F64(nodes.sum(node => node.moves.size + node.ways.size) - 1)
+  expect prepare(parts, distinct, total, total, entries) is not none
+  expect prepare(parts, distinct, total, total, entries - 1.0) is none
 }
