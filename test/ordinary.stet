@@ -61,4 +61,28 @@ fn check_ten_distinct_parts() {
   )
 }
 
-fn main() { check_ten_distinct_parts() }
+// Returns the number of digits, and the remainder after dividing by 1,000,000,007.
+fn summary(count: Integer) -> (Int, Int) {
+  remainder = integers.divide(count, Integer.from_int(1_000_000_007)).1
+  ("{count}".size, remainder.to_int() else panic("it's small"))
+}
+
+fn check_hundreds_of_alike_parts() {
+  remainders = [800, 1_000, 1_499].map(size => {
+    parts = List.filled(size, Part { min: 1, max: 100_000 })
+    summary(run(10s, 100_000, parts, Options {}).count).1
+  })
+
+  demand(remainders == [905_318_145, 796_808_364, 695_114_589], "the counts")
+
+  years = [5_479, 5_000].map(max => {
+    summary(run(10s, 1_000_000, List.filled(365, Part { min: 100, max }), Options {}).count)
+  })
+
+  demand(years == [(1_357, 572_418_188), (1_341, 835_924_371)], "the counts of years")
+}
+
+fn main() {
+  check_ten_distinct_parts()
+  check_hundreds_of_alike_parts()
+}
