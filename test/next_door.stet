@@ -30,7 +30,24 @@ fn check_small_distinct_parts(edit rng: random.Rng) {
   }
 }
 
+// These have from 100 to 1,600 parts. The `max` may hardly matter, or be close to the average.
+fn check_alike_parts(edit rng: random.Rng) {
+  for fewest in [100, 200, 400, 800] {
+    for ratio in [2, 5, 100] {
+      size = between(edit rng, fewest, 2 * fewest)
+      total = between(edit rng, 50_000, 400_000_000 / size)
+      part = Part { min: rng.below(total / size / 10), max: total / size * ratio }
+      count = run(10s, total, List.filled(size, part), Options {}).count
+
+      // Measuring each part from its other end gives the same splits.
+      mirrored = run(10s, size * (part.min + part.max) - total, List.filled(size, part), Options {})
+      demand(count == mirrored.count, "the mirrored count")
+    }
+  }
+}
+
 fn main() {
   var rng = random.new(2027)
   check_small_distinct_parts(edit rng)
+  check_alike_parts(edit rng)
 }
