@@ -8,6 +8,22 @@ pub fn factorial(n: Size) -> Integer {
   product
 }
 
+// Returns the product of the `count` numbers just above `below`.
+pub fn rising(below: i128, count: Size) -> Integer {
+  require below >= 0
+
+  // As many factors as fit are multiplied as an i128 first.
+  per_word = 126 / Integer.from_i128(below + count + 1).magnitude.bit_length()
+  var product = Integer.from_int(1)
+  for start in 0..count by per_word {
+    var word: i128 = 1
+    for nth in start..min(start + per_word, count) { word *= below + nth + 1 }
+    product = product.mul(Integer.from_i128(word))
+  }
+
+  product
+}
+
 // Returns the quotient and the remainder.
 pub fn divide(number: Integer, divisor: Integer) -> (Integer, Integer) {
   division = number.div_rem_floor(divisor) else panic("divided by 0")
@@ -47,3 +63,4 @@ pub fn rearrange(edit values: [i128], order: Integer) {
 }
 
 expect factorial(0).to_int() == 1 and factorial(5).to_int() == 120
+expect rising(4, 3).to_int() == 5 * 6 * 7 and rising(0, 100) == factorial(100)

@@ -74,6 +74,9 @@ pub fn Series.at(self, power: i128) -> Integer {
   }
 }
 
+// Whether a coefficient is just looked up.
+pub fn Series.is_table(self) -> Bool { @form is :tabulated(_) }
+
 // At least how much memory a copy of the series takes.
 pub fn Series.bytes(self) -> Int {
   16 * (@above.size + @below.size) + match @form {

@@ -1,6 +1,6 @@
 // Alike parts that keep their places and may be equal, when they're too many for Ordered to keep a
-// series for each. This keeps only a count for each length, and a draw works out the rows that it
-// needs, two at a time.
+// table for each. This keeps only a count for each length, and a draw works out the other counts
+// that it needs.
 
 import big { Integer }
 import ../counting/group { Group }
@@ -18,10 +18,14 @@ type Layer { size: Size, sum: i128, depth: i128 }
 // Starting a row afresh costs about as much as this many calls of `Row.next`.
 const steps_per_fresh_row = 8
 
+// Each row is only made from the one before if two of them fit in this many bytes.
+const most_row_bytes = F64(1 << 30)
+
 pub fn Long.new(values: Progression, sizes: [Size], total: i128) -> Long {
   layers = layers_of(values, sizes, total)
   var counts = List<Integer>()
-  visit_rows(layers, values, 0, (layer, all) => counts.push(all.ways(layer.sum)))
+  needs = layers.map(layer => Need { layer, from: layer.sum, to: layer.sum })
+  visit_rows(needs, values, 0, (need, all) => counts.push(all.ways(need.layer.sum)))
   Long { values, layers, counts }
 }
 
@@ -44,19 +48,43 @@ fn layers_of(values: Progression, sizes: [Size], total: i128) -> List<Layer> {
   layers.reversed()
 }
 
-// Calls `visit` with each layer, and the row for all but `left_out` of its parts.
-fn visit_rows(layers: [Layer], values: Progression, left_out: Size, visit: fn(Layer, Row)) {
-  shortest = layers.first() else return
-  var current = Row(shortest.size - left_out, values.size() - 1, shortest.depth)
-  for layer in layers {
-    size = layer.size - left_out
-    if size - current.size > steps_per_fresh_row {
-      current = Row(size, values.size() - 1, layer.depth)
+// The sums that are wanted from a layer's row.
+type Need { layer: Layer, from: i128, to: i128 }
+
+// Calls `visit` with each need, and the row for all but `left_out` of its parts.
+fn visit_rows(needs: [Need], values: Progression, left_out: Size, visit: fn(Need, Row)) {
+  height = values.size() - 1
+  if not is_worth_chaining(needs, height, left_out) {
+    for need in needs {
+      visit(need, Row.between(need.layer.size - left_out, height, need.from, need.to))
     }
 
-    for _ in current.size..size { current = current.next(layer.depth) }
-    visit(layer, current)
+    return
   }
+
+  var current = Row(needs[0].layer.size - left_out, height, needs[0].layer.depth)
+  for need in needs {
+    (size, depth) = (need.layer.size - left_out, need.layer.depth)
+    if size - current.size > steps_per_fresh_row { current = Row(size, height, depth) }
+    for _ in current.size..size { current = current.next(depth) }
+    visit(need, current)
+  }
+}
+
+// Whether it's quicker to make whole rows, each from the one before, than just what's needed.
+fn is_worth_chaining(needs: [Need], height: i128, left_out: Size) -> Bool {
+  var apart = 0.0, chained = 0.0, previous = -steps_per_fresh_row
+  for need in needs {
+    size = need.layer.size - left_out
+    depth = min(need.layer.depth, height * size / 2)
+    if 2.0 * row.most_bytes(size, height, depth) > most_row_bytes { return false }
+    steps = min(size - previous, steps_per_fresh_row)
+    chained += row.cost(size, height, depth) * F64(steps) / F64(steps_per_fresh_row)
+    apart += row.cost_between(size, height, need.from, need.to)
+    previous = size
+  }
+
+  chained < apart
 }
 
 pub fn Long.lengths(self) -> List<Share> {
@@ -74,47 +102,119 @@ fn Long.nth_of(self, size: Size, sum: i128, rank: Integer) -> List<i128> {
   claim terminates
 
   if size <= 1 or sum == 0 { return List.filled(size, @values.at(sum)) }
-  cut = cut_in_half(size, @values.size() - 1, sum, rank)
+  height = @values.size() - 1
+  if is_quicker_one_by_one(size, height, sum) {
+    return one_by_one(size, height, sum, rank).map(steps => @values.at(steps))
+  }
+
+  cut = cut_in_half(size, height, sum, rank)
 
   // allow(deep-input): the size halves at each level.
   @nth_of(size / 2, cut.left_sum, cut.left_rank)
     + @nth_of(size - size / 2, sum - cut.left_sum, cut.right_rank)
 }
 
-type Cut { left_sum: i128, left_rank: Integer, right_rank: Integer }
-
-// Splits are numbered by the sum of their left half, then by that half's own rank, and then by the
-// right half's.
-fn cut_in_half(size: Size, height: i128, sum: i128, rank: Integer) -> Cut {
+// Cutting takes time that grows with the sum. The other way takes a count by the formula for each
+// bit of each part, and those average about a quarter of the first one's cost.
+fn is_quicker_one_by_one(size: Size, height: i128, sum: i128) -> Bool {
   depth = depth_of(size, height, sum)
-  left = Row(size / 2, height, depth)
-  right = Row(size - left.size, height, depth)
-  var rest = copy rank
-  for left_sum in max(sum - height * right.size, 0)..=min(sum, height * left.size) {
-    right_ways = right.ways(sum - left_sum)
-    ways = left.ways(left_sum).mul(right_ways)
-    if rest.compare(ways) < 0 {
-      (left_rank, right_rank) = integers.divide(rest, right_ways)
-      return Cut { left_sum, left_rank, right_rank }
+  counts = F64(size) * F64(min(height, depth) + 2).log2()
+  counts * row.formula_cost(size, height, depth) / 4.0 < row.cost(size, height, depth)
+}
+
+// Splits are numbered in dictionary order, measured from whichever end their sum is nearer.
+fn one_by_one(size: Size, height: i128, sum: i128, rank: Integer) -> List<i128> {
+  depth = depth_of(size, height, sum)
+  var left = depth, rank_left = copy rank, numbers = List<i128>()
+  for later in reverse 0..size {
+    // Raising this number skips the splits in which the later ones have more. Find the highest that
+    // skips no more than the rank.
+    var low = max(left - height * later, 0), high = min(height, left)
+    var remaining = row.ways_up_to(later, height, left - low)
+    threshold = remaining.sub(rank_left)
+    while low < high {
+      decreases high - low
+
+      middle = high - (high - low) / 2
+      ways = row.ways_up_to(later, height, left - middle)
+      if ways.compare(threshold) >= 0 {
+        (low, remaining) = (middle, ways)
+      } else {
+        high = middle - 1
+      }
     }
 
-    rest = rest.sub(ways)
+    left -= low
+    rank_left = remaining.sub(threshold)
+    numbers.push(if depth == sum { low } else { height - low })
+  }
+
+  numbers
+}
+
+type Cut { left_sum: i128, left_rank: Integer, right_rank: Integer }
+
+// Splits are numbered by the sum of their left half, in the order of `bands`, then by that half's
+// own rank, and then by the right half's.
+fn cut_in_half(size: Size, height: i128, sum: i128, rank: Integer) -> Cut {
+  var rest = copy rank
+  for band in bands(size, height, sum) {
+    left = Row.between(size / 2, height, band.first, band.last)
+    right = Row.between(size - left.size, height, sum - band.last, sum - band.first)
+    for left_sum in band.first..=band.last {
+      right_ways = right.ways(sum - left_sum)
+      ways = left.ways(left_sum).mul(right_ways)
+      if rest.compare(ways) < 0 {
+        (left_rank, right_rank) = integers.divide(rest, right_ways)
+        return Cut { left_sum, left_rank, right_rank }
+      }
+
+      rest = rest.sub(ways)
+    }
   }
 
   panic("the rank is past the last split")
 }
 
+// Divides up the sums that the left half can have, with the likeliest first. The first band reaches
+// at least three standard deviations from their mean, so a draw seldom needs more of the rows.
+fn bands(size: Size, height: i128, sum: i128) -> List<Progression> {
+  all = Progression(max(sum - height * (size - size / 2), 0), min(sum, height * (size / 2)), 1)
+  average = F64(depth_of(size, height, sum)) / F64(size)
+  variance = min(average * (average + 1.0), F64(height + 1).powi(2) / 12.0) * F64(size) / 4.0
+  reach = ((3.0 * variance.sqrt()).to_int() else panic("a row would be too long")) + 1
+
+  mean = sum * (size / 2) / size
+  var found: List<Progression> = [
+    all.between(mean - reach, mean + reach) else panic("the mean is among them"),
+  ]
+  for near in reach + 1..=Int(max(mean - all.first, all.last - mean)) by 2 * reach {
+    far = near + 2 * reach - 1
+    if all.between(mean - far, mean - near) is some(band) { found.push(band) }
+    if all.between(mean + near, mean + far) is some(band) { found.push(band) }
+  }
+
+  found
+}
+
 // Returns the shares of one part's values from `from` to `to`.
 pub fn Long.distribution(self, position: Int, from: i128, to: i128, scales: Scales) -> List<Share> {
   wanted = @values.between(from, to) else return []
+  low = (wanted.first - @values.first) / @values.step
+  high = low + wanted.size() - 1
+
+  // The other parts make up whatever this one leaves.
+  needs = @layers.filter(layer => position < layer.size).filter_map(layer => {
+    all = Progression(0, (@values.size() - 1) * (layer.size - 1), 1)
+    rests = try all.between(layer.sum - high, layer.sum - low)
+    Need { layer, from: rests.first, to: rests.last }
+  })
+
   var tally = Tally {}
-  visit_rows(@layers.filter(layer => position < layer.size), @values, 1, (layer, others) => {
-    // The part is at its highest when the others are all at their minimum.
-    highest = @values.at(layer.sum)
-    lowest = highest - (@values.last - @values.first) * others.size
-    values = wanted.between(lowest, highest) else return
-    for value in values.values() {
-      tally.add_scaled(value, others.ways((highest - value) / @values.step), layer.size, scales)
+  visit_rows(needs, @values, 1, (need, others) => {
+    for rest in need.from..=need.to {
+      value = @values.at(need.layer.sum - rest)
+      tally.add_scaled(value, others.ways(rest), need.layer.size, scales)
     }
   })
 

@@ -6,7 +6,6 @@
 import big { Integer }
 import ../counting/integers
 import ../counting/progression { Progression }
-import ../counting/row
 import ../counting/sums
 import ./alike { Alike }
 import ./batches { Batches }
@@ -50,10 +49,9 @@ const hopeless_tries = 1_000_000.0
 // An Ordered draws fastest, so it's used for as long as its series fit in this many bytes.
 const most_series_bytes = F64(1 << 30)
 
-// With this many alike parts, and a total that's this many steps from either end, tables don't fit,
-// and the other forms of a series take a minute or more to prepare.
-const many_parts = 1_500
-const many_steps = 5_000
+// But a series that isn't a table gets slower with each part, so past this many parts a Long is
+// used unless there can be tables.
+const many_parts = 100
 
 // `sizes` are the lengths that a split may have, in ascending order. The last is the number of
 // parts, and there can be others only if the parts are all alike.
@@ -122,16 +120,20 @@ fn second_sweep(parts: [Progression], options: Options, total: i128, tries: F64)
 
 fn ordered_method(parts: [Progression], sizes: [Size], total: i128, most_bytes: F64) -> Method {
   values = common_values(parts) else return :ordered(Ordered(parts, sizes, total))
-  depth = long.deepest(values, sizes, total)
-  long_bytes = 2.0 * row.most_bytes(parts.size, values.size() - 1, depth)
-  if parts.size >= many_parts and depth >= many_steps and long_bytes <= most_bytes {
+  if parts.size > many_parts and least_table_bytes(values, sizes, total) > most_bytes {
     return :long(Long(values, sizes, total))
   }
 
-  // A Long's two rows grow with the total and a series needn't, so a Long isn't always the smaller.
-  method = ordered.prepare(parts, sizes, total, max(most_bytes, long_bytes))
+  method = ordered.prepare(parts, sizes, total, most_bytes, many_parts)
     else return :long(Long(values, sizes, total))
   :ordered(method)
+}
+
+// An Ordered's tables have counts that grow by at least `bits` with each part.
+fn least_table_bytes(values: Progression, sizes: [Size], total: i128) -> F64 {
+  (size, depth) = (F64(sizes[sizes.size - 1]), F64(long.deepest(values, sizes, total)))
+  bits = min(F64(values.size()), 1.0 + depth / size).log2()
+  depth * size * (size - 1.0) / 2.0 * bits / 8.0
 }
 
 fn common_values(parts: [Progression]) -> Progression? {

@@ -34,15 +34,17 @@ pub fn Ordered.new(
   total: i128,
   lookups: Int = lookups_for_few_draws,
 ) -> Ordered {
-  prepare(parts, sizes, total, F64.infinity(), lookups) else panic("there was no limit")
+  prepare(parts, sizes, total, F64.infinity(), parts.size, lookups) else panic("there was no limit")
 }
 
-// The same, but returns none if the series would take more than `most_bytes`.
+// The same, but returns none if the series would take more than `most_bytes`, or if more than
+// `most_slow` of them wouldn't be tables.
 pub fn prepare(
   parts: [Progression],
   sizes: [Size],
   total: i128,
   most_bytes: F64,
+  most_slow: Size,
   lookups: Int = lookups_for_few_draws,
 ) -> Ordered? {
   unit = sums.unit_of(parts)
@@ -70,6 +72,9 @@ pub fn prepare(
     // limit.
     bytes += F64(series.bytes())
     if bytes + F64(at) * F64(series.bytes()) > most_bytes { return none }
+
+    // Once a series is a table, so are all that follow.
+    if not series.is_table() and ordered.uncapped.size >= most_slow { return none }
     ordered.uncapped.push(series)
     cap = [reach(part, unit)]
   }
