@@ -82,7 +82,21 @@ fn check_hundreds_of_alike_parts() {
   demand(years == [(1_357, 572_418_188), (1_341, 835_924_371)], "the counts of years")
 }
 
+fn check_distinct_distributions() {
+  cents = run(30s, 100_000, invoice(1), distinct, 0)
+  demand("{cents.count}" == "740558949102913497078716536467183086880", "the count")
+  demand(cents.shares.map(line => line.value) == List.filled_by(19_901, at => 100 + at), "a value")
+  demand("{cents.shares[0].ways}" == "53396430326059650836147384417971680", "the share of 100")
+  demand("{cents.shares[19_900].ways}" == "20973925320009802866960674820184080", "the last share")
+
+  shuffle = run(30s, 245_350, List.filled(700, Part { min: 1, max: 700 }), distinct, 0)
+  ways = integers.factorial(699)
+  demand(shuffle.count == integers.factorial(700), "the count")
+  demand(shuffle.shares == List.filled_by(700, at => Share { value: at + 1, ways }), "the shares")
+}
+
 fn main() {
   check_ten_distinct_parts()
   check_hundreds_of_alike_parts()
+  check_distinct_distributions()
 }
