@@ -1,6 +1,7 @@
 // Draws requests that are like those in ordinary.stet, with other sizes, totals and bounds. Each
 // has to keep to the same time and memory, and its answers have to agree with each other.
 import random
+import ../counting/integers
 import ../splits { Options, Part }
 import ./ordinary { demand, distinct, run }
 
@@ -46,8 +47,41 @@ fn check_alike_parts(edit rng: random.Rng) {
   }
 }
 
+// One line of a distribution is the count of a request whose part has just that value.
+fn check_distribution(edit rng: random.Rng, total: Int, parts: [Part], position: Size) {
+  shares = run(30s, total, parts, distinct, position).shares
+  line = shares[rng.below(shares.size)]
+  var fixed = copy parts
+  fixed[position] = Part { min: line.value, max: line.value }
+  demand(run(30s, total, fixed, distinct).count == line.ways, "a share")
+}
+
+// The minimums are all the same, or else differ too.
+fn check_wide_distributions(edit rng: random.Rng) {
+  for (size, spread) in [(9, 1), (10, 1), (10, 100), (12, 1), (13, 1)] {
+    parts = List.filled_by(size, _ => {
+      Part { min: 100 + rng.below(spread), max: between(edit rng, 15_000, 30_000) }
+    })
+
+    check_distribution(edit rng, between(edit rng, 60_000, 130_000), parts, rng.below(size))
+  }
+}
+
+// Every position is alike, so its average is the total over the number of parts.
+fn check_near_shuffles(edit rng: random.Rng) {
+  for spare in [0, 3, 30, 300] {
+    size = between(edit rng, 500, 900)
+    total = size * (size + 1) / 2 + rng.below(size * spare + 1)
+    report = run(30s, total, List.filled(size, Part { min: 1, max: size + spare }), distinct, 0)
+    sum = integers.sum(report.shares.map(line => line.ways.mul_int(line.value)))
+    demand(sum.mul_int(size) == report.count.mul_int(total), "the average")
+  }
+}
+
 fn main() {
   var rng = random.new(2027)
   check_small_distinct_parts(edit rng)
   check_alike_parts(edit rng)
+  check_near_shuffles(edit rng)
+  check_wide_distributions(edit rng)
 }
