@@ -6,7 +6,6 @@ import ../counting/group { Group }
 import ../counting/integers { factorial }
 import ../counting/progression { Progression }
 import ../counting/series { Series }
-import ../counting/sums { Sums }
 import ./frame { Frame }
 import ./options { Options }
 import ./share { Scales, Share, Tally }
@@ -127,11 +126,13 @@ pub fn Alike.distribution(
 ) -> List<Share> {
   wanted = @values.between(from, to) else return []
   var tally = Tally {}
-  frames = @layers.map(layer => layer.frame).filter(frame => position < frame.size)
+  layers = @layers.filter(layer => position < layer.frame.size)
   if @options.is_interchangeable {
-    for frame in frames { @tally_sorted(edit tally, frame, position, wanted, scales) }
+    for layer in layers {
+      @tally_sorted(edit tally, layer.frame, position, wanted, scales)
+    }
   } else {
-    @tally_shuffled(edit tally, frames.map(frame => frame.size), wanted, scales)
+    @tally_shuffled(edit tally, layers, wanted, scales)
   }
 
   tally.shares()
@@ -153,39 +154,83 @@ fn Alike.tally_sorted(
   }
 }
 
-// Every position of a shuffled set is alike, so this counts the sets that hold each value. Those
-// are the value plus a smaller set, less the smaller sets that hold it too, and so on down.
+// The sets of `size` values that make `total`. Each adds `weight` to the shares of its values.
+type Sets { size: Size, total: i128, weight: Integer }
+
+// Every position of a shuffled set is alike, so this counts the sets that hold each value.
 fn Alike.tally_shuffled(
   self,
   edit tally: Tally,
-  sizes: [Size],
+  layers: [Layer],
   wanted: Progression,
   scales: Scales,
 ) {
-  longest = sizes.last() else panic("some split has this position")
-  orders =
-    sizes.map(size => factorial(size - 1).mul(scales.by_length.get(size) else Integer.from_int(1)))
-  for smaller in 0..longest {
-    set = Group { values: @values, size: smaller, is_distinct: true }
-    totals = set.totals() else panic("a larger set fits")
-
-    // The set is used with each number of copies of the value that makes up one of the sizes.
-    var asked = List<(Progression, Int, Integer)>()
-    for at, size in sizes {
-      copies = size - smaller
-      if copies < 1 { continue }
-      low = -(totals.last - @total).floor_div(copies)
-      values = wanted.between(low, (@total - totals.first).floor_div(copies)) else continue
-      asked.push((values, copies, if copies % 2 == 1 { orders[at] } else { orders[at].neg() }))
+  var all = List<Sets>()
+  for layer in layers {
+    size = layer.frame.size
+    scale = scales.by_length.get(size) else Integer.from_int(1)
+    weight = factorial(size - 1).mul(scale)
+    if size <= @values.size() / 2 {
+      all.push(Sets { size, total: @total, weight })
+      continue
     }
 
-    from = asked.map(((values, copies, _)) => @total - values.last * copies).min() else continue
-    to = asked.map(((values, copies, _)) => @total - values.first * copies).max() else continue
-    rest = Sums([set], from, to, asked.sum(((values, _, _)) => values.size()))
-    for (values, copies, weight) in asked {
+    // It's quicker to count every set for each value, and take away those that leave it out.
+    everywhere = integers.divide(layer.count, Integer.from_int(size)).0.mul(scale)
+    for value in wanted.values() { tally.add(value, everywhere) }
+    rest = (@values.first + @values.last) * @values.size() / 2 - @total
+    all.push(Sets { size: Int(@values.size()) - size, total: rest, weight: weight.neg() })
+  }
+
+  @tally_sets(edit tally, all, wanted)
+}
+
+// The sets that hold a value are the value plus a smaller set, less the smaller sets that hold it
+// too, and so on down. Each smaller size's series follows from the one before.
+fn Alike.tally_sets(self, edit tally: Tally, all: [Sets], wanted: Progression) {
+  longest = all.map(sets => sets.size).max() else panic("some split has this position")
+  var last: i128 = 0, lookups: i128 = 0
+  for smaller in 0..longest {
+    totals = @totals_of(smaller)
+    var own: i128 = 0
+    for sets in all {
+      values = sets.completing(smaller, totals, wanted) else continue
+      copies = sets.size - smaller
+      (from, to) = (sets.total - values.last * copies, sets.total - values.first * copies)
+      farthest = min(min(to - totals.first, totals.last - from), (totals.last - totals.first) / 2)
+      last = max(last, farthest / @values.step)
+      own += values.size()
+    }
+
+    lookups = max(lookups, own)
+  }
+
+  var series = Series.one(last, lookups)
+  for smaller in 0..longest {
+    if smaller > 0 { series.multiply([@values.size() + 1 - smaller], [smaller]) }
+    totals = @totals_of(smaller)
+    for sets in all {
+      values = sets.completing(smaller, totals, wanted) else continue
+      copies = sets.size - smaller
+      weight = if copies % 2 == 1 { sets.weight } else { sets.weight.neg() }
       for value in values.values() {
-        tally.add(value, rest.ways(@total - value * copies).mul(weight))
+        rest = sets.total - value * copies
+        distance = min(rest - totals.first, totals.last - rest)
+        tally.add(value, series.at(distance / @values.step).mul(weight))
       }
     }
   }
+}
+
+fn Alike.totals_of(self, size: Size) -> Progression {
+  Group { values: @values, size, is_distinct: true }.totals() else panic("a larger set fits")
+}
+
+// Returns the wanted values whose copies bring a smaller set, with one of these totals, up to the
+// size and the total.
+fn Sets.completing(self, smaller: Size, totals: Progression, wanted: Progression) -> Progression? {
+  copies = @size - smaller
+  if copies < 1 { return none }
+  low = -(totals.last - @total).floor_div(copies)
+  wanted.between(low, (@total - totals.first).floor_div(copies))
 }
