@@ -3,7 +3,7 @@ import big { Integer }
 import random
 import tasks
 import ../counting/integers
-import ../splits { Options, Part, Share, Splits }
+import ../splits { Nearest, Options, Part, Refusal, Share, Splits }
 
 pub const distinct = Options { is_distinct: true }
 
@@ -95,8 +95,34 @@ fn check_distinct_distributions() {
   demand(shuffle.shares == List.filled_by(700, at => Share { value: at + 1, ways }), "the shares")
 }
 
+// Returns the nearest totals that a refusal gives.
+pub fn refuse(total: Int, parts: [Part], options: Options) -> Nearest {
+  Console.print("{total} in {parts.size} parts, to be refused")
+  _ = tasks.isolated(
+    limits: limits(10s),
+    () => Splits(total, parts, options).count,
+  ) catch Refusal.unreachable(nearest) {
+    return nearest
+  }
+
+  panic("wrong: it wasn't refused")
+}
+
+fn check_too_few_values() {
+  for (each_kind, step) in [(3, 2_500), (2, 500)] {
+    parts = List.filled(7, Part { min: 0, max: 2_500, step: 500 })
+      + List.filled(each_kind, Part { min: 100, max: 500_000 })
+      + List.filled(each_kind, Part { min: step, max: 500_000, step })
+    for is_interchangeable in [false, true] {
+      nearest = refuse(1_000_000, parts, Options { ..distinct, is_interchangeable })
+      demand(nearest.below is none and nearest.above is none, "the nearest totals")
+    }
+  }
+}
+
 fn main() {
   check_ten_distinct_parts()
   check_hundreds_of_alike_parts()
   check_distinct_distributions()
+  check_too_few_values()
 }
