@@ -3,7 +3,7 @@
 import random
 import ../counting/integers
 import ../splits { Options, Part }
-import ./ordinary { demand, distinct, run }
+import ./ordinary { demand, distinct, refuse, run }
 
 // Returns a number from `low` to `high`.
 fn between(edit rng: random.Rng, low: Int, high: Int) -> Int { low + rng.below(high - low + 1) }
@@ -78,10 +78,38 @@ fn check_near_shuffles(edit rng: random.Rng) {
   }
 }
 
+// Some parts, which needn't be alike, have one value too few between them. With one more, they have
+// to take every value, and the wide parts then start just above those.
+fn check_refusals(edit rng: random.Rng) {
+  for size in [2, 4, 6, 8, 12, 20] {
+    (crowd, step) = (between(edit rng, 2, 12), between(edit rng, 1, 1_000))
+    narrow = List.filled_by(crowd, at => {
+      Part { min: 0, max: step * between(edit rng, min(at, crowd - 2), crowd - 2), step }
+    })
+
+    wide = List.filled_by(size, at => {
+      Part { min: step * (crowd + at), max: between(edit rng, 400_000, 500_000), step: 1 + at % 3 }
+    })
+
+    too_few = narrow + wide
+    enough = too_few[1..] + [Part { min: 0, max: step * (crowd - 1), step }]
+    lowest = step * (crowd + size) * (crowd + size - 1) / 2
+    for is_interchangeable in [false, true] {
+      options = Options { ..distinct, is_interchangeable }
+      nearest = refuse(between(edit rng, 0, 1_000_000), too_few, options)
+      demand(nearest.below is none and nearest.above is none, "the nearest totals")
+
+      too_low = refuse(rng.below(lowest), enough, options)
+      demand(too_low.below is none and too_low.above == lowest, "the lowest total")
+    }
+  }
+}
+
 fn main() {
   var rng = random.new(2027)
   check_small_distinct_parts(edit rng)
   check_alike_parts(edit rng)
   check_near_shuffles(edit rng)
   check_wide_distributions(edit rng)
+  check_refusals(edit rng)
 }
