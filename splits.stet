@@ -7,7 +7,6 @@ import big { Integer, Nat }
 import ./counting/fraction
 import ./counting/group { Group }
 import ./counting/progression { Progression }
-import ./counting/sums
 import ./methods/lengths { Lengths }
 import ./methods/matching
 import ./methods/method { Method }
@@ -120,15 +119,16 @@ pub fn Splits.new(total: Int, parts: [Part], options: Options = Options {}) -> S
   }
 
   values = progressions(parts)
-  splits = prepare(total, parts, [parts.size], parts.size, options, :by_splits)
-  if splits.count.is_zero() {
-    (lowest, highest) = sums.extremes(values)
-    fail :unreachable(nearest.search(total, lowest, highest, (from, to) => {
-      method.reaches(values, options.is_distinct, from, to)
-    }))
+  (lowest, highest) = method.extremes(values, options.is_distinct)
+    else fail :unreachable(Nearest { below: none, above: none })
+  if lowest <= total <= highest {
+    splits = prepare(total, parts, [parts.size], parts.size, options, :by_splits)
+    if not splits.count.is_zero() { return splits }
   }
 
-  splits
+  fail :unreachable(nearest.search(total, lowest, highest, (from, to) => {
+    from == lowest or to == highest or method.reaches(values, options.is_distinct, from, to)
+  }))
 }
 
 // Returns the splits of `total` into any number of parts like `part`, from `fewest` to `most`.

@@ -236,6 +236,16 @@ test "numbering the splits of crowded parts agrees with the model" (shapes: Shap
   }
 }
 
+type SixShapes = List<Shape> where it.size <= 6
+
+test "the lowest and highest totals of distinct parts agree with the model" (shapes: SixShapes) {
+  parts =
+    shapes.map(shape => Shape { ..shape, low: shape.low / 2, spread: shape.spread % 6 }.part())
+  totals = model.all_splits(parts, all_different).map(exact_sum)
+  found = method.extremes(parts.map(part => part.values()), true)
+  expect found.map(ends => ends.0) == totals.min() and found.map(ends => ends.1) == totals.max()
+}
+
 type FewParts = Int where 1 <= it <= 4
 
 test "alike parts agree with the model" (shape: Shape, size: FewParts) {

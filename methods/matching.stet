@@ -14,17 +14,51 @@ pub fn deal(values: [i128], parts: [Progression]) -> List<i128>? {
   // For each part, the position of the value that it holds.
   var held: List<Int?> = List.filled(parts.size, none)
   for newcomer in 0..values.size {
-    if not find_place(newcomer, values, parts, edit held) { return none }
+    var is_seen = List.filled(parts.size, false)
+    if not find_place(newcomer, values, parts, edit held, edit is_seen) { return none }
   }
 
   held.map(position => values[position else panic("there's a value for every part")])
 }
 
+// Returns the lowest total of the parts if no two are equal, or none if they have too few values.
+// Taking each value in ascending order, whenever room can be made for it, gives that total.
+pub fn lowest_distinct(parts: [Progression]) -> i128? {
+  var values = List<i128>(), held: List<Int?> = List.filled(parts.size, none)
+  var floor = parts.map(part => part.first).min() else return 0
+
+  // A search that fails has seen only parts that can never make room.
+  var is_full = List.filled(parts.size, false)
+  while values.size < parts.size {
+    offers = List.filled_by(parts.size, at => at).filter_map(at => {
+      if is_full[at] { none } else { parts[at].between(floor, parts[at].last)?.first }
+    })
+
+    value = try offers.min()
+    values.push(value)
+    var is_seen = copy is_full
+    if not find_place(values.size - 1, values, parts, edit held, edit is_seen) {
+      values.truncate(values.size - 1)
+      is_full = is_seen
+    }
+
+    floor = value + 1
+  }
+
+  values.sum()
+}
+
 // Searches breadth first for a free part. To get there, a chain of values may have to move along.
-fn find_place(newcomer: Int, values: [i128], parts: [Progression], edit held: [Int?]) -> Bool {
+fn find_place(
+  newcomer: Int,
+  values: [i128],
+  parts: [Progression],
+  edit held: [Int?],
+  edit is_seen: [Bool],
+) -> Bool {
   // Each entry is a value that needs a place, the part it would leave, and the entry that wants it.
   var queue: List<(Int, (Int, Int)?)> = [(newcomer, none)]
-  var is_seen = List.filled(parts.size, false), next = 0
+  var next = 0
   while next < queue.size {
     mover = queue[next].0
     for part, allowed in parts {

@@ -4,6 +4,7 @@
 // loses. Every split has the same number of winning tickets, so they're all equally likely.
 
 import big { Integer }
+import ../counting/group { Group }
 import ../counting/integers
 import ../counting/progression { Progression }
 import ../counting/sums
@@ -13,6 +14,7 @@ import ./crowded { Crowded }
 import ./distinct { Distinct }
 import ./lengths { Lengths }
 import ./long { Long }
+import ./matching
 import ./options { Options }
 import ./ordered { Ordered }
 import ./overlapping { Overlapping }
@@ -139,6 +141,18 @@ fn least_table_bytes(values: Progression, sizes: [Size], total: i128) -> F64 {
 fn common_values(parts: [Progression]) -> Progression? {
   first = try parts.first()
   if parts.all(part => part == first) { first } else { none }
+}
+
+// Returns the lowest and the highest total that a split has, or none if there's no split at all.
+pub fn extremes(parts: [Progression], is_distinct: Bool) -> (i128, i128)? {
+  if not is_distinct { return sums.extremes(parts) }
+  if common_values(parts) is some(values) {
+    totals = try Group { values, size: parts.size, is_distinct }.totals()
+    return (totals.first, totals.last)
+  }
+
+  lowest = try matching.lowest_distinct(parts)
+  (lowest, -(try matching.lowest_distinct(parts.map(part => part.negated()))))
 }
 
 // Whether some split has a total from `from` to `to`. The order of the parts makes no difference.
