@@ -120,9 +120,19 @@ fn check_too_few_values() {
   }
 }
 
+fn check_two_kinds() {
+  ten_each = List.filled(10, Part { min: 100, max: 15_000 })
+    + List.filled(10, Part { min: 500, max: 20_000, step: 500 })
+  demand(summary(run(30s, 100_000, ten_each, distinct).count) == (50, 374_621_764), "the count")
+
+  one_other = List.filled(40, Part { min: 1, max: 100_000 }) + [Part { min: 1, max: 50_000 }]
+  demand(summary(run(30s, 1_000_000, one_other, distinct).count) == (192, 499_055_700), "the count")
+}
+
 fn main() {
   check_ten_distinct_parts()
   check_hundreds_of_alike_parts()
   check_distinct_distributions()
   check_too_few_values()
+  check_two_kinds()
 }
