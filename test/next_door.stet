@@ -105,6 +105,21 @@ fn check_refusals(edit rng: random.Rng) {
   }
 }
 
+fn check_few_kinds(edit rng: random.Rng) {
+  for (first, second, step) in [(13, 13, 500), (12, 9, 100), (12, 12, 1), (8, 14, 250)] {
+    fine = Part { min: between(edit rng, 1, 200), max: between(edit rng, 10_000, 20_000) }
+    coarse = Part { min: 500, max: between(edit rng, 15_000, 25_000), step }
+    parts = List.filled(first, fine) + List.filled(second, coarse)
+    check_by_halves(30s, between(edit rng, 100_000, 150_000), parts)
+  }
+
+  for (many, few) in [(45, 1), (40, 2), (35, 6)] {
+    parts = List.filled(few, Part { min: 1, max: between(edit rng, 20_000, 80_000) })
+      + List.filled(many, Part { min: 1, max: 100_000 })
+    check_by_halves(30s, between(edit rng, 700_000, 1_300_000), parts)
+  }
+}
+
 fn main() {
   var rng = random.new(2027)
   check_small_distinct_parts(edit rng)
@@ -112,4 +127,5 @@ fn main() {
   check_near_shuffles(edit rng)
   check_wide_distributions(edit rng)
   check_refusals(edit rng)
+  check_few_kinds(edit rng)
 }
