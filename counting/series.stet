@@ -64,9 +64,9 @@ pub fn Series.at(self, power: i128) -> Integer {
       by_halving(numerator, @below, power, F64.infinity()) else panic("there was no limit")
     :periodic(numerator, periodic) => {
       var sum = Integer.from_int(0)
-      for term in numerator.terms {
-        if term.power > power { break }
-        sum = sum.add(term.coefficient.mul(periodic.at(power - term.power)))
+      for term, own in numerator.powers {
+        if own > power { break }
+        sum = sum.add(numerator.coefficient(term).mul(periodic.at(power - own)))
       }
 
       sum
@@ -110,7 +110,7 @@ fn Series.cheapest_form(self, known: Polynomial, pending: [i128]) -> Form {
   var numerator = copy known
   for gap in pending {
     // Each factor can double the terms, so this gives up once a table costs less than reading them.
-    if @table_cost() < F64(@lookups * numerator.terms.size) * integer_cost {
+    if @table_cost() < F64(@lookups * numerator.powers.size) * integer_cost {
       return :tabulated(@tabulate())
     }
 
@@ -145,7 +145,7 @@ fn Series.halves_within(self, numerator: Polynomial, cost: F64) -> Bool {
 fn Series.samples_cost(self, period: Int) -> F64 { 2.0 * F64(@below.size).powi(2) * F64(period) }
 
 fn Series.periodic_cost(self, numerator: Polynomial, period: Int) -> F64 {
-  per_lookup = F64(numerator.terms.size) * 4.0 * F64(@below.size) * integer_cost
+  per_lookup = F64(numerator.powers.size) * 4.0 * F64(@below.size) * integer_cost
   @samples_cost(period) + F64(@lookups) * per_lookup
 }
 
@@ -153,9 +153,9 @@ fn Series.periodic_cost(self, numerator: Polynomial, period: Int) -> F64 {
 fn Series.halving_cost(self, numerator: Polynomial) -> F64 {
   smear = @below.sum() + 1
   var powers: i128 = 0, next = @last + 1
-  for term in reverse numerator.terms {
-    powers += min(next - term.power, smear)
-    next = term.power
+  for power in reverse numerator.powers {
+    powers += min(next - power, smear)
+    next = power
   }
 
   // But a gap that has few multiples to use fills only a few of those powers, however wide it is.
@@ -242,7 +242,7 @@ fn by_halving(numerator: Polynomial, below: [i128], power: i128, most_terms: F64
 
     gaps.retain(gap => gap <= wanted)
     for edit gap in gaps {
-      terms += top.terms.size
+      terms += top.powers.size
       if F64(terms) > most_terms { return none }
       if gap % 2 == 0 { gap /= 2 } else { top = top.times(:plus, gap, wanted) }
     }

@@ -16,6 +16,9 @@ pub fn Table.one(last: Int) -> Table {
   Table { limbs, width: 1 }
 }
 
+// Takes the coefficients from x^0 on, with `width` limbs each.
+pub fn Table.of(take limbs: List<u64>, width: Size) -> Table { Table { limbs, width } }
+
 // The highest power of x that the table holds.
 pub fn Table.last(self) -> Int { @limbs.size / @width - 1 }
 
@@ -27,8 +30,12 @@ pub fn Table.at(self, power: Int) -> Integer {
   require power <= @last()
 
   if power < 0 { return Integer.from_int(0) }
-  cell = @limbs[power * @width..(power + 1) * @width]
-  if not is_negative(cell[@width - 1]) { return Nat.from_limbs(cell).to_integer() }
+  to_integer(@limbs[power * @width..(power + 1) * @width])
+}
+
+// Reads one coefficient's limbs.
+pub fn to_integer(cell: [u64]) -> Integer {
+  if extension(cell) == 0 { return Nat.from_limbs(cell).to_integer() }
   Nat.from_limbs(cell.map(limb => ~limb)).to_integer().add_int(1).neg()
 }
 
@@ -85,7 +92,7 @@ fn Table.make_room(edit self, bits: Int) {
   wider.reserve((@last() + 1) * (@width + 1))
   for cell in @limbs.chunks(@width) {
     wider.extend(cell)
-    wider.push(if is_negative(cell[@width - 1]) { ~u64(0) } else { 0 })
+    wider.push(extension(cell))
   }
 
   self = Table { limbs: wider, width: @width + 1 }
@@ -101,6 +108,11 @@ fn Table.has_room(self, bits: Int) -> Bool {
   }
 
   true
+}
+
+// The limb that would come next if a coefficient were wider.
+pub fn extension(cell: [u64]) -> u64 {
+  if cell.last() is some(top) and is_negative(top) { ~u64(0) } else { 0 }
 }
 
 fn is_negative(top_limb: u64) -> Bool { (top_limb >> 63) == 1 }
