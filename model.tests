@@ -131,3 +131,25 @@ fn is_same_split(a: [Int], b: [Int], options: Options) -> Bool {
   if not options.is_interchangeable { return a == b }
   a.size == b.size and a.all(value => a.count(v => v == value) == b.count(v => v == value))
 }
+
+// Returns the number of ordered, distinct splits of each total. Each value in turn goes to one of
+// the parts that have none yet, or to no part.
+pub fn count_distinct(parts: [Part]) -> Map<Int, Int> {
+  var states = Map<List<Part>, Map<Int, Int>>()
+  states[copy parts] = Map.of_pairs([(0, 1)])
+  for value in Set.of(parts.flat_map(values_of)) {
+    for waiting, counts in copy states {
+      for part in Set.of(waiting) {
+        if not values_of(part).has(value) { continue }
+        var rest = copy waiting
+        _ = rest.remove(rest.find(part) else panic("it's there"))
+        edit later = states.get_or_insert(rest, Map())
+        for total, ways in counts {
+          later.get_or_insert(total + value, 0) += ways * waiting.count(other => other == part)
+        }
+      }
+    }
+  }
+
+  states.get(List<Part>()) else Map()
+}

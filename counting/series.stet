@@ -24,6 +24,8 @@ pub type Series {
   last: i128,
   // About how many coefficients will be asked for. This affects only speed and memory.
   lookups: i128,
+  // What the factors multiply, if that isn't 1.
+  start: Polynomial? = none,
   // The gaps of the factors that multiply, and of those that divide. A table doesn't need them, so
   // it keeps none, and a copy of it is small however many factors there have been.
   above: List<i128> = [],
@@ -40,6 +42,15 @@ pub fn Series.one(last: i128, lookups: i128) -> Series {
   Series { last, lookups, form: :halving(Polynomial.one()) }
 }
 
+// Returns `start` divided by 1 - x^gap for each gap in `below`. It has no negative powers.
+pub fn Series.of(take start: Polynomial, below: [i128], last: i128, lookups: i128) -> Series {
+  require last >= 0
+
+  var series = Series { last, lookups, start, form: :halving(start) }
+  series.multiply([], below)
+  series
+}
+
 // Multiplies by 1 - x^gap for each gap in `above`, and divides by it for each in `below`.
 pub fn Series.multiply(edit self, above: [i128], below: [i128]) {
   (new_above, new_below) = cancel(above, below, @last)
@@ -49,7 +60,7 @@ pub fn Series.multiply(edit self, above: [i128], below: [i128]) {
     @above.extend(new_above)
     @below.extend(new_below)
     @form = @cheapest_form(numerator, new_above)
-    if @form is :tabulated(_) { (@above, @below) = ([], []) }
+    if @form is :tabulated(_) { (@start, @above, @below) = (none, [], []) }
   }
 }
 
@@ -154,6 +165,7 @@ fn Series.halving_cost(self, numerator: Polynomial) -> F64 {
   smear = @below.sum() + 1
   var powers: i128 = 0, next = @last + 1
   for power in reverse numerator.powers {
+    if power > @last { continue }
     powers += min(next - power, smear)
     next = power
   }
@@ -165,7 +177,7 @@ fn Series.halving_cost(self, numerator: Polynomial) -> F64 {
     combinations *= 2.0 * F64(min(@multiples(gap), gap))
   }
 
-  terms = min(F64(powers), combinations * F64(@above.size + 1))
+  terms = min(F64(powers), combinations * F64(@above.size + (@start?.powers.size else 1)))
   F64(@lookups) * F64(@last + 2).log2() * F64(@below.size + 1) * terms * integer_cost / 2.0
 }
 
@@ -175,7 +187,7 @@ fn Series.multiples(self, gap: i128) -> i128 {
 }
 
 fn Series.tabulate(self) -> Table {
-  var table = Table.one(Int(@last))
+  var table = if @start is some(start) { start.tabulate(Int(@last)) } else { Table.one(Int(@last)) }
   apply(edit table, @above, @below)
   table
 }

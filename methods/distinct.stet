@@ -1,21 +1,17 @@
 // Ordered, distinct parts with individual bounds, at totals that are too large to sweep.
 //
-// This counts by inclusion and exclusion over the ways that parts could tie, and draws an ordered
-// split until one has no ties. The work grows steeply with the number of different parts, and
-// hardly at all with the total.
+// This counts them by their ties, and draws an ordered split until one has none.
 
 import big { Integer }
 import ../counting/integers
 import ../counting/progression { Progression }
+import ../counting/quotients { Quotients }
 import ../counting/sums
-import ../counting/tails { Tails }
 import ./ordered { Ordered }
 import ./share { Share }
+import ./ties { Beside }
 
 pub type Distinct { parts: List<Progression>, total: i128, count: Integer, with_ties: Ordered }
-
-// Some parts that are all equal, and the values that they have in common.
-type Tie { values: Progression, size: Int }
 
 pub fn Distinct.new(parts: [Progression], total: i128) -> Distinct {
   count = ways_between(parts, total, total)
@@ -24,49 +20,42 @@ pub fn Distinct.new(parts: [Progression], total: i128) -> Distinct {
 
 // Returns the number of splits with any total from `from` to `to`.
 pub fn ways_between(parts: [Progression], from: i128, to: i128) -> Integer {
-  var count = Integer.from_int(0)
-  for ties, weight in tie_patterns(parts) {
-    count = count.add(weight.mul(sums.ways_between(totals_of(ties), from, to)))
+  if parts.is_empty() { return Integer.from_int(Int(from <= 0 <= to)) }
+  (lowest, highest) = sums.extremes(parts)
+  totals = Progression(lowest, highest, sums.unit_of(parts)).between(from, to)
+    else return Integer.from_int(0)
+  if highest - totals.first < totals.last - lowest {
+    return ways_from_below(parts.map(part => part.negated()), totals.negated())
   }
 
-  count
+  ways_from_below(parts, totals)
 }
 
-// Returns each way to gather the parts into ties, with the weight that cancels every split that has
-// equal parts. A tie of n parts contributes the factor (-1)^(n - 1) (n - 1)!.
-fn tie_patterns(parts: [Progression]) -> Map<List<Tie>, Integer> {
-  var patterns = Map<List<Tie>, Integer>()
-  patterns[List<Tie>()] = Integer.from_int(1)
-  for part in parts {
-    var extended = Map<List<Tie>, Integer>()
-    for ties, weight in patterns {
-      for (joined, others, factor) in placements(part, ties) {
-        // Sorting lets patterns that count the same thing be merged.
-        key = (others + [joined]).sorted_by(tie => (tie.values.sort_key(), tie.size))
-        edit sum = extended.get_or_insert(key, Integer.from_int(0))
-        sum = sum.add(weight.mul_int(factor))
-      }
-    }
+// The work grows with the totals' distance from the lowest.
+fn ways_from_below(parts: [Progression], totals: Progression) -> Integer {
+  kept = clipped(parts, totals).sorted_by(part => part.sort_key())
+  var ways = Quotients.zero()
+  visit_ties(kept[0], kept[1..], totals.last, beside => {
+    ways.add(beside.rest.times(beside.tie.values.times(beside.tie.size), totals.last))
+  })
 
-    patterns = extended
-  }
-
-  patterns
+  if totals.size() == 1 { return ways.at([totals.first], [])[0] }
+  up_to = ways.at([totals.last, totals.first - totals.step], [totals.step])
+  up_to[0].sub(up_to[1])
 }
 
-// One more part either stands alone or joins a tie. For each choice, this returns the tie that it's
-// in, the other ties, and what the weight is multiplied by.
-fn placements(part: Progression, ties: [Tie]) -> List<(Tie, List<Tie>, Int)> {
-  var found: List<(Tie, List<Tie>, Int)> = [(Tie { values: part, size: 1 }, copy ties, 1)]
-  for at, tie in ties {
-    values = tie.values.intersection(part) else continue
-    found.push((Tie { values, size: tie.size + 1 }, ties[..at] + ties[at + 1..], -tie.size))
-  }
-
-  found
+// Leaves out the values that no part could have. Narrowing each part by itself would leave out
+// more, but parts that share a bound would no longer do so.
+fn clipped(parts: [Progression], totals: Progression) -> List<Progression> {
+  (lowest, highest) = sums.extremes(parts)
+  low = (parts.map(part => part.last).min() else 0) - (highest - totals.first)
+  high = (parts.map(part => part.first).max() else 0) + (totals.last - lowest)
+  parts.map(part => part.between(low, high) else panic("the totals are within reach"))
 }
 
-fn totals_of(ties: [Tie]) -> List<Progression> { ties.map(tie => tie.values.times(tie.size)) }
+fn visit_ties(part: Progression, others: [Progression], total: i128, visit: fn(Beside)) {
+  (ties.plan(part, others, F64.infinity()) else panic("there was no limit")).visit(total, visit)
+}
 
 pub fn Distinct.lengths(self) -> List<Share> { [Share { value: @parts.size, ways: @count }] }
 
@@ -84,21 +73,43 @@ pub fn Distinct.redeem(self, ticket: Integer) -> List<i128>? {
 pub fn Distinct.distribution(self, position: Int, from: i128, to: i128) -> List<Share> {
   narrowed = sums.narrowed(@parts, @total, @total) else panic("there's a split")
   wanted = narrowed[position].between(from, to) else return []
-  patterns = tie_patterns(@parts[..position] + @parts[position + 1..])
+  kept = clipped(@parts, Progression(@total, @total, 1))
+  others = kept[..position] + kept[position + 1..]
 
-  // Each round prepares every pattern again, so many pieces are quicker than halves.
-  share.search([wanted], 64, floors => {
-    var counts = List.filled(floors.size, Integer.from_int(0))
-    for ties, weight in patterns {
-      for (joined, others, factor) in placements(wanted, ties) {
-        tails = Tails(joined.values.times(joined.size), totals_of(others), @total, floors.size)
-        scale = weight.mul_int(factor)
-        for at, floor in floors {
-          counts[at] = counts[at].add(tails.ways_from(floor * joined.size).mul(scale))
-        }
-      }
-    }
+  // If the total is nearer the highest, everything is counted in a mirror.
+  (lowest, highest) = sums.extremes(kept)
+  is_mirrored = highest - @total < @total - lowest
+  var all = List<Beside>()
+  if is_mirrored {
+    visit_ties(wanted.negated(), others.map(part => part.negated()), -@total, own => all.push(own))
+  } else {
+    visit_ties(wanted, others, @total, own => all.push(own))
+  }
 
-    counts
+  // Each round prepares every series again, so many pieces are quicker than halves.
+  share.search([wanted], 256, floors => {
+    if not is_mirrored { return ways_from(all, @total, floors) }
+    ways_from(all, -@total, floors.map(floor => 1 - floor)).map(ways => ways.neg())
   })
+}
+
+// For each floor, returns the ways in which the tied part is at least that, plus a number that's
+// the same for every floor.
+fn ways_from(all: [Beside], total: i128, floors: [i128]) -> List<Integer> {
+  var counts = List.filled(floors.size, Integer.from_int(0))
+  for beside in all {
+    (values, size) = (beside.tie.values, beside.tie.size)
+
+    // Floors that are outside the tie's values share a count.
+    var rests = Map<i128, ()>()
+    places = floors.map(floor => {
+      value = values.between(floor, values.last)?.first else (values.last + values.step)
+      rests.position_or_insert(total - value * size, ())
+    })
+
+    ways = beside.rest.at(rests.keys(), [values.step * size])
+    for at, place in places { counts[at] = counts[at].add(ways[place]) }
+  }
+
+  counts
 }

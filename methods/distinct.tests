@@ -1,0 +1,47 @@
+import random
+import ../model
+import ../splits { Part }
+
+type Kinds = Int where 1 <= it <= 6
+
+// These are up to 12 parts, which is too many to combine. They may be far apart, at the same time
+// as they have few values.
+fn some_parts(edit rng: random.Rng, kinds: Int) -> List<Part> {
+  scale = 1 << (30 * rng.below(2))
+  var parts = List<Part>()
+  for _ in 0..kinds {
+    (low, step) = (rng.below(7) - 3, [1, 1, 2, 3][rng.below(4)])
+    part = Part { min: low * scale, max: (low + 4 + rng.below(12)) * scale, step: step * scale }
+    parts.grow_by(1 + rng.below(max(12 / kinds / kinds, 1) + 1), part)
+  }
+
+  rng.shuffle(edit parts)
+  parts.first_items(12)
+}
+
+fn values_of(parts: [Part]) -> List<Progression> {
+  parts.map(part => Progression(part.min, part.max, part.step))
+}
+
+test "many distinct parts have the model's counts and distributions" (seed: u64, kinds: Kinds) {
+  var rng = random.new(seed)
+  parts = some_parts(edit rng, kinds)
+  counts = model.count_distinct(parts)
+  total = rng.choice(counts.keys()) else 0
+  ends = [total, (rng.choice(counts.keys()) else 30) + rng.below(3) - 1].sorted()
+  between = counts.filter((other, _) => ends[0] <= other <= ends[1]).values().sum()
+  expect ways_between(values_of(parts), ends[0], ends[1]).to_int() == between
+
+  method = Distinct(values_of(parts), total)
+  expect method.count.to_int() == (counts.get(total) else 0)
+  if counts.is_empty() { return }
+
+  position = rng.below(parts.size)
+  shares = method.distribution(position, Int.min_value(), Int.max_value())
+  expect integers.sum(shares.map(line => line.ways)) == method.count
+
+  line = shares[rng.below(shares.size)]
+  var fixed = copy parts
+  fixed[position] = Part { min: line.value, max: line.value }
+  expect line.ways.to_int() == model.count_distinct(fixed).get(total)
+}
