@@ -32,7 +32,7 @@ The owner has settled these readings of SPEC.md:
   - ten distinct parts with their own bounds and some hundreds of values each, at any total
   - 800 to 1,499 parts from 1 up that make 100,000, or 365 parts from 100 to about 5,000 that make 1,000,000
   - the refusal of distinct parts that have too few values between them, beside any others, whether they're interchangeable or not
-- Likewise, preparing, drawing once and listing one whole distribution takes at most 30 s and 1 GB for ten ordered, distinct parts with their own bounds that make 100,000, and for a shuffle of 1 to 700.
+- Likewise, preparing, drawing once and listing one whole distribution takes at most 30 s and 1 GB for ten ordered, distinct parts with their own bounds that make 100,000, and for a shuffle of 1 to 700. So does preparing and drawing distinct parts of two kinds: ten of each that make 100,000, or 40 and one that make 1,000,000.
 - Exact chances of values over hundreds of lengths may be slow, as a limit that README.md gives.
 - By weight, a length is allowed only if it's listed with a weight above 0, and is within the fewest and the most. One that can't reach the total is passed over at once, however long it is, and the rest share its chance.
 - A negative weight or a repeated length is refused even if that length is outside the fewest and the most. The first negative weight in the list is reported, or if there's none, the first entry that repeats an earlier length.

@@ -14,7 +14,7 @@ import ./table { Table }
 import ./wide
 
 // No table gets more entries than this. Past it, a slower method is used that needs less memory.
-const largest_table = 1 << 23
+pub const largest_table = 1 << 23
 
 // Roughly what one operation on an Integer costs, where a table's pass costs 1 for each entry.
 const integer_cost = 25.0

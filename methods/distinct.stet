@@ -1,15 +1,23 @@
 // Ordered, distinct parts with individual bounds, at totals that are too large to sweep.
 //
-// This counts them by their ties, and draws an ordered split until one has none.
+// This counts them by their ties or by runs of values, whichever is less work, and draws an ordered
+// split until one has no ties.
 
 import big { Integer }
 import ../counting/integers
 import ../counting/progression { Progression }
-import ../counting/quotients { Quotients }
+import ../counting/series
 import ../counting/sums
 import ./ordered { Ordered }
+import ./runs
 import ./share { Share }
 import ./ties { Beside }
+
+// Regions have too many holes if there are more different steps than this.
+const most_steps_for_runs = 4
+
+// A guess at how many different sums the ends of the parts make, in a typical count.
+const clusters = 30.0
 
 pub type Distinct { parts: List<Progression>, total: i128, count: Integer, with_ties: Ordered }
 
@@ -33,11 +41,13 @@ pub fn ways_between(parts: [Progression], from: i128, to: i128) -> Integer {
 
 // The work grows with the totals' distance from the lowest.
 fn ways_from_below(parts: [Progression], totals: Progression) -> Integer {
-  kept = clipped(parts, totals).sorted_by(part => part.sort_key())
-  var ways = Quotients.zero()
-  visit_ties(kept[0], kept[1..], totals.last, beside => {
-    ways.add(beside.rest.times(beside.tie.values.times(beside.tie.size), totals.last))
-  })
+  kept = clipped(parts, totals)
+  ways = by_less_work(
+    kept,
+    totals.last,
+    most => ties.ways(kept, totals.last, most),
+    most => runs.ways(kept, totals.last, most),
+  )
 
   if totals.size() == 1 { return ways.at([totals.first], [])[0] }
   up_to = ways.at([totals.last, totals.first - totals.step], [totals.step])
@@ -53,8 +63,34 @@ fn clipped(parts: [Progression], totals: Progression) -> List<Progression> {
   parts.map(part => part.between(low, high) else panic("the totals are within reach"))
 }
 
-fn visit_ties(part: Progression, others: [Progression], total: i128, visit: fn(Beside)) {
-  (ties.plan(part, others, F64.infinity()) else panic("there was no limit")).visit(total, visit)
+// Both ways give the same answer. Each is given the most steps that it may take, and returns none
+// before it does any counting if it needs more. They're allowed more work in turn until one fits.
+fn by_less_work<T>(
+  parts: [Progression],
+  total: i128,
+  by_ties: fn(F64) -> T?,
+  by_runs: fn(F64) -> T?,
+) -> T {
+  totals = F64(max(total - sums.extremes(parts).0, 0) / sums.unit_of(parts) + 1)
+
+  // Ties have a count for each way to cut the parts that overlap into sizes, which grows about like
+  // this. A run's count has one wide cluster in place of those, and takes three passes.
+  overlap = F64(
+    parts.map(part => parts.count(other => other.first <= part.first <= other.last)).max() else 1
+  )
+  terms_per_tie = min(totals, clusters * (2.565 * overlap.sqrt()).exp() / (7.0 * overlap))
+  terms_per_move = 3.0 * min(totals, clusters * F64(parts.size).powi(2) / 2.0)
+
+  // With several steps, the clusters spread out to fill most of the totals.
+  steps = Set.of(parts.filter(part => part.size() > 1).map(part => part.step)).size
+  suits_runs = steps <= 1 or (steps <= most_steps_for_runs and totals <= F64(series.largest_table))
+
+  var work = 100.0 * terms_per_tie
+  loop {
+    if by_ties(work / terms_per_tie) is some(found) { return found }
+    if suits_runs and by_runs(work / terms_per_move) is some(found) { return found }
+    work *= if suits_runs { 2.0 } else { F64.infinity() }
+  }
 }
 
 pub fn Distinct.lengths(self) -> List<Share> { [Share { value: @parts.size, ways: @count }] }
@@ -79,11 +115,10 @@ pub fn Distinct.distribution(self, position: Int, from: i128, to: i128) -> List<
   // If the total is nearer the highest, everything is counted in a mirror.
   (lowest, highest) = sums.extremes(kept)
   is_mirrored = highest - @total < @total - lowest
-  var all = List<Beside>()
-  if is_mirrored {
-    visit_ties(wanted.negated(), others.map(part => part.negated()), -@total, own => all.push(own))
+  all = if is_mirrored {
+    besides(wanted.negated(), others.map(part => part.negated()), -@total)
   } else {
-    visit_ties(wanted, others, @total, own => all.push(own))
+    besides(wanted, others, @total)
   }
 
   // Each round prepares every series again, so many pieces are quicker than halves.
@@ -91,6 +126,15 @@ pub fn Distinct.distribution(self, position: Int, from: i128, to: i128) -> List<
     if not is_mirrored { return ways_from(all, @total, floors) }
     ways_from(all, -@total, floors.map(floor => 1 - floor)).map(ways => ways.neg())
   })
+}
+
+fn besides(part: Progression, others: [Progression], total: i128) -> List<Beside> {
+  by_less_work(
+    others + [part],
+    total,
+    most => ties.besides(part, others, total, most),
+    most => runs.besides(part, others, total, most),
+  )
 }
 
 // For each floor, returns the ways in which the tied part is at least that, plus a number that's

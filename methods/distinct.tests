@@ -45,3 +45,25 @@ test "many distinct parts have the model's counts and distributions" (seed: u64,
   fixed[position] = Part { min: line.value, max: line.value }
   expect line.ways.to_int() == model.count_distinct(fixed).get(total)
 }
+
+// Only one of the two ways is used for a request, so this tries both.
+test "ties and runs each give the model's counts and shares" (seed: u64, kinds: Kinds) {
+  var rng = random.new(seed)
+  parts = some_parts(edit rng, kinds)
+  (values, counts) = (values_of(parts), model.count_distinct(parts))
+  total = rng.choice(counts.keys()) else 0
+  wanted = (counts.keys().filter(other => other <= total) + [total - 1]).map(own => i128(own))
+  expected = wanted.map(own => Integer.from_int(counts.get(Int(own)) else 0))
+  expect ties.ways(values, total, F64.infinity())?.at(wanted, []) == expected
+  expect runs.ways(values, total, F64.infinity())?.at(wanted, []) == expected
+
+  value = values[0].at(rng.below(Int(values[0].size())))
+  fixed = [Part { min: Int(value), max: Int(value) }] + parts[1..]
+  share = model.count_distinct(fixed).get(total) else 0
+  by_ties = try ties.besides(values[0], values[1..], total, F64.infinity())
+  by_runs = try runs.besides(values[0], values[1..], total, F64.infinity())
+  for all in [by_ties, by_runs] {
+    ways = ways_from(all, total, [value, value + 1])
+    expect ways[0].sub(ways[1]).to_int() == share
+  }
+}

@@ -23,7 +23,7 @@ type Counts = List<Int>
 // One way to tie a part with others, and the parts that it leaves.
 type Choice { tie: Tie, rest: Counts, weight: Integer }
 
-pub type Ties {
+type Ties {
   part: Progression,
   kinds: List<Progression>,
   others: Counts,
@@ -31,8 +31,32 @@ pub type Ties {
   sets: List<Counts> = [],
 }
 
-// Returns none if there are more than `most_choices` ties to try.
-pub fn plan(part: Progression, others: [Progression], most_choices: F64) -> Ties? {
+// Returns the ways for one or more parts to make each total up to `last`, or none if there are more
+// than `most_choices` ties to try.
+pub fn ways(parts: [Progression], last: i128, most_choices: F64) -> Quotients? {
+  sorted = parts.sorted_by(part => part.sort_key())
+  var sum = Quotients.zero()
+  (try plan(sorted[0], sorted[1..], most_choices)).visit(last, beside => {
+    sum.add(beside.rest.times(beside.tie.values.times(beside.tie.size), last))
+  })
+
+  sum
+}
+
+// Returns each tie that `part` can be in, or none if there are more than `most_choices` to try. The
+// counts go far enough for `total`.
+pub fn besides(
+  part: Progression,
+  others: [Progression],
+  total: i128,
+  most_choices: F64,
+) -> List<Beside>? {
+  var all = List<Beside>()
+  (try plan(part, others, most_choices)).visit(total, beside => all.push(beside))
+  all
+}
+
+fn plan(part: Progression, others: [Progression], most_choices: F64) -> Ties? {
   kinds = sums.kinds(others).sorted_by(kind => kind.0.sort_key())
   var ties = Ties { part, kinds: kinds.map(kind => kind.0), others: kinds.map(kind => kind.1) }
   var waiting = try ties.choices(part, ties.others, most_choices)
@@ -80,8 +104,8 @@ fn Ties.choices_within(self, set: Counts, most: F64) -> List<Choice>? {
   @choices(@kinds[first], others, most)
 }
 
-// Calls `visit` with each tie that the part can be in. The counts go far enough for `total`.
-pub fn Ties.visit(self, total: i128, visit: fn(Beside)) {
+// Calls `visit` with each tie that the part can be in.
+fn Ties.visit(self, total: i128, visit: fn(Beside)) {
   slack = total - @part.first - @extremes(@others).0
   unit = sums.unit_of(@kinds)
   var known = Map<Counts, Quotients>()

@@ -1,0 +1,214 @@
+// Counts ordered, distinct parts by handing out their values a run at a time.
+//
+// A run's values are all allowed by the same parts, so some number of them is one Gaussian
+// binomial. Parts that allow the same later runs needn't be told apart any more. So the work stays
+// small for many parts of a few kinds, and for parts whose ranges lie inside one another.
+
+import big { Integer }
+import ../counting/group { Group }
+import ../counting/integers
+import ../counting/polynomial { Polynomial }
+import ../counting/progression { Progression }
+import ../counting/quotients { Quotients }
+import ../counting/sums
+import ./regions
+import ./ties { Beside, Tie }
+
+// How many parts of each kind still need a value.
+type Needs = List<Int>
+
+// Some values, and the kinds that allow them. A hole takes its values back out of another run.
+// Its series is the inverse of a run's: the values may repeat, and each brings a minus sign.
+type Run { values: Progression, takers: List<Int>, is_hole: Bool, exactly: Int? = none }
+
+// Gives `taken` values of a run to parts, in `weight` ways, starting from a node of the last stage.
+type Move { from: Int, taken: Int, weight: Integer }
+
+// `least` is a sum that the parts that are still to be served can't go below.
+type Node { moves: List<Move> = [], least: i128 }
+
+// `gaps` has the factors 1 - x^gap that the run's series divides by, if it's the first to need
+// them.
+type Stage { run: Run, gaps: List<i128>, nodes: List<Node> }
+
+type Plan { least: i128, stages: List<Stage> = [], moves: Int = 0 }
+
+// Returns the ways to make each total up to `last`, or none if that takes more than `most_moves`.
+pub fn ways(parts: [Progression], last: i128, most_moves: F64) -> Quotients? {
+  kinds = sums.kinds(parts)
+  plan(kinds, runs_of(kinds), most_moves)?.ways(last)
+}
+
+// Returns each tie that `part` can be in, or none if they take more than `most_moves` in all. The
+// counts go far enough for `total`.
+pub fn besides(
+  part: Progression,
+  others: [Progression],
+  total: i128,
+  most_moves: F64,
+) -> List<Beside>? {
+  kinds = sums.kinds(others)
+  runs = runs_of(kinds)
+  alone = try plan(kinds, runs, most_moves)
+
+  // The part's value is a hole for the others. Those that take it from there are in its tie.
+  var tied = List<(Map<Progression, Int>, Run, Plan)>(), room = most_moves - F64(alone.moves)
+  for region in regions.of_parts(kinds.map(kind => kind.0) + [part], []) {
+    if not region.takers.has(kinds.size) { continue }
+    takers = region.takers.filter(kind => kind < kinds.size)
+    values = Progression(region.low, region.low, 1)
+    for joined in 1..=takers.sum(kind => kinds[kind].1) {
+      hole = Run { values, takers, is_hole: true, exactly: joined }
+      own = try plan(kinds, runs[..] + [hole], room)
+      room -= F64(own.moves)
+      tied.push((region.pieces, hole, own))
+    }
+  }
+
+  var all: List<Beside> = [
+    Beside { tie: Tie { values: part, size: 1 }, rest: alone.ways(total - part.first) },
+  ]
+  for (pieces, hole, own) in tied {
+    size = 1 + (hole.exactly else panic("it was given"))
+    last = total - hole.values.first * size
+    rest = own.ways(total - hole.values.first).times(hole.values.negated().times(size - 1), last)
+    for values, times in pieces {
+      all.push(Beside {
+        tie: Tie { values, size },
+        rest: rest.scaled(Integer.from_int(times), last),
+      })
+    }
+  }
+
+  all
+}
+
+fn runs_of(kinds: [(Progression, Int)]) -> List<Run> {
+  var runs = List<Run>()
+  for region in regions.of_parts(kinds.map(kind => kind.0), []) {
+    for values, times in region.pieces {
+      runs.grow_by(times.abs(), Run { values, takers: region.takers, is_hole: times < 0 })
+    }
+  }
+
+  runs
+}
+
+fn plan(kinds: [(Progression, Int)], take runs: List<Run>, most_moves: F64) -> Plan? {
+  // Large steps go first, since their series are short. Then the runs that the fewest kinds allow
+  // do, since after those the other kinds look alike.
+  runs.sort_by(run => {
+    step = run.takers.map(kind => kinds[kind].0.step).max() else 1
+    (-max(step, run.values.step), run.takers.size, run.values.size())
+  })
+
+  var planned = Plan { least: kinds.sum(kind => kind.0.first * kind.1) }, steps = Set<i128>()
+  var states: List<Needs> = [kinds.map(kind => kind.1)]
+  for at, run in runs {
+    later = runs[at + 1..]
+    floors = List.filled_by(kinds.size, kind => {
+      later.filter(other => other.takers.has(kind)).map(other => other.values.first).min()
+    })
+
+    stand_ins = stand_ins_for(later, kinds.size)
+    var reached = Map<Needs, Node>()
+    for from, needs in states {
+      for (taken, weight, left) in try run.choices(needs, floors, most_moves - F64(planned.moves)) {
+        var merged = List.filled(kinds.size, 0), least: i128 = 0
+        for kind, count in left {
+          if count == 0 { continue }
+          merged[stand_ins[kind]] += count
+          least += count * (floors[kind] else panic("a kind is served by its last run"))
+        }
+
+        reached.get_or_insert(merged, Node { least }).moves.push(Move { from, taken, weight })
+        planned.moves += 1
+      }
+    }
+
+    is_first = run.values.size() > 1 and steps.add(run.values.step)
+    gaps = if is_first { gaps_for(run.values.step, runs, kinds) } else { [] }
+    states = reached.keys()
+    planned.stages.push(Stage { run, gaps, nodes: reached.values() })
+  }
+
+  planned
+}
+
+// For each kind, returns the first that allows just the same of these runs.
+fn stand_ins_for(runs: [Run], kinds: Int) -> List<Int> {
+  var firsts = Map<List<Bool>, Int>()
+  List.filled_by(kinds, kind => firsts.get_or_insert(runs.map(run => run.takers.has(kind)), kind))
+}
+
+// These are a common denominator for any way to share the parts among the runs that have this step.
+fn gaps_for(step: i128, runs: [Run], kinds: [(Progression, Int)]) -> List<i128> {
+  takers = Set.of(runs.filter(run => run.values.step == step).flat_map(run => copy run.takers))
+  List.filled_by(takers.keys().sum(kind => kinds[kind].1), nth => step * (nth + 1))
+}
+
+// Returns each way to serve some parts from this run: how many, its weight, and what's still
+// needed. A kind that has no floor has no later run. Returns none if there are more ways than
+// `most`.
+fn Run.choices(self, needs: Needs, floors: [i128?], most: F64) -> List<(Int, Integer, Needs)>? {
+  var found: List<(Int, Integer, Needs)> = [(0, Integer.from_int(1), needs)]
+  for kind in @takers {
+    for at in 0..found.size {
+      var choice = copy found[at]
+      for served in 1..=needs[kind] {
+        if choice.0 == @exactly or (not @is_hole and choice.0 == @values.size()) { break }
+
+        // The parts are chosen from their kind, and then the values are dealt to them in any order.
+        choice.0 += 1
+        weight = choice.1.mul_int(choice.2[kind] * if @is_hole { -choice.0 } else { choice.0 })
+        choice.1 = integers.divide(weight, Integer.from_int(served)).0
+        choice.2[kind] -= 1
+        found.push(choice)
+      }
+    }
+
+    if floors[kind] is none { found.retain(choice => choice.2[kind] == 0) }
+    if F64(found.size) > most { return none }
+  }
+
+  found.filter(choice => @exactly is none or choice.0 == @exactly)
+}
+
+// Each count is kept multiplied by the common denominators. Then every division is exact, and
+// leaves only a cluster of terms for each sum of the runs' ends, however large the total is.
+fn Plan.ways(self, last: i128) -> Quotients {
+  var counts: List<Polynomial> = [Polynomial.one()], leasts: List<i128> = [@least]
+  for stage in @stages {
+    for at, least in leasts {
+      for gap in stage.gaps { counts[at] = counts[at].times(:minus, gap, last - least) }
+    }
+
+    counts = stage.nodes.map(node => stage.run.arrivals(node.moves, counts, last - node.least))
+    leasts = stage.nodes.map(node => node.least)
+  }
+
+  // Unless the parts have too few values, the one node that's left has no needs.
+  Quotients.of(counts.pop() else Polynomial.zero(), @stages.flat_map(stage => copy stage.gaps))
+}
+
+// Adds up what some moves bring to a node. Each Gaussian binomial is two factors more than the one
+// before, so they're multiplied in by Horner's rule.
+fn Run.arrivals(self, moves: [Move], counts: [Polynomial], last: i128) -> Polynomial {
+  most = moves.map(move => move.taken).max() else 0
+  var sum = Polynomial.zero()
+  for taken in reverse 0..=most {
+    totals = Group { values: @values, size: taken, is_distinct: not @is_hole }.totals()
+      else panic("the run has enough values")
+    for move in moves {
+      if move.taken != taken { continue }
+      sum = sum.plus(counts[move.from].scaled(move.weight, totals.first, last))
+    }
+
+    above = @values.size() + if @is_hole { taken - 1 } else { 1 - taken }
+    if taken > 0 and above != taken {
+      sum = sum.times(:minus, above * @values.step, last).divided(taken * @values.step, last)
+    }
+  }
+
+  sum
+}
