@@ -11,13 +11,13 @@ import ../counting/sums
 import ./ordered { Ordered }
 import ./runs
 import ./share { Share }
-import ./ties { Beside }
+import ./ties { Beside, clusters }
 
 // Regions have too many holes if there are more different steps than this.
 const most_steps_for_runs = 4
 
-// A guess at how many different sums the ends of the parts make, in a typical count.
-const clusters = 30.0
+// Looking at this many values takes a moment, even if few of them are in any split.
+const most_values_at_once = 1 << 17
 
 pub type Distinct { parts: List<Progression>, total: i128, count: Integer, with_ties: Ordered }
 
@@ -63,8 +63,8 @@ fn clipped(parts: [Progression], totals: Progression) -> List<Progression> {
   parts.map(part => part.between(low, high) else panic("the totals are within reach"))
 }
 
-// Both ways give the same answer. Each is given the most steps that it may take, and returns none
-// before it does any counting if it needs more. They're allowed more work in turn until one fits.
+// Both ways give the same answer, and return none before counting if they'd pass their limit: the
+// ties to try, or the terms to go through. So they're allowed more work in turn until one fits.
 fn by_less_work<T>(
   parts: [Progression],
   total: i128,
@@ -73,23 +73,23 @@ fn by_less_work<T>(
 ) -> T {
   totals = F64(max(total - sums.extremes(parts).0, 0) / sums.unit_of(parts) + 1)
 
-  // Ties have a count for each way to cut the parts that overlap into sizes, which grows about like
-  // this. A run's count has one wide cluster in place of those, and takes three passes.
-  overlap = F64(
-    parts.map(part => parts.count(other => other.first <= part.first <= other.last)).max() else 1
-  )
-  terms_per_tie = min(totals, clusters * (2.565 * overlap.sqrt()).exp() / (7.0 * overlap))
-  terms_per_move = 3.0 * min(totals, clusters * F64(parts.size).powi(2) / 2.0)
-
-  // With several steps, the clusters spread out to fill most of the totals.
   steps = Set.of(parts.filter(part => part.size() > 1).map(part => part.step)).size
+  overlap =
+    parts.map(part => parts.count(other => other.first <= part.first <= other.last)).max() else 1
+
+  // A tie has a count for each way to cut the parts that overlap into sizes and steps. This is
+  // Hardy and Ramanujan's estimate of those.
+  size = F64(overlap * max(steps, 1))
+  terms_per_tie = min(totals, clusters * (2.565 * size.sqrt()).exp() / (7.0 * size))
+
+  // With several steps, the counts of runs spread out to fill most of the totals.
   suits_runs = steps <= 1 or (steps <= most_steps_for_runs and totals <= F64(series.largest_table))
 
-  var work = 100.0 * terms_per_tie
+  var terms = if suits_runs { 100.0 * terms_per_tie } else { F64.infinity() }
   loop {
-    if by_ties(work / terms_per_tie) is some(found) { return found }
-    if suits_runs and by_runs(work / terms_per_move) is some(found) { return found }
-    work *= if suits_runs { 2.0 } else { F64.infinity() }
+    if by_ties(terms / terms_per_tie) is some(found) { return found }
+    if by_runs(terms) is some(found) { return found }
+    terms *= 2.0
   }
 }
 
@@ -121,11 +121,24 @@ pub fn Distinct.distribution(self, position: Int, from: i128, to: i128) -> List<
     besides(wanted, others, @total)
   }
 
-  // Each round prepares every series again, so many pieces are quicker than halves.
-  share.search([wanted], 256, floors => {
-    if not is_mirrored { return ways_from(all, @total, floors) }
-    ways_from(all, -@total, floors.map(floor => 1 - floor)).map(ways => ways.neg())
-  })
+  // Each round prepares every series again. So many pieces are quicker than halves, and if the
+  // series could be tables, it's quickest to take every value at once.
+  is_short = min(highest - @total, @total - lowest) / sums.unit_of(kept) <= series.largest_table
+  if is_short and wanted.size() <= most_values_at_once {
+    return share.look_at_all(wanted, floors => ways_from_floors(all, @total, is_mirrored, floors))
+  }
+
+  share.search([wanted], 256, floors => ways_from_floors(all, @total, is_mirrored, floors))
+}
+
+fn ways_from_floors(
+  all: [Beside],
+  total: i128,
+  is_mirrored: Bool,
+  floors: [i128],
+) -> List<Integer> {
+  if not is_mirrored { return ways_from(all, total, floors) }
+  ways_from(all, -total, floors.map(floor => 1 - floor)).map(ways => ways.neg())
 }
 
 fn besides(part: Progression, others: [Progression], total: i128) -> List<Beside> {

@@ -11,8 +11,8 @@ import ../counting/polynomial { Polynomial }
 import ../counting/progression { Progression }
 import ../counting/quotients { Quotients }
 import ../counting/sums
-import ./regions
-import ./ties { Beside, Tie }
+import ./regions { Region }
+import ./ties { Beside, Tie, clusters }
 
 // How many parts of each kind still need a value.
 type Needs = List<Int>
@@ -31,52 +31,50 @@ type Node { moves: List<Move> = [], least: i128 }
 // them.
 type Stage { run: Run, gaps: List<i128>, nodes: List<Node> }
 
-type Plan { least: i128, stages: List<Stage> = [], moves: Int = 0 }
+// Counts the totals up to `last`, by going through about `terms` terms.
+type Plan { last: i128, least: i128, unit: i128, stages: List<Stage> = [], terms: F64 = 0.0 }
 
-// Returns the ways to make each total up to `last`, or none if that takes more than `most_moves`.
-pub fn ways(parts: [Progression], last: i128, most_moves: F64) -> Quotients? {
+// Returns the ways to make each total up to `last`, or none if that looks like going through more
+// than `most_terms` terms.
+pub fn ways(parts: [Progression], last: i128, most_terms: F64) -> Quotients? {
   kinds = sums.kinds(parts)
-  plan(kinds, runs_of(kinds), most_moves)?.ways(last)
+  plan(kinds, runs_of(kinds), last, most_terms)?.ways()
 }
 
-// Returns each tie that `part` can be in, or none if they take more than `most_moves` in all. The
-// counts go far enough for `total`.
+// The same for each tie that `part` can be in. The counts go far enough for `total`.
 pub fn besides(
   part: Progression,
   others: [Progression],
   total: i128,
-  most_moves: F64,
+  most_terms: F64,
 ) -> List<Beside>? {
   kinds = sums.kinds(others)
   runs = runs_of(kinds)
-  alone = try plan(kinds, runs, most_moves)
+  alone = try plan(kinds, runs, total - part.first, most_terms)
 
-  // The part's value is a hole for the others. Those that take it from there are in its tie.
-  var tied = List<(Map<Progression, Int>, Run, Plan)>(), room = most_moves - F64(alone.moves)
+  // The part's value is a hole for the others, and those that take it from there are in its tie.
+  // The region's lowest value stands for each of the rest.
+  var tied = List<(Region, Int, Plan)>(), room = most_terms - alone.terms
   for region in regions.of_parts(kinds.map(kind => kind.0) + [part], []) {
     if not region.takers.has(kinds.size) { continue }
     takers = region.takers.filter(kind => kind < kinds.size)
     values = Progression(region.low, region.low, 1)
     for joined in 1..=takers.sum(kind => kinds[kind].1) {
       hole = Run { values, takers, is_hole: true, exactly: joined }
-      own = try plan(kinds, runs[..] + [hole], room)
-      room -= F64(own.moves)
-      tied.push((region.pieces, hole, own))
+      own = try plan(kinds, runs[..] + [hole], total - region.low, room)
+      room -= own.terms
+      tied.push((region, joined, own))
     }
   }
 
-  var all: List<Beside> = [
-    Beside { tie: Tie { values: part, size: 1 }, rest: alone.ways(total - part.first) },
-  ]
-  for (pieces, hole, own) in tied {
-    size = 1 + (hole.exactly else panic("it was given"))
-    last = total - hole.values.first * size
-    rest = own.ways(total - hole.values.first).times(hole.values.negated().times(size - 1), last)
-    for values, times in pieces {
-      all.push(Beside {
-        tie: Tie { values, size },
-        rest: rest.scaled(Integer.from_int(times), last),
-      })
+  var all: List<Beside> = [Beside { tie: Tie { values: part, size: 1 }, rest: alone.ways() }]
+  for (region, joined, own) in tied {
+    taken = region.low * joined
+    last = own.last - taken
+    rest = own.ways().times(Progression(-taken, -taken, 1), last)
+    for values, times in region.pieces {
+      tie = Tie { values, size: joined + 1 }
+      all.push(Beside { tie, rest: rest.scaled(Integer.from_int(times), last) })
     }
   }
 
@@ -87,22 +85,53 @@ fn runs_of(kinds: [(Progression, Int)]) -> List<Run> {
   var runs = List<Run>()
   for region in regions.of_parts(kinds.map(kind => kind.0), []) {
     for values, times in region.pieces {
-      runs.grow_by(times.abs(), Run { values, takers: region.takers, is_hole: times < 0 })
+      run = Run { values, takers: region.takers, is_hole: times < 0 }
+      for _ in 0..times.abs() {
+        at = runs.find_where(earlier => earlier.joined(run) is not none) else {
+          runs.push(run)
+          continue
+        }
+
+        runs[at] = runs[at].joined(run) else panic("it was found")
+      }
     }
   }
 
   runs
 }
 
-fn plan(kinds: [(Progression, Int)], take runs: List<Run>, most_moves: F64) -> Plan? {
+// Returns the two runs as one, if the next carries on just where this one ends.
+fn Run.joined(self, next: Run) -> Run? {
+  step = max(@values.step, next.values.step)
+  if @takers != next.takers
+      or @is_hole != next.is_hole
+      or next.values.first != @values.last + step {
+    return none
+  }
+
+  values = Progression(@values.first, next.values.last, step)
+  if values.size() == @values.size() + next.values.size()
+      and values.has_all(next.values)
+      and values.has_all(@values) {
+    Run { ..self, values }
+  } else {
+    none
+  }
+}
+
+fn plan(kinds: [(Progression, Int)], take runs: List<Run>, last: i128, most_terms: F64) -> Plan? {
   // Large steps go first, since their series are short. Then the runs that the fewest kinds allow
   // do, since after those the other kinds look alike.
-  runs.sort_by(run => {
-    step = run.takers.map(kind => kinds[kind].0.step).max() else 1
-    (-max(step, run.values.step), run.takers.size, run.values.size())
-  })
+  runs.sort_by(run => (-run.step(kinds), run.takers.size, run.values.size()))
 
-  var planned = Plan { least: kinds.sum(kind => kind.0.first * kind.1) }, steps = Set<i128>()
+  var planned = Plan {
+    last,
+    least: kinds.sum(kind => kind.0.first * kind.1),
+    unit: sums.unit_of(kinds.map(kind => kind.0)),
+  }
+
+  widest = clusters * F64(kinds.sum(kind => kind.1)).powi(2) / 2.0
+  var steps = Set<i128>()
   var states: List<Needs> = [kinds.map(kind => kind.1)]
   for at, run in runs {
     later = runs[at + 1..]
@@ -112,8 +141,12 @@ fn plan(kinds: [(Progression, Int)], take runs: List<Run>, most_moves: F64) -> P
 
     stand_ins = stand_ins_for(later, kinds.size)
     var reached = Map<Needs, Node>()
+
+    // A move takes about three passes.
+    per_move = 3.0 * min(F64(max(last - planned.least, 0) / run.step(kinds) + 1), widest)
     for from, needs in states {
-      for (taken, weight, left) in try run.choices(needs, floors, most_moves - F64(planned.moves)) {
+      most_moves = (most_terms - planned.terms) / per_move
+      for (taken, weight, left) in try run.choices(needs, floors, most_moves) {
         var merged = List.filled(kinds.size, 0), least: i128 = 0
         for kind, count in left {
           if count == 0 { continue }
@@ -122,7 +155,7 @@ fn plan(kinds: [(Progression, Int)], take runs: List<Run>, most_moves: F64) -> P
         }
 
         reached.get_or_insert(merged, Node { least }).moves.push(Move { from, taken, weight })
-        planned.moves += 1
+        planned.terms += per_move
       }
     }
 
@@ -135,6 +168,11 @@ fn plan(kinds: [(Progression, Int)], take runs: List<Run>, most_moves: F64) -> P
   planned
 }
 
+// A run of one value is taken to have its kinds' step.
+fn Run.step(self, kinds: [(Progression, Int)]) -> i128 {
+  max(@values.step, @takers.map(kind => kinds[kind].0.step).max() else 1)
+}
+
 // For each kind, returns the first that allows just the same of these runs.
 fn stand_ins_for(runs: [Run], kinds: Int) -> List<Int> {
   var firsts = Map<List<Bool>, Int>()
@@ -144,7 +182,8 @@ fn stand_ins_for(runs: [Run], kinds: Int) -> List<Int> {
 // These are a common denominator for any way to share the parts among the runs that have this step.
 fn gaps_for(step: i128, runs: [Run], kinds: [(Progression, Int)]) -> List<i128> {
   takers = Set.of(runs.filter(run => run.values.step == step).flat_map(run => copy run.takers))
-  List.filled_by(takers.keys().sum(kind => kinds[kind].1), nth => step * (nth + 1))
+  untied = kinds.sum(kind => kind.1) - runs.sum(run => run.exactly else 0)
+  List.filled_by(min(takers.keys().sum(kind => kinds[kind].1), untied), nth => step * (nth + 1))
 }
 
 // Returns each way to serve some parts from this run: how many, its weight, and what's still
@@ -176,19 +215,39 @@ fn Run.choices(self, needs: Needs, floors: [i128?], most: F64) -> List<(Int, Int
 
 // Each count is kept multiplied by the common denominators. Then every division is exact, and
 // leaves only a cluster of terms for each sum of the runs' ends, however large the total is.
-fn Plan.ways(self, last: i128) -> Quotients {
-  var counts: List<Polynomial> = [Polynomial.one()], leasts: List<i128> = [@least]
+fn Plan.ways(self) -> Quotients {
+  var counts: List<Polynomial> = [Polynomial.one()], lasts: List<i128> = [@last - @least]
+  var below = List<i128>()
   for stage in @stages {
-    for at, least in leasts {
-      for gap in stage.gaps { counts[at] = counts[at].times(:minus, gap, last - least) }
+    if not stage.gaps.is_empty()
+        and not counts.size.any_below(at => @would_fill(counts[at], stage.gaps, lasts[at])) {
+      for at, last in lasts {
+        for gap in stage.gaps { counts[at] = counts[at].times(:minus, gap, last) }
+      }
+
+      below.extend(stage.gaps)
     }
 
-    counts = stage.nodes.map(node => stage.run.arrivals(node.moves, counts, last - node.least))
-    leasts = stage.nodes.map(node => node.least)
+    lasts = stage.nodes.map(node => @last - node.least)
+    counts =
+      List.filled_by(lasts.size, at => stage.run.arrivals(stage.nodes[at].moves, counts, lasts[at]))
   }
 
   // Unless the parts have too few values, the one node that's left has no needs.
-  Quotients.of(counts.pop() else Polynomial.zero(), @stages.flat_map(stage => copy stage.gaps))
+  Quotients.of(counts.pop() else Polynomial.zero(), below)
+}
+
+// Whether clusters for these gaps would fill much of the powers that any count can have. Then they
+// would save nothing.
+fn Plan.would_fill(self, count: Polynomial, gaps: [i128], last: i128) -> Bool {
+  width = gaps.sum() / gaps[0]
+  var terms: i128 = 0, next = last + @unit
+  for power in reverse count.powers {
+    terms += min((next - power) / @unit, width)
+    next = power
+  }
+
+  4 * terms > (@last - @least) / @unit
 }
 
 // Adds up what some moves bring to a node. Each Gaussian binomial is two factors more than the one

@@ -46,6 +46,18 @@ pub fn Tally.taken_from(self, take lines: List<Share>) -> List<Share> {
   lines
 }
 
+// Returns the same as `search`, from one round that looks at every candidate.
+pub fn look_at_all(candidates: Progression, ways_from: fn([i128]) -> List<Integer>) -> List<Share> {
+  floors = candidates.values() + [candidates.last + 1]
+  counts = ways_from(floors)
+  List
+    .filled_by(floors.size - 1, at => Share {
+      value: Int(floors[at]),
+      ways: counts[at].sub(counts[at + 1]),
+    })
+    .filter(line => not line.ways.is_zero())
+}
+
 // The candidates from `low` to just below `end`, with what `ways_from` gave for those two.
 type Span { low: i128, end: i128, from_low: Integer, from_end: Integer }
 
