@@ -7,6 +7,7 @@ import big { Integer, Nat }
 import ./counting/fraction
 import ./counting/group { Group }
 import ./counting/progression { Progression }
+import ./counting/sums
 import ./methods/lengths { Lengths }
 import ./methods/matching
 import ./methods/method { Method }
@@ -121,12 +122,13 @@ pub fn Splits.new(total: Int, parts: [Part], options: Options = Options {}) -> S
   values = progressions(parts)
   (lowest, highest) = method.extremes(values, options.is_distinct)
     else fail :unreachable(Nearest { below: none, above: none })
-  if lowest <= total <= highest {
+  totals = Progression(lowest, highest, sums.unit_of(values))
+  if totals.has(total) {
     splits = prepare(total, parts, [parts.size], parts.size, options, :by_splits)
     if not splits.count.is_zero() { return splits }
   }
 
-  fail :unreachable(nearest.search(total, lowest, highest, (from, to) => {
+  fail :unreachable(nearest.search(total, totals, (from, to) => {
     from == lowest or to == highest or method.reaches(values, options.is_distinct, from, to)
   }))
 }
@@ -184,11 +186,13 @@ pub fn Splits.any_number(
   prepare(total, List.filled(sizes[sizes.size - 1], part), sizes, fewest, options, spread)
 }
 
+const any_total = Progression(Int.min_value(), Int.max_value(), 1)
+
 // Lists the allowed lengths, up to the longest that reaches the total.
 fn up_to_longest(allowed: Lengths, values: Progression, is_distinct: Bool, total: Int) -> List<Size>
     fails Refusal {
   longest = allowed.longest(values, is_distinct, total)
-    else fail :unreachable(nearest.search(total, Int.min_value(), Int.max_value(), (from, to) => {
+    else fail :unreachable(nearest.search(total, any_total, (from, to) => {
       allowed.reaches(values, is_distinct, from, to)
     }))
 
@@ -203,7 +207,7 @@ fn those_that_reach(
 ) -> List<Size> fails Refusal {
   reaching = allowed.filter(size => Group { values, size, is_distinct }.reaches(total, total))
   if reaching.is_empty() {
-    fail :unreachable(nearest.search(total, Int.min_value(), Int.max_value(), (from, to) => {
+    fail :unreachable(nearest.search(total, any_total, (from, to) => {
       allowed.any(size => Group { values, size, is_distinct }.reaches(from, to))
     }))
   }
