@@ -213,6 +213,22 @@ test "counting distinct parts by their ties agrees with the model" (shapes: Shap
   check_method(parts, all_different, (values, total) => :distinct(Distinct(values, total)))
 }
 
+type ThreeShapes = List<Shape> where 1 <= it.size <= 3
+
+test "keeping one kind of distinct parts apart agrees with the model" (
+  shapes: ThreeShapes,
+  seed: u64,
+) {
+  var rng = random.new(seed), parts = shapes.map(shape => shape.part())
+  parts.grow_by(1 + rng.below(4 - parts.size), copy parts[0])
+  rng.shuffle(edit parts)
+  check_method(parts, all_different, (values, total) => {
+    plain = Distinct(values, total)
+    if Method.distinct(plain).count().is_zero() { return :distinct(plain) }
+    :distinct(plain.grouped() else panic("two parts are alike"))
+  })
+}
+
 test "counting interchangeable parts by their layouts agrees with the model" (shapes: Shapes) {
   parts = shapes.map(shape => shape.part())
   for options in [interchangeable, both] {

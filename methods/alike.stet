@@ -51,7 +51,7 @@ pub fn Alike.new(values: Progression, sizes: [Size], options: Options, total: i1
 }
 
 // Returns none if the group can't reach the total.
-fn frame_of(group: Group, total: i128) -> Frame? {
+pub fn frame_of(group: Group, total: i128) -> Frame? {
   totals = try group.totals()
   if not totals.has(total) { return none }
   Frame { size: group.size, height: group.headroom(), sum: (total - totals.first) / totals.step }

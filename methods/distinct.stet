@@ -8,6 +8,7 @@ import ../counting/integers
 import ../counting/progression { Progression }
 import ../counting/series
 import ../counting/sums
+import ./grouped { Grouped }
 import ./ordered { Ordered }
 import ./runs
 import ./share { Share }
@@ -19,11 +20,21 @@ const most_steps_for_runs = 4
 // Looking at this many values takes a moment, even if few of them are in any split.
 const most_values_at_once = 1 << 17
 
-pub type Distinct { parts: List<Progression>, total: i128, count: Integer, with_ties: Ordered }
+pub type Distinct { parts: List<Progression>, total: i128, count: Integer, with_ties: Source }
+
+// The splits that a try picks from, which include all those that have no ties.
+type Source = ordered(Ordered) | grouped(Grouped)
 
 pub fn Distinct.new(parts: [Progression], total: i128) -> Distinct {
   count = ways_between(parts, total, total)
-  Distinct { parts, total, count, with_ties: Ordered(parts, [parts.size], total) }
+  Distinct { parts, total, count, with_ties: :ordered(Ordered(parts, [parts.size], total)) }
+}
+
+// Returns the same request with fewer tickets, each of which takes longer to try, or none if it has
+// no kind to keep apart. The total has to have a split.
+pub fn Distinct.grouped(self) -> Distinct? {
+  with_ties = Source.grouped(try grouped.prepare(@parts, @total))
+  Distinct { parts: @parts, total: @total, count: @count, with_ties }
 }
 
 // Returns the number of splits with any total from `from` to `to`.
@@ -96,12 +107,19 @@ fn by_less_work<T>(
 pub fn Distinct.lengths(self) -> List<Share> { [Share { value: @parts.size, ways: @count }] }
 
 pub fn Distinct.tickets(self) -> Integer {
-  integers.sum(@with_ties.lengths().map(line => line.ways))
+  match @with_ties {
+    :ordered(source) => integers.sum(source.lengths().map(line => line.ways))
+    :grouped(source) => source.count()
+  }
 }
 
 // Returns the split that a ticket wins, or none if it's a losing one.
 pub fn Distinct.redeem(self, ticket: Integer) -> List<i128>? {
-  split = @with_ties.nth(ticket)
+  split = match @with_ties {
+    :ordered(source) => source.nth(ticket)
+    :grouped(source) => source.nth(ticket)
+  }
+
   if Set.of(split).size == split.size { split } else { none }
 }
 

@@ -35,8 +35,11 @@ pub type Method =
 // A draw that takes no more tries than this on average is about as quick as a Crowded one.
 const few_tries = 100.0
 
+// A try that keeps one kind of parts apart takes about as long as this many that don't.
+const tries_per_grouped_try = 200.0
+
 // A Crowded may count this many terms for each try that it saves a draw, up to `most_terms`, which
-// is some seconds' work.
+// is some seconds' work. A try of ordered parts is so quick that wide parts' terms count for more.
 const terms_per_try = 10.0
 const most_terms = 1_000_000.0
 
@@ -90,14 +93,37 @@ fn one_method(
     :distinct(Distinct(parts, total))
   }
 
-  winners = method.count().mul(method.tickets_per_split())
-  if winners.is_zero() { return method }
-  tries = method.tickets().divide_to_float(winners) else F64.infinity()
-  if tries <= few_tries { return method }
-  if second_sweep(parts, options, total, tries) is some(swept) { return :sweep(swept, total) }
-  numbered = crowded.prepare(parts, options, total, min(tries * terms_per_try, most_terms))
+  if method.count().is_zero() or method.tries() <= few_tries { return method }
+  if second_sweep(parts, options, total, method.tries()) is some(swept) {
+    return :sweep(swept, total)
+  }
+
+  with_fewer_tries(method, parts, options, total)
+}
+
+fn with_fewer_tries(
+  take method: Method,
+  parts: [Progression],
+  options: Options,
+  total: i128,
+) -> Method {
+  var tries = method.tries()
+  if method is :distinct(plain) and plain.grouped() is some(apart) {
+    grouped = Method.distinct(apart)
+    if grouped.tries() * tries_per_grouped_try < tries {
+      (tries, method) = (grouped.tries() * tries_per_grouped_try, grouped)
+    }
+  }
+
+  cost = if options.is_interchangeable { 1.0 } else { crowded.term_cost(parts, total) }
+  numbered = crowded.prepare(parts, options, total, min(tries * terms_per_try / cost, most_terms))
     else return method
   :crowded(method, numbered)
+}
+
+// How many tries a draw takes on average. There has to be a split.
+fn Method.tries(self) -> F64 {
+  @tickets().divide_to_float(@count().mul(@tickets_per_split())) else F64.infinity()
 }
 
 // Returns a sweep if it's the best way whatever the tries would be.

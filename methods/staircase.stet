@@ -12,7 +12,7 @@ import ../counting/sums { Sums }
 import ./ordered { Ordered }
 
 // An Ordered is made for each try, and about this many counts are read from each of its series.
-const lookups_per_try = 20
+pub const lookups_per_try = 20
 
 pub data Staircase { groups: List<Group>, total: i128 }
 

@@ -113,6 +113,13 @@ fn check_few_kinds(edit rng: random.Rng) {
     check_by_halves(30s, between(edit rng, 100_000, 150_000), parts)
   }
 
+  // The parts with a step are crowded toward their lowest values.
+  for size in [10, 12, 15, 18] {
+    parts = List.filled(size, Part { min: 100, max: 15_000 })
+      + List.filled(size, Part { min: 500, max: 20_000, step: 500 })
+    _ = run(30s, size * size * between(edit rng, 350, 450), parts, distinct, size)
+  }
+
   for (many, few) in [(45, 1), (40, 2), (35, 6)] {
     parts = List.filled(few, Part { min: 1, max: between(edit rng, 20_000, 80_000) })
       + List.filled(many, Part { min: 1, max: 100_000 })
