@@ -22,6 +22,13 @@ pub fn unit_of(parts: [Progression]) -> i128 {
   max(unit, 1)
 }
 
+// How many units the totals from `from` to `to` go from the nearer end of the parts' range. A
+// series for them has to be this long.
+pub fn depth(parts: [Progression], from: i128, to: i128) -> i128 {
+  (lowest, highest) = extremes(parts)
+  min(to - lowest, highest - from) / unit_of(parts)
+}
+
 // Returns each different part, and how many there are of it.
 pub fn kinds(parts: [Progression]) -> List<(Progression, Int)> {
   var counts = Map<Progression, Int>()

@@ -47,8 +47,7 @@ pub fn prepare(parts: [Progression], options: Options, total: i128, most_terms: 
 // About how many times as long a term takes as if just two parts had many values. It's counted by a
 // table or by halving, whichever is quicker.
 pub fn term_cost(parts: [Progression], total: i128) -> F64 {
-  (lowest, highest) = sums.extremes(parts)
-  totals = F64(min(total - lowest, highest - total) / sums.unit_of(parts))
+  totals = F64(sums.depth(parts, total, total))
   wide = F64(parts.count(part => part.size() > parts.size))
   max(min(totals * F64(parts.size) / 1_000.0, (wide / 2.0).powi(3)), 1.0)
 }

@@ -12,7 +12,13 @@ import ./grouped { Grouped }
 import ./ordered { Ordered }
 import ./runs
 import ./share { Share }
-import ./ties { Beside, clusters }
+import ./ties { Beside }
+
+// This many parts have so few ties that runs can't do much better.
+const few_parts = 8
+
+// A guess at how many different sums the ends of the parts make, in a tie's typical count.
+const clusters = 30.0
 
 // Regions have too many holes if there are more different steps than this.
 const most_steps_for_runs = 4
@@ -90,11 +96,12 @@ fn by_less_work<T>(
 
   // A tie has a count for each way to cut the parts that overlap into sizes and steps. This is
   // Hardy and Ramanujan's estimate of those.
-  size = F64(overlap * max(steps, 1))
+  size = F64(overlap) * F64(max(steps, 1)).sqrt()
   terms_per_tie = min(totals, clusters * (2.565 * size.sqrt()).exp() / (7.0 * size))
 
   // With several steps, the counts of runs spread out to fill most of the totals.
-  suits_runs = steps <= 1 or (steps <= most_steps_for_runs and totals <= F64(series.largest_table))
+  suits_runs = parts.size > few_parts
+    and (steps <= 1 or (steps <= most_steps_for_runs and totals <= F64(series.largest_table)))
 
   var terms = if suits_runs { 100.0 * terms_per_tie } else { F64.infinity() }
   loop {
@@ -141,7 +148,7 @@ pub fn Distinct.distribution(self, position: Int, from: i128, to: i128) -> List<
 
   // Each round prepares every series again. So many pieces are quicker than halves, and if the
   // series could be tables, it's quickest to take every value at once.
-  is_short = min(highest - @total, @total - lowest) / sums.unit_of(kept) <= series.largest_table
+  is_short = sums.depth(kept, @total, @total) <= series.largest_table
   if is_short and wanted.size() <= most_values_at_once {
     return share.look_at_all(wanted, floors => ways_from_floors(all, @total, is_mirrored, floors))
   }

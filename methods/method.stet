@@ -7,6 +7,7 @@ import big { Integer }
 import ../counting/group { Group }
 import ../counting/integers
 import ../counting/progression { Progression }
+import ../counting/series
 import ../counting/sums
 import ./alike { Alike }
 import ./batches { Batches }
@@ -35,11 +36,11 @@ pub type Method =
 // A draw that takes no more tries than this on average is about as quick as a Crowded one.
 const few_tries = 100.0
 
-// A try that keeps one kind of parts apart takes about as long as this many that don't.
-const tries_per_grouped_try = 200.0
+// A try that keeps one kind of parts apart takes about as long as this many quick ones.
+const quick_tries_per_grouped = 200.0
 
 // A Crowded may count this many terms for each try that it saves a draw, up to `most_terms`, which
-// is some seconds' work. A try of ordered parts is so quick that wide parts' terms count for more.
+// is some seconds' work. Beside quick tries, the terms of wide parts count for more.
 const terms_per_try = 10.0
 const most_terms = 1_000_000.0
 
@@ -107,15 +108,16 @@ fn with_fewer_tries(
   options: Options,
   total: i128,
 ) -> Method {
+  // A try of ordered parts just looks up counts, if they can be in tables.
+  is_quick = method is :distinct(_) and sums.depth(parts, total, total) <= series.largest_table
   var tries = method.tries()
   if method is :distinct(plain) and plain.grouped() is some(apart) {
     grouped = Method.distinct(apart)
-    if grouped.tries() * tries_per_grouped_try < tries {
-      (tries, method) = (grouped.tries() * tries_per_grouped_try, grouped)
-    }
+    equal_tries = grouped.tries() * if is_quick { quick_tries_per_grouped } else { 1.0 }
+    if equal_tries < tries { (tries, method) = (equal_tries, grouped) }
   }
 
-  cost = if options.is_interchangeable { 1.0 } else { crowded.term_cost(parts, total) }
+  cost = if is_quick { crowded.term_cost(parts, total) } else { 1.0 }
   numbered = crowded.prepare(parts, options, total, min(tries * terms_per_try / cost, most_terms))
     else return method
   :crowded(method, numbered)

@@ -12,7 +12,10 @@ import ../counting/progression { Progression }
 import ../counting/quotients { Quotients }
 import ../counting/sums
 import ./regions { Region }
-import ./ties { Beside, Tie, clusters }
+import ./ties { Beside, Tie }
+
+// A move takes about as long as this many terms, even if it has none.
+const move_cost = 50.0
 
 // How many parts of each kind still need a value.
 type Needs = List<Int>
@@ -24,8 +27,9 @@ type Run { values: Progression, takers: List<Int>, is_hole: Bool, exactly: Int? 
 // Gives `taken` values of a run to parts, in `weight` ways, starting from a node of the last stage.
 type Move { from: Int, taken: Int, weight: Integer }
 
-// `least` is a sum that the parts that are still to be served can't go below.
-type Node { moves: List<Move> = [], least: i128 }
+// The parts that have been served add up to something from `lowest` to `highest`, and the rest to
+// at least `least`.
+type Node { moves: List<Move> = [], lowest: i128, highest: i128, least: i128 }
 
 // `gaps` has the factors 1 - x^gap that the run's series divides by, if it's the first to need
 // them.
@@ -130,9 +134,9 @@ fn plan(kinds: [(Progression, Int)], take runs: List<Run>, last: i128, most_term
     unit: sums.unit_of(kinds.map(kind => kind.0)),
   }
 
-  widest = clusters * F64(kinds.sum(kind => kind.1)).powi(2) / 2.0
+  widest = most_clusters(kinds, last - planned.least) * F64(kinds.sum(kind => kind.1)).powi(2) / 2.0
   var steps = Set<i128>()
-  var states: List<Needs> = [kinds.map(kind => kind.1)]
+  var states: List<(Needs, i128, i128)> = [(kinds.map(kind => kind.1), 0, 0)]
   for at, run in runs {
     later = runs[at + 1..]
     floors = List.filled_by(kinds.size, kind => {
@@ -141,12 +145,8 @@ fn plan(kinds: [(Progression, Int)], take runs: List<Run>, last: i128, most_term
 
     stand_ins = stand_ins_for(later, kinds.size)
     var reached = Map<Needs, Node>()
-
-    // A move takes about three passes.
-    per_move = 3.0 * min(F64(max(last - planned.least, 0) / run.step(kinds) + 1), widest)
-    for from, needs in states {
-      most_moves = (most_terms - planned.terms) / per_move
-      for (taken, weight, left) in try run.choices(needs, floors, most_moves) {
+    for from, (needs, lowest, highest) in states {
+      for (taken, weight, left) in try run.choices(needs, floors, most_terms / move_cost) {
         var merged = List.filled(kinds.size, 0), least: i128 = 0
         for kind, count in left {
           if count == 0 { continue }
@@ -154,18 +154,45 @@ fn plan(kinds: [(Progression, Int)], take runs: List<Run>, last: i128, most_term
           least += count * (floors[kind] else panic("a kind is served by its last run"))
         }
 
-        reached.get_or_insert(merged, Node { least }).moves.push(Move { from, taken, weight })
-        planned.terms += per_move
+        totals = run.totals(taken)
+        (low, high) = (lowest + totals.first, min(highest + totals.last, last - least))
+        if low > high { continue }
+        edit node = reached.get_or_insert(merged, Node { lowest: low, highest: high, least })
+        (node.lowest, node.highest) = (min(node.lowest, low), max(node.highest, high))
+        node.moves.push(Move { from, taken, weight })
+
+        // A move takes about three passes.
+        planned.terms += move_cost + 3.0 * min(F64((high - low) / run.step(kinds)), widest)
+        if planned.terms > most_terms { return none }
       }
     }
 
     is_first = run.values.size() > 1 and steps.add(run.values.step)
     gaps = if is_first { gaps_for(run.values.step, runs, kinds) } else { [] }
-    states = reached.keys()
+    states = reached.map((needs, node) => (needs, node.lowest, node.highest))
     planned.stages.push(Stage { run, gaps, nodes: reached.values() })
   }
 
   planned
+}
+
+// About how many different sums the parts' widths make within the slack, up to a few thousand.
+fn most_clusters(kinds: [(Progression, Int)], slack: i128) -> F64 {
+  var found = Set.of([i128(0)])
+  for _ in 0..kinds.sum(kind => kind.1) {
+    for sum in found.keys() {
+      if found.size > 5_000 { return F64(found.size) }
+      found.extend(kinds.map(kind => sum + kind.0.last - kind.0.first).filter(own => own <= slack))
+    }
+  }
+
+  F64(found.size)
+}
+
+// The totals of this many of a run's values.
+fn Run.totals(self, taken: Int) -> Progression {
+  Group { values: @values, size: taken, is_distinct: not @is_hole }.totals()
+    else panic("the run has enough values")
 }
 
 // A run of one value is taken to have its kinds' step.
@@ -256,8 +283,7 @@ fn Run.arrivals(self, moves: [Move], counts: [Polynomial], last: i128) -> Polyno
   most = moves.map(move => move.taken).max() else 0
   var sum = Polynomial.zero()
   for taken in reverse 0..=most {
-    totals = Group { values: @values, size: taken, is_distinct: not @is_hole }.totals()
-      else panic("the run has enough values")
+    totals = @totals(taken)
     for move in moves {
       if move.taken != taken { continue }
       sum = sum.plus(counts[move.from].scaled(move.weight, totals.first, last))

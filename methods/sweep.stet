@@ -48,7 +48,7 @@ pub fn is_worthwhile(parts: [Progression], from: i128, to: i128) -> Bool {
   narrowed = sums.narrowed(parts, from, to) else return true
   kinds = sums.kinds(narrowed)
   values = F64(kinds.sum(kind => kind.0.size()))
-  totals = totals_of(narrowed, from, to)
+  totals = F64(sums.depth(narrowed, from, to) + 1)
 
   // The other methods are slow to count many kinds of parts, and to draw parts that are crowded.
   values * totals <= max(20_000.0, 4.0.powi(kinds.size + 2))
@@ -58,13 +58,7 @@ pub fn is_worthwhile(parts: [Progression], from: i128, to: i128) -> Bool {
 // Whether the parts have so little to share out that hardly any split has no two of them equal.
 pub fn is_packed(parts: [Progression], from: i128, to: i128) -> Bool {
   narrowed = sums.narrowed(parts, from, to) else return true
-  totals_of(narrowed, from, to) <= F64(parts.size).powi(3) / 48.0
-}
-
-// How many totals there are from the nearer end of the parts' range to those that are wanted.
-fn totals_of(parts: [Progression], from: i128, to: i128) -> F64 {
-  (lowest, highest) = sums.extremes(parts)
-  F64(min(to - lowest, highest - from) / sums.unit_of(parts) + 1)
+  F64(sums.depth(narrowed, from, to) + 1) <= F64(parts.size).powi(3) / 48.0
 }
 
 // Finds the splits of every total from `from` to `to`. Returns none if that takes more than

@@ -11,9 +11,6 @@ import ../counting/progression { Progression }
 import ../counting/quotients { Quotients, sum_of }
 import ../counting/sums
 
-// A guess at how many different sums the ends of the parts make, in a typical count.
-pub const clusters = 30.0
-
 // Some parts that are all equal, and the values that they have in common.
 pub data Tie { values: Progression, size: Int }
 
