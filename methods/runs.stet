@@ -245,9 +245,9 @@ fn Run.choices(self, needs: Needs, floors: [i128?], most: F64) -> List<(Int, Int
 fn Plan.ways(self) -> Quotients {
   var counts: List<Polynomial> = [Polynomial.one()], lasts: List<i128> = [@last - @least]
   var below = List<i128>()
-  for stage in @stages {
-    if not stage.gaps.is_empty()
-        and not counts.size.any_below(at => @would_fill(counts[at], stage.gaps, lasts[at])) {
+  for number, stage in @stages {
+    is_sparse = not lasts.size.any_below(at => @would_fill(counts[at], stage.gaps, lasts[at]))
+    if is_sparse {
       for at, last in lasts {
         for gap in stage.gaps { counts[at] = counts[at].times(:minus, gap, last) }
       }
@@ -255,19 +255,35 @@ fn Plan.ways(self) -> Quotients {
       below.extend(stage.gaps)
     }
 
+    // The counts just before the end are the largest, and each is read once, so they aren't kept.
+    if @stages[number + 1..] is [final] and final.gaps.is_empty() and final.nodes is [end] {
+      ways = final.run.arrivals(end.moves, @last, (move, shift) => {
+        @count_at(stage, move.from, counts).scaled(move.weight, shift, @last)
+      })
+
+      return Quotients.of(ways, below)
+    }
+
     lasts = stage.nodes.map(node => @last - node.least)
-    counts =
-      List.filled_by(lasts.size, at => stage.run.arrivals(stage.nodes[at].moves, counts, lasts[at]))
+    counts = List.filled_by(lasts.size, at => @count_at(stage, at, counts))
   }
 
-  // Unless the parts have too few values, the one node that's left has no needs.
+  // If any node is left, it has no needs.
   Quotients.of(counts.pop() else Polynomial.zero(), below)
+}
+
+// Returns the count for one node, from those of the stage before.
+fn Plan.count_at(self, stage: Stage, at: Int, earlier: [Polynomial]) -> Polynomial {
+  last = @last - stage.nodes[at].least
+  stage.run.arrivals(stage.nodes[at].moves, last, (move, shift) => {
+    earlier[move.from].scaled(move.weight, shift, last)
+  })
 }
 
 // Whether clusters for these gaps would fill much of the powers that any count can have. Then they
 // would save nothing.
 fn Plan.would_fill(self, count: Polynomial, gaps: [i128], last: i128) -> Bool {
-  width = gaps.sum() / gaps[0]
+  width = gaps.sum() / (gaps.first() else return false)
   var terms: i128 = 0, next = last + @unit
   for power in reverse count.powers {
     terms += min((next - power) / @unit, width)
@@ -277,16 +293,21 @@ fn Plan.would_fill(self, count: Polynomial, gaps: [i128], last: i128) -> Bool {
   4 * terms > (@last - @least) / @unit
 }
 
-// Adds up what some moves bring to a node. Each Gaussian binomial is two factors more than the one
-// before, so they're multiplied in by Horner's rule.
-fn Run.arrivals(self, moves: [Move], counts: [Polynomial], last: i128) -> Polynomial {
+// Adds up what some moves bring to a node. `weighed` gives the count that a move starts from, times
+// its weight and a power of x. Each Gaussian binomial is two factors more than the one before, so
+// they're multiplied in by Horner's rule.
+fn Run.arrivals(
+  self,
+  moves: [Move],
+  last: i128,
+  weighed: fn(Move, i128) -> Polynomial,
+) -> Polynomial {
   most = moves.map(move => move.taken).max() else 0
   var sum = Polynomial.zero()
   for taken in reverse 0..=most {
     totals = @totals(taken)
     for move in moves {
-      if move.taken != taken { continue }
-      sum = sum.plus(counts[move.from].scaled(move.weight, totals.first, last))
+      if move.taken == taken { sum = sum.plus(weighed(move, totals.first)) }
     }
 
     above = @values.size() + if @is_hole { taken - 1 } else { 1 - taken }
