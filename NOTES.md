@@ -21,6 +21,11 @@ The owner has settled these readings of SPEC.md:
 - If interchangeable parts have different bounds, a set of values is a split if it can be dealt out to them in some way, and it counts once however many ways there are.
 - Interchangeable parts are reported by sorted position. A split is given in ascending order, and a distribution is that of the smallest value, the second smallest and so on.
 - No request is refused for its size, and the sizes in README.md have to work. The slow draws of crowded parts beside unrelated steps, and the slow distributions of interchangeable parts, stay as limits that README.md gives.
+- These four stay as limits too, and README.md gives each plainly:
+  - A source of bits that's stuck may hang a draw, even one that worked before its split was left out.
+  - One different part among thousands of alike ones can take gigabytes.
+  - Twenty distinct or interchangeable parts that all differ can be out of reach, even at a tiny total.
+  - For any number of interchangeable parts, one line of a distribution can take as long as the whole list.
 - These ordered requests have to work too. Every call stays under 1 GB, and preparing and drawing once takes at most a minute:
   - any number of parts from 1 to 10,000 that make 10,000, or from 100 to 5,000 that make 100,000
   - 5,000 parts from 1 to 5 that make 21,000, 3,000 dice that make 10,500, and 5,000 heads among 10,000 coins
@@ -28,10 +33,10 @@ The owner has settled these readings of SPEC.md:
 - So do these, drawn evenly:
   - up to 10 parts from 100 to 100,000 that make 100,000, with any options. Preparing and 1,000 draws take about a second at most, and all of the first position's chances take seconds.
   - the two requests above for any number of parts. Preparing, listing the lengths' chances and drawing once in each way takes under 1 GB and at most a minute.
-- So do these ordered requests, and those that are like them, with a few parts more or fewer or a somewhat different total or bounds. Each stays under 1 GB. Preparing and drawing once takes at most 10 s for:
+- So do these ordered requests, and those that are like them, with a few parts more or fewer or a somewhat different total or bounds. Each stays under 1 GB. Preparing and drawing once, or being refused, takes at most 10 s for:
   - ten distinct parts with their own bounds and some hundreds of values each, at any total
   - 800 to 1,499 parts from 1 up that make 100,000, or 365 parts from 100 to about 5,000 that make 1,000,000
-  - the refusal of distinct parts that have too few values between them, beside any others, whether they're interchangeable or not
+  - distinct parts that have too few values between them, beside any others, whether they're interchangeable or not
 - Likewise, preparing, drawing once and listing one whole distribution takes at most 30 s and 1 GB for ten ordered, distinct parts with their own bounds that make 100,000, and for a shuffle of 1 to 700. So does preparing and drawing distinct parts of two kinds: ten of each that make 100,000, or 40 and one that make 1,000,000.
 - Exact chances of values over hundreds of lengths may be slow, as a limit that README.md gives.
 - By weight, a length is allowed only if it's listed with a weight above 0, and is within the fewest and the most. One that can't reach the total is passed over at once, however long it is, and the rest share its chance.
