@@ -33,6 +33,7 @@ pub fn Quotients.add(edit self, take other: Quotients) {
 // being copied for each short term.
 pub fn sum_of(from: Int, end: Int, term: fn(Int) -> Quotients) -> Quotients {
   claim terminates
+  decreases max(end - from, 0)
 
   if end <= from { return Quotients {} }
   if end == from + 1 { return term(from) }
