@@ -126,6 +126,8 @@ fn main() {
     "crowded, distinct",
     Splits(2_000, alike(9, 1, 10) + individual(2, 2_000), distinct),
   )
+  two_kinds = alike(4, 10, 1_500) + List.filled(12, Part { min: 50, max: 2_000, step: 50 })
+  check_everything("two kinds, distinct", Splits(5_500, two_kinds, distinct))
   for options in [Options {}, distinct, interchangeable] {
     check_everything("any number", Splits.any_number(1_000, Part { min: 40, max: 300 }, options))
   }
