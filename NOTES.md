@@ -21,11 +21,13 @@ The owner has settled these readings of SPEC.md:
 - If interchangeable parts have different bounds, a set of values is a split if it can be dealt out to them in some way, and it counts once however many ways there are.
 - Interchangeable parts are reported by sorted position. A split is given in ascending order, and a distribution is that of the smallest value, the second smallest and so on.
 - No request is refused for its size, and the sizes in README.md have to work. The slow draws of crowded parts beside unrelated steps, and the slow distributions of interchangeable parts, stay as limits that README.md gives.
-- These four stay as limits too, and README.md gives each plainly:
+- These six stay as limits too, and README.md gives each plainly:
   - A source of bits that's stuck may hang a draw, even one that worked before its split was left out.
   - One different part among thousands of alike ones can take gigabytes.
   - Twenty distinct or interchangeable parts that all differ can be out of reach, even at a tiny total.
   - For any number of interchangeable parts, one line of a distribution can take as long as the whole list.
+  - Crowded parts beside unrelated steps can use up memory as well as time.
+  - Thirteen distinct, interchangeable parts of three kinds with different steps can take over 30 s at a total of 1,000,000.
 - These ordered requests have to work too. Every call stays under 1 GB, and preparing and drawing once takes at most a minute:
   - any number of parts from 1 to 10,000 that make 10,000, or from 100 to 5,000 that make 100,000
   - 5,000 parts from 1 to 5 that make 21,000, 3,000 dice that make 10,500, and 5,000 heads among 10,000 coins
