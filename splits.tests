@@ -7,6 +7,7 @@ import ./methods/distinct { Distinct }
 import ./methods/long { Long }
 import ./methods/overlapping { Overlapping }
 import ./model
+import ./support/limits { at_most }
 
 // Parts that are small enough for the model, and close enough to overlap.
 type Low = Int where -3 <= it <= 4
@@ -437,11 +438,9 @@ test "a refusal names the nearest total, however many parts that takes" (
   }) and found == reached
 }
 
-const modest = tasks.Limits { cpu: :total(10s), memory: 200 << 20 }
-
 test "three heads among 20,000 coins take little memory" {
   coins = List.filled(20_000, Part { min: 0, max: 1 })
-  count = tasks.isolated(limits: modest, () => Splits(3, coins).count)
+  count = tasks.isolated(limits: at_most(10s, megabytes: 200), () => Splits(3, coins).count)
   expect count.to_int() == 20_000 * 19_999 * 19_998 / 6
 }
 
@@ -452,7 +451,7 @@ test "very many parts with little to share out take little time and memory" {
   part = Part { min: 100_000, max: 100_001 }
   total = size * part.min + each(3, size - 3)
   is_free = each(false, true)
-  split = tasks.isolated(limits: modest, () => {
+  split = tasks.isolated(limits: at_most(10s, megabytes: 200), () => {
     splits = if is_free {
       Splits.any_number(total, part, options)
     } else {
@@ -893,13 +892,11 @@ test "the nearest totals of a few widely spaced values are found quickly" {
   check_far_totals(model.all_splits(parts, options), total => Splits(total, parts, options))
 }
 
-const slight = tasks.Limits { cpu: :total(5s), memory: 4 << 20 }
-
 test "six small parts with steps in the millions are refused quickly" {
   millions = Part { min: -3, max: 7_000_000, step: 2_000_000 }
   parts = List.filled(3, millions) + List.filled(3, Part { min: -2, max: 36, step: 6 })
   expect tasks.isolated(
-    limits: slight,
+    limits: at_most(5s, megabytes: 4),
     () => Splits(4_000_105, parts).count,
   ) fails Refusal.unreachable(Nearest { below: 4_000_093, above: 5_999_985 })
 }
@@ -919,7 +916,7 @@ test "parts with few values take little memory, however far apart those are" (
 
   reached = model.count_tails(parts)[0]
   total = reached.keys()[rng.below(reached.size)]
-  (count, shares) = tasks.isolated(limits: slight, () => {
+  (count, shares) = tasks.isolated(limits: at_most(5s, megabytes: 4), () => {
     splits = Splits(total, parts)
     (splits.count, splits.distribution(0))
   })

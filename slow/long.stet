@@ -1,34 +1,25 @@
 // Makes every call on long, ordered splits at their full size, within limits of time and memory.
 import big { Integer }
-import random
 import tasks
 import ../counting/integers
 import ../splits { Part, Share, Splits }
-
-// The limit on memory is a loose one, so this is a third of the 1 GB that a request may take.
-const limits = tasks.Limits { cpu: :total(2m), memory: 330 << 20 }
+import ../support/checks { demand, draw_both_ways, is_split_of }
+import ../support/limits { under_a_gigabyte }
 
 data Report { count: Integer, lengths: List<Share>, first_part: List<Share> }
 
-fn demand(holds: Bool, what: Str) {
-  if not holds { panic("wrong: {what}") }
-}
-
-fn check_draws(splits: Splits, total: Int, part: Part, size: Size?) {
-  var rng = random.new(1)
-  for split in [splits.draw(() => rng.next()), splits.draw_from(rng.bytes(splits.enough_bytes()))] {
-    demand(split.sum() == total and (size is none or size == split.size), "a sum or a length")
-    for value in split {
-      demand(part.min <= value <= part.max and (value - part.min) % part.step == 0, "a value")
-    }
+// With no `size`, a split may have any number of parts.
+fn draw_and_check(splits: Splits, total: Int, part: Part, size: Size?) {
+  for split in draw_both_ways(splits, 1) {
+    demand(is_split_of(split, total, List.filled(size else split.size, part)), "a draw")
   }
 }
 
 fn run_evenly(total: Int, part: Part, shortest: Size, longest: Size) {
   Console.print("{total} in parts from {part.min} to {part.max}, evenly")
-  chances = tasks.isolated(limits: tasks.Limits { ..limits, cpu: :total(1m) }, () => {
+  chances = tasks.isolated(limits: under_a_gigabyte(1m), () => {
     splits = Splits.any_number(total, part, spread: :evenly)
-    check_draws(splits, total, part, none)
+    draw_and_check(splits, total, part, none)
     splits.length_chances().map(line => "{line.value}: {line.probability}")
   })
 
@@ -39,14 +30,14 @@ fn run_evenly(total: Int, part: Part, shortest: Size, longest: Size) {
 // With no `size`, the number of parts is free.
 fn run(total: Int, part: Part, size: Size? = none) -> Report {
   Console.print("{total} in parts from {part.min} to {part.max}")
-  report = tasks.isolated(limits: limits, () => {
+  report = tasks.isolated(limits: under_a_gigabyte(2m), () => {
     splits = if size is some(fixed) {
       Splits(total, List.filled(fixed, part))
     } else {
       Splits.any_number(total, part)
     }
 
-    check_draws(splits, total, part, size)
+    draw_and_check(splits, total, part, size)
     Report { count: splits.count, lengths: splits.lengths(), first_part: splits.distribution(0) }
   })
 

@@ -2,8 +2,9 @@
 import random
 import ../counting/integers
 import ../splits { Part }
+import ../support/checks { demand }
 import ../test/next_door { between, check_by_halves }
-import ../test/ordinary { demand, distinct, run }
+import ../test/ordinary { distinct, run }
 
 // One line of a distribution is the count of a request whose part has just that value.
 fn check_distribution(edit rng: random.Rng, total: Int, parts: [Part], position: Size) {

@@ -3,7 +3,8 @@
 // slow/next_door.stet has those that may take 30 s.
 import random
 import ../splits { Options, Part }
-import ./ordinary { demand, distinct, refuse, run }
+import ../support/checks { demand }
+import ./ordinary { distinct, refuse, run }
 
 // Returns a number from `low` to `high`.
 pub fn between(edit rng: random.Rng, low: Int, high: Int) -> Int { low + rng.below(high - low + 1) }

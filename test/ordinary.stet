@@ -4,17 +4,10 @@ import random
 import tasks
 import ../counting/integers
 import ../splits { Nearest, Options, Part, Refusal, Share, Splits }
+import ../support/checks { demand, is_split_of }
+import ../support/limits { under_a_gigabyte }
 
 pub const distinct = Options { is_distinct: true }
-
-pub fn demand(holds: Bool, what: Str) {
-  if not holds { panic("wrong: {what}") }
-}
-
-// The limit on memory is a loose one, so this is a third of the 1 GB that a request may take.
-pub fn limits(time: Duration) -> tasks.Limits {
-  tasks.Limits { cpu: :total(time), memory: 330 << 20 }
-}
 
 pub data Report { count: Integer, shares: List<Share> }
 
@@ -27,18 +20,15 @@ pub fn run(
   position: Size? = none,
 ) -> Report {
   Console.print("{total} in {parts.size} parts, from {parts[0]} to {parts[parts.size - 1]}")
-  (report, split) = tasks.isolated(limits: limits(time), () => {
+  (report, split) = tasks.isolated(limits: under_a_gigabyte(time), () => {
     splits = Splits(total, parts, options)
     var rng = random.new(1)
     shares = if position is some(at) { splits.distribution(at) } else { [] }
     (Report { count: splits.count, shares }, splits.draw(() => rng.next()))
   })
 
-  demand(split.size == parts.size and split.sum() == total, "a draw's length or sum")
+  demand(is_split_of(split, total, parts), "a draw")
   demand(not options.is_distinct or Set.of(split).size == split.size, "a draw's equal parts")
-  for at, part in parts {
-    demand(part.min <= split[at] <= part.max and (split[at] - part.min) % part.step == 0, "a value")
-  }
 
   ways = integers.sum(report.shares.map(line => line.ways))
   demand(position is none or ways == report.count, "the distribution's sum")
@@ -99,7 +89,7 @@ fn check_distinct_distributions() {
 pub fn refuse(total: Int, parts: [Part], options: Options) -> Nearest {
   Console.print("{total} in {parts.size} parts, to be refused")
   _ = tasks.isolated(
-    limits: limits(10s),
+    limits: under_a_gigabyte(10s),
     () => Splits(total, parts, options).count,
   ) catch Refusal.unreachable(nearest) {
     return nearest

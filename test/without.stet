@@ -3,10 +3,8 @@ import random
 import tasks
 import ../counting/integers
 import ../splits { Part, Refusal, Splits }
-
-fn demand(holds: Bool, what: Str) {
-  if not holds { panic("wrong: {what}") }
-}
+import ../support/checks { demand }
+import ../support/limits { at_most }
 
 // README.md's three-line invoices.
 fn invoices() -> Splits {
@@ -52,7 +50,7 @@ fn check_every_invoice_once() {
 // Preparing these takes 400 MB and 0.4 s, so the limits leave no room to copy that or redo it.
 fn check_a_thousand_dice() {
   all = Splits(3_500, List.filled(1_000, Part { min: 1, max: 6 }))
-  rests = tasks.isolated(limits: tasks.Limits { cpu: :total(5s), memory: 50 << 20 }, () => {
+  rests = tasks.isolated(limits: at_most(5s, megabytes: 50), () => {
     var rng = random.new(4)
     List.filled_by(100, _ => all.without([all.draw(() => rng.next())]))
   })

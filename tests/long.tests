@@ -1,22 +1,12 @@
 // Requests with thousands of ordered, alike parts.
 
-import random
 import tasks
 import ../counting/integers
 import ../splits { Nearest, Part, Refusal, Splits }
+import ../support/checks { draw_both_ways, is_split_of }
+import ../support/limits { at_most }
 
-const modest = tasks.Limits { cpu: :total(60s), memory: 200 << 20 }
 const stepped = Part { min: -7, max: 8, step: 5 }
-
-fn check_split(split: [Int], total: Int, part: Part, fewest: Int, most: Int) {
-  expect fewest <= split.size <= most and split.sum() == total
-  expect split.all(value => part.min <= value <= part.max and (value - part.min) % part.step == 0)
-}
-
-fn draw_both_ways(splits: Splits, seed: u64) -> List<List<Int>> {
-  var rng = random.new(seed)
-  [splits.draw(() => rng.next()), splits.draw_from(rng.bytes(splits.enough_bytes()))]
-}
 
 test "thousands of parts are counted and drawn in little memory" {
   (size, part, total, digits, start, end) = each(
@@ -28,17 +18,17 @@ test "thousands of parts are counted and drawn in little memory" {
     (3_000, Part { min: 1, max: 20_000 }, 20_000, 3_669, "476655426437", "940626014560"),
   )
 
-  (count, drawn) = tasks.isolated(limits: modest, () => {
+  (count, drawn) = tasks.isolated(limits: at_most(60s, megabytes: 200), () => {
     splits = Splits(total, List.filled(size, part))
     ("{splits.count}", draw_both_ways(splits, 1))
   })
 
   expect count.size == digits and count.starts_with(start) and count.ends_with(end)
-  for split in drawn { check_split(split, total, part, size, size) }
+  for split in drawn { expect is_split_of(split, total, List.filled(size, part)) }
 }
 
 test "the distribution of one of 5,000 ratings that average 4.2" {
-  (count, shares) = tasks.isolated(limits: modest, () => {
+  (count, shares) = tasks.isolated(limits: at_most(60s, megabytes: 200), () => {
     splits = Splits(21_000, List.filled(5_000, Part { min: 1, max: 5 }))
     (splits.count, splits.distribution(0))
   })
@@ -52,12 +42,11 @@ test "the distribution of one of 5,000 ratings that average 4.2" {
 }
 
 test "a total that's off the step of 4,000 parts is refused at once" {
-  slight = tasks.Limits { cpu: :total(1s), memory: 4 << 20 }
   parts = List.filled(4_000, stepped)
   nearby = Nearest { below: 3_000, above: 3_005 }
-  expect tasks.isolated(limits: slight, () => Splits(3_001, parts).count) fails Refusal.unreachable(
-    nearby
-  )
+  expect tasks.isolated(limits: at_most(1s, megabytes: 4), () => {
+    Splits(3_001, parts).count
+  }) fails Refusal.unreachable(nearby)
 }
 
 type Thousands = Int where 6_000 <= it <= 9_000
@@ -79,7 +68,7 @@ test "every call on a long request takes little memory, whatever its parts" (
   high = low + (step << doublings)
   part = Part { min: min(low * sign, high * sign), max: max(low * sign, high * sign), step }
   total = sign * (size * low + 2_000 * step)
-  (count, lengths, shares, drawn) = tasks.isolated(limits: modest, () => {
+  (count, lengths, shares, drawn) = tasks.isolated(limits: at_most(60s, megabytes: 200), () => {
     splits = if spare == 0 {
       Splits(total, List.filled(size, part))
     } else {
@@ -91,7 +80,10 @@ test "every call on a long request takes little memory, whatever its parts" (
 
   expect integers.sum(lengths.map(line => line.ways)) == count
   expect integers.sum(shares.map(line => line.ways)) == count
-  for split in drawn { check_split(split, total, part, size - spare, size + spare) }
+  for split in drawn {
+    expect size - spare <= split.size <= size + spare
+    expect is_split_of(split, total, List.filled(split.size, part))
+  }
 }
 
 test "the same bits give the same long split, whatever was drawn before" {
@@ -105,7 +97,7 @@ test "the same bits give the same long split, whatever was drawn before" {
 
 // A hundred separate copies of these would be far over the limit.
 test "copies of a request share what was prepared" {
-  counts = tasks.isolated(limits: modest, () => {
+  counts = tasks.isolated(limits: at_most(60s, megabytes: 200), () => {
     splits = Splits(1_400, List.filled(400, Part { min: 1, max: 6 }))
     List.filled(100, splits).map(each => each.count)
   })

@@ -5,6 +5,7 @@ import tasks
 import ../splits {
   Chance, Nearest, Options, OutOfBits, Part, Refusal, Share, Splits, Spread, Weight,
 }
+import ../support/limits { at_most }
 
 const die = Part { min: 1, max: 6 }
 const around_zero = Part { min: -2, max: 2, step: 2 }
@@ -92,16 +93,14 @@ test "dice that make 10, by weight" {
   expect "{short.count}" == "3" and shown(short.length_chances()) == "2: 1/1"
 }
 
-const slight = tasks.Limits { cpu: :total(1s), memory: 4 << 20 }
-
 test "a length that can't reach the total is passed over at once" {
   part = Part { min: 10, max: 12 }
   pairs: List<(Int, Int)> = [(2, 1), (5, 1), (each(1_000_000_000_000, Size.largest()), 1)]
-  expect tasks.isolated(limits: slight, () => {
+  expect tasks.isolated(limits: at_most(1s, megabytes: 4), () => {
     Splits.any_number(33, part, spread: weighted(pairs)).count
   }) fails Refusal.unreachable(Nearest { below: 24, above: 50 })
 
-  splits = tasks.isolated(limits: slight, () => {
+  splits = tasks.isolated(limits: at_most(1s, megabytes: 4), () => {
     Splits.any_number(33, part, spread: weighted(pairs + [(3, 1)]))
   })
 
@@ -189,16 +188,13 @@ test "a bad part comes first, then bad lengths, then bad weights, and last the t
 test "lengths that are far apart cost no more together than each does alone" {
   options = Options { is_interchangeable: each(false, true) }
   spread = weighted([(1, 1), (2, 1), (10_000, 2)])
-  (lengths, least, drawn) = tasks.isolated(
-    limits: tasks.Limits { cpu: :total(10s), memory: 50 << 20 },
-    () => {
-      splits =
-        Splits.any_number(1_000_000, Part { min: 100, max: 1_000_000 }, options, spread: spread)
-      var rng = random.new(1)
-      sizes = List.filled_by(20, _ => splits.draw(() => rng.next()).size)
-      (splits.length_chances(), splits.chances(2), Set.of(sizes))
-    },
-  )
+  (lengths, least, drawn) = tasks.isolated(limits: at_most(10s, megabytes: 50), () => {
+    part = Part { min: 100, max: 1_000_000 }
+    splits = Splits.any_number(1_000_000, part, options, spread: spread)
+    var rng = random.new(1)
+    sizes = List.filled_by(20, _ => splits.draw(() => rng.next()).size)
+    (splits.length_chances(), splits.chances(2), Set.of(sizes))
+  })
 
   expect shown(lengths) == "1: 1/4, 2: 1/4, 10000: 1/2" and shown(least) == "100: 1/2"
   expect drawn.keys().sorted() == [1, 2, 10_000]
