@@ -214,7 +214,7 @@ The proofs about `draw` are checked with this package's own sources of bits, and
 - methods/distinct.tests compares up to 12 ordered, distinct parts with a model that hands out one value at a time. It checks counts and shares, by both ways of counting.
 - Parts that are too wide to list are compared with the model where their splits are few: near either end of their totals, or beside parts with few values. Some tests also limit the time, memory or tries that a request may take.
 - Larger requests are compared with some known counts. test/large.stet checks that their distributions agree with their counts and totals, and with samples from both draws. A sample shows only a large bias.
-- test/ordinary.stet checks known counts, distributions and refusals of hundreds of alike parts and of distinct ones, within 10 or 30 s and 1 GB. test/next_door.stet and slow/next_door.stet draw requests like those, and check their time and memory, and that their answers agree with each other. The slow one takes over a minute, so run it by hand, like the next.
+- test/alike_parts.stet, test/distinct_parts.stet and test/refusals.stet check known counts, distributions and refusals of hundreds of alike parts and of distinct ones, within 10 or 30 s and 1 GB. They and slow/distinct_parts.stet also draw requests like those, and check their time and memory, and that their answers agree with each other. The slow one takes over a minute, so run it by hand, like the next.
 - slow/long.stet checks the counts, draws and memory of the longest requests, such as any number of parts that make 10,000, by splits and evenly. It takes a minute, so run it by hand: `stet build slow/long.stet -o tmp/long && tmp/long`.
 
 ## How it works

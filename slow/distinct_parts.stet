@@ -1,25 +1,26 @@
-// The same as test/next_door.stet, for distributions and for many parts of a few kinds.
+// Random requests for ordered, distinct parts that NOTES.md allows 30 s each: whole distributions,
+// and many parts of a few kinds.
 import random
 import ../counting/integers
 import ../splits { Part }
 import ../support/checks { demand }
-import ../test/next_door { between, check_by_halves }
-import ../test/ordinary { distinct, run }
+import ../support/examples { all_different }
+import ../support/promised { between, check_by_halves, run_within }
 
 // One line of a distribution is the count of a request whose part has just that value.
 fn check_distribution(edit rng: random.Rng, total: Int, parts: [Part], position: Size) {
-  shares = run(30s, total, parts, distinct, position).shares
+  shares = run_within(30s, total, parts, all_different, position).shares
   line = shares[rng.below(shares.size)]
   var fixed = copy parts
   fixed[position] = Part { min: line.value, max: line.value }
-  demand(run(30s, total, fixed, distinct).count == line.ways, "a share")
+  demand(run_within(30s, total, fixed, all_different).count == line.ways, "a share")
 }
 
 // The minimums are all the same, or else differ too.
 fn check_wide_distributions(edit rng: random.Rng) {
-  for (size, spread) in [(9, 1), (10, 1), (10, 100), (12, 1), (13, 1)] {
+  for (size, scatter) in [(9, 1), (10, 1), (10, 100), (12, 1), (13, 1)] {
     parts = List.filled_by(size, _ => {
-      Part { min: 100 + rng.below(spread), max: between(edit rng, 15_000, 30_000) }
+      Part { min: 100 + rng.below(scatter), max: between(edit rng, 15_000, 30_000) }
     })
 
     check_distribution(edit rng, between(edit rng, 60_000, 130_000), parts, rng.below(size))
@@ -31,7 +32,13 @@ fn check_near_shuffles(edit rng: random.Rng) {
   for spare in [0, 3, 30, 300] {
     size = between(edit rng, 500, 900)
     total = size * (size + 1) / 2 + rng.below(size * spare + 1)
-    report = run(30s, total, List.filled(size, Part { min: 1, max: size + spare }), distinct, 0)
+    report = run_within(
+      30s,
+      total,
+      List.filled(size, Part { min: 1, max: size + spare }),
+      all_different,
+      0,
+    )
     sum = integers.sum(report.shares.map(line => line.ways.mul_int(line.value)))
     demand(sum.mul_int(size) == report.count.mul_int(total), "the average")
   }
@@ -49,7 +56,7 @@ fn check_few_kinds(edit rng: random.Rng) {
   for size in [10, 12, 15, 18] {
     parts = List.filled(size, Part { min: 100, max: 15_000 })
       + List.filled(size, Part { min: 500, max: 20_000, step: 500 })
-    _ = run(30s, size * size * between(edit rng, 350, 450), parts, distinct, size)
+    _ = run_within(30s, size * size * between(edit rng, 350, 450), parts, all_different, size)
   }
 
   for (many, few) in [(45, 1), (40, 2), (35, 6)] {
