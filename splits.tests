@@ -4,188 +4,32 @@ import tasks
 import ./counting/integers
 import ./methods/crowded
 import ./methods/distinct { Distinct }
-import ./methods/long { Long }
 import ./methods/overlapping { Overlapping }
 import ./model
+import ./support/against_model {
+  as_long, check_distributions, check_parts, check_splits, check_total, exact_sum, tally,
+  totals_around,
+}
+import ./support/examples { all_different, any_int, both, die, interchangeable }
 import ./support/limits { at_most }
+import ./support/shapes { FarShape, FarShapes, Length, Shape, Shapes }
 
-// Parts that are small enough for the model, and close enough to overlap.
-type Low = Int where -3 <= it <= 4
-type Width = Int where 0 <= it <= 7
-type Step = Int where 1 <= it <= 4
-data Shape { low: Low, spread: Width, step: Step }
-type Shapes = List<Shape> where it.size <= 4
+// Other tests can't see what's private to splits.stet, so they use these.
 
-fn Shape.part(self) -> Part { Part { min: @low, max: @low + @spread, step: @step } }
+pub fn progression_of(part: Part) -> Progression { part.values() }
 
-// Returns every total that the splits reach, and some on either side.
-fn totals_around(all: [List<Int>]) -> List<Int> {
-  reached = all.map(split => split.sum())
-  low = (reached.min() else 0) - 3
-  List.filled_by((reached.max() else 0) + 4 - low, offset => low + offset)
-}
+pub fn pools_of(splits: Splits) -> read Pools { splits.pools }
 
-fn exact_sum(split: [Int]) -> i128 { split.sum(value => i128(value)) }
-
-// Checks all that the package says about one total against `all`, the splits of every total.
-fn check_total(total: Int, all: [List<Int>], make: fn() -> Splits fails Refusal) {
-  valid = all.filter(split => exact_sum(split) == total)
-  if valid.is_empty() {
-    reached = all.filter_map(split => Int.of(exact_sum(split)))
-    below = reached.filter(other => other < total).max()
-    above = reached.filter(other => other > total).min()
-    expect make() fails :unreachable(Nearest { below, above })
-    return
-  }
-
-  check_splits(make(), valid)
-}
-
-fn check_splits(splits: Splits, valid: [List<Int>]) {
-  expect splits.count.to_int() == valid.size
-  expect splits.lengths() == tally(valid.map(split => split.size))
-  check_draws(splits, valid)
-  check_distributions(splits, valid)
-}
-
-fn check_distributions(splits: Splits, valid: [List<Int>]) {
-  drawn = model.split_chances(valid, splits.spread)
-  expect splits.length_chances() == model.chances_by(drawn, split => split.size)
-
-  longest = valid.map(split => split.size).max() else 0
-  for position in 0..=longest {
-    expected = tally(valid.filter_map(split => split.get(position)))
-    expect splits.distribution(position) == expected
-    expect splits.distribution(position, 1, 3) == expected.filter(line => 1 <= line.value <= 3)
-
-    chances = model.chances_by(drawn, split => split.get(position))
-    expect splits.chances(position) == chances
-    expect splits.chances(position, 1, 3) == chances.filter(line => 1 <= line.value <= 3)
-  }
-}
-
-fn tally(values: [Int]) -> List<Share> {
-  var different = values.sorted()
-  different.dedup()
-  different.map(value => Share { value, ways: Integer.from_int(values.count(v => v == value)) })
-}
+pub fn method_of(splits: Splits) -> read Method { splits.method.value }
 
 // For a request that has just one pool.
-fn Splits.bits_per_try(self) -> Int { @pools.all[0].bits_per_try() }
+pub fn bits_per_try(splits: Splits) -> Int { splits.pools.all[0].bits_per_try() }
 
-fn Splits.with_method(self, chosen: Method) -> Splits {
-  Splits { ..self, count: chosen.count(), pools: Pools(chosen, @spread), method: Frozen.of(chosen) }
+// Returns the same request, counted and drawn by another method.
+pub fn with_method(splits: Splits, chosen: Method) -> Splits {
+  pools = Pools(chosen, splits.spread)
+  Splits { ..splits, count: chosen.count(), pools, method: Frozen.of(chosen) }
 }
-
-// The bits for one pick, or for one try.
-data Bits { width: Int, pattern: Int }
-
-// Gives each public draw just these bits. Returns the split that both of them drew, or none if both
-// asked for more.
-fn draw_with(splits: Splits, given: [Bits]) -> List<Int>? {
-  var bytes = List<u8>(), words = Deque<u64>()
-  for bits in given {
-    bytes.extend(u64(bits.pattern).be_bytes().last_items(bits.width.ceil_div(8)))
-    if bits.width > 0 { words.push_back(u64(bits.pattern)) }
-  }
-
-  by_bytes: List<Int>? = splits.draw_from(bytes) catch OutOfBits {} { none }
-  by_words: List<Int>? = splits.draw(
-    () => words.pop_front() else fail OutOfBits {}
-  ) catch OutOfBits {} {
-    none
-  }
-
-  expect by_bytes == by_words
-  by_bytes
-}
-
-// Tries every pattern of bits, and expects each valid split as often as the spread says, and
-// nothing else.
-fn check_draws(splits: Splits, valid: [List<Int>]) {
-  if splits.spread is :by_splits or valid.all(split => split.size == valid[0].size) {
-    check_enough_bytes(splits, check_tries(splits, [], splits.bits_per_try(), valid))
-  } else {
-    check_picks(splits, valid)
-  }
-}
-
-// Follows `start` with every pattern for one try, and expects each valid split equally often.
-// Returns how many of them won.
-fn check_tries(splits: Splits, start: [Bits], width: Int, valid: [List<Int>]) -> Int {
-  var times = Map<List<Int>, Int>()
-  for pattern in 0..1 << width {
-    if draw_with(splits, start + [Bits { width, pattern }]) is some(split) {
-      times.increment(split)
-    }
-  }
-
-  expect times.keys().sorted() == valid.sorted()
-  expect times.all((_, seen) => seen == splits.method.tickets_per_split().to_int())
-  times.values().sum()
-}
-
-fn check_picks(splits: Splits, valid: [List<Int>]) {
-  width = splits.pools.bits_per_pick()
-  var picked = List<Int>(), odds_of_tries = List<(Int, Int)>()
-  for pattern in 0..1 << width {
-    at = splits.pools.pick(Nat.from_u64(u64(pattern))) else continue
-    pool = splits.pools.all[at]
-    own = valid.filter(split => split.size == pool.length)
-    wins = check_tries(splits, [Bits { width, pattern }], pool.bits_per_try(), own)
-    picked.push(own[0].size)
-    odds_of_tries.push((wins, pool.bits_per_try()))
-  }
-
-  seen = tally(picked).map(line => {
-    Chance {
-      value: line.value,
-      probability: model.fraction(line.ways, Integer.from_int(picked.size)),
-    }
-  })
-
-  expect seen == model.chances_by(model.split_chances(valid, splits.spread), split => split.size)
-
-  // Each stage gets 46 times what it uses on average, and runs out less than once in 2^65.
-  for_picks = (46 << width).ceil_div(picked.size) * width.ceil_div(8)
-  for_tries = splits.enough_bytes() - for_picks
-  expect seldom_runs_out(for_picks, picked.size, width, 65)
-  expect odds_of_tries.all(
-    ((wins, bits)) => bits == 0 or seldom_runs_out(for_tries, wins, bits, 65)
-  )
-  expect for_tries
-    == odds_of_tries.map(((wins, bits)) => (46 << bits).ceil_div(wins) * bits.ceil_div(8)).max()
-}
-
-// Of the 2^(bits * tries) ways to fill the tries, fewer than one in 2^exponent lose them all.
-fn seldom_runs_out(bytes: Int, wins: Int, bits: Int, exponent: Int) -> Bool {
-  tries = bytes / bits.ceil_div(8)
-  all_lost = Nat.from_u64(u64((1 << bits) - wins)).pow(tries)
-  all_lost.shl(exponent).compare(Nat.from_u64(1).shl(bits * tries)) < 0
-}
-
-// `wins` is how many patterns of bits were seen to give a split.
-fn check_enough_bytes(splits: Splits, wins: Int) {
-  bits = splits.bits_per_try()
-  if bits == 0 {
-    expect splits.enough_bytes() == 0
-    return
-  }
-
-  expect seldom_runs_out(splits.enough_bytes(), wins, bits, 64)
-
-  // Nor does it ask for more than it means to, which is 45 times what an average draw uses.
-  expect splits.enough_bytes() == (45 << bits).ceil_div(wins) * bits.ceil_div(8)
-}
-
-fn check_parts(parts: [Part], options: Options) {
-  all = model.all_splits(parts, options)
-  for total in totals_around(all) { check_total(total, all, () => Splits(total, parts, options)) }
-}
-
-const all_different = Options { is_distinct: true }
-const interchangeable = Options { is_interchangeable: true }
-const both = Options { is_interchangeable: true, is_distinct: true }
 
 test "ordered parts agree with the model" (shapes: Shapes) {
   check_parts(shapes.map(shape => shape.part()), Options {})
@@ -202,10 +46,10 @@ fn check_method(parts: [Part], options: Options, make: fn([Progression], Int) ->
   all = model.all_splits(parts, options)
   for total in totals_around(all) {
     valid = all.filter(split => split.sum() == total)
-    chosen = make(parts.map(part => part.values()), total)
+    chosen = make(parts.map(progression_of), total)
     expect chosen.count().to_int() == valid.size
     if valid.is_empty() { continue }
-    check_splits(Splits(total, parts, options).with_method(chosen), valid)
+    check_splits(with_method(Splits(total, parts, options), chosen), valid)
   }
 }
 
@@ -256,10 +100,9 @@ test "numbering the splits of crowded parts agrees with the model" (shapes: Shap
 type SixShapes = List<Shape> where it.size <= 6
 
 test "the lowest and highest totals of distinct parts agree with the model" (shapes: SixShapes) {
-  parts =
-    shapes.map(shape => Shape { ..shape, low: shape.low / 2, spread: shape.spread % 6 }.part())
+  parts = shapes.map(shape => Shape { ..shape, low: shape.low / 2, width: shape.width % 6 }.part())
   totals = model.all_splits(parts, all_different).map(exact_sum)
-  found = method.extremes(parts.map(part => part.values()), true)
+  found = method.extremes(parts.map(progression_of), true)
   expect found.map(ends => ends.0) == totals.min() and found.map(ends => ends.1) == totals.max()
 }
 
@@ -271,8 +114,6 @@ test "alike parts agree with the model" (shape: Shape, size: FewParts) {
   }
 }
 
-type Length = Int where 0 <= it <= 4
-
 test "a free number of parts agrees with the model" (shape: Shape, a: Length, b: Length) {
   (fewest, most) = (min(a, b), max(a, b))
   for options in [Options {}, all_different, interchangeable, both] {
@@ -281,13 +122,6 @@ test "a free number of parts agrees with the model" (shape: Shape, a: Length, b:
       check_total(total, all, () => Splits.any_number(total, shape.part(), options, fewest, most))
     }
   }
-}
-
-// Only thousands of parts would get a Long, so this gives one to a request that's small.
-fn as_long(splits: Splits, part: Part) -> Splits {
-  allowed = Lengths { fewest: splits.fewest, most: splits.parts.size }.list()
-    .filter(size => model.weight_of(size, splits.spread) > 0)
-  splits.with_method(:long(Long(part.values(), allowed, splits.total)))
 }
 
 test "the method for long splits agrees with the model" (shape: Shape, a: Length, b: Length) {
@@ -421,11 +255,11 @@ test "a refusal names the nearest total, however many parts that takes" (
   options = each(Options {}, all_different, interchangeable, both)
   size = 1 + rng.below(1 << if options.is_distinct { height / 2 + 7 } else { height })
   (sign, low, step) = (each(1, -1), 3 * shape.low, 3 * shape.step)
-  high = low + step * (shape.spread + if options.is_distinct { size } else { 0 })
+  high = low + step * (shape.width + if options.is_distinct { size } else { 0 })
   part = Part { min: min(low * sign, high * sign), max: max(low * sign, high * sign), step }
 
   stairs = if options.is_distinct { size * (size - 1) / 2 } else { 0 }
-  reached = sign * (size * low + step * (stairs + rng.below(size * shape.spread + 1)))
+  reached = sign * (size * low + step * (stairs + rng.below(size * shape.width + 1)))
   (fewest, most) = (rng.below(size + 1), size + rng.below(1 << 50))
   expect Splits.any_number(reached + 1, part, options, fewest, most) fails :unreachable(Nearest {
     below: some(found),
@@ -497,8 +331,6 @@ test "a part that makes no sense is refused" {
   expect Splits(2, [Part { min: 1, max: 1 }, bad]) fails :bad_part(1)
 }
 
-const any_int = Part { min: Int.min_value(), max: Int.max_value() }
-
 test "parts may span every Int" {
   expect "{Splits(-1, [any_int, any_int]).count}" == "18446744073709551616"
   expect "{Splits(Int.max_value(), [any_int, any_int]).count}" == "9223372036854775808"
@@ -547,8 +379,6 @@ test "the other failures say what to change" {
   expect "{OutOfBits {}}" == "the random bytes ran out before a split was drawn"
 }
 
-const die = Part { min: 1, max: 6 }
-
 test "every pair of bytes, taken together, gives each split equally often" {
   splits = Splits(10, [die, die, die])
   var times = Map<List<Int>, Int>(), failures = 0
@@ -591,8 +421,8 @@ test "enough_bytes allows for the losing tickets of a large request" {
     })
   }
 
-  average_tries = F64(words / splits.bits_per_try().ceil_div(64)) / 400.0
-  tries = F64(splits.enough_bytes() / splits.bits_per_try().ceil_div(8))
+  average_tries = F64(words / bits_per_try(splits).ceil_div(64)) / 400.0
+  tries = F64(splits.enough_bytes() / bits_per_try(splits).ceil_div(8))
 
   // The average's standard error is under 5%.
   expect 0.85 < tries / (45.0 * average_tries) < 1.15
@@ -612,9 +442,9 @@ test "fifty coins and two wide parts can be drawn" {
 // If these are made to draw by tries, nearly every try has a tie among the coins.
 test "enough_bytes stops rather than promise too few, if no Int is enough" {
   splits = coins_and_wide_parts()
-  values = splits.parts.map(part => part.values())
+  values = splits.parts.map(progression_of)
   chosen = Method.overlapping(Overlapping(values, false, splits.total))
-  by_tries = splits.with_method(chosen)
+  by_tries = with_method(splits, chosen)
   sim.allow_panics(1)
   expect tasks.isolated(() => by_tries.enough_bytes()) fails tasks.StopReport { .. }
 }
@@ -629,13 +459,13 @@ test "a crowd of narrow parts needs at most a few thousand tries for a draw" (
   var rng = random.new(seed)
   options = each(all_different, interchangeable, both)
   step = shape.step << (30 * rng.below(2))
-  gaps = shape.spread / 2 + if options.is_distinct { crowd - 1 } else { 0 }
+  gaps = shape.width / 2 + if options.is_distinct { crowd - 1 } else { 0 }
   narrow = Part { min: shape.low, max: shape.low + gaps * step, step }
   wide = List.filled_by(2, _ => Part { min: rng.below(2), max: 1 << 40 })
   splits = Splits(1 << 40, List.filled(crowd, narrow) + wide, options)
 
   // `enough_bytes` allows for 45 times the tries of an average draw.
-  expect splits.enough_bytes() <= 45 * 2_000 * splits.bits_per_try().ceil_div(8)
+  expect splits.enough_bytes() <= 45 * 2_000 * bits_per_try(splits).ceil_div(8)
   expect splits.draw_from(rng.bytes(splits.enough_bytes())).sum() == 1 << 40
 }
 
@@ -644,7 +474,7 @@ test "crowded parts beside many different steps are still drawn by tries" {
   stepped = [2, 3, 5, 7].map(step => Part { min: 0, max: 20_000, step })
   splits = Splits(50_000, List.filled(8, Part { min: 1, max: 8 }) + stepped, all_different)
   var rng = random.new(7)
-  expect splits.method is :distinct(_) and splits.draw(() => rng.next()).sum() == 50_000
+  expect method_of(splits) is :distinct(_) and splits.draw(() => rng.next()).sum() == 50_000
 }
 
 test "a total with one split needs no bits" {
@@ -658,7 +488,7 @@ test "a source's failure ends the draw" {
 
 test "the first and last of more than 2^64 splits can be drawn" {
   splits = Splits(0, [any_int, any_int, any_int])
-  size = splits.bits_per_try().ceil_div(8)
+  size = bits_per_try(splits).ceil_div(8)
   last = splits.count.sub_int(1).magnitude.padded_bytes(size) else panic("it fits")
   expect splits.draw_from(List.filled(size, u8(0))) == [Int.min_value(), 1, Int.max_value()]
   expect splits.draw_from(last) == [Int.max_value(), 1, Int.min_value()]
@@ -791,16 +621,6 @@ test "two kinds of parts agree with the model, however they're interleaved" {
   check_parts(parts, each(all_different, interchangeable, both))
 }
 
-// A part with up to three values, anywhere among the Ints.
-type Gaps = Int where 0 <= it <= 2
-type AnyStep = Int where it >= 1
-data FarShape { low: Int, step: AnyStep, gaps: Gaps }
-type FarShapes = List<FarShape> where 1 <= it.size <= 3
-
-fn FarShape.part(self) -> Part {
-  Part { min: @low, max: Int(min(@low + i128(@step) * @gaps, Int.max_value())), step: @step }
-}
-
 // Checks the totals that `all` reaches, their neighbors, and the ends of the Ints.
 fn check_far_totals(all: [List<Int>], make: fn(Int) -> Splits fails Refusal) {
   reached = Set.of(all.map(exact_sum)).keys()
@@ -860,7 +680,7 @@ test "distributions beside a very wide part agree with the model" (shapes: TwoSh
     scale = 1 << (36 * rng.below(2))
     Part {
       min: shape.low * scale,
-      max: (shape.low + shape.spread / 2) * scale,
+      max: (shape.low + shape.width / 2) * scale,
       step: shape.step * scale,
     }
   })
@@ -911,7 +731,7 @@ test "parts with few values take little memory, however far apart those are" (
   var rng = random.new(seed)
   parts = kinds.flat_map(shape => {
     step = shape.step * if rng.below(2) == 0 { 1 } else { 1_000_000 }
-    List.filled(2, Part { min: shape.low, max: shape.low + (1 + shape.spread) * step, step })
+    List.filled(2, Part { min: shape.low, max: shape.low + (1 + shape.width) * step, step })
   })
 
   reached = model.count_tails(parts)[0]
@@ -983,7 +803,7 @@ fn some_total(edit rng: random.Rng, all: [List<Int>]) -> (Int, List<List<Int>>)?
 test "leaving splits out agrees with the model, by every method" (shapes: Shapes, seed: u64) {
   var rng = random.new(seed)
   parts = shapes.map(shape => shape.part())
-  values = parts.map(part => part.values())
+  values = parts.map(progression_of)
   for options in [Options {}, all_different, interchangeable, both] {
     (total, valid) = some_total(edit rng, model.all_splits(parts, options)) else continue
     splits = Splits(total, parts, options)
@@ -997,8 +817,8 @@ test "leaving splits out agrees with the model, by every method" (shapes: Shapes
     }
 
     numbered = crowded.prepare(values, options, total, F64.infinity()) else panic("no limit")
-    check_without(edit rng, splits.with_method(for_large), valid)
-    check_without(edit rng, splits.with_method(:crowded(for_large, numbered)), valid)
+    check_without(edit rng, with_method(splits, for_large), valid)
+    check_without(edit rng, with_method(splits, :crowded(for_large, numbered)), valid)
   }
 }
 

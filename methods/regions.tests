@@ -1,10 +1,10 @@
 type Start = Int where 0 <= it <= 12
-type Spread = Int where 0 <= it <= 40
+type Width = Int where 0 <= it <= 40
 type Step = Int where 1 <= it <= 6
-type Shapes = List<(Start, Spread, Step)> where it.size <= 5
+type Shapes = List<(Start, Width, Step)> where it.size <= 5
 
 test "each value is in exactly the region of the parts that allow it" (shapes: Shapes, cut: Start) {
-  parts = shapes.map(((start, spread, step)) => Progression(start, start + spread, step))
+  parts = shapes.map(((start, width, step)) => Progression(start, start + width, step))
   regions = of_parts(parts, [cut])
   expect regions.all(region => region.high < cut or cut <= region.low)
   for value in -1..=53 {
