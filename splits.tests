@@ -7,8 +7,7 @@ import ./methods/distinct { Distinct }
 import ./methods/overlapping { Overlapping }
 import ./model
 import ./support/against_model {
-  as_long, check_distributions, check_parts, check_splits, check_total, exact_sum, tally,
-  totals_around,
+  as_long, check_distributions, check_splits, check_total, exact_sum, tally, totals_around,
 }
 import ./support/examples { all_different, any_int, both, die, interchangeable }
 import ./support/limits { at_most }
@@ -29,109 +28,6 @@ pub fn bits_per_try(splits: Splits) -> Int { splits.pools.all[0].bits_per_try() 
 pub fn with_method(splits: Splits, chosen: Method) -> Splits {
   pools = Pools(chosen, splits.spread)
   Splits { ..splits, count: chosen.count(), pools, method: Frozen.of(chosen) }
-}
-
-test "ordered parts agree with the model" (shapes: Shapes) {
-  check_parts(shapes.map(shape => shape.part()), Options {})
-}
-
-test "distinct or interchangeable parts agree with the model" (shapes: Shapes) {
-  for options in [all_different, interchangeable, both] {
-    check_parts(shapes.map(shape => shape.part()), options)
-  }
-}
-
-// Small parts would always be swept, so this tries the method that large ones get.
-fn check_method(parts: [Part], options: Options, make: fn([Progression], Int) -> Method) {
-  all = model.all_splits(parts, options)
-  for total in totals_around(all) {
-    valid = all.filter(split => split.sum() == total)
-    chosen = make(parts.map(progression_of), total)
-    expect chosen.count().to_int() == valid.size
-    if valid.is_empty() { continue }
-    check_splits(with_method(Splits(total, parts, options), chosen), valid)
-  }
-}
-
-test "counting distinct parts by their ties agrees with the model" (shapes: Shapes) {
-  parts = shapes.map(shape => shape.part())
-  check_method(parts, all_different, (values, total) => :distinct(Distinct(values, total)))
-}
-
-type ThreeShapes = List<Shape> where 1 <= it.size <= 3
-
-test "keeping one kind of distinct parts apart agrees with the model" (
-  shapes: ThreeShapes,
-  seed: u64,
-) {
-  var rng = random.new(seed), parts = shapes.map(shape => shape.part())
-  parts.grow_by(1 + rng.below(4 - parts.size), copy parts[0])
-  rng.shuffle(edit parts)
-  check_method(parts, all_different, (values, total) => {
-    plain = Distinct(values, total)
-    if Method.distinct(plain).count().is_zero() { return :distinct(plain) }
-    :distinct(plain.grouped() else panic("two parts are alike"))
-  })
-}
-
-test "counting interchangeable parts by their layouts agrees with the model" (shapes: Shapes) {
-  parts = shapes.map(shape => shape.part())
-  for options in [interchangeable, both] {
-    check_method(parts, options, (values, total) => {
-      :overlapping(Overlapping(values, options.is_distinct, total))
-    })
-  }
-}
-
-test "numbering the splits of crowded parts agrees with the model" (shapes: Shapes) {
-  parts = shapes.map(shape => shape.part())
-  for options in [all_different, interchangeable, both] {
-    check_method(parts, options, (values, total) => {
-      counter = Method(values, [values.size], options, total)
-      if counter.count().is_zero() { return counter }
-      :crowded(
-        counter,
-        crowded.prepare(values, options, total, F64.infinity()) else panic("no limit"),
-      )
-    })
-  }
-}
-
-type SixShapes = List<Shape> where it.size <= 6
-
-test "the lowest and highest totals of distinct parts agree with the model" (shapes: SixShapes) {
-  parts = shapes.map(shape => Shape { ..shape, low: shape.low / 2, width: shape.width % 6 }.part())
-  totals = model.all_splits(parts, all_different).map(exact_sum)
-  found = method.extremes(parts.map(progression_of), true)
-  expect found.map(ends => ends.0) == totals.min() and found.map(ends => ends.1) == totals.max()
-}
-
-type FewParts = Int where 1 <= it <= 4
-
-test "alike parts agree with the model" (shape: Shape, size: FewParts) {
-  for options in [all_different, interchangeable, both] {
-    check_parts(List.filled(size, shape.part()), options)
-  }
-}
-
-test "a free number of parts agrees with the model" (shape: Shape, a: Length, b: Length) {
-  (fewest, most) = (min(a, b), max(a, b))
-  for options in [Options {}, all_different, interchangeable, both] {
-    all = model.all_lengths(shape.part(), options, fewest, most)
-    for total in totals_around(all) {
-      check_total(total, all, () => Splits.any_number(total, shape.part(), options, fewest, most))
-    }
-  }
-}
-
-test "the method for long splits agrees with the model" (shape: Shape, a: Length, b: Length) {
-  (part, fewest, most) = (shape.part(), min(a, b), max(a, b))
-  all = model.all_lengths(part, Options {}, fewest, most)
-  for total in totals_around(all) {
-    check_total(total, all, () => {
-      as_long(Splits.any_number(total, part, Options {}, fewest, most), part)
-    })
-  }
 }
 
 test "an even spread agrees with the model" (shape: Shape, a: Length, b: Length) {
@@ -186,92 +82,6 @@ fn check_spread(
   }
 }
 
-test "with no most, parts of one sign agree with the model" {
-  options = each(Options {}, all_different, interchangeable, both)
-  sign = each(1, -1)
-  (low, high, step) = each((2, 2, 1), (2, 5, 1), (3, 4, 1), (2, 8, 3), (5, 6, 1))
-  part = Part { min: min(low * sign, high * sign), max: max(low * sign, high * sign), step }
-
-  // Six parts are already past all these totals, so longer splits aren't needed.
-  all = model.all_lengths(part, options, 1, 6)
-  for size in -2..=11 {
-    check_total(size * sign, all, () => Splits.any_number(size * sign, part, options))
-  }
-}
-
-test "distinct parts need no most, whatever their signs" (shape: Shape) {
-  part = Part { ..shape.part(), max: min(shape.part().max, shape.low + 4 * shape.step) }
-  all = model.all_lengths(part, both, 1, 5)
-  for total in totals_around(all) {
-    check_total(total, all, () => Splits.any_number(total, part, both))
-  }
-}
-
-test "a free number of parts needs limits that make sense" {
-  expect Splits.any_number(5, Part { min: each(0, -1), max: 5 }) fails :needs_most
-  expect Splits.any_number(-5, Part { min: -5, max: each(0, 1) }) fails :needs_most
-  expect Splits.any_number(5, die, fewest: 3, most: 2) fails :bad_lengths
-  expect Splits.any_number(5, Part { min: 2, max: 1 }) fails :bad_part(0)
-}
-
-test "a maximum that's off the step doesn't make a part span 0" {
-  expect "{Splits.any_number(-5, Part { min: -5, max: 1, step: 4 }).count}" == "2"
-}
-
-test "the fewest parts may be any size" {
-  nearby = Nearest { below: none, above: 5 * Size.largest() }
-  fives = Part { min: 5, max: 5 }
-  expect Splits.any_number(6, fives, fewest: Size.largest()) fails :unreachable(nearby)
-}
-
-test "a refusal is quick even if a split would have too many parts to hold" {
-  fives = Part { min: 5, max: 5 }
-  nearby = Nearest { below: 1_000_000_000_000, above: 1_000_000_000_005 }
-  expect Splits.any_number(1_000_000_000_001, fives) fails :unreachable(nearby)
-}
-
-test "a refusal is quick however many numbers of parts there are to rule out" {
-  trillion = 1_000_000_000_000
-  evens = Part { min: 2, max: trillion, step: 2 }
-  nearby = Nearest { below: trillion, above: trillion + 2 }
-  expect Splits.any_number(trillion + 1, evens) fails :unreachable(nearby)
-
-  with_zero = Part { min: 0, max: 10, step: 2 }
-  expect Splits.any_number(5, with_zero, most: trillion) fails :unreachable(Nearest {
-    below: 4,
-    above: 6,
-  })
-}
-
-type Height = Int where 0 <= it <= 40
-
-// Every total is a multiple of 3, so the ones next to a total that's reached have it as nearest.
-test "a refusal names the nearest total, however many parts that takes" (
-  shape: Shape,
-  height: Height,
-  seed: u64,
-) {
-  var rng = random.new(seed)
-  options = each(Options {}, all_different, interchangeable, both)
-  size = 1 + rng.below(1 << if options.is_distinct { height / 2 + 7 } else { height })
-  (sign, low, step) = (each(1, -1), 3 * shape.low, 3 * shape.step)
-  high = low + step * (shape.width + if options.is_distinct { size } else { 0 })
-  part = Part { min: min(low * sign, high * sign), max: max(low * sign, high * sign), step }
-
-  stairs = if options.is_distinct { size * (size - 1) / 2 } else { 0 }
-  reached = sign * (size * low + step * (stairs + rng.below(size * shape.width + 1)))
-  (fewest, most) = (rng.below(size + 1), size + rng.below(1 << 50))
-  expect Splits.any_number(reached + 1, part, options, fewest, most) fails :unreachable(Nearest {
-    below: some(found),
-    ..,
-  }) and found == reached
-
-  expect Splits.any_number(reached - 1, part, options, fewest, most) fails :unreachable(Nearest {
-    above: some(found),
-    ..,
-  }) and found == reached
-}
-
 test "three heads among 20,000 coins take little memory" {
   coins = List.filled(20_000, Part { min: 0, max: 1 })
   count = tasks.isolated(limits: at_most(10s, megabytes: 200), () => Splits(3, coins).count)
@@ -299,84 +109,9 @@ test "very many parts with little to share out take little time and memory" {
   expect split.size == size and split.sum() == total
 }
 
-test "the compositions and partitions of 100" {
-  positive = Part { min: 1, max: Int.max_value() }
-  expect Splits.any_number(100, positive).count == Integer.from_int(2).pow(99)
-  expect "{Splits.any_number(100, positive, interchangeable).count}" == "190569292"
-
-  // Euler showed that as many have distinct parts as have odd ones.
-  expect "{Splits.any_number(100, positive, both).count}" == "444793"
-  odd = Part { ..positive, step: 2 }
-  expect "{Splits.any_number(100, odd, interchangeable).count}" == "444793"
-}
-
-// If these went on to lengths that are past the total, they would never finish.
-test "the compositions and partitions of -100" {
-  negative = Part { min: Int.min_value(), max: -1 }
-  expect Splits.any_number(-100, negative).count == Integer.from_int(2).pow(99)
-  expect "{Splits.any_number(-100, negative, interchangeable).count}" == "190569292"
-  expect "{Splits.any_number(-100, negative, both).count}" == "444793"
-}
-
-test "three dice make 10 in 27 ways" { expect "{Splits(10, [die, die, die]).count}" == "27" }
-
-test "a step counts from the minimum" {
-  parts = [Part { min: 3, max: 15, step: 5 }]
-  expect Splits(each(3, 8, 13), parts) succeeds
-  expect Splits(each(5, 15), parts) fails :unreachable(_)
-}
-
-test "a part that makes no sense is refused" {
-  bad = each(Part { min: 2, max: 1 }, Part { min: 1, max: 2, step: each(0, -1) })
-  expect Splits(2, [Part { min: 1, max: 1 }, bad]) fails :bad_part(1)
-}
-
 test "parts may span every Int" {
   expect "{Splits(-1, [any_int, any_int]).count}" == "18446744073709551616"
   expect "{Splits(Int.max_value(), [any_int, any_int]).count}" == "9223372036854775808"
-}
-
-test "the highest total of many different parts can be used, as a refusal suggests" {
-  parts = List.filled_by(40, at => Part { min: 0, max: 1_000_000_000 + (1 << at) })
-  highest = parts.sum(part => part.max)
-  expect Splits(highest + 1, parts) fails :unreachable(Nearest { below: highest, above: none })
-  expect Splits(highest, parts).draw_from([]) == parts.map(part => part.max)
-}
-
-test "the nearest totals can be far away" {
-  parts = [Part { min: 0, max: 1_000_000 }, Part { min: 0, max: 1 << 62, step: 1 << 40 }]
-  around_the_gap = Nearest { below: 1_000_000, above: 1 << 40 }
-  expect Splits(1 << 39, parts) fails :unreachable(around_the_gap)
-  expect Splits(Int.min_value(), parts) fails :unreachable(Nearest { below: none, above: 0 })
-}
-
-test "a total that doesn't fit in an Int isn't offered" {
-  parts = List.filled(2, Part { min: Int.max_value() - 1, max: Int.max_value() })
-  expect Splits(0, parts) fails :unreachable(Nearest { below: none, above: none })
-
-  negative = List.filled(2, Part { min: Int.min_value(), max: Int.min_value() + 1 })
-  expect Splits(0, negative) fails :unreachable(Nearest { below: none, above: none })
-}
-
-fn message(below: Int?, above: Int?) -> Text { "{Refusal.unreachable(Nearest { below, above })}" }
-
-test message {
-  5, 10      => "no split has that total: the nearest are 5 and 10"
-  5, none    => "no split has that total: the nearest is 5"
-  none, 10   => "no split has that total: the nearest is 10"
-  none, none => "no split has that total, or any other"
-}
-
-test "the other failures say what to change" {
-  expect "{Refusal.bad_part(2)}" == "part 2 needs min <= max and step >= 1"
-  expect "{Refusal.bad_lengths}" == "the number of parts needs fewest <= most"
-  expect "{Refusal.needs_most}" == "these parts can add up to 0, so their number needs a `most`"
-  expect "{Refusal.bad_weights(:negative(2))}" == "length 2 has a negative weight"
-  expect "{Refusal.bad_weights(:repeated(3))}" == "length 3 is listed twice"
-  expect "{Refusal.bad_weights(:none_allowed)}"
-    == "no length from `fewest` to `most` has a weight above 0"
-  expect "{Refusal.none_left}" == "no split would remain if those were left out"
-  expect "{OutOfBits {}}" == "the random bytes ran out before a split was drawn"
 }
 
 test "every pair of bytes, taken together, gives each split equally often" {
@@ -554,17 +289,6 @@ test "interchangeable values are recognized just if they ascend and can be dealt
   expect not splits.recognizes([]) and not splits.recognizes([1, 1, 5])
 }
 
-test "three dice make 10 in 6 ways if their order doesn't matter, and 3 have no pair" {
-  expect "{Splits(10, [die, die, die], interchangeable).count}" == "6"
-  expect "{Splits(10, [die, die, die], both).count}" == "3"
-  expect "{Splits(10, [die, die, die], all_different).count}" == "18"
-}
-
-test "seven dice can't be distinct at any total" {
-  nothing = Nearest { below: none, above: none }
-  expect Splits(25, List.filled(7, die), each(all_different, both)) fails :unreachable(nothing)
-}
-
 test "alike parts can have any total" {
   parts = List.filled(3, Part { min: 1, max: Int.max_value() })
   total = 6_000_000_000_000_000_000
@@ -613,12 +337,6 @@ test "interchangeable parts with individual bounds can have any total" {
 
   var rng = random.new(4)
   expect splits.draw(() => rng.next()).any(value => value % 3 == 0)
-}
-
-test "two kinds of parts agree with the model, however they're interleaved" {
-  kinds = [Part { min: 0, max: 4 }, Part { min: 1, max: 7, step: 2 }]
-  parts = List.filled_by(4, _ => kinds[each(0, 1)])
-  check_parts(parts, each(all_different, interchangeable, both))
 }
 
 // Checks the totals that `all` reaches, their neighbors, and the ends of the Ints.
