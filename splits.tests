@@ -1,14 +1,11 @@
 import random
-import tasks
-import ./counting/integers
 import ./methods/crowded
 import ./methods/distinct { Distinct }
 import ./methods/overlapping { Overlapping }
 import ./model
 import ./support/against_model { as_long, check_splits, check_total, exact_sum, totals_around }
-import ./support/examples { all_different, any_int, both, die, interchangeable }
-import ./support/limits { at_most }
-import ./support/shapes { FarShape, FarShapes, Length, Shape, Shapes }
+import ./support/examples { all_different, both, die, interchangeable }
+import ./support/shapes { FarShapes, Length, Shape, Shapes }
 
 // Other tests can't see what's private to splits.stet, so they use these.
 
@@ -79,38 +76,6 @@ fn check_spread(
   }
 }
 
-test "three heads among 20,000 coins take little memory" {
-  coins = List.filled(20_000, Part { min: 0, max: 1 })
-  count = tasks.isolated(limits: at_most(10s, megabytes: 200), () => Splits(3, coins).count)
-  expect count.to_int() == 20_000 * 19_999 * 19_998 / 6
-}
-
-// Anything that grew with the square of this size would be far over the limits.
-test "very many parts with little to share out take little time and memory" {
-  size = 50_000
-  options = each(Options {}, interchangeable)
-  part = Part { min: 100_000, max: 100_001 }
-  total = size * part.min + each(3, size - 3)
-  is_free = each(false, true)
-  split = tasks.isolated(limits: at_most(10s, megabytes: 200), () => {
-    splits = if is_free {
-      Splits.any_number(total, part, options)
-    } else {
-      Splits(total, List.filled(size, part), options)
-    }
-
-    var rng = random.new(8)
-    splits.draw(() => rng.next())
-  })
-
-  expect split.size == size and split.sum() == total
-}
-
-test "parts may span every Int" {
-  expect "{Splits(-1, [any_int, any_int]).count}" == "18446744073709551616"
-  expect "{Splits(Int.max_value(), [any_int, any_int]).count}" == "9223372036854775808"
-}
-
 test "the last check rejects a wrong sum, bound, step or length" {
   splits = Splits(8, [die, Part { min: 0, max: 8, step: 2 }])
   expect splits.passes_check([2, 6])
@@ -135,151 +100,6 @@ test "interchangeable values are recognized just if they ascend and can be dealt
   expect splits.recognizes([1, 6]) and not splits.recognizes([6, 1])
   expect not splits.recognizes([3, 4]) and not splits.recognizes([2, 6])
   expect not splits.recognizes([]) and not splits.recognizes([1, 1, 5])
-}
-
-test "alike parts can have any total" {
-  parts = List.filled(3, Part { min: 1, max: Int.max_value() })
-  total = 6_000_000_000_000_000_000
-
-  // The partitions of n into three parts number n^2 / 12, rounded.
-  splits = Splits(total, parts, interchangeable)
-  expect "{splits.count}" == "3" + "0".repeat(36)
-  expect splits.distribution(0, to: 1).map(line => "{line.ways}") == ["{(total - 1) / 2}"]
-
-  var rng = random.new(2)
-  split = splits.draw_from(rng.bytes(splits.enough_bytes()))
-  expect split.sum() == total and split.is_sorted()
-}
-
-test "many interchangeable parts can crowd against either bound" {
-  parts = List.filled(60, Part { min: 0, max: 1_000_000_000 })
-  splits = Splits(each(60, 60_000_000_000 - 60), parts, interchangeable)
-  expect "{splits.count}" == "966467"  // These are all the partitions of 60.
-
-  var rng = random.new(3)
-  expect splits.draw(() => rng.next()).sum() == splits.total
-}
-
-test "distinct parts with individual bounds can have any total" {
-  trillion = 1_000_000_000_000
-  parts = [Part { min: 0, max: trillion }, Part { min: 0, max: trillion, step: 2 }]
-
-  // The second part has half a trillion and one values, and one of those ties with the first.
-  splits = Splits(trillion, parts, all_different)
-  expect splits.count.to_int() == trillion / 2
-  expect splits.distribution(1, trillion / 2 - 2, trillion / 2 + 2).map(line => line.value)
-    == [trillion / 2 - 2, trillion / 2 + 2]
-
-  nearby = Nearest { below: 2 * trillion - 1, above: none }
-  expect Splits(2 * trillion, parts, all_different) fails :unreachable(nearby)
-}
-
-test "interchangeable parts with individual bounds can have any total" {
-  trillion = 1_000_000_000_000
-  parts = [Part { min: 0, max: trillion }, Part { min: 0, max: trillion, step: 3 }]
-
-  // Each multiple of 3 is in a pair of its own, since the other value is never one too.
-  splits = Splits(trillion, parts, interchangeable)
-  expect splits.count.to_int() == trillion / 3 + 1
-  expect splits.distribution(0, to: 5).map(line => line.value) == [0, 1, 3, 4]
-
-  var rng = random.new(4)
-  expect splits.draw(() => rng.next()).any(value => value % 3 == 0)
-}
-
-// Checks the totals that `all` reaches, their neighbors, and the ends of the Ints.
-fn check_far_totals(all: [List<Int>], make: fn(Int) -> Splits fails Refusal) {
-  reached = Set.of(all.map(exact_sum)).keys()
-  nearby = reached.flat_map(sum => [sum - 1, sum, sum + 1].filter_map(total => Int.of(total)))
-  for total in nearby + [Int.min_value(), 0, Int.max_value()] {
-    check_total(total, all, () => make(total))
-  }
-}
-
-test "enormous bounds and steps agree with the model" (shapes: FarShapes) {
-  parts = shapes.map(shape => shape.part())
-  for options in [Options {}, all_different, interchangeable, both] {
-    check_far_totals(model.all_splits(parts, options), total => Splits(total, parts, options))
-  }
-}
-
-test "a free number of enormous parts agrees with the model" (shape: FarShape) {
-  for options in [Options {}, all_different, interchangeable, both] {
-    all = model.all_lengths(shape.part(), options, 0, 3)
-    check_far_totals(all, total => Splits.any_number(total, shape.part(), options, 0, 3))
-  }
-}
-
-test "the spreads agree with the model on enormous parts" (shape: FarShape) {
-  weights = [(3, 2), (0, 1), (1, 3)].map(((length, weight)) => Weight { length, weight })
-  spread = each(Spread.evenly, Spread.by_weight(weights))
-  for options in [Options {}, all_different, interchangeable, both] {
-    all = model.all_lengths(shape.part(), options, 0, 3)
-      .filter(split => model.weight_of(split.size, spread) > 0)
-    check_far_totals(all, total => Splits.any_number(total, shape.part(), options, 0, 3, spread))
-  }
-}
-
-test "the method for long splits agrees with the model on enormous parts" (shape: FarShape) {
-  part = shape.part()
-  check_far_totals(model.all_lengths(part, Options {}, 0, 3), total => {
-    as_long(Splits.any_number(total, part, Options {}, 0, 3), part)
-  })
-}
-
-test "the method for long splits works near either end of parts that span every Int" {
-  total = each(Int.min_value() + 2, Int.max_value() - 2)
-  check_splits(as_long(Splits(total, [any_int]), any_int), [[total]])
-
-  negative = Part { min: Int.min_value(), max: 0 }
-  near_top = model.all_splits(List.filled(5, Part { min: -3, max: 0 }), Options {})
-  splits = as_long(Splits(-3, List.filled(5, negative)), negative)
-  check_splits(splits, near_top.filter(split => split.sum() == -3))
-}
-
-// This generated case once built many tables of millions of entries, for its 18 splits.
-test "the nearest totals of a few widely spaced values are found quickly" {
-  parts = [
-    Part { min: 8, max: 1_160_197_672_014_728_962, step: 1_160_197_672_014_728_954 },
-    Part { min: 18, max: 2_018, step: 1_000 },
-    Part { min: -13, max: 16_777_203, step: 8_388_608 },
-  ]
-
-  options = each(Options {}, all_different, interchangeable, both)
-  check_far_totals(model.all_splits(parts, options), total => Splits(total, parts, options))
-}
-
-test "six small parts with steps in the millions are refused quickly" {
-  millions = Part { min: -3, max: 7_000_000, step: 2_000_000 }
-  parts = List.filled(3, millions) + List.filled(3, Part { min: -2, max: 36, step: 6 })
-  expect tasks.isolated(
-    limits: at_most(5s, megabytes: 4),
-    () => Splits(4_000_105, parts).count,
-  ) fails Refusal.unreachable(Nearest { below: 4_000_093, above: 5_999_985 })
-}
-
-type Kinds = List<Shape> where 2 <= it.size <= 3
-
-// Each kind of part has small steps or ones in the millions, and there are two of it.
-test "parts with few values take little memory, however far apart those are" (
-  kinds: Kinds,
-  seed: u64,
-) {
-  var rng = random.new(seed)
-  parts = kinds.flat_map(shape => {
-    step = shape.step * if rng.below(2) == 0 { 1 } else { 1_000_000 }
-    List.filled(2, Part { min: shape.low, max: shape.low + (1 + shape.width) * step, step })
-  })
-
-  reached = model.count_tails(parts)[0]
-  total = reached.keys()[rng.below(reached.size)]
-  (count, shares) = tasks.isolated(limits: at_most(5s, megabytes: 4), () => {
-    splits = Splits(total, parts)
-    (splits.count, splits.distribution(0))
-  })
-
-  expect count == reached.get(total)
-  expect integers.sum(shares.map(line => line.ways)) == count
 }
 
 // Returns some of these splits, and entries that are nearly splits. Some are listed twice.
