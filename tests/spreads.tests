@@ -1,24 +1,16 @@
-// Worked examples of the spreads, and of exact chances.
+// Drawing evenly or by weight, and exact chances. Worked examples come first, and then the model.
 
 import random
 import tasks
-import ../splits {
-  Chance, Nearest, Options, OutOfBits, Part, Refusal, Share, Splits, Spread, Weight,
-}
+import ../methods/distinct
+import ../model
+import ../splits { Nearest, Options, OutOfBits, Part, Refusal, Splits, Spread, Weight }
+import ../support/against_model { as_long, check_total, totals_around }
+import ../support/examples { all_different, both, die, interchangeable, shown, ways, weighted }
 import ../support/limits { at_most }
+import ../support/shapes { Length, Shape }
 
-const die = Part { min: 1, max: 6 }
 const around_zero = Part { min: -2, max: 2, step: 2 }
-
-pub fn weighted(pairs: [(Int, Int)]) -> Spread {
-  :by_weight(pairs.map(((length, weight)) => Weight { length, weight }))
-}
-
-pub fn ways(shares: [Share]) -> Text { shares.map(line => "{line.value}: {line.ways}").join(", ") }
-
-pub fn shown(chances: [Chance]) -> Text {
-  chances.map(line => "{line.value}: {line.probability}").join(", ")
-}
 
 test "by splits, a chance is the ways over the count" {
   splits = Splits.any_number(4, die)
@@ -63,7 +55,6 @@ test "a losing pick is made again with new bits" {
 }
 
 test "dice that make 10, evenly, with each of the options" {
-  both = Options { is_interchangeable: true, is_distinct: true }
   sets = Splits.any_number(10, die, both, spread: :evenly)
   expect "{sets.count}" == "5" and ways(sets.lengths()) == "2: 1, 3: 3, 4: 1"
   expect shown(sets.length_chances()) == "2: 1/3, 3: 1/3, 4: 1/3"
@@ -198,4 +189,56 @@ test "lengths that are far apart cost no more together than each does alone" {
 
   expect shown(lengths) == "1: 1/4, 2: 1/4, 10000: 1/2" and shown(least) == "100: 1/2"
   expect drawn.keys().sorted() == [1, 2, 10_000]
+}
+
+// Checks each total, and if the parts are ordered and may be equal, the method for long splits too.
+fn check_spread(
+  all: [List<Int>],
+  part: Part,
+  options: Options,
+  make: fn(Int) -> Splits fails Refusal,
+) {
+  for total in totals_around(all) {
+    check_total(total, all, () => make(total))
+    if options == (Options {}) { check_total(total, all, () => as_long(make(total), part)) }
+  }
+}
+
+test "an even spread agrees with the model" (shape: Shape, a: Length, b: Length) {
+  (part, fewest, most) = (shape.part(), min(a, b), max(a, b))
+  for options in [Options {}, all_different, interchangeable, both] {
+    all = model.all_lengths(part, options, fewest, most)
+    check_spread(all, part, options, total => {
+      Splits.any_number(total, part, options, fewest, most, :evenly)
+    })
+  }
+}
+
+type Weights = List<(Length, Length)> where it.size <= 5
+
+test "a spread by weight agrees with the model" (shape: Shape, pairs: Weights, seed: u64) {
+  var rng = random.new(seed)
+  (part, fewest) = (shape.part(), rng.below(3))
+  most: Size? = if rng.below(2) == 0 { none } else { 2 + rng.below(3) }
+
+  // At least one length is allowed, and none is repeated.
+  var listed = Map.of_pairs(pairs)
+  listed[fewest + rng.below((most else 4) - fewest + 1)] = 1 + rng.below(4)
+  spread = Spread.by_weight(listed.map((length, weight) => Weight { length, weight }))
+  for options in [Options {}, all_different, interchangeable, both] {
+    all = model.all_lengths(part, options, fewest, most else 4)
+      .filter(split => model.weight_of(split.size, spread) > 0)
+    check_spread(all, part, options, total => {
+      Splits.any_number(total, part, options, fewest, most, spread)
+    })
+  }
+}
+
+// Here the batches have several lengths, and different numbers of tickets for a split.
+test "weights for lengths that are far apart agree with the model" {
+  weights = [(7, 1), (1, 2), (6, 3), (2, 1)].map(((length, weight)) => Weight { length, weight })
+  spread = Spread.by_weight(weights)
+  (part, options) = (Part { min: -1, max: 2 }, each(Options {}, interchangeable))
+  all = weights.flat_map(line => model.all_lengths(part, options, line.length, line.length))
+  check_spread(all, part, options, total => Splits.any_number(total, part, options, spread: spread))
 }

@@ -1,12 +1,16 @@
-// Worked examples of leaving splits out.
+// Leaving splits out. Worked examples come first, and then the model.
 
 import random
 import tasks
-import ../splits { Options, Part, Splits }
-import ./spreads { shown, ways, weighted }
-
-const die = Part { min: 1, max: 6 }
-const interchangeable = Options { is_interchangeable: true }
+import ../methods/crowded
+import ../methods/distinct { Distinct }
+import ../methods/method { Method }
+import ../methods/overlapping { Overlapping }
+import ../model
+import ../splits { Options, Part, Splits, Spread, Weight, progression_of, with_method }
+import ../support/against_model { as_long, check_splits, exact_sum }
+import ../support/examples { all_different, both, die, interchangeable, shown, ways, weighted }
+import ../support/shapes { FarShapes, Shape, Shapes }
 
 // The splits that a seed gives, by each of the two draws in turn.
 fn draws(splits: Splits) -> List<List<Int>> {
@@ -94,4 +98,129 @@ test "a long entry that isn't a split is ignored quickly" {
   })
 
   expect "{count}" == "1"
+}
+
+// Returns some of these splits, and entries that are nearly splits. Some are listed twice.
+fn some_entries(edit rng: random.Rng, valid: [List<Int>]) -> List<List<Int>> {
+  var entries = List<List<Int>>()
+  for _ in 0..rng.below(2 * min(valid.size, 30) + 1) {
+    var entry = copy valid[rng.below(valid.size)]
+    if entry.size >= 2 {
+      match rng.below(8) {
+        0 => rng.shuffle(edit entry)
+        1 => entry = [entry[0] +% entry[1]] + entry[2..]
+        2 => entry = [entry[0] -% 1, entry[1] +% 1] + entry[2..]
+        3 => entry[0] = entry[0] +% 1
+        4 => entry.push(0)
+        else => {}
+      }
+    }
+
+    entries.push(entry)
+  }
+
+  entries
+}
+
+// Leaves two lists out in turn, and checks all that's said of each request against the model.
+fn check_without(edit rng: random.Rng, splits: Splits, valid: [List<Int>]) {
+  var rest = copy splits, left = copy valid, all_used = List<List<Int>>()
+  for _ in 0..2 {
+    used = some_entries(edit rng, valid)
+    fewer = model.without(left, used, splits.options)
+    if fewer.is_empty() {
+      expect rest.without(used) fails :none_left
+      continue
+    }
+
+    (rest, left) = (rest.without(used), fewer)
+    all_used.append(used)
+    check_splits(rest, left)
+  }
+
+  // Neither the order nor the number of calls changes the split for given bits, and nor does a list
+  // that leaves nothing out.
+  rng.shuffle(edit all_used)
+  bytes = rng.bytes(rest.enough_bytes())
+  expect splits.without(all_used).draw_from(bytes) == rest.draw_from(bytes)
+  if left.size == valid.size { expect splits.draw_from(bytes) == rest.draw_from(bytes) }
+
+  expect rest.without(left) fails :none_left
+  check_splits(splits, valid)
+}
+
+// Returns the total of one of these splits and all that make it, or none if there isn't one.
+fn some_total(edit rng: random.Rng, all: [List<Int>]) -> (Int, List<List<Int>>)? {
+  total = try Int.of(exact_sum(try rng.choice(all)))
+  (total, all.filter(split => exact_sum(split) == total))
+}
+
+test "leaving splits out agrees with the model, by every method" (shapes: Shapes, seed: u64) {
+  var rng = random.new(seed)
+  parts = shapes.map(shape => shape.part())
+  values = parts.map(progression_of)
+  for options in [Options {}, all_different, interchangeable, both] {
+    (total, valid) = some_total(edit rng, model.all_splits(parts, options)) else continue
+    splits = Splits(total, parts, options)
+    check_without(edit rng, splits, valid)
+    if options == (Options {}) { continue }
+
+    for_large: Method = if options.is_interchangeable {
+      :overlapping(Overlapping(values, options.is_distinct, total))
+    } else {
+      :distinct(Distinct(values, total))
+    }
+
+    numbered = crowded.prepare(values, options, total, F64.infinity()) else panic("no limit")
+    check_without(edit rng, with_method(splits, for_large), valid)
+    check_without(edit rng, with_method(splits, :crowded(for_large, numbered)), valid)
+  }
+}
+
+test "leaving splits out agrees with the model, under every spread" (shape: Shape, seed: u64) {
+  var rng = random.new(seed)
+  (part, fewest, most) = (shape.part(), rng.below(3), 2 + rng.below(3))
+  weights = List.filled_by(5, length => Weight { length, weight: rng.below(2) * rng.below(4) })
+  by_weight = Spread.by_weight(weights.map(line => if line.length == most {
+    Weight { ..line, weight: 2 }
+  } else {
+    line
+  }))
+
+  for options in [Options {}, all_different, interchangeable, both] {
+    for spread in [Spread.by_splits, Spread.evenly, by_weight] {
+      all = model.all_lengths(part, options, fewest, most)
+        .filter(split => model.weight_of(split.size, spread) > 0)
+      (total, valid) = some_total(edit rng, all) else continue
+      splits = Splits.any_number(total, part, options, fewest, most, spread)
+      check_without(edit rng, splits, valid)
+      if options == (Options {}) { check_without(edit rng, as_long(splits, part), valid) }
+    }
+  }
+}
+
+test "leaving out splits of enormous parts agrees with the model" (shapes: FarShapes, seed: u64) {
+  var rng = random.new(seed)
+  parts = shapes.map(shape => shape.part())
+  for options in [Options {}, all_different, interchangeable, both] {
+    (total, valid) = some_total(edit rng, model.all_splits(parts, options)) else continue
+    check_without(edit rng, Splits(total, parts, options), valid)
+  }
+}
+
+test "leaving out each split of far-apart lengths, one by one, agrees with the model" {
+  weights = [(7, 1), (0, 5), (1, 2), (6, 3)].map(((length, weight)) => Weight { length, weight })
+  part = Part { min: -1, max: 2 }
+  var left = weights
+    .flat_map(line => model.all_lengths(part, interchangeable, line.length, line.length))
+    .filter(split => split.sum() == 0)
+  var rest = Splits.any_number(0, part, interchangeable, 0, spread: :by_weight(weights))
+  var rng = random.new(each(1, 2, 3))
+  while left.size > 1 {
+    split = rest.draw(() => rng.next())
+    (rest, left) = (rest.without([split]), model.without(left, [split], interchangeable))
+    check_splits(rest, left)
+  }
+
+  expect rest.without(left) fails :none_left
 }
