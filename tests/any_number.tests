@@ -2,9 +2,9 @@
 
 import big { Integer }
 import ../model
-import ../splits { Options, Part, Splits }
+import ../splits { Nearest, Options, Part, Splits }
 import ../support/against_model { check_total, totals_around }
-import ../support/examples { all_different, both, interchangeable }
+import ../support/examples { all_different, both, interchangeable, ways }
 import ../support/shapes { Length, Shape }
 
 test "a free number of parts agrees with the model" (shape: Shape, a: Length, b: Length) {
@@ -36,6 +36,18 @@ test "distinct parts need no most, whatever their signs" (shape: Shape) {
   for total in totals_around(all) {
     check_total(total, all, () => Splits.any_number(total, part, both))
   }
+}
+
+test "distinct parts from -2 to 2 that make 0, with no most" {
+  part = Part { min: -2, max: 2 }
+  (options, count, lengths) = each(
+    (all_different, "161", "1: 1, 2: 4, 3: 12, 4: 24, 5: 120"),
+    (both, "7", "1: 1, 2: 2, 3: 2, 4: 1, 5: 1"),
+  )
+
+  splits = Splits.any_number(0, part, options)
+  expect "{splits.count}" == count and ways(splits.lengths()) == lengths
+  expect Splits.any_number(4, part, options) fails :unreachable(Nearest { below: 3, above: none })
 }
 
 test "a maximum that's off the step doesn't make a part span 0" {

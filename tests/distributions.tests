@@ -1,11 +1,30 @@
-// Distributions of parts that have far too many values to look at each.
+// Distributions of requests that have far too many splits to list.
 
 import random
 import ../model
 import ../splits { Options, Part, Splits }
 import ../support/against_model { check_distributions, tally }
-import ../support/examples { all_different, any_int, both, interchangeable }
+import ../support/examples { all_different, any_int, both, interchangeable, ways }
 import ../support/shapes { Shape }
+
+test "ten distinct, negative parts near the top of their totals" {
+  parts = List.filled_by(10, at => Part { min: -(300 + 10 * at), max: -1 })
+  splits = Splits(-500, parts, all_different)
+  expect "{splits.count}" == "3217083983292009600"
+
+  shares = splits.distribution(0)
+  expect shares.size == 300
+  expect ways([shares[0], shares[299]]) == "-300: 23925328318080, -1: 56389363174569600"
+}
+
+test "the last of 365 parts, near either end of their totals" {
+  (total, expected) =
+    each((36_502, "100: 66430, 101: 364, 102: 1"), (1_999_833, "5477: 1, 5478: 364, 5479: 66430"))
+
+  splits = Splits(total, List.filled(365, Part { min: 100, max: 5_479 }))
+  expect "{splits.count}" == "66795"
+  expect ways(splits.distribution(364)) == expected and splits.distribution(365).is_empty()
+}
 
 test "part of an enormous distribution can be listed" {
   shares = Splits(0, [any_int, any_int, any_int]).distribution(1, from: 0, to: 1)

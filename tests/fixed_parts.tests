@@ -1,8 +1,8 @@
 // Requests that have one value for each of a list of parts.
 
-import ../splits { Options, Part, Splits }
+import ../splits { Nearest, Options, Part, Splits }
 import ../support/against_model { check_parts }
-import ../support/examples { all_different, both, die, interchangeable }
+import ../support/examples { all_different, both, die, interchangeable, shown }
 import ../support/shapes { Shape, Shapes }
 
 test "ordered parts agree with the model" (shapes: Shapes) {
@@ -41,4 +41,13 @@ test "a step counts from the minimum" {
   parts = [Part { min: 3, max: 15, step: 5 }]
   expect Splits(each(3, 8, 13), parts) succeeds
   expect Splits(each(5, 15), parts) fails :unreachable(_)
+}
+
+test "a list of no parts has one split, whose total is 0" {
+  options = each(Options {}, all_different, interchangeable, both)
+  splits = Splits(0, [], options)
+  expect "{splits.count}" == "1" and shown(splits.length_chances()) == "0: 1/1"
+  expect splits.distribution(0).is_empty()
+  expect splits.without([List<Int>()]) fails :none_left
+  expect Splits(5, [], options) fails :unreachable(Nearest { below: 0, above: none })
 }

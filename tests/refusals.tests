@@ -5,6 +5,7 @@ import ../methods/method
 import ../model
 import ../splits { Nearest, Options, OutOfBits, Part, Refusal, Splits, progression_of }
 import ../support/against_model { exact_sum }
+import ../support/checks { draw_both_ways }
 import ../support/examples { all_different, both, die, interchangeable }
 import ../support/shapes { Shape }
 
@@ -23,6 +24,21 @@ test "a free number of parts needs limits that make sense" {
 test "seven dice can't be distinct at any total" {
   nothing = Nearest { below: none, above: none }
   expect Splits(25, List.filled(7, die), each(all_different, both)) fails :unreachable(nothing)
+}
+
+test "distinct parts are refused off their common step, and past either end of their totals" {
+  parts = List.filled_by(10, at => Part { min: 100, max: 20_000 + 1_000 * at, step: 100 })
+  (total, nearby) = each(
+    (100_050, Nearest { below: 100_000, above: 100_100 }),
+    (5_400, Nearest { below: none, above: 5_500 }),
+    (245_001, Nearest { below: 245_000, above: none }),
+  )
+
+  expect Splits(total, parts, all_different) fails :unreachable(nearby)
+
+  highest = Splits(245_000, parts, all_different)
+  expect "{highest.count}" == "1"
+  expect draw_both_ways(highest, 1).all(split => split == parts.map(part => part.max))
 }
 
 type SixShapes = List<Shape> where it.size <= 6

@@ -68,6 +68,13 @@ test "dice that make 10, evenly, with each of the options" {
   expect "{sorted.count}" == "16" and shown(sorted.chances(0, to: 1)) == "1: 13/36"
 }
 
+test "800 to 802 parts that make 100,000, evenly" {
+  part = Part { min: 1, max: 100_000 }
+  splits = Splits.any_number(100_000, part, fewest: 800, most: 802, spread: :evenly)
+  expect shown(splits.length_chances()) == "800: 1/3, 801: 1/3, 802: 1/3"
+  expect shown(splits.chances(0, 1, 1)) == "1: 800/99999"
+}
+
 test "evenly, parts that can add up to 0 need a most" {
   expect Splits.any_number(0, around_zero, fewest: each(0, 1), spread: :evenly) fails :needs_most
 }

@@ -54,6 +54,14 @@ test "entries that aren't splits are ignored" {
   expect "{rest.count}" == "4" and draws(rest) == draws(all)
 }
 
+test "a split of ten distinct parts is left out once, and an entry with equal parts is ignored" {
+  parts = List.filled_by(10, at => Part { min: 1, max: 300 + 10 * at })
+  used: List<Int> = [45, 46, 47, 48, 49, 50, 51, 52, 53, 59]
+  rest = Splits(500, parts, all_different).without([used, used, List.filled(10, 50)])
+  expect "{rest.count}" == "3217083983292009599"
+  expect ways(rest.distribution(0, 45, 46)) == "45: 27895272991528319, 46: 27420331163984640"
+}
+
 test "any number of dice that make 4, without the only split of one length" {
   rest = Splits.any_number(4, die).without([[4], [1, 3]])
   expect "{rest.count}" == "6" and ways(rest.lengths()) == "2: 2, 3: 3, 4: 1"
