@@ -29,7 +29,7 @@ pub fn Polynomial.at(self, power: i128) -> Integer {
 pub fn Polynomial.bytes(self) -> Int { 16 * @powers.size + 8 * @limbs.size }
 
 // Returns the product with 1 + x^gap or 1 - x^gap, without the powers above `last`.
-pub fn Polynomial.times(self, sign: Sign, gap: i128, last: i128) -> Polynomial {
+pub fn Polynomial.times_binomial(self, sign: Sign, gap: i128, last: i128) -> Polynomial {
   require gap >= 1
 
   @merged(self, sign, gap, last)

@@ -5,7 +5,7 @@ type Shift = Int where 0 <= it <= 200
 // A factor is near a power of 2, so that coefficients end up at the edges of their limbs.
 data Factor { shift: Shift, offset: i8, is_negative: Bool }
 
-type Step = add(Factor, Power) | scale(Factor, Power) | times(Sign, Gap) | divide(Gap)
+type Step = add(Factor, Power) | scale(Factor, Power) | times_binomial(Sign, Gap) | divide(Gap)
 type Steps = List<Step> where it.size <= 12
 
 const last = 20
@@ -35,8 +35,8 @@ test "a polynomial agrees with a map of big integers" (steps: Steps) {
         model.clear()
         for power, own in before { add_term(edit model, power + shift, own.mul(factor.value())) }
       }
-      :times(sign, gap) => {
-        polynomial = polynomial.times(sign, gap, last)
+      :times_binomial(sign, gap) => {
+        polynomial = polynomial.times_binomial(sign, gap, last)
         for power, own in before {
           add_term(edit model, power + gap, if sign is :plus { own } else { own.neg() })
         }
@@ -59,7 +59,7 @@ test "a coefficient at the edge of its limbs can be doubled, negated and tabulat
   edge = Integer.from_int(each(1, -1)).shl(each(62, 63, 64, 127, 128)).add_int(each(-1, 0, 1))
   single = Polynomial.one().scaled(edge, 0, last)
   expect single.plus(single).at(0) == edge.mul_int(2)
-  expect single.times(:minus, 1, last).tabulate(3).at(1) == edge.neg()
+  expect single.times_binomial(:minus, 1, last).tabulate(3).at(1) == edge.neg()
   expect single.scaled(edge, 0, last).at(0) == edge.mul(edge)
   expect single.divided(1, last).divided(1, last).at(last) == edge.mul_int(last + 1)
 }

@@ -56,7 +56,7 @@ pub fn Progression.intersection(self, other: Progression) -> Progression? {
 }
 
 // Returns each value multiplied by `factor`.
-pub fn Progression.times(self, factor: Int) -> Progression {
+pub fn Progression.multiplied_by(self, factor: Int) -> Progression {
   require factor >= 1
 
   Progression(@first * factor, @last * factor, @step * factor)

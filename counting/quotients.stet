@@ -53,14 +53,14 @@ pub fn Quotients.scaled(self, factor: Integer, last: i128) -> Quotients {
 }
 
 // Returns the product with the series for one more part, without the powers above `last`.
-pub fn Quotients.times(self, part: Progression, last: i128) -> Quotients {
+pub fn Quotients.with_part(self, part: Progression, last: i128) -> Quotients {
   var product = Quotients {}
   for below, numerator in @numerators {
     raised = numerator.scaled(Integer.from_int(1), part.first, last)
     if part.size() == 1 {
       product.put(below, raised)
     } else {
-      capped = raised.times(:minus, part.size() * part.step, last)
+      capped = raised.times_binomial(:minus, part.size() * part.step, last)
       product.put((below + [part.step]).sorted(), capped)
     }
   }

@@ -1,8 +1,9 @@
 // Exact coefficients of a power series that's a product and quotient of factors 1 - x^gap.
 //
-// Every count in this package comes down to one. A part that takes k values, s apart, has the
-// series (1 - x^(k s)) / (1 - x^s), and in the product of several parts' series, the coefficient
-// of x^t is the number of ways for them to add up to t.
+// A part that takes k values, s apart, has the series (1 - x^(k s)) / (1 - x^s), and in the product
+// of several parts' series, the coefficient of x^t is the number of ways for them to add up to t.
+// Most counts in this package come down to that. Those of row.stet and methods/sweep.stet are
+// worked out without a Series.
 //
 // There are three ways to work out a coefficient. They give the same answers, and a series picks
 // whichever looks cheapest.
@@ -125,7 +126,7 @@ fn Series.cheapest_form(self, known: Polynomial, pending: [i128]) -> Form {
       return :tabulated(@tabulate())
     }
 
-    numerator = numerator.times(:minus, gap, @last)
+    numerator = numerator.times_binomial(:minus, gap, @last)
   }
 
   halving_cost = @halving_cost(numerator)
@@ -256,7 +257,7 @@ fn by_halving(numerator: Polynomial, below: [i128], power: i128, most_terms: F64
     for edit gap in gaps {
       terms += top.powers.size
       if F64(terms) > most_terms { return none }
-      if gap % 2 == 0 { gap /= 2 } else { top = top.times(:plus, gap, wanted) }
+      if gap % 2 == 0 { gap /= 2 } else { top = top.times_binomial(:plus, gap, wanted) }
     }
 
     top = top.halved(wanted % 2)

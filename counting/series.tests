@@ -30,7 +30,10 @@ fn coefficients(series: Series) -> List<Int> {
 
 test "all three forms give the coefficients of the product" (above: Gaps, below: Gaps) {
   var numerator = Polynomial.one()
-  for gap in above { numerator = numerator.times(:minus, gap, last_power) }
+  for gap in above {
+    numerator = numerator.times_binomial(:minus, gap, last_power)
+  }
+
   var series = Series {
     ..Series.one(last_power, 1),
     above: widened(above),

@@ -75,7 +75,7 @@ pub fn besides(
   for (region, joined, own) in tied {
     taken = region.low * joined
     last = own.last - taken
-    rest = own.ways().times(Progression(-taken, -taken, 1), last)
+    rest = own.ways().with_part(Progression(-taken, -taken, 1), last)
     for values, times in region.pieces {
       tie = Tie { values, size: joined + 1 }
       all.push(Beside { tie, rest: rest.scaled(Integer.from_int(times), last) })
@@ -249,7 +249,7 @@ fn Plan.ways(self) -> Quotients {
     is_sparse = not lasts.size.any_below(at => @would_fill(counts[at], stage.gaps, lasts[at]))
     if is_sparse {
       for at, last in lasts {
-        for gap in stage.gaps { counts[at] = counts[at].times(:minus, gap, last) }
+        for gap in stage.gaps { counts[at] = counts[at].times_binomial(:minus, gap, last) }
       }
 
       below.extend(stage.gaps)
@@ -312,7 +312,8 @@ fn Run.arrivals(
 
     above = @values.size() + if @is_hole { taken - 1 } else { 1 - taken }
     if taken > 0 and above != taken {
-      sum = sum.times(:minus, above * @values.step, last).divided(taken * @values.step, last)
+      sum = sum.times_binomial(:minus, above * @values.step, last)
+        .divided(taken * @values.step, last)
     }
   }
 

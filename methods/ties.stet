@@ -37,7 +37,7 @@ pub fn ways(parts: [Progression], last: i128, most_choices: F64) -> Quotients? {
   sorted = parts.sorted_by(part => part.sort_key())
   var sum = Quotients.zero()
   (try plan(sorted[0], sorted[1..], most_choices)).visit(last, beside => {
-    sum.add(beside.rest.times(beside.tie.values.times(beside.tie.size), last))
+    sum.add(beside.rest.with_part(beside.tie.values.multiplied_by(beside.tie.size), last))
   })
 
   sum
@@ -120,8 +120,8 @@ fn Ties.visit(self, total: i128, visit: fn(Beside)) {
     groups = by_tie(choices)
     ways = sum_of(0, groups.size, at => {
       tie = groups[at][0].tie
-      totals = tie.values.times(tie.size)
-      weighed(groups[at], known, lowest + slack - totals.first).times(totals, lowest + slack)
+      totals = tie.values.multiplied_by(tie.size)
+      weighed(groups[at], known, lowest + slack - totals.first).with_part(totals, lowest + slack)
     })
 
     // If there are few totals, a count for each is shorter.
