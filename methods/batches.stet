@@ -52,7 +52,7 @@ pub fn Batches.tickets(self) -> Integer { integers.sum(@all.map(batch => batch.t
 // Returns the split that a ticket wins, or none if it's a losing one.
 pub fn Batches.redeem(self, ticket: Integer) -> List<i128>? {
   (at, place) = integers.locate(ticket, @all.map(batch => batch.tickets))
-  @all[at].method.redeem_in_batch(integers.divide(place, @all[at].copies).0)
+  @all[at].method.split_won_by(integers.divide(place, @all[at].copies).0)
 }
 
 // Returns the shares of the values from `from` to `to` at one position.

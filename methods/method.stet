@@ -26,7 +26,7 @@ pub type Method =
   | ordered(Ordered)
   | long(Long)
   | alike(Alike)
-  | sweep(Sweep, i128)
+  | sweep(Sweep)
   | distinct(Distinct)
   | overlapping(Overlapping)
   // Counts by the inner method, which would lose too many tries if it drew.
@@ -86,7 +86,7 @@ fn one_method(
 
   if common_values(parts) is some(values) { return :alike(Alike(values, sizes, options, total)) }
 
-  if first_sweep(parts, options, total, total) is some(swept) { return :sweep(swept, total) }
+  if first_sweep(parts, options, total, total) is some(swept) { return :sweep(swept) }
 
   method: Method = if options.is_interchangeable {
     :overlapping(Overlapping(parts, options.is_distinct, total))
@@ -95,9 +95,7 @@ fn one_method(
   }
 
   if method.count().is_zero() or method.tries() <= few_tries { return method }
-  if second_sweep(parts, options, total, method.tries()) is some(swept) {
-    return :sweep(swept, total)
-  }
+  if second_sweep(parts, options, total, method.tries()) is some(swept) { return :sweep(swept) }
 
   with_fewer_tries(method, parts, options, total)
 }
@@ -206,7 +204,7 @@ pub fn Method.lengths(self) -> List<Share> {
     :ordered(method) => method.lengths()
     :long(method) => method.lengths()
     :alike(method) => method.lengths()
-    :sweep(method, _) => method.lengths()
+    :sweep(method) => method.lengths()
     :distinct(method) => method.lengths()
     :overlapping(method) => method.lengths()
     :crowded(method, _) => method.lengths()
@@ -218,7 +216,7 @@ pub fn Method.count(self) -> Integer { integers.sum(@lengths().map(line => line.
 
 pub fn Method.tickets(self) -> Integer {
   match self {
-    :ordered(_) | :long(_) | :sweep(_, _) => @count()
+    :ordered(_) | :long(_) | :sweep(_) => @count()
     :alike(method) => method.tickets()
     :distinct(method) => method.tickets()
     :overlapping(method) => method.staircase.tickets()
@@ -233,13 +231,13 @@ pub fn Method.tickets_by_length(self) -> List<Integer> {
     :ordered(_) | :long(_) => @lengths().map(line => line.ways)
     :alike(method) => method.tickets_by_length()
     :batches(method) => method.tickets_by_length()
-    :sweep(_, _) | :distinct(_) | :overlapping(_) | :crowded(_, _) => [@tickets()]
+    :sweep(_) | :distinct(_) | :overlapping(_) | :crowded(_, _) => [@tickets()]
   }
 }
 
 pub fn Method.tickets_per_split(self) -> Integer {
   match self {
-    :ordered(_) | :long(_) | :sweep(_, _) | :distinct(_) | :crowded(_, _) => Integer.from_int(1)
+    :ordered(_) | :long(_) | :sweep(_) | :distinct(_) | :crowded(_, _) => Integer.from_int(1)
     :alike(method) => method.tickets_per_split
     :batches(method) => method.tickets_per_split
     :overlapping(method) => method.staircase.tickets_per_split()
@@ -247,21 +245,20 @@ pub fn Method.tickets_per_split(self) -> Integer {
 }
 
 // Returns the split that a ticket from 0 to `tickets() - 1` wins, or none if it loses.
-pub fn Method.redeem(self, ticket: Integer) -> List<i128>? {
-  if self is :batches(method) { method.redeem(ticket) } else { @redeem_in_batch(ticket) }
-}
+// The claims about a try cover every call of this, so a method that passes a ticket on to another
+// calls `split_won_by`.
+pub fn Method.redeem(self, ticket: Integer) -> List<i128>? { @split_won_by(ticket) }
 
-// This is apart from `redeem` because the claims about a try cover every call of that.
-pub fn Method.redeem_in_batch(self, ticket: Integer) -> List<i128>? {
+pub fn Method.split_won_by(self, ticket: Integer) -> List<i128>? {
   match self {
     :ordered(method) => method.nth(ticket)
     :long(method) => method.nth(ticket)
     :alike(method) => method.redeem(ticket)
-    :sweep(method, total) => method.nth(total, ticket)
+    :sweep(method) => method.nth(ticket)
     :distinct(method) => method.redeem(ticket)
     :overlapping(method) => method.redeem(ticket)
     :crowded(_, method) => method.nth(ticket)
-    :batches(_) => panic("batches don't nest")
+    :batches(method) => method.redeem(ticket)
   }
 }
 
@@ -278,8 +275,7 @@ pub fn Method.distribution(
     :ordered(method) => method.distribution(position, from, to, scales)
     :long(method) => method.distribution(position, from, to, scales)
     :alike(method) => method.distribution(position, from, to, scales)
-    :sweep(method, total) =>
-      method.distribution(total, position).filter(line => from <= line.value <= to)
+    :sweep(method) => method.distribution(position).filter(line => from <= line.value <= to)
     :distinct(method) => method.distribution(position, from, to)
     :overlapping(method) => method.distribution(position, from, to)
     :crowded(method, _) => method.distribution(position, from, to, scales)

@@ -35,6 +35,9 @@ type Node {
 
 pub type Sweep {
   size: Int,
+  // The totals whose splits it has. It takes just one total to draw or to list a distribution.
+  from: i128,
+  to: i128,
   // The positions of each kind of part, if the parts are ordered.
   shuffled: List<List<Int>> = [],
   values: List<i128> = [],
@@ -72,10 +75,10 @@ pub fn prepare(
 ) -> Sweep? {
   require options.is_distinct or options.is_interchangeable
 
-  var sweep = Sweep { size: parts.size }
+  var sweep = Sweep { size: parts.size, from, to }
   if sums.narrowed(parts, from, to) is some(narrowed) {
     moves = try sweep.add_stages(narrowed, options, most_entries)
-    _ = try sweep.count_paths(from, to, most_entries - F64(moves))
+    _ = try sweep.count_paths(most_entries - F64(moves))
   }
 
   sweep
@@ -166,7 +169,8 @@ fn served(needs: Needs, kind: Int) -> Needs? {
 }
 
 // Returns how many counts it stored, or none if it stopped at `most_counts`.
-fn Sweep.count_paths(edit self, from: i128, to: i128, most_counts: F64) -> Int? {
+fn Sweep.count_paths(edit self, most_counts: F64) -> Int? {
+  (from, to) = (@from, @to)
   for edit end in @stages[@values.size] {
     if from <= end.most_spent and end.least_spent <= to { end.ways[0] = Integer.from_int(1) }
   }
@@ -212,10 +216,16 @@ fn Sweep.shuffles(self) -> Integer {
 
 pub fn Sweep.lengths(self) -> List<Share> { [Share { value: @size, ways: @count() }] }
 
-// Returns the split of `total` that has this rank.
-pub fn Sweep.nth(self, total: i128, rank: Integer) -> List<i128> {
+fn Sweep.total(self) -> i128 {
+  require @from == @to
+
+  @from
+}
+
+// Returns the split that has this rank, counting from 0.
+pub fn Sweep.nth(self, rank: Integer) -> List<i128> {
   (path, shuffle) = integers.divide(rank, @shuffles())
-  var split = @follow(total, path), orders = shuffle
+  var split = @follow(path), orders = shuffle
   for positions in @shuffled {
     (rest, order) = integers.divide(orders, factorial(positions.size))
     var values = positions.map(position => split[position])
@@ -228,8 +238,8 @@ pub fn Sweep.nth(self, total: i128, rank: Integer) -> List<i128> {
 }
 
 // Returns the values along the path that has this rank.
-fn Sweep.follow(self, total: i128, rank: Integer) -> List<i128> {
-  var split = List.filled(@size, i128(0)), at = 0, left = total, rank_left = copy rank
+fn Sweep.follow(self, rank: Integer) -> List<i128> {
+  var split = List.filled(@size, i128(0)), at = 0, left = @total(), rank_left = copy rank
   for stage, value in @values {
     for move in @stages[stage][at].moves {
       rest = left - value * move.positions.size
@@ -247,15 +257,15 @@ fn Sweep.follow(self, total: i128, rank: Integer) -> List<i128> {
   split
 }
 
-// Returns the shares of all the values at one position, among the splits of `total`.
-pub fn Sweep.distribution(self, total: i128, position: Int) -> List<Share> {
+// Returns the shares of all the values at one position.
+pub fn Sweep.distribution(self, position: Int) -> List<Share> {
   // A shuffle is as likely to bring any position of the same kind to this one.
   sources = @shuffled.first_where(positions => positions.has(position)) else [position]
   weight = integers.divide(@shuffles(), Integer.from_int(sources.size)).0
   var shares = List<Share>()
 
   // For each node of the stage, how many paths lead to it with each sum still to be spent.
-  var paths: List<Map<i128, Integer>> = [Map.of_pairs([(total, Integer.from_int(1))])]
+  var paths: List<Map<i128, Integer>> = [Map.of_pairs([(@total(), Integer.from_int(1))])]
   for stage, value in @values {
     later = @stages[stage + 1]
     var next_paths = List.filled(later.size, Map<i128, Integer>()), ways = Integer.from_int(0)

@@ -8,7 +8,7 @@ fn Sweep.new(parts: [Progression], options: Options, from: i128, to: i128) -> Sw
 fn listed(parts: [Progression], options: Options, total: i128) -> List<List<i128>> {
   sweep = Sweep(parts, options, total, total)
   count = sweep.count().to_int() else panic("too many to list")
-  List.filled_by(count, rank => sweep.nth(total, Integer.from_int(rank))).sorted()
+  List.filled_by(count, rank => sweep.nth(Integer.from_int(rank))).sorted()
 }
 
 test "values that can be dealt in two ways are one split" {
@@ -30,7 +30,7 @@ test "distinct parts keep their places" {
 
 test "a distribution is of the values in ascending order" {
   sweep = Sweep(List.filled(3, Progression(1, 6, 1)), interchangeable, 7, 7)
-  shares = sweep.distribution(7, 2).map(line => "{line.value}: {line.ways}")
+  shares = sweep.distribution(2).map(line => "{line.value}: {line.ways}")
   expect shares == ["3: 2", "4: 1", "5: 1"]
 }
 
