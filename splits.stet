@@ -8,11 +8,13 @@ import ./counting/fraction
 import ./counting/group { Group }
 import ./counting/progression { Progression }
 import ./counting/sums
+import ./methods/choose
 import ./methods/lengths { Lengths }
 import ./methods/matching
 import ./methods/method { Method }
 import ./methods/options
 import ./methods/share { Scales, Tally }
+import ./methods/totals
 import ./nearest
 import ./odds { Risk }
 import ./pools { Pool, Pools }
@@ -65,7 +67,7 @@ Refusal is Shown {
       :bad_lengths => "the number of parts needs fewest <= most"
       :needs_most => "these parts can add up to 0, so their number needs a `most`"
       :bad_weights(problem) => "{problem}"
-      :unreachable(totals) => match (totals.below, totals.above) {
+      :unreachable(nearby) => match (nearby.below, nearby.above) {
         (some(below), some(above)) => "no split has that total: the nearest are {below} and {above}"
         (some(only), none) | (none, some(only)) => "no split has that total: the nearest is {only}"
         (none, none) => "no split has that total, or any other"
@@ -120,16 +122,16 @@ pub fn Splits.new(total: Int, parts: [Part], options: Options = Options {}) -> S
   }
 
   values = progressions(parts)
-  (lowest, highest) = method.extremes(values, options.is_distinct)
+  (lowest, highest) = totals.extremes(values, options.is_distinct)
     else fail :unreachable(Nearest { below: none, above: none })
-  totals = Progression(lowest, highest, sums.unit_of(values))
-  if totals.has(total) {
+  candidates = Progression(lowest, highest, sums.unit_of(values))
+  if candidates.has(total) {
     splits = prepare(total, parts, [parts.size], parts.size, options, :by_splits)
     if not splits.count.is_zero() { return splits }
   }
 
-  fail :unreachable(nearest.search(total, totals, (from, to) => {
-    from == lowest or to == highest or method.reaches(values, options.is_distinct, from, to)
+  fail :unreachable(nearest.search(total, candidates, (from, to) => {
+    from == lowest or to == highest or totals.reaches(values, options.is_distinct, from, to)
   }))
 }
 
@@ -228,7 +230,7 @@ fn prepare(
   claim result.total == total and result.parts == parts
   claim result.fewest == fewest and result.options == options and result.spread == spread
 
-  chosen = Method(parts.map(part => part.values()), sizes, options, total)
+  chosen = choose.method_for(parts.map(part => part.values()), sizes, options, total)
   Splits {
     total,
     parts,

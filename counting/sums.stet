@@ -36,6 +36,12 @@ pub fn kinds(parts: [Progression]) -> List<(Progression, Int)> {
   counts.into_list()
 }
 
+// Returns the values that every part has, or none if the parts differ or there aren't any.
+pub fn common_values(parts: [Progression]) -> Progression? {
+  first = try parts.first()
+  if parts.all(part => part == first) { first } else { none }
+}
+
 // Leaves out the values that are too low or too high for a total from `from` to `to`, whatever the
 // other parts are. Returns none if that leaves a part with no values.
 pub fn narrowed(parts: [Progression], from: i128, to: i128) -> List<Progression>? {

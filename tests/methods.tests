@@ -3,6 +3,7 @@
 
 import random
 import ../counting/progression { Progression }
+import ../methods/choose
 import ../methods/crowded
 import ../methods/distinct { Distinct }
 import ../methods/method { Method }
@@ -59,7 +60,7 @@ test "numbering the splits of crowded parts agrees with the model" (shapes: Shap
   parts = shapes.map(shape => shape.part())
   for options in [all_different, interchangeable, both] {
     check_method(parts, options, (values, total) => {
-      counter = Method(values, [values.size], options, total)
+      counter = choose.method_for(values, [values.size], options, total)
       if counter.count().is_zero() { return counter }
       :crowded(
         counter,

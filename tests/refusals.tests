@@ -1,7 +1,7 @@
 // Which requests are refused, with which nearest totals, and in what words.
 
 import random
-import ../methods/method
+import ../methods/totals
 import ../model
 import ../splits { Nearest, Options, OutOfBits, Part, Refusal, Splits, progression_of }
 import ../support/against_model { exact_sum }
@@ -45,9 +45,9 @@ type SixShapes = List<Shape> where it.size <= 6
 
 test "the lowest and highest totals of distinct parts agree with the model" (shapes: SixShapes) {
   parts = shapes.map(shape => Shape { ..shape, low: shape.low / 2, width: shape.width % 6 }.part())
-  totals = model.all_splits(parts, all_different).map(exact_sum)
-  found = method.extremes(parts.map(progression_of), true)
-  expect found.map(ends => ends.0) == totals.min() and found.map(ends => ends.1) == totals.max()
+  reached = model.all_splits(parts, all_different).map(exact_sum)
+  found = totals.extremes(parts.map(progression_of), true)
+  expect found.map(ends => ends.0) == reached.min() and found.map(ends => ends.1) == reached.max()
 }
 
 test "the highest total of many different parts can be used, as a refusal suggests" {
