@@ -13,6 +13,7 @@ import ./integers
 import ./polynomial { Polynomial }
 import ./table { Table }
 import ./wide
+import ./work
 
 // No table gets more entries than this. Past it, a slower method is used that needs less memory.
 pub const largest_table = 1 << 23
@@ -72,8 +73,7 @@ pub fn Series.at(self, power: i128) -> Integer {
   if power < 0 { return Integer.from_int(0) }
   match @form {
     :tabulated(table) => table.at(Int(power))
-    :halving(numerator) =>
-      by_halving(numerator, @below, power, F64.infinity()) else panic("there was no limit")
+    :halving(numerator) => by_halving(numerator, @below, power, work.unlimited)
     :periodic(numerator, periodic) => {
       var sum = Integer.from_int(0)
       for term, own in numerator.powers {
@@ -151,7 +151,8 @@ fn Series.table_cost(self) -> F64 {
 // Halving's estimate is far too high where wide gaps have a common factor, since their multiples
 // then coincide. So before a table is built, this spends a fraction of its `cost` on a real lookup.
 fn Series.halves_within(self, numerator: Polynomial, cost: F64) -> Bool {
-  by_halving(numerator, @below, @last, cost / F64(@lookups + 3) / integer_cost) is not none
+  most_terms = cost / F64(@lookups + 3) / integer_cost
+  work.up_to(most_terms, limit => by_halving(numerator, @below, @last, limit)) is not none
 }
 
 fn Series.samples_cost(self, period: Int) -> F64 { 2.0 * F64(@below.size).powi(2) * F64(period) }
@@ -247,8 +248,13 @@ fn Periodic.at(self, power: i128) -> Integer {
 // each odd gap leaves only even powers below. Then only the numerator's powers of one parity
 // matter, and every power can be halved.
 //
-// Returns none if that would go through more than `most_terms` terms.
-fn by_halving(numerator: Polynomial, below: [i128], power: i128, most_terms: F64) -> Integer? {
+// `limit` is on the terms that this goes through.
+fn by_halving<E>(
+  numerator: Polynomial,
+  below: [i128],
+  power: i128,
+  limit: fn(F64) fails E,
+) -> Integer fails E {
   var top = copy numerator, gaps = copy below, wanted = power, terms = 0
   while wanted > 0 and not gaps.is_empty() {
     decreases wanted
@@ -256,7 +262,7 @@ fn by_halving(numerator: Polynomial, below: [i128], power: i128, most_terms: F64
     gaps.retain(gap => gap <= wanted)
     for edit gap in gaps {
       terms += top.powers.size
-      if F64(terms) > most_terms { return none }
+      limit(F64(terms))
       if gap % 2 == 0 { gap /= 2 } else { top = top.times_binomial(:plus, gap, wanted) }
     }
 

@@ -75,7 +75,7 @@ test "the ways to make change for a million dollars" {
   expected = "66666793333412666685000001"
   expect series.form is :periodic(_, _)
   expect "{series.at(100_000_000)}" == expected
-  expect "{try by_halving(Polynomial.one(), series.below, 100_000_000, F64.infinity())}" == expected
+  expect "{by_halving(Polynomial.one(), series.below, 100_000_000, work.unlimited)}" == expected
 }
 
 test "gaps with an enormous period need no table" {

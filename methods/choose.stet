@@ -12,6 +12,7 @@
 import ../counting/progression { Progression }
 import ../counting/series
 import ../counting/sums
+import ../counting/work
 import ./alike { Alike }
 import ./batches { Batches }
 import ./crowded { Crowded }
@@ -129,8 +130,11 @@ const few_entries = 200_000.0
 // Returns a sweep of the totals from `from` to `to`, if that's best whatever the tries would be.
 pub fn sweep_outright(parts: [Progression], options: Options, from: i128, to: i128) -> Sweep? {
   if not sweep.is_worthwhile(parts, from, to) { return none }
-  is_needed = options.is_interchangeable or sweep.is_packed(parts, from, to)
-  sweep.prepare(parts, options, from, to, if is_needed { F64.infinity() } else { few_entries })
+  if options.is_interchangeable or sweep.is_packed(parts, from, to) {
+    return Sweep(parts, options, from, to, work.unlimited)
+  }
+
+  work.up_to(few_entries, limit => Sweep(parts, options, from, to, limit))
 }
 
 // A larger sweep may have this many entries for each try that it saves a draw, up to
@@ -141,13 +145,9 @@ const hopeless_tries = 1_000_000.0
 
 fn sweep_to_save_tries(parts: [Progression], options: Options, total: i128, tries: F64) -> Sweep? {
   if not sweep.is_worthwhile(parts, total, total) { return none }
-  entries = if tries > hopeless_tries {
-    F64.infinity()
-  } else {
-    min(tries * entries_per_try, most_entries)
-  }
-
-  sweep.prepare(parts, options, total, total, entries)
+  if tries > hopeless_tries { return Sweep(parts, options, total, total, work.unlimited) }
+  entries = min(tries * entries_per_try, most_entries)
+  work.up_to(entries, limit => Sweep(parts, options, total, total, limit))
 }
 
 // A try that keeps one kind of parts apart takes about as long as this many quick ones.
@@ -175,5 +175,6 @@ fn number_to_save_tries(
   is_quick: Bool,
 ) -> Crowded? {
   cost = if is_quick { crowded.term_cost(parts, total) } else { 1.0 }
-  crowded.prepare(parts, options, total, min(tries * terms_per_try / cost, most_terms))
+  terms = min(tries * terms_per_try / cost, most_terms)
+  work.up_to(terms, limit => Crowded(parts, options, total, limit))
 }

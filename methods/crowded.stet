@@ -23,20 +23,24 @@ pub type Crowded {
   deals: List<Map<Layout, Integer>>,
 }
 
-// Returns none if the layouts could have more than `most_terms` terms to count. The total has to
-// have a split.
-pub fn prepare(parts: [Progression], options: Options, total: i128, most_terms: F64) -> Crowded? {
+// `limit` is on the terms that the layouts could have to count. The total has to have a split.
+pub fn Crowded.new<E>(
+  parts: [Progression],
+  options: Options,
+  total: i128,
+  limit: fn(F64) fails E,
+) -> Crowded fails E {
   require options.is_distinct or options.is_interchangeable
 
   all = regions.of_parts(sums.narrowed(parts, total, total) else panic("there's a split"), [])
   var deals: List<Map<Layout, Integer>> = [Map.of_pairs([(List<Int>(), Integer.from_int(1))])]
   for part in 0..parts.size {
     deals.push(deal_one_more(deals[part], all, part, options.is_distinct))
-    if F64(deals[part + 1].size) > most_terms { return none }
+    limit(F64(deals[part + 1].size))
   }
 
   layouts = deals[parts.size].keys().filter(layout => overlapping.spans(all, layout, total))
-  if layouts.sum(layout => most_terms_of(all, layout)) > most_terms { return none }
+  limit(layouts.sum(layout => most_terms_of(all, layout)))
 
   var crowded = Crowded { options, total, regions: all, layouts, deals }
   crowded.counts =

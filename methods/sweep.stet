@@ -64,28 +64,33 @@ pub fn is_packed(parts: [Progression], from: i128, to: i128) -> Bool {
   F64(sums.depth(narrowed, from, to) + 1) <= F64(parts.size).powi(3) / 48.0
 }
 
-// Finds the splits of every total from `from` to `to`. Returns none if that takes more than
-// `most_entries` moves and counts, which are about 100 bytes each.
-pub fn prepare(
+// Finds the splits of every total from `from` to `to`. `limit` is on the entries, which are the
+// moves and the counts, and take about 100 bytes each.
+pub fn Sweep.new<E>(
   parts: [Progression],
   options: Options,
   from: i128,
   to: i128,
-  most_entries: F64,
-) -> Sweep? {
+  limit: fn(F64) fails E,
+) -> Sweep fails E {
   require options.is_distinct or options.is_interchangeable
 
   var sweep = Sweep { size: parts.size, from, to }
   if sums.narrowed(parts, from, to) is some(narrowed) {
-    moves = try sweep.add_stages(narrowed, options, most_entries)
-    _ = try sweep.count_paths(most_entries - F64(moves))
+    moves = sweep.add_stages(narrowed, options, limit)
+    sweep.count_paths(counts => limit(F64(moves) + counts))
   }
 
   sweep
 }
 
-// Returns how many moves it added, or none if it stopped at `most_moves`.
-fn Sweep.add_stages(edit self, parts: [Progression], options: Options, most_moves: F64) -> Int? {
+// Returns how many moves it added.
+fn Sweep.add_stages<E>(
+  edit self,
+  parts: [Progression],
+  options: Options,
+  limit: fn(F64) fails E,
+) -> Int fails E {
   kinds = sums.kinds(parts)
   kind_values = kinds.map(kind => kind.0)
   if not options.is_interchangeable {
@@ -119,7 +124,7 @@ fn Sweep.add_stages(edit self, parts: [Progression], options: Options, most_move
       }
 
       moves += node.moves.size
-      if F64(moves) > most_moves { return none }
+      limit(F64(moves))
     }
 
     states = reached.keys()
@@ -168,8 +173,8 @@ fn served(needs: Needs, kind: Int) -> Needs? {
   after
 }
 
-// Returns how many counts it stored, or none if it stopped at `most_counts`.
-fn Sweep.count_paths(edit self, most_counts: F64) -> Int? {
+// `limit` is on the counts that this stores.
+fn Sweep.count_paths<E>(edit self, limit: fn(F64) fails E) fails E {
   (from, to) = (@from, @to)
   for edit end in @stages[@values.size] {
     if from <= end.most_spent and end.least_spent <= to { end.ways[0] = Integer.from_int(1) }
@@ -191,10 +196,8 @@ fn Sweep.count_paths(edit self, most_counts: F64) -> Int? {
     })
 
     counts += @stages[stage].sum(node => node.ways.size)
-    if F64(counts) > most_counts { return none }
+    limit(F64(counts))
   }
-
-  counts
 }
 
 fn add_ways(edit counts: Map<i128, Integer>, sum: i128, ways: Integer) {

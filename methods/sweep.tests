@@ -1,12 +1,12 @@
-const interchangeable = Options { is_interchangeable: true }
-const distinct = Options { is_distinct: true }
+import ../counting/work
+import ../support/examples { all_different, interchangeable }
 
-fn Sweep.new(parts: [Progression], options: Options, from: i128, to: i128) -> Sweep {
-  prepare(parts, options, from, to, F64.infinity()) else panic("there was no limit")
+fn swept(parts: [Progression], options: Options, from: i128, to: i128) -> Sweep {
+  Sweep(parts, options, from, to, work.unlimited)
 }
 
 fn listed(parts: [Progression], options: Options, total: i128) -> List<List<i128>> {
-  sweep = Sweep(parts, options, total, total)
+  sweep = swept(parts, options, total, total)
   count = sweep.count().to_int() else panic("too many to list")
   List.filled_by(count, rank => sweep.nth(Integer.from_int(rank))).sorted()
 }
@@ -24,32 +24,34 @@ test "the part with the narrower range may take the larger value" {
 
 test "distinct parts keep their places" {
   parts = [Progression(1, 5, 1), Progression(1, 3, 1)]
-  expect listed(parts, distinct, 6) == [[4, 2], [5, 1]]
-  expect listed(parts, distinct, 2).is_empty() and listed(parts, distinct, 99).is_empty()
+  expect listed(parts, all_different, 6) == [[4, 2], [5, 1]]
+  expect listed(parts, all_different, 2).is_empty() and listed(parts, all_different, 99).is_empty()
 }
 
 test "a distribution is of the values in ascending order" {
-  sweep = Sweep(List.filled(3, Progression(1, 6, 1)), interchangeable, 7, 7)
+  sweep = swept(List.filled(3, Progression(1, 6, 1)), interchangeable, 7, 7)
   shares = sweep.distribution(2).map(line => "{line.value}: {line.ways}")
   expect shares == ["3: 2", "4: 1", "5: 1"]
 }
 
 test "a range of totals is counted together" {
-  expect Sweep([Progression(1, 6, 1), Progression(1, 6, 1)], distinct, 2, 12).count().to_int() == 30
+  expect swept([Progression(1, 6, 1), Progression(1, 6, 1)], all_different, 2, 12).count().to_int()
+    == 30
 }
 
 test "many ordered parts of one kind are swept together" {
   parts = List.filled(20, Progression(1, 20, 1)) + [Progression(0, 30, 1)]
-  expect Sweep(parts, distinct, 235, 235).count() == factorial(20)
+  expect swept(parts, all_different, 235, 235).count() == factorial(20)
 }
 
 test "preparing gives up just when the entries don't fit" {
   parts = List.filled_by(each(1..6), at => Progression(1, 8 + at, 1))
   total = 4 * parts.size
-  nodes = Sweep(parts, distinct, total, total).stages.flat_map(stage => copy stage)
+  nodes = swept(parts, all_different, total, total).stages.flat_map(stage => copy stage)
 
   // The last node's one count is there from the start.
   entries = F64(nodes.sum(node => node.moves.size + node.ways.size) - 1)
-  expect prepare(parts, distinct, total, total, entries) is not none
-  expect prepare(parts, distinct, total, total, entries - 1.0) is none
+  expect work.up_to(entries, limit => Sweep(parts, all_different, total, total, limit)) is not none
+  expect work.up_to(entries - 1.0, limit => Sweep(parts, all_different, total, total, limit))
+    is none
 }

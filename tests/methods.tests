@@ -3,8 +3,9 @@
 
 import random
 import ../counting/progression { Progression }
+import ../counting/work
 import ../methods/choose
-import ../methods/crowded
+import ../methods/crowded { Crowded }
 import ../methods/distinct { Distinct }
 import ../methods/method { Method }
 import ../methods/overlapping { Overlapping }
@@ -62,10 +63,7 @@ test "numbering the splits of crowded parts agrees with the model" (shapes: Shap
     check_method(parts, options, (values, total) => {
       counter = choose.method_for(values, [values.size], options, total)
       if counter.count().is_zero() { return counter }
-      :crowded(
-        counter,
-        crowded.prepare(values, options, total, F64.infinity()) else panic("no limit"),
-      )
+      :crowded(counter, Crowded(values, options, total, work.unlimited))
     })
   }
 }

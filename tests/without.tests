@@ -2,7 +2,8 @@
 
 import random
 import tasks
-import ../methods/crowded
+import ../counting/work
+import ../methods/crowded { Crowded }
 import ../methods/distinct { Distinct }
 import ../methods/method { Method }
 import ../methods/overlapping { Overlapping }
@@ -179,7 +180,7 @@ test "leaving splits out agrees with the model, by every method" (shapes: Shapes
       :distinct(Distinct(values, total))
     }
 
-    numbered = crowded.prepare(values, options, total, F64.infinity()) else panic("no limit")
+    numbered = Crowded(values, options, total, work.unlimited)
     check_without(edit rng, with_method(splits, for_large), valid)
     check_without(edit rng, with_method(splits, :crowded(for_large, numbered)), valid)
   }
