@@ -12,7 +12,7 @@
 import ../counting/progression { Progression }
 import ../counting/series
 import ../counting/sums
-import ../counting/work
+import ../counting/work { TooMuch }
 import ./alike { Alike }
 import ./batches { Batches }
 import ./crowded { Crowded }
@@ -61,9 +61,9 @@ fn one_method(
   }
 }
 
-// A series that isn't a table gets slower with each part, so past this many parts a Long is used
-// unless there can be tables.
-const many_parts = 100
+// A series that isn't a table gets slower with each part, so one for over 100 parts has to be a
+// table. Once a series is one, so are all that follow.
+fn needs_table(parts: Int) -> Bool { parts > 100 }
 
 // The parts are all alike.
 fn ordered_if_it_fits(
@@ -72,11 +72,20 @@ fn ordered_if_it_fits(
   total: i128,
   most_bytes: F64,
 ) -> Ordered? {
-  if parts.size > many_parts and least_table_bytes(parts[0], lengths, total) > most_bytes {
+  if needs_table(parts.size) and least_table_bytes(parts[0], lengths, total) > most_bytes {
     return none
   }
 
-  ordered.prepare(parts, lengths, total, most_bytes, many_parts)
+  var bytes = 0.0
+  ordered.prepare(parts, lengths, total, (next, size) => {
+    if needs_table(size) and not next.is_table() { fail TooMuch {} }
+
+    // The series grow, so counting this one for each part to come gives up long before the limit.
+    bytes += F64(next.bytes())
+    if bytes + F64(parts.size - size) * F64(next.bytes()) > most_bytes { fail TooMuch {} }
+  }) catch TooMuch {} {
+    none
+  }
 }
 
 // An Ordered's tables have counts that grow by at least `bits` with each part.

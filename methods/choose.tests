@@ -31,3 +31,23 @@ test "lengths are cut into batches only if they're far apart" {
   expect method_for(alike(12, 6), [2, 12], Options {}, 12) is :batches(_)
   expect method_for(alike(12, 6), [11, 12], Options {}, 12) is :ordered(_)
 }
+
+type Many = Int where 1 <= it <= 80
+type Height = Int where 1 <= it <= 9
+
+// Giving up any sooner would slow the draws of a request that fits.
+test "an Ordered is given up just when its series don't fit" (size: Many, height: Height) {
+  tall = height << each(0, 40)
+  parts = List.filled(size, Progression(0, tall, 1))
+  total = size * tall / 2
+  bytes = F64(ordered.bytes_of(Ordered(parts, [size], total)))
+  expect ordered_if_it_fits(parts, [size], total, bytes) is not none
+  expect ordered_if_it_fits(parts, [size], total, bytes - 1.0) is none
+}
+
+test "an Ordered is given up for too many series only if they aren't tables" {
+  plenty = F64.max_value()
+  expect ordered_if_it_fits(alike(300, 6), [300], 1_000, plenty) is not none
+  expect ordered_if_it_fits(alike(100, 1 << 40), [100], 1 << 41, plenty) is not none
+  expect ordered_if_it_fits(alike(101, 1 << 40), [101], 1 << 41, plenty) is none
+}

@@ -34,19 +34,18 @@ pub fn Ordered.new(
   total: i128,
   lookups: Int = lookups_for_few_draws,
 ) -> Ordered {
-  prepare(parts, sizes, total, F64.infinity(), parts.size, lookups) else panic("there was no limit")
+  prepare(parts, sizes, total, (_, _) => {}, lookups)
 }
 
-// The same, but returns none if the series would take more than `most_bytes`, or if more than
-// `most_slow` of them wouldn't be tables.
-pub fn prepare(
+// The same, but gives up if `approve` fails. That's shown each series before it's kept, with the
+// number of parts that the series is for.
+pub fn prepare<E>(
   parts: [Progression],
   sizes: [Size],
   total: i128,
-  most_bytes: F64,
-  most_slow: Size,
+  approve: fn(Series, Int) fails E,
   lookups: Int = lookups_for_few_draws,
-) -> Ordered? {
+) -> Ordered fails E {
   unit = sums.unit_of(parts)
   var ordered = Ordered { parts, total, unit }, layers = List<Layer>()
   var lowest: i128 = 0, highest: i128 = 0, start = parts.size
@@ -64,17 +63,10 @@ pub fn prepare(
   }
 
   most_slack = layers.map(layer => layer.slack).max() else return ordered
-  var series = Series.one(most_slack, lookups), cap = List<i128>(), bytes = 0.0
+  var series = Series.one(most_slack, lookups), cap = List<i128>()
   for at, part in reverse parts {
     series.multiply(cap, [stride(part, unit)])
-
-    // The series grow, so counting this one for each earlier part too gives up long before the
-    // limit.
-    bytes += F64(series.bytes())
-    if bytes + F64(at) * F64(series.bytes()) > most_bytes { return none }
-
-    // Once a series is a table, so are all that follow.
-    if not series.is_table() and ordered.uncapped.size >= most_slow { return none }
+    approve(series, parts.size - at)
     ordered.uncapped.push(series)
     cap = [reach(part, unit)]
   }
