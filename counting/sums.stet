@@ -29,11 +29,13 @@ pub fn depth(parts: [Progression], from: i128, to: i128) -> i128 {
   min(to - lowest, highest - from) / unit_of(parts)
 }
 
-// Returns each different part, and how many there are of it.
-pub fn kinds(parts: [Progression]) -> List<(Progression, Int)> {
+// Some values, and how many of the parts have just those.
+pub data Kind { values: Progression, count: Int }
+
+pub fn kinds(parts: [Progression]) -> List<Kind> {
   var counts = Map<Progression, Int>()
   for part in parts { counts.increment(part) }
-  counts.into_list()
+  counts.map((values, count) => Kind { values, count })
 }
 
 // Returns the values that every part has, or none if the parts differ or there aren't any.

@@ -25,7 +25,8 @@ const most_entries = 10_000_000.0
 pub fn prepare(parts: [Progression], total: i128) -> Grouped? {
   narrowed = sums.narrowed(parts, total, total) else panic("there's a split")
   var best: Grouped? = none
-  for (values, size) in sums.kinds(narrowed) {
+  for kind in sums.kinds(narrowed) {
+    (values, size) = (kind.values, kind.count)
     group = Group { values, size, is_distinct: true }
     if size < 2 or F64(values.size()) * F64(group.headroom()) * F64(size) > most_entries {
       continue

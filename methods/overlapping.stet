@@ -26,7 +26,8 @@ pub type Overlapping {
 pub type Layout = List<Int>
 
 pub fn Overlapping.new(parts: [Progression], is_distinct: Bool, total: i128) -> Overlapping {
-  groups = sums.kinds(parts).map(((values, size)) => Group { values, size, is_distinct })
+  groups =
+    sums.kinds(parts).map(kind => Group { values: kind.values, size: kind.count, is_distinct })
   var overlapping = Overlapping {
     parts: groups.flat_map(group => List.filled(group.size, group.values)),
     is_distinct,

@@ -10,7 +10,7 @@ import ../counting/integers
 import ../counting/polynomial { Polynomial }
 import ../counting/progression { Progression }
 import ../counting/quotients { Quotients }
-import ../counting/sums
+import ../counting/sums { Kind }
 import ./regions { Region }
 import ./ties { Beside, Tie }
 
@@ -22,7 +22,18 @@ type Needs = List<Int>
 
 // Some values, and the kinds that allow them. A hole takes its values back out of another run.
 // Its series is the inverse of a run's: the values may repeat, and each brings a minus sign.
-type Run { values: Progression, takers: List<Int>, is_hole: Bool, exactly: Int? = none }
+type Run {
+  values: Progression,
+  takers: List<Int>,
+  is_hole: Bool,
+  // How many parts have to be served from this run, or none if any number may be. `besides` sets
+  // this on the hole for a part's value, so that it can count each size of tie by itself.
+  exactly: Int? = none,
+}
+
+// One way to serve some parts from a run: how many values are `taken`, in how many ways they can be
+// dealt to the parts, and what that leaves.
+type Choice { taken: Int, weight: Integer, needs: Needs }
 
 // Gives `taken` values of a run to parts, in `weight` ways, starting from a node of the last stage.
 type Move { from: Int, taken: Int, weight: Integer }
@@ -59,11 +70,11 @@ pub fn besides(
   // The part's value is a hole for the others, and those that take it from there are in its tie.
   // The region's lowest value stands for each of the rest.
   var tied = List<(Region, Int, Plan)>(), room = most_terms - alone.terms
-  for region in regions.of_parts(kinds.map(kind => kind.0) + [part], []) {
+  for region in regions.of_parts(kinds.map(kind => kind.values) + [part], []) {
     if not region.takers.has(kinds.size) { continue }
     takers = region.takers.filter(kind => kind < kinds.size)
     values = Progression(region.low, region.low, 1)
-    for joined in 1..=takers.sum(kind => kinds[kind].1) {
+    for joined in 1..=takers.sum(kind => kinds[kind].count) {
       hole = Run { values, takers, is_hole: true, exactly: joined }
       own = try plan(kinds, runs[..] + [hole], total - region.low, room)
       room -= own.terms
@@ -85,9 +96,9 @@ pub fn besides(
   all
 }
 
-fn runs_of(kinds: [(Progression, Int)]) -> List<Run> {
+fn runs_of(kinds: [Kind]) -> List<Run> {
   var runs = List<Run>()
-  for region in regions.of_parts(kinds.map(kind => kind.0), []) {
+  for region in regions.of_parts(kinds.map(kind => kind.values), []) {
     for values, times in region.pieces {
       run = Run { values, takers: region.takers, is_hole: times < 0 }
       for _ in 0..times.abs() {
@@ -123,20 +134,21 @@ fn Run.joined(self, next: Run) -> Run? {
   }
 }
 
-fn plan(kinds: [(Progression, Int)], take runs: List<Run>, last: i128, most_terms: F64) -> Plan? {
+fn plan(kinds: [Kind], take runs: List<Run>, last: i128, most_terms: F64) -> Plan? {
   // Large steps go first, since their series are short. Then the runs that the fewest kinds allow
   // do, since after those the other kinds look alike.
   runs.sort_by(run => (-run.step(kinds), run.takers.size, run.values.size()))
 
   var planned = Plan {
     last,
-    least: kinds.sum(kind => kind.0.first * kind.1),
-    unit: sums.unit_of(kinds.map(kind => kind.0)),
+    least: kinds.sum(kind => kind.values.first * kind.count),
+    unit: sums.unit_of(kinds.map(kind => kind.values)),
   }
 
-  widest = most_clusters(kinds, last - planned.least) * F64(kinds.sum(kind => kind.1)).powi(2) / 2.0
+  widest =
+    most_clusters(kinds, last - planned.least) * F64(kinds.sum(kind => kind.count)).powi(2) / 2.0
   var steps = Set<i128>()
-  var states: List<(Needs, i128, i128)> = [(kinds.map(kind => kind.1), 0, 0)]
+  var states: List<(Needs, i128, i128)> = [(kinds.map(kind => kind.count), 0, 0)]
   for at, run in runs {
     later = runs[at + 1..]
     floors = List.filled_by(kinds.size, kind => {
@@ -146,20 +158,20 @@ fn plan(kinds: [(Progression, Int)], take runs: List<Run>, last: i128, most_term
     stand_ins = stand_ins_for(later, kinds.size)
     var reached = Map<Needs, Node>()
     for from, (needs, lowest, highest) in states {
-      for (taken, weight, left) in try run.choices(needs, floors, most_terms / move_cost) {
+      for choice in try run.choices(needs, floors, most_terms / move_cost) {
         var merged = List.filled(kinds.size, 0), least: i128 = 0
-        for kind, count in left {
+        for kind, count in choice.needs {
           if count == 0 { continue }
           merged[stand_ins[kind]] += count
           least += count * (floors[kind] else panic("a kind is served by its last run"))
         }
 
-        totals = run.totals(taken)
+        totals = run.totals(choice.taken)
         (low, high) = (lowest + totals.first, min(highest + totals.last, last - least))
         if low > high { continue }
         edit node = reached.get_or_insert(merged, Node { lowest: low, highest: high, least })
         (node.lowest, node.highest) = (min(node.lowest, low), max(node.highest, high))
-        node.moves.push(Move { from, taken, weight })
+        node.moves.push(Move { from, taken: choice.taken, weight: choice.weight })
 
         // A move takes about three passes.
         planned.terms += move_cost + 3.0 * min(F64((high - low) / run.step(kinds)), widest)
@@ -177,12 +189,14 @@ fn plan(kinds: [(Progression, Int)], take runs: List<Run>, last: i128, most_term
 }
 
 // About how many different sums the parts' widths make within the slack, up to a few thousand.
-fn most_clusters(kinds: [(Progression, Int)], slack: i128) -> F64 {
+fn most_clusters(kinds: [Kind], slack: i128) -> F64 {
   var found = Set.of([i128(0)])
-  for _ in 0..kinds.sum(kind => kind.1) {
+  for _ in 0..kinds.sum(kind => kind.count) {
     for sum in found.keys() {
       if found.size > 5_000 { return F64(found.size) }
-      found.extend(kinds.map(kind => sum + kind.0.last - kind.0.first).filter(own => own <= slack))
+      found.extend(
+        kinds.map(kind => sum + kind.values.last - kind.values.first).filter(own => own <= slack)
+      )
     }
   }
 
@@ -196,8 +210,8 @@ fn Run.totals(self, taken: Int) -> Progression {
 }
 
 // A run of one value is taken to have its kinds' step.
-fn Run.step(self, kinds: [(Progression, Int)]) -> i128 {
-  max(@values.step, @takers.map(kind => kinds[kind].0.step).max() else 1)
+fn Run.step(self, kinds: [Kind]) -> i128 {
+  max(@values.step, @takers.map(kind => kinds[kind].values.step).max() else 1)
 }
 
 // For each kind, returns the first that allows just the same of these runs.
@@ -207,37 +221,37 @@ fn stand_ins_for(runs: [Run], kinds: Int) -> List<Int> {
 }
 
 // These are a common denominator for any way to share the parts among the runs that have this step.
-fn gaps_for(step: i128, runs: [Run], kinds: [(Progression, Int)]) -> List<i128> {
+fn gaps_for(step: i128, runs: [Run], kinds: [Kind]) -> List<i128> {
   takers = Set.of(runs.filter(run => run.values.step == step).flat_map(run => copy run.takers))
-  untied = kinds.sum(kind => kind.1) - runs.sum(run => run.exactly else 0)
-  List.filled_by(min(takers.keys().sum(kind => kinds[kind].1), untied), nth => step * (nth + 1))
+  untied = kinds.sum(kind => kind.count) - runs.sum(run => run.exactly else 0)
+  List.filled_by(min(takers.keys().sum(kind => kinds[kind].count), untied), nth => step * (nth + 1))
 }
 
-// Returns each way to serve some parts from this run: how many, its weight, and what's still
-// needed. A kind that has no floor has no later run. Returns none if there are more ways than
-// `most`.
-fn Run.choices(self, needs: Needs, floors: [i128?], most: F64) -> List<(Int, Integer, Needs)>? {
-  var found: List<(Int, Integer, Needs)> = [(0, Integer.from_int(1), needs)]
+// Returns each way to serve some parts from this run, or none if there are more than `most`. A kind
+// that has no floor has no later run.
+fn Run.choices(self, needs: Needs, floors: [i128?], most: F64) -> List<Choice>? {
+  var found: List<Choice> = [Choice { taken: 0, weight: Integer.from_int(1), needs }]
   for kind in @takers {
     for at in 0..found.size {
       var choice = copy found[at]
       for served in 1..=needs[kind] {
-        if choice.0 == @exactly or (not @is_hole and choice.0 == @values.size()) { break }
+        if choice.taken == @exactly or (not @is_hole and choice.taken == @values.size()) { break }
 
         // The parts are chosen from their kind, and then the values are dealt to them in any order.
-        choice.0 += 1
-        weight = choice.1.mul_int(choice.2[kind] * if @is_hole { -choice.0 } else { choice.0 })
-        choice.1 = integers.divide(weight, Integer.from_int(served)).0
-        choice.2[kind] -= 1
+        choice.taken += 1
+        places = if @is_hole { -choice.taken } else { choice.taken }
+        weight = choice.weight.mul_int(choice.needs[kind] * places)
+        choice.weight = integers.divide(weight, Integer.from_int(served)).0
+        choice.needs[kind] -= 1
         found.push(choice)
       }
     }
 
-    if floors[kind] is none { found.retain(choice => choice.2[kind] == 0) }
+    if floors[kind] is none { found.retain(choice => choice.needs[kind] == 0) }
     if F64(found.size) > most { return none }
   }
 
-  found.filter(choice => @exactly is none or choice.0 == @exactly)
+  found.filter(choice => @exactly is none or choice.taken == @exactly)
 }
 
 // Each count is kept multiplied by the common denominators. Then every division is exact, and

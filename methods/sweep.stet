@@ -50,7 +50,7 @@ pub type Sweep {
 pub fn is_worthwhile(parts: [Progression], from: i128, to: i128) -> Bool {
   narrowed = sums.narrowed(parts, from, to) else return true
   kinds = sums.kinds(narrowed)
-  values = F64(kinds.sum(kind => kind.0.size()))
+  values = F64(kinds.sum(kind => kind.values.size()))
   totals = F64(sums.depth(narrowed, from, to) + 1)
 
   // The other methods are slow to count many kinds of parts, and to draw parts that are crowded.
@@ -92,7 +92,7 @@ fn Sweep.add_stages<E>(
   limit: fn(F64) fails E,
 ) -> Int fails E {
   kinds = sums.kinds(parts)
-  kind_values = kinds.map(kind => kind.0)
+  kind_values = kinds.map(kind => kind.values)
   if not options.is_interchangeable {
     everywhere = List.filled_by(parts.size, position => position)
     @shuffled = kind_values.map(kind => everywhere.filter(position => parts[position] == kind))
@@ -102,7 +102,7 @@ fn Sweep.add_stages<E>(
   @values.dedup()
   @stages = [[Node { least_spent: 0, most_spent: 0 }]]
 
-  var states: List<State> = [[kinds.map(kind => kind.1)]], moves = 0
+  var states: List<State> = [[kinds.map(kind => kind.count)]], moves = 0
   for stage, value in @values {
     var reached = Map<State, Node>()
     for at, state in states {

@@ -57,8 +57,13 @@ pub fn besides(
 }
 
 fn plan(part: Progression, others: [Progression], most_choices: F64) -> Ties? {
-  kinds = sums.kinds(others).sorted_by(kind => kind.0.sort_key())
-  var ties = Ties { part, kinds: kinds.map(kind => kind.0), others: kinds.map(kind => kind.1) }
+  kinds = sums.kinds(others).sorted_by(kind => kind.values.sort_key())
+  var ties = Ties {
+    part,
+    kinds: kinds.map(kind => kind.values),
+    others: kinds.map(kind => kind.count),
+  }
+
   var waiting = try ties.choices(part, ties.others, most_choices)
   var seen = Set<Counts>(), room = most_choices - F64(waiting.size)
   while waiting.pop() is some(choice) {
