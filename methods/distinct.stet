@@ -1,4 +1,5 @@
-// Ordered, distinct parts with individual bounds, at totals that are too large to sweep.
+// Ordered, distinct parts with individual bounds, at any total. It's what they get unless a sweep
+// suits them better.
 //
 // This counts them by their ties or by runs of values, whichever is less work, and draws an ordered
 // split until one has no ties.
@@ -8,20 +9,12 @@ import ../counting/integers
 import ../counting/progression { Progression }
 import ../counting/series
 import ../counting/sums
+import ../counting/work { TooMuch }
 import ./grouped { Grouped }
 import ./ordered { Ordered }
 import ./runs
 import ./share { Share }
 import ./ties { Beside }
-
-// This many parts have so few ties that runs can't do much better.
-const few_parts = 8
-
-// A guess at how many different sums the ends of the parts make, in a tie's typical count.
-const clusters = 30.0
-
-// Regions have too many holes if there are more different steps than this.
-const most_steps_for_runs = 4
 
 // Looking at this many values takes a moment, even if few of them are in any split.
 const most_values_at_once = 1 << 17
@@ -59,12 +52,17 @@ pub fn ways_between(parts: [Progression], from: i128, to: i128) -> Integer {
 // The work grows with the totals' distance from the lowest.
 fn ways_from_below(parts: [Progression], totals: Progression) -> Integer {
   kept = clipped(parts, totals)
-  ways = by_less_work(
-    kept,
-    totals.last,
-    most => ties.ways(kept, totals.last, most),
-    most => runs.ways(kept, totals.last, most),
-  )
+  last = totals.last
+  ways = if suits_runs(kept, last) {
+    by_less_work(
+      kept,
+      last,
+      limit => ties.ways(kept, last, limit),
+      limit => runs.ways(kept, last, limit),
+    )
+  } else {
+    ties.ways(kept, last, work.unlimited)
+  }
 
   if totals.size() == 1 { return ways.at([totals.first], [])[0] }
   up_to = ways.at([totals.last, totals.first - totals.step], [totals.step])
@@ -78,37 +76,6 @@ fn clipped(parts: [Progression], totals: Progression) -> List<Progression> {
   low = (parts.map(part => part.last).min() else 0) - (highest - totals.first)
   high = (parts.map(part => part.first).max() else 0) + (totals.last - lowest)
   parts.map(part => part.between(low, high) else panic("the totals are within reach"))
-}
-
-// Both ways give the same answer, and return none before counting if they'd pass their limit: the
-// ties to try, or the terms to go through. So they're allowed more work in turn until one fits.
-fn by_less_work<T>(
-  parts: [Progression],
-  total: i128,
-  by_ties: fn(F64) -> T?,
-  by_runs: fn(F64) -> T?,
-) -> T {
-  totals = F64(max(total - sums.extremes(parts).0, 0) / sums.unit_of(parts) + 1)
-
-  steps = Set.of(parts.filter(part => part.size() > 1).map(part => part.step)).size
-  overlap =
-    parts.map(part => parts.count(other => other.first <= part.first <= other.last)).max() else 1
-
-  // A tie has a count for each way to cut the parts that overlap into sizes and steps. This is
-  // Hardy and Ramanujan's estimate of those.
-  size = F64(overlap) * F64(max(steps, 1)).sqrt()
-  terms_per_tie = min(totals, clusters * (2.565 * size.sqrt()).exp() / (7.0 * size))
-
-  // With several steps, the counts of runs spread out to fill most of the totals.
-  suits_runs = parts.size > few_parts
-    and (steps <= 1 or (steps <= most_steps_for_runs and totals <= F64(series.largest_table)))
-
-  var terms = if suits_runs { 100.0 * terms_per_tie } else { F64.infinity() }
-  loop {
-    if by_ties(terms / terms_per_tie) is some(found) { return found }
-    if by_runs(terms) is some(found) { return found }
-    terms *= 2.0
-  }
 }
 
 pub fn Distinct.lengths(self) -> List<Share> { [Share { value: @parts.size, ways: @count }] }
@@ -167,11 +134,13 @@ fn ways_from_floors(
 }
 
 fn besides(part: Progression, others: [Progression], total: i128) -> List<Beside> {
+  parts = others + [part]
+  if not suits_runs(parts, total) { return ties.besides(part, others, total, work.unlimited) }
   by_less_work(
-    others + [part],
+    parts,
     total,
-    most => ties.besides(part, others, total, most),
-    most => runs.besides(part, others, total, most),
+    limit => ties.besides(part, others, total, limit),
+    limit => runs.besides(part, others, total, limit),
   )
 }
 
@@ -194,4 +163,68 @@ fn ways_from(all: [Beside], total: i128, floors: [i128]) -> List<Integer> {
   }
 
   counts
+}
+
+// This many parts have so few ties that runs can't do much better.
+const few_parts = 8
+
+// Regions have too many holes if there are more different steps than this.
+const most_steps_for_runs = 4
+
+// Whether runs could be less work than ties.
+fn suits_runs(parts: [Progression], total: i128) -> Bool {
+  if parts.size <= few_parts { return false }
+
+  // With several steps, the counts of runs spread out to fill most of the totals.
+  steps = different_steps(parts)
+  steps <= 1
+    or (steps <= most_steps_for_runs and totals_up_to(parts, total) <= series.largest_table)
+}
+
+// The first round of `by_less_work` allows the work of this many ties.
+const first_ties = 100.0
+
+// Both ways give the same answer, and give up before counting if they'd pass their limit: the ties
+// to try, or the terms to go through. So they're allowed more work in turn until one fits.
+fn by_less_work<T>(
+  parts: [Progression],
+  total: i128,
+  by_ties: fn(fn(F64) fails TooMuch) -> T fails TooMuch,
+  by_runs: fn(fn(F64) fails TooMuch) -> T fails TooMuch,
+) -> T {
+  per_tie = terms_per_tie(parts, total)
+  var most_ties = first_ties
+  loop {
+    if work.up_to(most_ties, by_ties) is some(found) { return found }
+    if work.up_to(most_ties * per_tie, by_runs) is some(found) { return found }
+    most_ties *= 2.0
+  }
+}
+
+// A guess at how many different sums the ends of the parts make, in a tie's typical count.
+const clusters = 30.0
+
+// Estimates how many terms a tie goes through. It has a count for each way to cut the parts that
+// overlap into sizes and steps, but no more terms than there are totals.
+fn terms_per_tie(parts: [Progression], total: i128) -> F64 {
+  overlap =
+    parts.map(part => parts.count(other => other.first <= part.first <= other.last)).max() else 1
+  cuts = about_partitions(F64(overlap) * F64(max(different_steps(parts), 1)).sqrt())
+  min(F64(totals_up_to(parts, total)), clusters * cuts)
+}
+
+// Hardy and Ramanujan's estimate of the number of partitions of `size`.
+fn about_partitions(size: F64) -> F64 {
+  growth = 2.565  // This is pi times the square root of 2/3.
+  damping = 7.0   // This is about 4 times the square root of 3.
+  (growth * size.sqrt()).exp() / (damping * size)
+}
+
+fn different_steps(parts: [Progression]) -> Int {
+  Set.of(parts.filter(part => part.size() > 1).map(part => part.step)).size
+}
+
+// How many totals the parts could have, from their lowest up to this one.
+fn totals_up_to(parts: [Progression], total: i128) -> i128 {
+  max(total - sums.extremes(parts).0, 0) / sums.unit_of(parts) + 1
 }

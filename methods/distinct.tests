@@ -54,14 +54,14 @@ test "ties and runs each give the model's counts and shares" (seed: u64, kinds: 
   total = rng.choice(counts.keys()) else 0
   wanted = (counts.keys().filter(other => other <= total) + [total - 1]).map(own => i128(own))
   expected = wanted.map(own => Integer.from_int(counts.get(Int(own)) else 0))
-  expect ties.ways(values, total, F64.infinity())?.at(wanted, []) == expected
-  expect runs.ways(values, total, F64.infinity())?.at(wanted, []) == expected
+  expect ties.ways(values, total, work.unlimited).at(wanted, []) == expected
+  expect runs.ways(values, total, work.unlimited).at(wanted, []) == expected
 
   value = values[0].at(rng.below(Int(values[0].size())))
   fixed = [Part { min: Int(value), max: Int(value) }] + parts[1..]
   share = model.count_distinct(fixed).get(total) else 0
-  by_ties = try ties.besides(values[0], values[1..], total, F64.infinity())
-  by_runs = try runs.besides(values[0], values[1..], total, F64.infinity())
+  by_ties = ties.besides(values[0], values[1..], total, work.unlimited)
+  by_runs = runs.besides(values[0], values[1..], total, work.unlimited)
   for all in [by_ties, by_runs] {
     ways = ways_from(all, total, [value, value + 1])
     expect ways[0].sub(ways[1]).to_int() == share

@@ -49,35 +49,35 @@ type Stage { run: Run, gaps: List<i128>, nodes: List<Node> }
 // Counts the totals up to `last`, by going through about `terms` terms.
 type Plan { last: i128, least: i128, unit: i128, stages: List<Stage> = [], terms: F64 = 0.0 }
 
-// Returns the ways to make each total up to `last`, or none if that looks like going through more
-// than `most_terms` terms.
-pub fn ways(parts: [Progression], last: i128, most_terms: F64) -> Quotients? {
+// Returns the ways to make each total up to `last`. `limit` is on the terms to go through, which
+// are estimated before any is counted.
+pub fn ways<E>(parts: [Progression], last: i128, limit: fn(F64) fails E) -> Quotients fails E {
   kinds = sums.kinds(parts)
-  plan(kinds, runs_of(kinds), last, most_terms)?.ways()
+  plan(kinds, runs_of(kinds), last, limit).ways()
 }
 
 // The same for each tie that `part` can be in. The counts go far enough for `total`.
-pub fn besides(
+pub fn besides<E>(
   part: Progression,
   others: [Progression],
   total: i128,
-  most_terms: F64,
-) -> List<Beside>? {
+  limit: fn(F64) fails E,
+) -> List<Beside> fails E {
   kinds = sums.kinds(others)
   runs = runs_of(kinds)
-  alone = try plan(kinds, runs, total - part.first, most_terms)
+  alone = plan(kinds, runs, total - part.first, limit)
 
   // The part's value is a hole for the others, and those that take it from there are in its tie.
   // The region's lowest value stands for each of the rest.
-  var tied = List<(Region, Int, Plan)>(), room = most_terms - alone.terms
+  var tied = List<(Region, Int, Plan)>(), planned = alone.terms
   for region in regions.of_parts(kinds.map(kind => kind.values) + [part], []) {
     if not region.takers.has(kinds.size) { continue }
     takers = region.takers.filter(kind => kind < kinds.size)
     values = Progression(region.low, region.low, 1)
     for joined in 1..=takers.sum(kind => kinds[kind].count) {
       hole = Run { values, takers, is_hole: true, exactly: joined }
-      own = try plan(kinds, runs[..] + [hole], total - region.low, room)
-      room -= own.terms
+      own = plan(kinds, runs[..] + [hole], total - region.low, terms => limit(planned + terms))
+      planned += own.terms
       tied.push((region, joined, own))
     }
   }
@@ -134,7 +134,8 @@ fn Run.joined(self, next: Run) -> Run? {
   }
 }
 
-fn plan(kinds: [Kind], take runs: List<Run>, last: i128, most_terms: F64) -> Plan? {
+fn plan<E>(kinds: [Kind], take runs: List<Run>, last: i128, limit: fn(F64) fails E) -> Plan
+    fails E {
   // Large steps go first, since their series are short. Then the runs that the fewest kinds allow
   // do, since after those the other kinds look alike.
   runs.sort_by(run => (-run.step(kinds), run.takers.size, run.values.size()))
@@ -158,7 +159,7 @@ fn plan(kinds: [Kind], take runs: List<Run>, last: i128, most_terms: F64) -> Pla
     stand_ins = stand_ins_for(later, kinds.size)
     var reached = Map<Needs, Node>()
     for from, (needs, lowest, highest) in states {
-      for choice in try run.choices(needs, floors, most_terms / move_cost) {
+      for choice in run.choices(needs, floors, found => limit(found * move_cost)) {
         var merged = List.filled(kinds.size, 0), least: i128 = 0
         for kind, count in choice.needs {
           if count == 0 { continue }
@@ -175,7 +176,7 @@ fn plan(kinds: [Kind], take runs: List<Run>, last: i128, most_terms: F64) -> Pla
 
         // A move takes about three passes.
         planned.terms += move_cost + 3.0 * min(F64((high - low) / run.step(kinds)), widest)
-        if planned.terms > most_terms { return none }
+        limit(planned.terms)
       }
     }
 
@@ -227,9 +228,10 @@ fn gaps_for(step: i128, runs: [Run], kinds: [Kind]) -> List<i128> {
   List.filled_by(min(takers.keys().sum(kind => kinds[kind].count), untied), nth => step * (nth + 1))
 }
 
-// Returns each way to serve some parts from this run, or none if there are more than `most`. A kind
-// that has no floor has no later run.
-fn Run.choices(self, needs: Needs, floors: [i128?], most: F64) -> List<Choice>? {
+// Returns each way to serve some parts from this run. A kind that has no floor has no later run.
+// `limit` is on the number of choices.
+fn Run.choices<E>(self, needs: Needs, floors: [i128?], limit: fn(F64) fails E) -> List<Choice>
+    fails E {
   var found: List<Choice> = [Choice { taken: 0, weight: Integer.from_int(1), needs }]
   for kind in @takers {
     for at in 0..found.size {
@@ -248,7 +250,7 @@ fn Run.choices(self, needs: Needs, floors: [i128?], most: F64) -> List<Choice>? 
     }
 
     if floors[kind] is none { found.retain(choice => choice.needs[kind] == 0) }
-    if F64(found.size) > most { return none }
+    limit(F64(found.size))
   }
 
   found.filter(choice => @exactly is none or choice.taken == @exactly)

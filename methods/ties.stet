@@ -10,6 +10,7 @@ import ../counting/polynomial { Polynomial }
 import ../counting/progression { Progression }
 import ../counting/quotients { Quotients, sum_of }
 import ../counting/sums
+import ../counting/work
 
 // Some parts that are all equal, and the values that they have in common.
 pub data Tie { values: Progression, size: Int }
@@ -31,32 +32,31 @@ type Ties {
   sets: List<Counts> = [],
 }
 
-// Returns the ways for one or more parts to make each total up to `last`, or none if there are more
-// than `most_choices` ties to try.
-pub fn ways(parts: [Progression], last: i128, most_choices: F64) -> Quotients? {
+// Returns the ways for one or more parts to make each total up to `last`. `limit` is on the ties to
+// try, which are all found before any is counted.
+pub fn ways<E>(parts: [Progression], last: i128, limit: fn(F64) fails E) -> Quotients fails E {
   sorted = parts.sorted_by(part => part.sort_key())
   var sum = Quotients.zero()
-  (try plan(sorted[0], sorted[1..], most_choices)).visit(last, beside => {
+  plan(sorted[0], sorted[1..], limit).visit(last, beside => {
     sum.add(beside.rest.with_part(beside.tie.values.multiplied_by(beside.tie.size), last))
   })
 
   sum
 }
 
-// Returns each tie that `part` can be in, or none if there are more than `most_choices` to try. The
-// counts go far enough for `total`.
-pub fn besides(
+// Returns each tie that `part` can be in. The counts go far enough for `total`.
+pub fn besides<E>(
   part: Progression,
   others: [Progression],
   total: i128,
-  most_choices: F64,
-) -> List<Beside>? {
+  limit: fn(F64) fails E,
+) -> List<Beside> fails E {
   var all = List<Beside>()
-  (try plan(part, others, most_choices)).visit(total, beside => all.push(beside))
+  plan(part, others, limit).visit(total, beside => all.push(beside))
   all
 }
 
-fn plan(part: Progression, others: [Progression], most_choices: F64) -> Ties? {
+fn plan<E>(part: Progression, others: [Progression], limit: fn(F64) fails E) -> Ties fails E {
   kinds = sums.kinds(others).sorted_by(kind => kind.values.sort_key())
   var ties = Ties {
     part,
@@ -64,12 +64,12 @@ fn plan(part: Progression, others: [Progression], most_choices: F64) -> Ties? {
     others: kinds.map(kind => kind.count),
   }
 
-  var waiting = try ties.choices(part, ties.others, most_choices)
-  var seen = Set<Counts>(), room = most_choices - F64(waiting.size)
+  var waiting = ties.choices(part, ties.others, limit)
+  var seen = Set<Counts>(), tried = waiting.size
   while waiting.pop() is some(choice) {
     if not seen.add(choice.rest) { continue }
-    more = try ties.choices_within(choice.rest, room)
-    room -= F64(more.size)
+    more = ties.choices_within(choice.rest, found => limit(F64(tried) + found))
+    tried += more.size
     waiting.append(more)
   }
 
@@ -77,8 +77,9 @@ fn plan(part: Progression, others: [Progression], most_choices: F64) -> Ties? {
   ties
 }
 
-// Returns the ways to tie `part` with some of the others, or none if there are more than `most`.
-fn Ties.choices(self, part: Progression, others: Counts, most: F64) -> List<Choice>? {
+// Returns the ways to tie `part` with some of the others.
+fn Ties.choices<E>(self, part: Progression, others: Counts, limit: fn(F64) fails E) -> List<Choice>
+    fails E {
   alone = Tie { values: part, size: 1 }
   var found: List<Choice> = [Choice { tie: alone, rest: others, weight: Integer.from_int(1) }]
   for kind, count in others {
@@ -94,7 +95,7 @@ fn Ties.choices(self, part: Progression, others: Counts, most: F64) -> List<Choi
         found.push(choice)
       }
 
-      if F64(found.size) > most { return none }
+      limit(F64(found.size))
     }
   }
 
@@ -102,11 +103,11 @@ fn Ties.choices(self, part: Progression, others: Counts, most: F64) -> List<Choi
 }
 
 // The same for a set's first part.
-fn Ties.choices_within(self, set: Counts, most: F64) -> List<Choice>? {
-  first = set.find_where(count => count > 0) else return List<Choice>()
+fn Ties.choices_within<E>(self, set: Counts, limit: fn(F64) fails E) -> List<Choice> fails E {
+  first = set.find_where(count => count > 0) else return []
   var others = copy set
   others[first] -= 1
-  @choices(@kinds[first], others, most)
+  @choices(@kinds[first], others, limit)
 }
 
 // Calls `visit` with each tie that the part can be in.
@@ -115,7 +116,7 @@ fn Ties.visit(self, total: i128, visit: fn(Beside)) {
   unit = sums.unit_of(@kinds)
   var known = Map<Counts, Quotients>()
   for set in @sets {
-    choices = @choices_within(set, F64.infinity()) else panic("there was no limit")
+    choices = @choices_within(set, work.unlimited)
     if choices.is_empty() {
       known[set] = Quotients.of(Polynomial.one(), [])
       continue
@@ -134,7 +135,7 @@ fn Ties.visit(self, total: i128, visit: fn(Beside)) {
     known[set] = if ways.terms() > (last - lowest) / unit { ways.expanded(last) } else { ways }
   }
 
-  for group in by_tie(@choices(@part, @others, F64.infinity()) else panic("there was no limit")) {
+  for group in by_tie(@choices(@part, @others, work.unlimited)) {
     tie = group[0].tie
     visit(Beside { tie, rest: weighed(group, known, total - tie.values.first * tie.size) })
   }
