@@ -11,6 +11,7 @@ import ../counting/series
 import ../counting/sums
 import ../counting/work { TooMuch }
 import ./grouped { Grouped }
+import ./mirror { Mirror }
 import ./ordered { Ordered }
 import ./runs
 import ./share { Share }
@@ -42,11 +43,8 @@ pub fn ways_between(parts: [Progression], from: i128, to: i128) -> Integer {
   (lowest, highest) = sums.extremes(parts)
   totals = Progression(lowest, highest, sums.unit_of(parts)).between(from, to)
     else return Integer.from_int(0)
-  if highest - totals.first < totals.last - lowest {
-    return ways_from_below(parts.map(part => part.negated()), totals.negated())
-  }
-
-  ways_from_below(parts, totals)
+  mirror = Mirror(parts, totals)
+  ways_from_below(parts.map(part => mirror.show(part)), mirror.show(totals))
 }
 
 // The work grows with the totals' distance from the lowest.
@@ -101,36 +99,24 @@ pub fn Distinct.redeem(self, ticket: Integer) -> List<i128>? {
 pub fn Distinct.distribution(self, position: Int, from: i128, to: i128) -> List<Share> {
   narrowed = sums.narrowed(@parts, @total, @total) else panic("there's a split")
   wanted = narrowed[position].between(from, to) else return []
-  kept = clipped(@parts, Progression(@total, @total, 1))
-  others = kept[..position] + kept[position + 1..]
-
-  // If the total is nearer the highest, everything is counted in a mirror.
-  (lowest, highest) = sums.extremes(kept)
-  is_mirrored = highest - @total < @total - lowest
-  all = if is_mirrored {
-    besides(wanted.negated(), others.map(part => part.negated()), -@total)
-  } else {
-    besides(wanted, others, @total)
-  }
+  totals = Progression(@total, @total, 1)
+  kept = clipped(@parts, totals)
+  mirror = Mirror(kept, totals)
+  others = (kept[..position] + kept[position + 1..]).map(part => mirror.show(part))
+  total = mirror.show(totals).first
+  all = besides(mirror.show(wanted), others, total)
 
   // Each round prepares every series again. So many pieces are quicker than halves, and if the
   // series could be tables, it's quickest to take every value at once.
   is_short = sums.depth(kept, @total, @total) <= series.largest_table
   if is_short and wanted.size() <= most_values_at_once {
-    return share.look_at_all(wanted, floors => ways_from_floors(all, @total, is_mirrored, floors))
+    return share.look_at_all(
+      wanted,
+      floors => mirror.ways_from(floors, own => ways_from(all, total, own)),
+    )
   }
 
-  share.search([wanted], 256, floors => ways_from_floors(all, @total, is_mirrored, floors))
-}
-
-fn ways_from_floors(
-  all: [Beside],
-  total: i128,
-  is_mirrored: Bool,
-  floors: [i128],
-) -> List<Integer> {
-  if not is_mirrored { return ways_from(all, total, floors) }
-  ways_from(all, -total, floors.map(floor => 1 - floor)).map(ways => ways.neg())
+  share.search([wanted], 256, floors => mirror.ways_from(floors, own => ways_from(all, total, own)))
 }
 
 fn besides(part: Progression, others: [Progression], total: i128) -> List<Beside> {
