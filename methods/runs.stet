@@ -3,6 +3,9 @@
 // A run's values are all allowed by the same parts, so some number of them is one Gaussian
 // binomial. Parts that allow the same later runs needn't be told apart any more. So the work stays
 // small for many parts of a few kinds, and for parts whose ranges lie inside one another.
+//
+// A *plan* is made first. It has a stage for each run, whose nodes are the sets of parts that may
+// still need a value after it. That shows how much work counting would be, before any is done.
 
 import big { Integer }
 import ../counting/group { Group }
@@ -13,9 +16,6 @@ import ../counting/quotients { Quotients }
 import ../counting/sums { Kind }
 import ./regions { Region }
 import ./ties { Beside, Tie }
-
-// A move takes about as long as this many terms, even if it has none.
-const move_cost = 50.0
 
 // How many parts of each kind still need a value.
 type Needs = List<Int>
@@ -47,7 +47,10 @@ type Node { moves: List<Move> = [], lowest: i128, highest: i128, least: i128 }
 type Stage { run: Run, gaps: List<i128>, nodes: List<Node> }
 
 // Counts the totals up to `last`, by going through about `terms` terms.
-type Plan { last: i128, least: i128, unit: i128, stages: List<Stage> = [], terms: F64 = 0.0 }
+type Plan { last: i128, least: i128, unit: i128, stages: List<Stage>, terms: F64 }
+
+// Counts the other parts when `joined` of them have the same value as a part, in this region.
+type Tied { region: Region, joined: Int, plan: Plan }
 
 // Returns the ways to make each total up to `last`. `limit` is on the terms to go through, which
 // are estimated before any is counted.
@@ -69,7 +72,7 @@ pub fn besides<E>(
 
   // The part's value is a hole for the others, and those that take it from there are in its tie.
   // The region's lowest value stands for each of the rest.
-  var tied = List<(Region, Int, Plan)>(), planned = alone.terms
+  var tied = List<Tied>(), planned = alone.terms
   for region in regions.of_parts(kinds.map(kind => kind.values) + [part], []) {
     if not region.takers.has(kinds.size) { continue }
     takers = region.takers.filter(kind => kind < kinds.size)
@@ -78,12 +81,12 @@ pub fn besides<E>(
       hole = Run { values, takers, is_hole: true, exactly: joined }
       own = plan(kinds, runs[..] + [hole], total - region.low, terms => limit(planned + terms))
       planned += own.terms
-      tied.push((region, joined, own))
+      tied.push(Tied { region, joined, plan: own })
     }
   }
 
   var all: List<Beside> = [Beside { tie: Tie { values: part, size: 1 }, rest: alone.ways() }]
-  for (region, joined, own) in tied {
+  for Tied { region, joined, plan: own } in tied {
     taken = region.low * joined
     last = own.last - taken
     rest = own.ways().with_part(Progression(-taken, -taken, 1), last)
@@ -134,76 +137,6 @@ fn Run.joined(self, next: Run) -> Run? {
   }
 }
 
-fn plan<E>(kinds: [Kind], take runs: List<Run>, last: i128, limit: fn(F64) fails E) -> Plan
-    fails E {
-  // Large steps go first, since their series are short. Then the runs that the fewest kinds allow
-  // do, since after those the other kinds look alike.
-  runs.sort_by(run => (-run.step(kinds), run.takers.size, run.values.size()))
-
-  var planned = Plan {
-    last,
-    least: kinds.sum(kind => kind.values.first * kind.count),
-    unit: sums.unit_of(kinds.map(kind => kind.values)),
-  }
-
-  widest =
-    most_clusters(kinds, last - planned.least) * F64(kinds.sum(kind => kind.count)).powi(2) / 2.0
-  var steps = Set<i128>()
-  var states: List<(Needs, i128, i128)> = [(kinds.map(kind => kind.count), 0, 0)]
-  for at, run in runs {
-    later = runs[at + 1..]
-    floors = List.filled_by(kinds.size, kind => {
-      later.filter(other => other.takers.has(kind)).map(other => other.values.first).min()
-    })
-
-    stand_ins = stand_ins_for(later, kinds.size)
-    var reached = Map<Needs, Node>()
-    for from, (needs, lowest, highest) in states {
-      for choice in run.choices(needs, floors, found => limit(found * move_cost)) {
-        var merged = List.filled(kinds.size, 0), least: i128 = 0
-        for kind, count in choice.needs {
-          if count == 0 { continue }
-          merged[stand_ins[kind]] += count
-          least += count * (floors[kind] else panic("a kind is served by its last run"))
-        }
-
-        totals = run.totals(choice.taken)
-        (low, high) = (lowest + totals.first, min(highest + totals.last, last - least))
-        if low > high { continue }
-        edit node = reached.get_or_insert(merged, Node { lowest: low, highest: high, least })
-        (node.lowest, node.highest) = (min(node.lowest, low), max(node.highest, high))
-        node.moves.push(Move { from, taken: choice.taken, weight: choice.weight })
-
-        // A move takes about three passes.
-        planned.terms += move_cost + 3.0 * min(F64((high - low) / run.step(kinds)), widest)
-        limit(planned.terms)
-      }
-    }
-
-    is_first = run.values.size() > 1 and steps.add(run.values.step)
-    gaps = if is_first { gaps_for(run.values.step, runs, kinds) } else { [] }
-    states = reached.map((needs, node) => (needs, node.lowest, node.highest))
-    planned.stages.push(Stage { run, gaps, nodes: reached.values() })
-  }
-
-  planned
-}
-
-// About how many different sums the parts' widths make within the slack, up to a few thousand.
-fn most_clusters(kinds: [Kind], slack: i128) -> F64 {
-  var found = Set.of([i128(0)])
-  for _ in 0..kinds.sum(kind => kind.count) {
-    for sum in found.keys() {
-      if found.size > 5_000 { return F64(found.size) }
-      found.extend(
-        kinds.map(kind => sum + kind.values.last - kind.values.first).filter(own => own <= slack)
-      )
-    }
-  }
-
-  F64(found.size)
-}
-
 // The totals of this many of a run's values.
 fn Run.totals(self, taken: Int) -> Progression {
   Group { values: @values, size: taken, is_distinct: not @is_hole }.totals()
@@ -215,22 +148,63 @@ fn Run.step(self, kinds: [Kind]) -> i128 {
   max(@values.step, @takers.map(kind => kinds[kind].values.step).max() else 1)
 }
 
-// For each kind, returns the first that allows just the same of these runs.
-fn stand_ins_for(runs: [Run], kinds: Int) -> List<Int> {
-  var firsts = Map<List<Bool>, Int>()
-  List.filled_by(kinds, kind => firsts.get_or_insert(runs.map(run => run.takers.has(kind)), kind))
+fn plan<E>(kinds: [Kind], take runs: List<Run>, last: i128, limit: fn(F64) fails E) -> Plan
+    fails E {
+  put_in_order(edit runs, kinds)
+  least = kinds.sum(kind => kind.values.first * kind.count)
+  var estimate = Estimate(kinds, last - least), stages = List<Stage>()
+  var starts: List<Start> = [Start { needs: kinds.map(kind => kind.count), lowest: 0, highest: 0 }]
+  for at, run in runs {
+    later = Later(runs[at + 1..], kinds.size)
+    reached = run.nodes_from(starts, later, last, edit estimate, limit)
+    starts =
+      reached.map((needs, node) => Start { needs, lowest: node.lowest, highest: node.highest })
+    stages.push(Stage { run, gaps: new_gaps(runs, at, kinds), nodes: reached.values() })
+  }
+
+  unit = sums.unit_of(kinds.map(kind => kind.values))
+  Plan { last, least, unit, stages, terms: estimate.terms }
 }
 
-// These are a common denominator for any way to share the parts among the runs that have this step.
-fn gaps_for(step: i128, runs: [Run], kinds: [Kind]) -> List<i128> {
-  takers = Set.of(runs.filter(run => run.values.step == step).flat_map(run => copy run.takers))
-  untied = kinds.sum(kind => kind.count) - runs.sum(run => run.exactly else 0)
-  List.filled_by(min(takers.keys().sum(kind => kinds[kind].count), untied), nth => step * (nth + 1))
+// Large steps go first, since their series are short. Then the runs that the fewest kinds allow do,
+// since after those the other kinds look alike.
+fn put_in_order(edit runs: [Run], kinds: [Kind]) {
+  runs.sort_by(run => (-run.step(kinds), run.takers.size, run.values.size()))
 }
 
-// Returns each way to serve some parts from this run. A kind that has no floor has no later run.
-// `limit` is on the number of choices.
-fn Run.choices<E>(self, needs: Needs, floors: [i128?], limit: fn(F64) fails E) -> List<Choice>
+// A node of the stage before, as the next run sees it.
+type Start { needs: Needs, lowest: i128, highest: i128 }
+
+// Builds a stage's nodes, by what they need. Each move is added to the estimate as it's made, so
+// that a plan that's too large stops early.
+fn Run.nodes_from<E>(
+  self,
+  starts: [Start],
+  later: Later,
+  last: i128,
+  edit estimate: Estimate,
+  limit: fn(F64) fails E,
+) -> Map<Needs, Node> fails E {
+  var reached = Map<Needs, Node>()
+  for from, start in starts {
+    for choice in @choices(start.needs, later, found => limit(found * move_cost)) {
+      (totals, least) = (@totals(choice.taken), later.least_total(choice.needs))
+      (lowest, highest) =
+        (start.lowest + totals.first, min(start.highest + totals.last, last - least))
+      if lowest > highest { continue }
+      edit node = reached.get_or_insert(later.merged(choice.needs), Node { lowest, highest, least })
+      (node.lowest, node.highest) = (min(node.lowest, lowest), max(node.highest, highest))
+      node.moves.push(Move { from, taken: choice.taken, weight: choice.weight })
+      estimate.add_move(self, highest - lowest)
+      limit(estimate.terms)
+    }
+  }
+
+  reached
+}
+
+// Returns each way to serve some parts from this run. `limit` is on the number of choices.
+fn Run.choices<E>(self, needs: Needs, later: Later, limit: fn(F64) fails E) -> List<Choice>
     fails E {
   var found: List<Choice> = [Choice { taken: 0, weight: Integer.from_int(1), needs }]
   for kind in @takers {
@@ -249,11 +223,96 @@ fn Run.choices<E>(self, needs: Needs, floors: [i128?], limit: fn(F64) fails E) -
       }
     }
 
-    if floors[kind] is none { found.retain(choice => choice.needs[kind] == 0) }
+    if later.floors[kind] is none { found.retain(choice => choice.needs[kind] == 0) }
     limit(F64(found.size))
   }
 
   found.filter(choice => @exactly is none or choice.taken == @exactly)
+}
+
+// What the runs after a stage have left for each kind.
+type Later {
+  // The lowest value that the kind can still get, or none if it has no later run.
+  floors: List<i128?>,
+  // The first kind that allows just the same later runs.
+  stand_ins: List<Int>,
+}
+
+fn Later.new(runs: [Run], kinds: Int) -> Later {
+  floors = List.filled_by(kinds, kind => {
+    runs.filter(run => run.takers.has(kind)).map(run => run.values.first).min()
+  })
+
+  var firsts = Map<List<Bool>, Int>()
+  stand_ins = List.filled_by(kinds, kind => {
+    firsts.get_or_insert(runs.map(run => run.takers.has(kind)), kind)
+  })
+
+  Later { floors, stand_ins }
+}
+
+// Moves each kind's needs to its stand-in.
+fn Later.merged(self, needs: Needs) -> Needs {
+  var merged = List.filled(needs.size, 0)
+  for kind, count in needs { merged[@stand_ins[kind]] += count }
+  merged
+}
+
+// The parts that still need a value add up to at least this.
+fn Later.least_total(self, needs: Needs) -> i128 {
+  var least: i128 = 0
+  for kind, count in needs {
+    if count == 0 { continue }
+    least += count * (@floors[kind] else panic("a kind is served by its last run"))
+  }
+
+  least
+}
+
+// Returns the gaps that the run at this position is the first to need. They're a common denominator
+// for any way to share the parts among the runs that have its step.
+fn new_gaps(runs: [Run], at: Int, kinds: [Kind]) -> List<i128> {
+  step = runs[at].values.step
+  if runs.find_where(run => run.values.step == step and run.values.size() > 1) != at { return [] }
+  takers = Set.of(runs.filter(run => run.values.step == step).flat_map(run => copy run.takers))
+  untied = kinds.sum(kind => kind.count) - runs.sum(run => run.exactly else 0)
+  List.filled_by(min(takers.keys().sum(kind => kinds[kind].count), untied), nth => step * (nth + 1))
+}
+
+// A move takes about as long as this many terms, even if it has none.
+const move_cost = 50.0
+
+// It also goes through its terms about this many times.
+const passes_per_move = 3.0
+
+// About how many `terms` a plan's moves go through. No count has more than `widest`.
+type Estimate { kinds: List<Kind>, widest: F64, terms: F64 = 0.0 }
+
+// A count has a cluster of terms for each sum of the parts' widths, and a cluster grows with the
+// square of their number.
+fn Estimate.new(kinds: [Kind], slack: i128) -> Estimate {
+  parts = F64(kinds.sum(kind => kind.count))
+  Estimate { kinds, widest: most_clusters(kinds, slack) * parts.powi(2) / 2.0 }
+}
+
+// `width` is how far the move's highest total is above its lowest.
+fn Estimate.add_move(edit self, run: Run, width: i128) {
+  @terms += move_cost + passes_per_move * min(F64(width / run.step(@kinds)), @widest)
+}
+
+// About how many different sums the parts' widths make within the slack, up to a few thousand.
+fn most_clusters(kinds: [Kind], slack: i128) -> F64 {
+  var found = Set.of([i128(0)])
+  for _ in 0..kinds.sum(kind => kind.count) {
+    for sum in found.keys() {
+      if found.size > 5_000 { return F64(found.size) }
+      found.extend(
+        kinds.map(kind => sum + kind.values.last - kind.values.first).filter(own => own <= slack)
+      )
+    }
+  }
+
+  F64(found.size)
 }
 
 // Each count is kept multiplied by the common denominators. Then every division is exact, and
