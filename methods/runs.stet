@@ -315,36 +315,62 @@ fn most_clusters(kinds: [Kind], slack: i128) -> F64 {
   F64(found.size)
 }
 
-// Each count is kept multiplied by the common denominators. Then every division is exact, and
-// leaves only a cluster of terms for each sum of the runs' ends, however large the total is.
+// The count for each node of one stage, up to that node's last total.
+//
+// Each is kept multiplied by the common denominators, whose gaps are in `below`. Then every
+// division is exact, and leaves only a cluster of terms for each sum of the runs' ends, however
+// large the total is.
+type Counts { of_nodes: List<Polynomial>, lasts: List<i128>, below: List<i128> = [] }
+
 fn Plan.ways(self) -> Quotients {
-  var counts: List<Polynomial> = [Polynomial.one()], lasts: List<i128> = [@last - @least]
-  var below = List<i128>()
-  for number, stage in @stages {
-    is_sparse = not lasts.size.any_below(at => @would_fill(counts[at], stage.gaps, lasts[at]))
-    if is_sparse {
-      for at, last in lasts {
-        for gap in stage.gaps { counts[at] = counts[at].times_binomial(:minus, gap, last) }
-      }
-
-      below.extend(stage.gaps)
-    }
-
-    // The counts just before the end are the largest, and each is read once, so they aren't kept.
-    if @stages[number + 1..] is [final] and final.gaps.is_empty() and final.nodes is [end] {
-      ways = final.run.arrivals(end.moves, @last, (move, shift) => {
-        @count_at(stage, move.from, counts).scaled(move.weight, shift, @last)
-      })
-
-      return Quotients.of(ways, below)
-    }
-
-    lasts = stage.nodes.map(node => @last - node.least)
-    counts = List.filled_by(lasts.size, at => @count_at(stage, at, counts))
-  }
+  if @ways_sparing_memory() is some(found) { return found }
 
   // If any node is left, it has no needs.
-  Quotients.of(counts.pop() else Polynomial.zero(), below)
+  var counts = @counts_after(@stages)
+  Quotients.of(counts.of_nodes.pop() else Polynomial.zero(), counts.below)
+}
+
+// The counts of the last stage but one are the largest, and each is read once. So this adds each to
+// the answer as it's made, and doesn't keep them. Returns none if the plan doesn't end that simply.
+fn Plan.ways_sparing_memory(self) -> Quotients? {
+  [.., largest, final] = @stages else return none
+  [end] = final.nodes else return none
+  if not final.gaps.is_empty() { return none }
+
+  var counts = @counts_after(@stages[..@stages.size - 2])
+  @multiply_by_gaps(edit counts, largest.gaps)
+  sum = final.run.arrivals(end.moves, @last, (move, shift) => {
+    @count_at(largest, move.from, counts.of_nodes).scaled(move.weight, shift, @last)
+  })
+
+  Quotients.of(sum, counts.below)
+}
+
+// `stages` are the first of the plan's.
+fn Plan.counts_after(self, stages: [Stage]) -> Counts {
+  var counts = Counts { of_nodes: [Polynomial.one()], lasts: [@last - @least] }
+  for stage in stages {
+    @multiply_by_gaps(edit counts, stage.gaps)
+    counts.lasts = stage.nodes.map(node => @last - node.least)
+    counts.of_nodes = List.filled_by(stage.nodes.size, at => @count_at(stage, at, counts.of_nodes))
+  }
+
+  counts
+}
+
+// Makes these gaps part of the common denominator, unless that would save nothing.
+fn Plan.multiply_by_gaps(self, edit counts: Counts, gaps: [i128]) {
+  if counts.lasts.size.any_below(at => @would_fill(counts.of_nodes[at], gaps, counts.lasts[at])) {
+    return
+  }
+
+  for at, last in counts.lasts {
+    for gap in gaps {
+      counts.of_nodes[at] = counts.of_nodes[at].times_binomial(:minus, gap, last)
+    }
+  }
+
+  counts.below.extend(gaps)
 }
 
 // Returns the count for one node, from those of the stage before.
@@ -355,8 +381,7 @@ fn Plan.count_at(self, stage: Stage, at: Int, earlier: [Polynomial]) -> Polynomi
   })
 }
 
-// Whether clusters for these gaps would fill much of the powers that any count can have. Then they
-// would save nothing.
+// Whether clusters for these gaps would fill much of the powers that any count can have.
 fn Plan.would_fill(self, count: Polynomial, gaps: [i128], last: i128) -> Bool {
   width = gaps.sum() / (gaps.first() else return false)
   var terms: i128 = 0, next = last + @unit
