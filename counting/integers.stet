@@ -52,6 +52,32 @@ pub fn locate(number: Integer, sizes: [Integer]) -> (Int, Integer) {
   panic("the number is past the last range")
 }
 
+// The same as `locate`, for a range for each value from `low` to `high`, when those are too many to
+// list. `ways_from` gives the size of a value's range and all the later ones, plus any number
+// that's the same for every value. So this finds the highest value that skips no more than `rank`.
+pub fn locate_value(
+  low: i128,
+  high: i128,
+  rank: Integer,
+  ways_from: fn(i128) -> Integer,
+) -> (i128, Integer) {
+  var found = low, highest = high, remaining = ways_from(low)
+  threshold = remaining.sub(rank)
+  while found < highest {
+    decreases highest - found
+
+    middle = highest - (highest - found) / 2
+    ways = ways_from(middle)
+    if ways.compare(threshold) >= 0 {
+      (found, remaining) = (middle, ways)
+    } else {
+      highest = middle - 1
+    }
+  }
+
+  (found, remaining.sub(threshold))
+}
+
 // A Fisher-Yates shuffle, whose choices are the digits of `order`, which is below size factorial.
 pub fn rearrange(edit values: [i128], order: Integer) {
   var rest = copy order
@@ -64,3 +90,11 @@ pub fn rearrange(edit values: [i128], order: Integer) {
 
 expect factorial(0).to_int() == 1 and factorial(5).to_int() == 120
 expect rising(4, 3).to_int() == 5 * 6 * 7 and rising(0, 100) == factorial(100)
+
+test "locate_value agrees with locate, even past empty ranges" (listed: List<u8>, pick: u16) {
+  sizes = listed.map(size => Integer.from_int(size % 4)) + [Integer.from_int(1)]
+  rank = divide(Integer.from_int(pick), sum(sizes)).1
+  (at, rest) = locate(rank, sizes)
+  found = locate_value(0, sizes.size - 1, rank, value => sum(sizes[Int(value)..]).sub_int(7))
+  expect found == (i128(at), rest)
+}

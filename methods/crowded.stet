@@ -118,28 +118,17 @@ pub fn Crowded.nth(self, rank: Integer) -> List<i128> {
 fn Crowded.choose(self, layout: Layout, rank: Integer) -> List<i128> {
   var all = copy @regions, left = @total, rank_left = copy rank, values = List<i128>()
   for position, at in layout {
-    // Raising the region's floor skips the choices that have a lower value here. Find the highest
-    // floor that skips no more than the rank.
+    // Raising the region's floor skips the choices that have a lower value here.
     region = copy all[at]
-    var remaining = @ways(all, layout[position..], left), low = region.low, high = region.high
-    threshold = remaining.sub(rank_left)
-    while low < high {
-      decreases high - low
+    (value, rest) = integers.locate_value(region.low, region.high, rank_left, floor => {
+      if floor != all[at].low { all[at] = region.starting_at(floor) }
+      @ways(all, layout[position..], left)
+    })
 
-      middle = high - (high - low) / 2
-      all[at] = region.starting_at(middle)
-      ways = @ways(all, layout[position..], left)
-      if ways.compare(threshold) >= 0 {
-        (low, remaining) = (middle, ways)
-      } else {
-        high = middle - 1
-      }
-    }
-
-    all[at] = region.starting_at(if @options.is_distinct { low + 1 } else { low })
-    left -= low
-    rank_left = remaining.sub(threshold)
-    values.push(low)
+    all[at] = region.starting_at(if @options.is_distinct { value + 1 } else { value })
+    left -= value
+    rank_left = rest
+    values.push(value)
   }
 
   values

@@ -127,26 +127,15 @@ fn one_by_one(size: Size, height: i128, sum: i128, rank: Integer) -> List<i128> 
   depth = depth_of(size, height, sum)
   var left = depth, rank_left = copy rank, numbers = List<i128>()
   for later in reverse 0..size {
-    // Raising this number skips the splits in which the later ones have more. Find the highest that
-    // skips no more than the rank.
-    var low = max(left - height * later, 0), high = min(height, left)
-    var remaining = row.ways_up_to(later, height, left - low)
-    threshold = remaining.sub(rank_left)
-    while low < high {
-      decreases high - low
+    // Raising this number skips the splits in which the later ones have more.
+    (low, high) = (max(left - height * later, 0), min(height, left))
+    (number, rest) = integers.locate_value(low, high, rank_left, floor => {
+      row.ways_up_to(later, height, left - floor)
+    })
 
-      middle = high - (high - low) / 2
-      ways = row.ways_up_to(later, height, left - middle)
-      if ways.compare(threshold) >= 0 {
-        (low, remaining) = (middle, ways)
-      } else {
-        high = middle - 1
-      }
-    }
-
-    left -= low
-    rank_left = remaining.sub(threshold)
-    numbers.push(if depth == sum { low } else { height - low })
+    left -= number
+    rank_left = rest
+    numbers.push(if depth == sum { number } else { height - number })
   }
 
   numbers

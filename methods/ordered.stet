@@ -116,23 +116,14 @@ pub fn Ordered.nth(self, rank: Integer) -> List<i128> {
     later_room -= (part.size() - 1) * step
 
     // Raising this part to `index` skips uncapped(slack) - uncapped(slack - index * step) splits.
-    // Find the highest index that skips no more than the rank.
-    threshold = @uncapped[at].at(slack).sub(rank_left)
-    var low = max(slack - later_room, 0) / step, high = min(part.size() - 1, slack / step)
-    while low < high {
-      decreases high - low
+    (low, high) = (max(slack - later_room, 0) / step, min(part.size() - 1, slack / step))
+    (index, rest) = integers.locate_value(low, high, rank_left, floor => {
+      @uncapped[at].at(slack - floor * step)
+    })
 
-      middle = high - (high - low) / 2
-      if @uncapped[at].at(slack - middle * step).compare(threshold) >= 0 {
-        low = middle
-      } else {
-        high = middle - 1
-      }
-    }
-
-    slack -= low * step
-    rank_left = @uncapped[at].at(slack).sub(threshold)
-    values.push(part.at(if layer.is_from_top { part.size() - 1 - low } else { low }))
+    slack -= index * step
+    rank_left = rest
+    values.push(part.at(if layer.is_from_top { part.size() - 1 - index } else { index }))
   }
 
   values
