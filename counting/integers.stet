@@ -40,6 +40,14 @@ pub fn sum(numbers: [Integer]) -> Integer {
   total
 }
 
+// Adds to a key's count, which starts at 0.
+pub fn add_to<K: Key + Copy>(edit counts: Map<K, Integer>, key: K, ways: Integer) {
+  from key
+
+  edit count = counts.get_or_insert(key, Integer.from_int(0))
+  count = count.add(ways)
+}
+
 // Lays ranges of these sizes end to end from 0. Returns which of them holds `number`, and how far
 // into that range it is.
 pub fn locate(number: Integer, sizes: [Integer]) -> (Int, Integer) {

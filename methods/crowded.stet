@@ -70,8 +70,7 @@ fn deal_one_more(
     for layout, ways in deals {
       choices = layout.count(other => other == at) + 1
       if is_distinct and choices > room { continue }
-      edit sum = extended.get_or_insert((layout + [at]).sorted(), Integer.from_int(0))
-      sum = sum.add(ways.mul_int(choices))
+      integers.add_to(edit extended, (layout + [at]).sorted(), ways.mul_int(choices))
     }
   }
 

@@ -1,6 +1,7 @@
 // The lines of a part's distribution.
 
 import big { Integer }
+import ../counting/integers
 import ../counting/progression { Progression }
 
 // A value, and the number of splits in which the part has it.
@@ -14,9 +15,7 @@ pub type Tally { pub ways: Map<i128, Integer> = Map() }
 
 // `ways` may be negative, as long as each value's total isn't.
 pub fn Tally.add(edit self, value: i128, ways: Integer) {
-  if ways.is_zero() { return }
-  edit sum = @ways.get_or_insert(value, Integer.from_int(0))
-  sum = sum.add(ways)
+  if not ways.is_zero() { integers.add_to(edit @ways, value, ways) }
 }
 
 // The same, for splits of this length.

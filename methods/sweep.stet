@@ -188,7 +188,7 @@ fn Sweep.count_paths<E>(edit self, limit: fn(F64) fails E) fails E {
           for rest, ways in later[move.next].ways {
             sum = rest + value * move.positions.size
             if from - node.most_spent <= sum <= to - node.least_spent {
-              add_ways(edit node.ways, sum, ways)
+              integers.add_to(edit node.ways, sum, ways)
             }
           }
         }
@@ -198,11 +198,6 @@ fn Sweep.count_paths<E>(edit self, limit: fn(F64) fails E) fails E {
     counts += @stages[stage].sum(node => node.ways.size)
     limit(F64(counts))
   }
-}
-
-fn add_ways(edit counts: Map<i128, Integer>, sum: i128, ways: Integer) {
-  edit count = counts.get_or_insert(sum, Integer.from_int(0))
-  count = count.add(ways)
 }
 
 // The number of splits, of all the totals that were asked for.
@@ -281,7 +276,7 @@ pub fn Sweep.distribution(self, position: Int) -> List<Share> {
             ways = ways.add(leading.mul(following))
           }
 
-          add_ways(edit next_paths[move.next], rest, leading)
+          integers.add_to(edit next_paths[move.next], rest, leading)
         }
       }
     }

@@ -2,7 +2,6 @@
 
 import random
 import tasks
-import ../methods/distinct
 import ../model
 import ../splits { Nearest, Options, OutOfBits, Part, Refusal, Splits, Spread, Weight }
 import ../support/against_model { as_long, check_total, totals_around }
