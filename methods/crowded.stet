@@ -8,8 +8,8 @@ import big { Integer }
 import ../counting/integers
 import ../counting/progression { Progression }
 import ../counting/sums { Sums }
+import ./layouts { Layout }
 import ./options { Options }
-import ./overlapping { Layout }
 import ./regions { Region }
 
 pub type Crowded {
@@ -35,16 +35,16 @@ pub fn Crowded.new<E>(
   all = regions.of_parts(sums.narrowed(parts, total, total) else panic("there's a split"), [])
   var deals: List<Map<Layout, Integer>> = [Map.of_pairs([(List<Int>(), Integer.from_int(1))])]
   for part in 0..parts.size {
-    deals.push(deal_one_more(deals[part], all, part, options.is_distinct))
+    deals.push(layouts.deal_one_more(deals[part], all, part, options.is_distinct))
     limit(F64(deals[part + 1].size))
   }
 
-  layouts = deals[parts.size].keys().filter(layout => overlapping.spans(all, layout, total))
-  limit(layouts.sum(layout => most_terms_of(all, layout)))
+  spanning = deals[parts.size].keys().filter(layout => layouts.spans(all, layout, total))
+  limit(spanning.sum(layout => layouts.most_terms(all, layout)))
 
-  var crowded = Crowded { options, total, regions: all, layouts, deals }
+  var crowded = Crowded { options, total, regions: all, layouts: spanning, deals }
   crowded.counts =
-    layouts.map(layout => crowded.ways(all, layout, total).mul(crowded.orders(layout)))
+    spanning.map(layout => crowded.ways(all, layout, total).mul(crowded.orders(layout)))
   crowded
 }
 
@@ -56,41 +56,9 @@ pub fn term_cost(parts: [Progression], total: i128) -> F64 {
   max(min(totals * F64(parts.size) / 1_000.0, (wide / 2.0).powi(3)), 1.0)
 }
 
-// Extends the deals to the parts before `part`, by giving it a value from any region that it takes.
-fn deal_one_more(
-  deals: Map<Layout, Integer>,
-  all: [Region],
-  part: Int,
-  is_distinct: Bool,
-) -> Map<Layout, Integer> {
-  var extended = Map<Layout, Integer>()
-  for at, region in all {
-    if not region.takers.has(part) { continue }
-    room = region.size()
-    for layout, ways in deals {
-      choices = layout.count(other => other == at) + 1
-      if is_distinct and choices > room { continue }
-      integers.add_to(edit extended, (layout + [at]).sorted(), ways.mul_int(choices))
-    }
-  }
-
-  extended
-}
-
-// A layout has at most a term for each way to share every region's values among its pieces.
-fn most_terms_of(all: [Region], layout: Layout) -> F64 {
-  var terms = 1.0
-  for run in layout.chunks_by(at => at) {
-    pieces = all[run[0]].pieces.values().sum(times => times.abs())
-    for nth in 1..=run.size { terms *= F64(pieces - 1 + nth) / F64(nth) }
-  }
-
-  terms
-}
-
 // The ways to choose a layout's values from these regions so that they make `total`.
 fn Crowded.ways(self, all: [Region], layout: [Int], total: i128) -> Integer {
-  terms = overlapping.terms(all, layout, @options.is_distinct)
+  terms = layouts.terms(all, layout, @options.is_distinct)
   integers.sum(
     terms.map(((groups, sign)) => Sums(groups, total, total, 1).ways(total).mul_int(sign))
   )

@@ -1,13 +1,13 @@
 // Interchangeable parts with individual bounds, at totals that are too large to sweep.
 //
-// Whether some values can be dealt to the parts depends only on how many lie in each region. So
-// this lists those *layouts*, and counts each as groups of alike parts. The work grows steeply with
+// This lists their layouts, and counts each as groups of alike parts. The work grows steeply with
 // the number of different parts, and hardly at all with the total.
 
 import big { Integer }
 import ../counting/group { Group }
 import ../counting/progression { Progression }
 import ../counting/sums { Sums }
+import ./layouts { Layout }
 import ./matching
 import ./regions { Region }
 import ./share { Share }
@@ -21,9 +21,6 @@ pub type Overlapping {
   count: Integer,
   pub readonly staircase: Staircase,
 }
-
-// The region of each value, in ascending order of regions.
-pub type Layout = List<Int>
 
 pub fn Overlapping.new(parts: [Progression], is_distinct: Bool, total: i128) -> Overlapping {
   groups =
@@ -46,9 +43,9 @@ fn Overlapping.count_where(self, cuts: [i128], passes: fn([Region], Layout) -> B
   narrowed = sums.narrowed(@parts, @total, @total) else return count
   all = regions.of_parts(narrowed, cuts)
   var weights = Map<List<Group>, Int>()
-  for layout in layouts(all, @parts.size) {
-    if not (spans(all, layout, @total) and passes(all, layout)) { continue }
-    for (groups, sign) in terms(all, layout, @is_distinct) {
+  for layout, _ in layouts.of_parts(all, @parts.size) {
+    if not (layouts.spans(all, layout, @total) and passes(all, layout)) { continue }
+    for (groups, sign) in layouts.terms(all, layout, @is_distinct) {
       key = groups.sorted_by(group => (group.values.sort_key(), group.size, group.is_distinct))
       weights.get_or_insert(key, 0) += sign
     }
@@ -60,59 +57,6 @@ fn Overlapping.count_where(self, cuts: [i128], passes: fn([Region], Layout) -> B
   }
 
   count
-}
-
-// Returns each layout that comes from giving every part a region that it takes.
-fn layouts(all: [Region], size: Int) -> Set<Layout> {
-  var found = Set.of([List<Int>()])
-  for part in 0..size {
-    var longer = Set<Layout>()
-    for at, region in all {
-      if not region.takers.has(part) { continue }
-      for layout in found { longer.add((layout + [at]).sorted()) }
-    }
-
-    found = longer
-  }
-
-  found
-}
-
-// Whether the layout's regions are neither too low nor too high for the total.
-pub fn spans(all: [Region], layout: Layout, total: i128) -> Bool {
-  layout.sum(at => all[at].low) <= total <= layout.sum(at => all[at].high)
-}
-
-// Returns lists of groups whose counts, each with its sign, add up to the layout's.
-pub fn terms(all: [Region], layout: [Int], is_distinct: Bool) -> List<(List<Group>, Int)> {
-  var product: List<(List<Group>, Int)> = [([], 1)]
-  for run in layout.chunks_by(at => at) {
-    choices = region_terms(all[run[0]], run.size, is_distinct)
-    product =
-      product.flat_map(((groups, sign)) => choices.map(((more, by)) => (groups + more, sign * by)))
-  }
-
-  product
-}
-
-// Shares `size` values among a region's pieces in every way. The series for sets and for multisets
-// are each other's inverses, up to sign. So a piece that's taken away is counted with its
-// distinctness reversed, and with a minus sign for each value.
-fn region_terms(region: Region, size: Int, is_distinct: Bool) -> List<(List<Group>, Int)> {
-  var found: List<(List<Group>, Int)> = [([], 1)]
-  for values, times in region.pieces {
-    for _ in 0..times.abs() {
-      for (groups, sign) in copy found {
-        for taken in 1..=size - groups.sum(group => group.size) {
-          added = Group { values, size: taken, is_distinct: is_distinct != (times < 0) }
-          if added.headroom() < 0 { break }
-          found.push((groups + [added], if times < 0 and taken % 2 == 1 { -sign } else { sign }))
-        }
-      }
-    }
-  }
-
-  found.filter(((groups, _)) => groups.sum(group => group.size) == size)
 }
 
 pub fn Overlapping.lengths(self) -> List<Share> { [Share { value: @parts.size, ways: @count }] }
