@@ -9,7 +9,7 @@ import ./counting/group { Group }
 import ./counting/progression { Progression }
 import ./counting/sums
 import ./methods/choose
-import ./methods/lengths { Lengths }
+import ./methods/lengths { Lengths, is_endless }
 import ./methods/matching
 import ./methods/method { Method }
 import ./methods/options
@@ -174,18 +174,18 @@ pub fn Splits.any_number(
   if most is some(limit) and limit < fewest { fail :bad_lengths }
 
   allowed = Lengths { fewest, most: most else Size.largest() }
-  sizes = if spread is :by_weight(weights) {
+  lengths = if spread is :by_weight(weights) {
     listed = spreads.allowed_lengths(weights, allowed.fewest, allowed.most) catch problem {
       fail :bad_weights(problem)
     }
 
     those_that_reach(listed, values, is_distinct, total)
   } else {
-    if most is none and lengths.is_endless(values, is_distinct) { fail :needs_most }
+    if most is none and is_endless(values, is_distinct) { fail :needs_most }
     up_to_longest(allowed, values, is_distinct, total)
   }
 
-  prepare(total, List.filled(sizes[sizes.size - 1], part), sizes, fewest, options, spread)
+  prepare(total, List.filled(lengths[lengths.size - 1], part), lengths, fewest, options, spread)
 }
 
 const any_total = Progression(Int.min_value(), Int.max_value(), 1)
@@ -221,7 +221,7 @@ fn those_that_reach(
 fn prepare(
   total: Int,
   parts: [Part],
-  sizes: [Size],
+  lengths: [Size],
   fewest: Size,
   options: Options,
   spread: Spread,
@@ -230,7 +230,7 @@ fn prepare(
   claim result.total == total and result.parts == parts
   claim result.fewest == fewest and result.options == options and result.spread == spread
 
-  chosen = choose.method_for(parts.map(part => part.values()), sizes, options, total)
+  chosen = choose.method_for(parts.map(part => part.values()), lengths, options, total)
   Splits {
     total,
     parts,
@@ -287,15 +287,15 @@ pub fn Splits.without(take self, used: [List<Int>]) -> Splits fails Refusal {
   claim if succeeds { result.count.value() != 0 } else { fails :none_left }
   claim if used.size < (old @count).value() { succeeds }
 
-  var sizes = List<Int>()
+  var lengths = List<Int>()
   for entry in used {
     split = @options.arrange(entry)
-    if @recognizes(split) and @left_out.add(split) { sizes.push(split.size) }
+    if @recognizes(split) and @left_out.add(split) { lengths.push(split.size) }
   }
 
-  @count = @count.sub_int(sizes.size)
+  @count = @count.sub_int(lengths.size)
   if @count.is_zero() { fail :none_left }
-  @pools = @pools.without(sizes)
+  @pools = @pools.without(lengths)
   self
 }
 

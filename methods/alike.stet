@@ -22,11 +22,11 @@ pub type Alike {
 // The splits that have one number of parts.
 type Layer { frame: Frame, count: Integer, tickets: Integer }
 
-pub fn Alike.new(values: Progression, sizes: [Size], options: Options, total: i128) -> Alike {
+pub fn Alike.new(values: Progression, lengths: [Size], options: Options, total: i128) -> Alike {
   require options.is_distinct or options.is_interchangeable
 
   var frames = List<Frame>()
-  for size in sizes {
+  for size in lengths {
     group = Group { values, size, is_distinct: options.is_distinct }
     if frame_of(group, total) is some(frame) { frames.push(frame) }
   }

@@ -14,11 +14,11 @@ pub type Batches { all: List<Batch>, pub readonly tickets_per_split: Integer }
 type Batch { method: Method, copies: Integer, tickets: Integer }
 
 // Cuts ascending lengths wherever one is over about twice the last. A range is never cut.
-pub fn cut(sizes: [Size]) -> List<List<Size>> {
+pub fn cut(lengths: [Size]) -> List<List<Size>> {
   var batches = List<List<Size>>(), start = 0
-  for end in 1..=sizes.size {
-    if end == sizes.size or sizes[end] / 2 > sizes[end - 1] {
-      batches.push(sizes[start..end])
+  for end in 1..=lengths.size {
+    if end == lengths.size or lengths[end] / 2 > lengths[end - 1] {
+      batches.push(lengths[start..end])
       start = end
     }
   }

@@ -21,8 +21,8 @@ const steps_per_fresh_row = 8
 // Each row is only made from the one before if two of them fit in this many bytes.
 const most_row_bytes = F64(1 << 30)
 
-pub fn Long.new(values: Progression, sizes: [Size], total: i128) -> Long {
-  layers = layers_of(values, sizes, total)
+pub fn Long.new(values: Progression, lengths: [Size], total: i128) -> Long {
+  layers = layers_of(values, lengths, total)
   var counts = List<Integer>()
   needs = layers.map(layer => Need { layer, from: layer.sum, to: layer.sum })
   visit_rows(needs, values, 0, (need, all) => counts.push(all.ways(need.layer.sum)))
@@ -30,14 +30,14 @@ pub fn Long.new(values: Progression, sizes: [Size], total: i128) -> Long {
 }
 
 // How many steps the total is from its nearer end, for the length where that's most.
-pub fn deepest(values: Progression, sizes: [Size], total: i128) -> i128 {
-  layers_of(values, sizes, total).first()?.depth else 0
+pub fn deepest(values: Progression, lengths: [Size], total: i128) -> i128 {
+  layers_of(values, lengths, total).first()?.depth else 0
 }
 
 // Returns a layer for each length that reaches the total, with the shortest first.
-fn layers_of(values: Progression, sizes: [Size], total: i128) -> List<Layer> {
+fn layers_of(values: Progression, lengths: [Size], total: i128) -> List<Layer> {
   var layers = List<Layer>(), depth: i128 = 0
-  for size in reverse sizes {
+  for size in reverse lengths {
     if Group { values, size }.totals() is some(totals) and totals.has(total) {
       sum = (total - totals.first) / values.step
       depth = max(depth, depth_of(size, values.size() - 1, sum))

@@ -91,9 +91,9 @@ test "many lengths have the same counts and distributions as in an Ordered" (
   total = most * low + step * rng.below(most * height + 1)
   fewest = rng.below(most + 1)
   rarity = each(1, 2, 12)
-  sizes = Lengths { fewest, most }.list().filter(size => size == most or rng.below(rarity) == 0)
-  method = Long(values, sizes, total)
-  expected = Ordered(List.filled(most, values), sizes, total)
+  lengths = Lengths { fewest, most }.list().filter(size => size == most or rng.below(rarity) == 0)
+  method = Long(values, lengths, total)
+  expected = Ordered(List.filled(most, values), lengths, total)
   expect method.lengths() == expected.lengths()
 
   (position, from, to) = (rng.below(most), low - 5 + rng.below(10), low + rng.below(60))

@@ -26,22 +26,22 @@ type Layer { start: Int, slack: i128, is_from_top: Bool, count: Integer = Intege
 
 const lookups_for_few_draws = 100
 
-// For each of `sizes`, which ascend, finds the splits that use that many parts from the end.
+// For each of `lengths`, which ascend, finds the splits that use that many parts from the end.
 // `lookups` is about how many counts will be read from each series.
 pub fn Ordered.new(
   parts: [Progression],
-  sizes: [Size],
+  lengths: [Size],
   total: i128,
   lookups: Int = lookups_for_few_draws,
 ) -> Ordered {
-  prepare(parts, sizes, total, (_, _) => {}, lookups)
+  prepare(parts, lengths, total, (_, _) => {}, lookups)
 }
 
 // The same, but gives up if `approve` fails. That's shown each series before it's kept, with the
 // number of parts that the series is for.
 pub fn prepare<E>(
   parts: [Progression],
-  sizes: [Size],
+  lengths: [Size],
   total: i128,
   approve: fn(Series, Int) fails E,
   lookups: Int = lookups_for_few_draws,
@@ -49,7 +49,7 @@ pub fn prepare<E>(
   unit = sums.unit_of(parts)
   var ordered = Ordered { parts, total, unit }, layers = List<Layer>()
   var lowest: i128 = 0, highest: i128 = 0, start = parts.size
-  for size in sizes {
+  for size in lengths {
     while start > parts.size - size {
       start -= 1
       lowest += parts[start].first
