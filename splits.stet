@@ -188,202 +188,6 @@ pub fn Splits.any_number(
   prepare(total, List.filled(lengths[lengths.size - 1], part), lengths, fewest, options, spread)
 }
 
-const any_total = Progression(Int.min_value(), Int.max_value(), 1)
-
-// Lists the allowed lengths, up to the longest that reaches the total.
-fn up_to_longest(allowed: Lengths, values: Progression, is_distinct: Bool, total: Int) -> List<Size>
-    fails Refusal {
-  longest = allowed.longest(values, is_distinct, total)
-    else fail :unreachable(nearest.search(total, any_total, (from, to) => {
-      allowed.reaches(values, is_distinct, from, to)
-    }))
-
-  Lengths { ..allowed, most: longest }.list()
-}
-
-fn those_that_reach(
-  allowed: [Size],
-  values: Progression,
-  is_distinct: Bool,
-  total: Int,
-) -> List<Size> fails Refusal {
-  reaching = allowed.filter(size => Group { values, size, is_distinct }.reaches(total, total))
-  if reaching.is_empty() {
-    fail :unreachable(nearest.search(total, any_total, (from, to) => {
-      allowed.any(size => Group { values, size, is_distinct }.reaches(from, to))
-    }))
-  }
-
-  reaching
-}
-
-// The result has no splits if the total is out of reach.
-fn prepare(
-  total: Int,
-  parts: [Part],
-  lengths: [Size],
-  fewest: Size,
-  options: Options,
-  spread: Spread,
-) -> Splits {
-  proved require parts.all(part => part.makes_sense())
-  claim result.total == total and result.parts == parts
-  claim result.fewest == fewest and result.options == options and result.spread == spread
-
-  chosen = choose.method_for(parts.map(part => part.values()), lengths, options, total)
-  Splits {
-    total,
-    parts,
-    fewest,
-    options,
-    spread,
-    count: chosen.count(),
-    pools: Pools(chosen, spread),
-    method: Frozen.of(chosen),
-  }
-}
-
-// Returns the same request, except that the splits in `used` are no longer valid. An entry that
-// isn't one of its splits is ignored. If parts are interchangeable, an entry's values may be in any
-// order. This request is unchanged, and the two share what was prepared.
-pub fn Splits.without(take self, used: [List<Int>]) -> Splits fails Refusal {
-  claim if succeeds {
-    identical(result, Splits {
-      ..old self,
-      count: result.count,
-      pools: result.pools,
-      left_out: result.left_out,
-    })
-  }
-
-  // Just the entries that are splits are left out, along with those that already were.
-  claim if succeeds {
-    every split: List<Int> {
-      result.left_out.has(split)
-        == ((old @left_out).has(split)
-          or ((old self).recognizes(split)
-            and used.any(entry => (old @options).arrange(entry) == split)))
-    }
-  }
-
-  // Every draw is recognized, so with these, no entry can get past by seeming not to be a split.
-  claim if succeeds {
-    every split: List<Int> { result.recognizes(split) == (old self).recognizes(split) }
-  }
-
-  claim if succeeds {
-    every split: List<Int> {
-      if (old self).recognizes(split) and not result.left_out.has(split) {
-        is_new(split, used, old @options)
-      }
-    }
-  }
-
-  // Each of them comes off the count once.
-  claim if succeeds {
-    result.count.value() + result.left_out.size == (old @count).value() + (old @left_out).size
-  }
-
-  claim if succeeds { result.count.value() != 0 } else { fails :none_left }
-  claim if used.size < (old @count).value() { succeeds }
-
-  var lengths = List<Int>()
-  for entry in used {
-    split = @options.arrange(entry)
-    if @recognizes(split) and @left_out.add(split) { lengths.push(split.size) }
-  }
-
-  @count = @count.sub_int(lengths.size)
-  if @count.is_zero() { fail :none_left }
-  @pools = @pools.without(lengths)
-  self
-}
-
-fn Part.values(self) -> Progression {
-  // What's counted is what the caller allowed, no more and no less.
-  claim every value: Int { result.has(value) == @allows(value) }
-
-  Progression(@min, @max, @step)
-}
-
-fn progressions(parts: [Part]) -> List<Progression> fails Refusal {
-  if parts.find_where(part => part.min > part.max or part.step < 1) is some(position) {
-    fail :bad_part(position)
-  }
-
-  parts.map(part => part.values())
-}
-
-// Returns each value that the part at `position` can have, in ascending order, with the number of
-// splits that give it that value. For its probability, see `chances`. The list is empty if no split
-// has a part there. If parts are interchangeable, position 0 is the smallest. If their number is
-// free, the splits that are too short for the position aren't counted.
-//
-// If a part has too many values to list, ask for just those from `from` to `to`.
-pub fn Splits.distribution(
-  self,
-  position: Size,
-  from: Int = Int.min_value(),
-  to: Int = Int.max_value(),
-) -> List<Share> {
-  if position < @parts.size { @shares(position, from, to, Scales {}) } else { [] }
-}
-
-fn Splits.shares(self, position: Size, from: Int, to: Int, scales: Scales) -> List<Share> {
-  lines = @method.distribution(position, from, to, scales)
-  @less_left_out(lines, scales, split => split.get(position))
-}
-
-// Takes the splits that are left out from the method's `lines`, each from the line for its value.
-fn Splits.less_left_out(
-  self,
-  take lines: List<Share>,
-  scales: Scales,
-  value_of: fn([Int]) -> Int?,
-) -> List<Share> {
-  var gone = Tally {}
-  for split in @left_out {
-    value = value_of(split) else continue
-    gone.add_scaled(value, Integer.from_int(1), split.size, scales)
-  }
-
-  gone.taken_from(lines)
-}
-
-// Returns each number of parts that a split can have, in ascending order, with how many splits do.
-pub fn Splits.lengths(self) -> List<Share> {
-  @less_left_out(@method.lengths(), Scales {}, split => split.size)
-}
-
-// Returns the same values as `distribution`, each with the chance that a draw has it at `position`.
-// With no range, these add up to the chance that a split is long enough to have that position.
-pub fn Splits.chances(
-  self,
-  position: Size,
-  from: Int = Int.min_value(),
-  to: Int = Int.max_value(),
-) -> List<Chance> {
-  if position >= @parts.size { return [] }
-  (scales, whole) = @pools.split_chances(position)
-  @shares(position, from, to, scales).map(line => chance_of(line.value, line.ways, whole))
-}
-
-// Returns the same lengths as `lengths`, each with the chance that a draw has that many parts.
-pub fn Splits.length_chances(self) -> List<Chance> {
-  if @spread is :by_splits {
-    return @lengths().map(line => chance_of(line.value, line.ways, @count))
-  }
-
-  @pools.all.map(pool => {
-    length = pool.length else panic("each length has its own pool")
-    chance_of(length, Integer.from_int(pool.weight), @pools.total_weight)
-  })
-}
-
-fn chance_of(value: Int, part: Integer, whole: Integer) -> Chance {
-  Chance { value, probability: fraction.reduced(part, whole) }
-}
-
 // Draws one split. Each call of `next_bits` has to return 64 random bits, as in
 // `splits.draw(() => rng.next())`. It's called until a split turns up, so a source that's stuck on
 // one value may be called forever.
@@ -425,22 +229,6 @@ pub fn Splits.draw<E>(self, next_bits: fn() -> u64 fails E) -> List<Int> fails E
     if @try_once(at, bits) is some(values) { return values }
   }
 }
-
-// Takes enough whole words for this many bits.
-fn take_bits<E>(bits: Int, next_bits: fn() -> u64 fails E) -> Nat fails E {
-  spec start = words_taken().size
-  var words = List<u64>()
-  for taken in 0..bits.ceil_div(64) {
-    invariant words_taken().size == start + taken and words == words_taken()[start..]
-
-    words.push(take_word(next_bits))
-  }
-
-  Nat.from_limbs(words)
-}
-
-// A claim can't name a closure's calls, so `draw` makes them all through this.
-fn take_word<E>(next_bits: fn() -> u64 fails E) -> u64 fails E { next_bits() }
 
 // Draws one split from the start of these random bytes, and fails if they run out. No split is
 // likelier than another to be lost that way, except that evenly or by weight, one length may be.
@@ -499,11 +287,6 @@ pub fn Splits.draw_from(self, bytes: [u8]) -> List<Int> fails OutOfBits {
   fail OutOfBits {}
 }
 
-// If there's no choice of pool, no bits are spent on it.
-fn Splits.only_pool(self) -> Size? {
-  if @pools.all.size == 1 { 0 } else { none }
-}
-
 // With this many random bytes, `draw_from` fails less than once in 2^64 calls. This panics if tries
 // win so seldom that the number doesn't fit in an Int.
 pub fn Splits.enough_bytes(self) -> Int {
@@ -526,22 +309,201 @@ pub fn Splits.enough_bytes(self) -> Int {
   @bytes_to_pick() + most
 }
 
-fn Splits.bytes_to_pick(self) -> Int {
-  bytes_to_win(@pools.total_weight, @pools.bits_per_pick(), :half)
+// Returns each value that the part at `position` can have, in ascending order, with the number of
+// splits that give it that value. For its probability, see `chances`. The list is empty if no split
+// has a part there. If parts are interchangeable, position 0 is the smallest. If their number is
+// free, the splits that are too short for the position aren't counted.
+//
+// If a part has too many values to list, ask for just those from `from` to `to`.
+pub fn Splits.distribution(
+  self,
+  position: Size,
+  from: Int = Int.min_value(),
+  to: Int = Int.max_value(),
+) -> List<Share> {
+  if position < @parts.size { @shares(position, from, to, Scales {}) } else { [] }
 }
 
-fn Splits.bytes_to_try(self, pool: Pool, risk: Risk) -> Int {
-  claim is_enough(result, @winners(pool), pool.bits_per_try(), risk.exponent)
-
-  bytes_to_win(pool.count.mul(@method.tickets_per_split()), pool.bits_per_try(), risk)
+// Returns each number of parts that a split can have, in ascending order, with how many splits do.
+pub fn Splits.lengths(self) -> List<Share> {
+  @less_left_out(@method.lengths(), Scales {}, split => split.size)
 }
 
-fn bytes_to_win(winners: Integer, bits: Size, risk: Risk) -> Int {
-  claim is_enough(result, winners.value(), bits, risk.exponent)
-
-  odds.enough_tries(winners, bits, risk).mul_int(bits.ceil_div(8)).to_int()
-    else panic("a draw needs more bytes than an Int can count")
+// Returns the same values as `distribution`, each with the chance that a draw has it at `position`.
+// With no range, these add up to the chance that a split is long enough to have that position.
+pub fn Splits.chances(
+  self,
+  position: Size,
+  from: Int = Int.min_value(),
+  to: Int = Int.max_value(),
+) -> List<Chance> {
+  if position >= @parts.size { return [] }
+  (scales, whole) = @pools.split_chances(position)
+  @shares(position, from, to, scales).map(line => chance_of(line.value, line.ways, whole))
 }
+
+// Returns the same lengths as `lengths`, each with the chance that a draw has that many parts.
+pub fn Splits.length_chances(self) -> List<Chance> {
+  if @spread is :by_splits {
+    return @lengths().map(line => chance_of(line.value, line.ways, @count))
+  }
+
+  @pools.all.map(pool => {
+    length = pool.length else panic("each length has its own pool")
+    chance_of(length, Integer.from_int(pool.weight), @pools.total_weight)
+  })
+}
+
+// Returns the same request, except that the splits in `used` are no longer valid. An entry that
+// isn't one of its splits is ignored. If parts are interchangeable, an entry's values may be in any
+// order. This request is unchanged, and the two share what was prepared.
+pub fn Splits.without(take self, used: [List<Int>]) -> Splits fails Refusal {
+  claim if succeeds {
+    identical(result, Splits {
+      ..old self,
+      count: result.count,
+      pools: result.pools,
+      left_out: result.left_out,
+    })
+  }
+
+  // Just the entries that are splits are left out, along with those that already were.
+  claim if succeeds {
+    every split: List<Int> {
+      result.left_out.has(split)
+        == ((old @left_out).has(split)
+          or ((old self).recognizes(split)
+            and used.any(entry => (old @options).arrange(entry) == split)))
+    }
+  }
+
+  // Every draw is recognized, so with these, no entry can get past by seeming not to be a split.
+  claim if succeeds {
+    every split: List<Int> { result.recognizes(split) == (old self).recognizes(split) }
+  }
+
+  claim if succeeds {
+    every split: List<Int> {
+      if (old self).recognizes(split) and not result.left_out.has(split) {
+        is_new(split, used, old @options)
+      }
+    }
+  }
+
+  // Each of them comes off the count once.
+  claim if succeeds {
+    result.count.value() + result.left_out.size == (old @count).value() + (old @left_out).size
+  }
+
+  claim if succeeds { result.count.value() != 0 } else { fails :none_left }
+  claim if used.size < (old @count).value() { succeeds }
+
+  var lengths = List<Int>()
+  for entry in used {
+    split = @options.arrange(entry)
+    if @recognizes(split) and @left_out.add(split) { lengths.push(split.size) }
+  }
+
+  @count = @count.sub_int(lengths.size)
+  if @count.is_zero() { fail :none_left }
+  @pools = @pools.without(lengths)
+  self
+}
+
+// The public calls end here. These helpers prepare a request.
+
+fn progressions(parts: [Part]) -> List<Progression> fails Refusal {
+  if parts.find_where(part => part.min > part.max or part.step < 1) is some(position) {
+    fail :bad_part(position)
+  }
+
+  parts.map(part => part.values())
+}
+
+fn Part.values(self) -> Progression {
+  // What's counted is what the caller allowed, no more and no less.
+  claim every value: Int { result.has(value) == @allows(value) }
+
+  Progression(@min, @max, @step)
+}
+
+const any_total = Progression(Int.min_value(), Int.max_value(), 1)
+
+// Lists the allowed lengths, up to the longest that reaches the total.
+fn up_to_longest(allowed: Lengths, values: Progression, is_distinct: Bool, total: Int) -> List<Size>
+    fails Refusal {
+  longest = allowed.longest(values, is_distinct, total)
+    else fail :unreachable(nearest.search(total, any_total, (from, to) => {
+      allowed.reaches(values, is_distinct, from, to)
+    }))
+
+  Lengths { ..allowed, most: longest }.list()
+}
+
+fn those_that_reach(
+  allowed: [Size],
+  values: Progression,
+  is_distinct: Bool,
+  total: Int,
+) -> List<Size> fails Refusal {
+  reaching = allowed.filter(size => Group { values, size, is_distinct }.reaches(total, total))
+  if reaching.is_empty() {
+    fail :unreachable(nearest.search(total, any_total, (from, to) => {
+      allowed.any(size => Group { values, size, is_distinct }.reaches(from, to))
+    }))
+  }
+
+  reaching
+}
+
+// The result has no splits if the total is out of reach.
+fn prepare(
+  total: Int,
+  parts: [Part],
+  lengths: [Size],
+  fewest: Size,
+  options: Options,
+  spread: Spread,
+) -> Splits {
+  proved require parts.all(part => part.makes_sense())
+  claim result.total == total and result.parts == parts
+  claim result.fewest == fewest and result.options == options and result.spread == spread
+
+  chosen = choose.method_for(parts.map(part => part.values()), lengths, options, total)
+  Splits {
+    total,
+    parts,
+    fewest,
+    options,
+    spread,
+    count: chosen.count(),
+    pools: Pools(chosen, spread),
+    method: Frozen.of(chosen),
+  }
+}
+
+// These draw a split, and check it.
+
+// If there's no choice of pool, no bits are spent on it.
+fn Splits.only_pool(self) -> Size? {
+  if @pools.all.size == 1 { 0 } else { none }
+}
+
+// Takes enough whole words for this many bits.
+fn take_bits<E>(bits: Int, next_bits: fn() -> u64 fails E) -> Nat fails E {
+  spec start = words_taken().size
+  var words = List<u64>()
+  for taken in 0..bits.ceil_div(64) {
+    invariant words_taken().size == start + taken and words == words_taken()[start..]
+
+    words.push(take_word(next_bits))
+  }
+
+  Nat.from_limbs(words)
+}
+
+// A claim can't name a closure's calls, so `draw` makes them all through this.
+fn take_word<E>(next_bits: fn() -> u64 fails E) -> u64 fails E { next_bits() }
 
 // A number that's too large is thrown away, since folding it into range would favor some splits.
 // So is a ticket for a split that's left out.
@@ -611,6 +573,52 @@ fn Splits.passes_check(self, values: [Int]) -> Bool {
   }
 
   sum == @total
+}
+
+// These work out how many bytes are enough.
+
+fn Splits.bytes_to_pick(self) -> Int {
+  bytes_to_win(@pools.total_weight, @pools.bits_per_pick(), :half)
+}
+
+fn Splits.bytes_to_try(self, pool: Pool, risk: Risk) -> Int {
+  claim is_enough(result, @winners(pool), pool.bits_per_try(), risk.exponent)
+
+  bytes_to_win(pool.count.mul(@method.tickets_per_split()), pool.bits_per_try(), risk)
+}
+
+fn bytes_to_win(winners: Integer, bits: Size, risk: Risk) -> Int {
+  claim is_enough(result, winners.value(), bits, risk.exponent)
+
+  odds.enough_tries(winners, bits, risk).mul_int(bits.ceil_div(8)).to_int()
+    else panic("a draw needs more bytes than an Int can count")
+}
+
+// These list ways and chances.
+
+fn Splits.shares(self, position: Size, from: Int, to: Int, scales: Scales) -> List<Share> {
+  lines = @method.distribution(position, from, to, scales)
+  @less_left_out(lines, scales, split => split.get(position))
+}
+
+// Takes the splits that are left out from the method's `lines`, each from the line for its value.
+fn Splits.less_left_out(
+  self,
+  take lines: List<Share>,
+  scales: Scales,
+  value_of: fn([Int]) -> Int?,
+) -> List<Share> {
+  var gone = Tally {}
+  for split in @left_out {
+    value = value_of(split) else continue
+    gone.add_scaled(value, Integer.from_int(1), split.size, scales)
+  }
+
+  gone.taken_from(lines)
+}
+
+fn chance_of(value: Int, part: Integer, whole: Integer) -> Chance {
+  Chance { value, probability: fraction.reduced(part, whole) }
 }
 
 // The claims above are written in terms of these definitions, which are never compiled.
