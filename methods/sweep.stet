@@ -108,9 +108,10 @@ fn Sweep.add_stages<E>(
     for at, state in states {
       choices = @choices(state, kind_values, value, options)
       edit node = @stages[stage][at]
-      for (positions, after) in choices {
+      for (positions, after) in take choices {
         // A kind whose last value has gone by can't be served any more.
-        open = after.filter(
+        var open = after
+        open.retain(
           needs => needs.size.all_below(k => needs[k] == 0 or kind_values[k].last > value)
         )
         if open.is_empty() { continue }
