@@ -41,9 +41,7 @@ pub fn sum(numbers: [Integer]) -> Integer {
 }
 
 // Adds to a key's count, which starts at 0.
-pub fn add_to<K: Key + Copy>(edit counts: Map<K, Integer>, key: K, ways: Integer) {
-  from key
-
+pub fn add_to<K: Key + Copy + Owned>(edit counts: Map<K, Integer>, key: K, ways: Integer) {
   edit count = counts.get_or_insert(key, Integer.from_int(0))
   count = count.add(ways)
 }
