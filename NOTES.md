@@ -20,7 +20,7 @@ The owner has settled these readings of SPEC.md:
 - A step counts from the part's minimum, so minimum 3 and step 5 allow 3, 8, 13 and so on.
 - If interchangeable parts have different bounds, a set of values is a split if it can be dealt out to them in some way, and it counts once however many ways there are.
 - Interchangeable parts are reported by sorted position. A split is given in ascending order, and a distribution is that of the smallest value, the second smallest and so on.
-- No request is refused for its size, and the sizes in README.md have to work. The slow draws of crowded parts beside unrelated steps, and the slow distributions of interchangeable parts, stay as limits that README.md gives.
+- No request is refused for its size, and the sizes in README.md and SIZES.md have to work. The slow draws of crowded parts beside unrelated steps, and the slow distributions of interchangeable parts, stay as limits that SIZES.md gives.
 - These six stay as limits too, and README.md gives each plainly:
   - A source of bits that's stuck may hang a draw, even one that worked before its split was left out.
   - One different part among thousands of alike ones can take gigabytes.
@@ -40,7 +40,7 @@ The owner has settled these readings of SPEC.md:
   - 800 to 1,499 parts from 1 up that make 100,000, or 365 parts from 100 to about 5,000 that make 1,000,000
   - distinct parts that have too few values between them, beside any others, whether they're interchangeable or not
 - Likewise, preparing, drawing once and listing one whole distribution takes at most 30 s and 1 GB for ten ordered, distinct parts with their own bounds that make 100,000, and for a shuffle of 1 to 700. So does preparing and drawing distinct parts of two kinds: ten of each that make 100,000, or 40 and one that make 1,000,000.
-- Exact chances of values over hundreds of lengths may be slow, as a limit that README.md gives.
+- Exact chances of values over hundreds of lengths may be slow, as a limit that SIZES.md gives.
 - By weight, a length is allowed only if it's listed with a weight above 0, and is within the fewest and the most. One that can't reach the total is passed over at once, however long it is, and the rest share its chance.
 - A negative weight or a repeated length is refused even if that length is outside the fewest and the most. The first negative weight in the list is reported, or if there's none, the first entry that repeats an earlier length.
 - A bad part is reported first, then a fewest above the most, then bad weights, and last an unreachable total.
