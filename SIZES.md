@@ -40,6 +40,8 @@ Any Int can be a total or a bound, and the package sets no limits. But exact cou
 | 100 dice and 2 wide parts, interchangeable | 10^12 | 3 ms | 3 ms |
 | 20 from 1 to 20 and 2 wide parts, distinct | 10^6 | 5 ms | 0.2 ms |
 
+With individual bounds, each further *different* part can multiply the work. Ordered parts that may be equal are spared that if their total is within a few million of their lowest or their highest, but their memory then grows with every part, as the table shows. Several large steps with no common factor are slow too, if their parts have many values.
+
 ## Ordered parts that may be equal
 **Alike parts use up to about 1.1 GB to make their draws quick.** Past that, which is at about 1,400 dice, or a total of 1,900 for any number from 1 up, they use less memory and draw more slowly. These limits remain:
 - The time for a draw grows with the count's digits times the total's distance, in steps, from the nearer end of its range. Two years of daily amounts that make 2,000,000 take 5 s a draw. 50,000 dice that make 175,000 take 2.5 s to prepare and as long to draw, and twice as many take four times that.
@@ -47,8 +49,6 @@ Any Int can be a total or a bound, and the package sets no limits. But exact cou
 - Hundreds of parts with a total of many millions are slow to draw, and thousands are out of reach. 365 parts that make 10^8 take 10 s a draw.
 
 **One different part among thousands of alike ones can take gigabytes.** 2,000 dice and one part up to 8 take 3.3 GB, where 2,001 dice take megabytes.
-
-With individual bounds, each further *different* part can multiply the work. Ordered parts that may be equal are spared that if their total is within a few million of their lowest or their highest, but their memory then grows with every part, as the table shows. Several large steps with no common factor are slow too, if their parts have many values.
 
 ## Distinct or interchangeable parts
 **Twenty distinct or interchangeable parts that all differ can be out of reach, even at a tiny total.** Twenty interchangeable percentages with their own bounds, making 100, aren't prepared in a minute. Ordered, distinct parts have these limits:
