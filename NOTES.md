@@ -16,42 +16,43 @@ None.
 10. Leaving splits out doesn't change the request that I started from.
 
 ## Other rules
-The owner has settled these readings of SPEC.md:
-- A step counts from the part's minimum, so minimum 3 and step 5 allow 3, 8, 13 and so on.
-- If interchangeable parts have different bounds, a set of values is a split if it can be dealt out to them in some way, and it counts once however many ways there are.
-- Interchangeable parts are reported by sorted position. A split is given in ascending order, and a distribution is that of the smallest value, the second smallest and so on.
-- No request is refused for its size, and the sizes in README.md and SIZES.md have to work. The slow draws of crowded parts beside unrelated steps, and the slow distributions of interchangeable parts, stay as limits that SIZES.md gives.
-- These six stay as limits too, and README.md gives each plainly:
-  - A source of bits that's stuck may hang a draw, even one that worked before its split was left out.
-  - One different part among thousands of alike ones can take gigabytes.
-  - Twenty distinct or interchangeable parts that all differ can be out of reach, even at a tiny total.
-  - For any number of interchangeable parts, one line of a distribution can take as long as the whole list.
-  - Crowded parts beside unrelated steps can use up memory as well as time.
-  - Thirteen distinct, interchangeable parts of three kinds with different steps can take over 30 s at a total of 1,000,000.
-- These ordered requests have to work too. Every call stays under 1 GB, and preparing and drawing once takes at most a minute:
-  - any number of parts from 1 to 10,000 that make 10,000, or from 100 to 5,000 that make 100,000
-  - 5,000 parts from 1 to 5 that make 21,000, 3,000 dice that make 10,500, and 5,000 heads among 10,000 coins
-  - 4,000 parts from -7 to 8 with step 5 that make 3,000
-- So do these, drawn evenly:
-  - up to 10 parts from 100 to 100,000 that make 100,000, with any options. Preparing and 1,000 draws take about a second at most, and all of the first position's chances take seconds.
-  - the two requests above for any number of parts. Preparing, listing the lengths' chances and drawing once in each way takes under 1 GB and at most a minute.
-- So do these ordered requests, and those that are like them, with a few parts more or fewer or a somewhat different total or bounds. Each stays under 1 GB. Preparing and drawing once, or being refused, takes at most 10 s for:
-  - ten distinct parts with their own bounds and some hundreds of values each, at any total
-  - 800 to 1,499 parts from 1 up that make 100,000, or 365 parts from 100 to about 5,000 that make 1,000,000
-  - distinct parts that have too few values between them, beside any others, whether they're interchangeable or not
-- Likewise, preparing, drawing once and listing one whole distribution takes at most 30 s and 1 GB for ten ordered, distinct parts with their own bounds that make 100,000, and for a shuffle of 1 to 700. So does preparing and drawing distinct parts of two kinds: ten of each that make 100,000, or 40 and one that make 1,000,000.
-- Exact chances of values over hundreds of lengths may be slow, as a limit that SIZES.md gives.
-- By weight, a length is allowed only if it's listed with a weight above 0, and is within the fewest and the most. One that can't reach the total is passed over at once, however long it is, and the rest share its chance.
-- A negative weight or a repeated length is refused even if that length is outside the fewest and the most. The first negative weight in the list is reported, or if there's none, the first entry that repeats an earlier length.
-- A bad part is reported first, then a fewest above the most, then bad weights, and last an unreachable total.
-- Ordered, alike parts give up quick draws to save memory only if they'd need over 1 GB. 1,000 draws of 1,000 dice that make 3,500 take a second in all.
-- If a list leaves nothing out, every answer is as before, and so are the split for given bits and the speed.
-- Leaving splits out doesn't repeat the work of preparing. Leaving out 1,000 of README.md's three-line invoices and drawing 1,000 takes about a second at most.
+**Sizes.** The sizes in README.md and SIZES.md have to work, and the owner has settled that the limits given there stay. These bounds are promised. Parts are ordered unless a line says otherwise.
 
-SPEC.md doesn't give these either:
-- Bounds, values and totals may be negative. A part whose `min` is above its `max`, or whose step is below 1, is refused.
+| Request | What's done | At most |
+|-|-|-|
+| Any number of parts from 1 to 10,000 that make 10,000, or from 100 to 5,000 that make 100,000 | preparing and one draw, or evenly, preparing, the lengths' chances and one draw in each way | a minute, and 1 GB for every call |
+| 5,000 parts from 1 to 5 that make 21,000, 3,000 dice that make 10,500, 5,000 heads among 10,000 coins, or 4,000 parts from -7 to 8 with step 5 that make 3,000 | preparing and one draw | a minute, and 1 GB for every call |
+| Up to 10 parts from 100 to 100,000 that make 100,000, evenly, with any options | preparing and 1,000 draws | about a second, and seconds for all of the first position's chances |
+| 1,000 dice that make 3,500 | 1,000 draws | a second |
+| README.md's three-line invoices | leaving out 1,000 and drawing 1,000 | about a second |
+
+These also hold for requests that are like them, with a few parts more or fewer, or a somewhat different total or bounds:
+
+| Request | What's done | At most |
+|-|-|-|
+| Ten distinct parts with their own bounds and some hundreds of values each, at any total | preparing and one draw, or being refused | 10 s and 1 GB |
+| 800 to 1,499 parts from 1 up that make 100,000, or 365 parts from 100 to about 5,000 that make 1,000,000 | the same | 10 s and 1 GB |
+| Distinct parts that have too few values between them, beside any others, interchangeable or not | being refused | 10 s and 1 GB |
+| Ten distinct parts with their own bounds that make 100,000, or a shuffle of 1 to 700 | preparing, one draw and one whole distribution | 30 s and 1 GB |
+| Distinct parts of two kinds: ten of each that make 100,000, or 40 and one that make 1,000,000 | preparing and one draw | 30 s and 1 GB |
+
+Ordered, alike parts give up quick draws to save memory only if they'd need over 1 GB.
+
+**Splits and their chances**
+- If interchangeable parts have different bounds, a set of values counts once, however many ways there are to deal it out to them.
 - A list of no parts has one split, the empty one, and its total is 0.
-- A reachable total that doesn't fit in an Int isn't offered as the nearest.
+- Splits that are too short for a position aren't counted there. So with no range, its chances add up to the chance that a split is long enough.
+- By weight, a length is allowed only if it's listed with a weight above 0, and is within the fewest and the most. So the empty split needs `fewest: 0`.
+- Evenly or by weight, a length that can't reach the total, or whose splits are all left out, is passed over, and the rest share its chance. By weight, that takes no time, however long the length is.
+
+**Refusals**
+- A bad part is reported first, then a fewest above the most, then bad weights, and last an unreachable total.
+- A part is bad if its `min` is above its `max`, or its step is below 1.
+- Weights are bad if one is `:negative(length)`, a length is `:repeated(length)`, or there's `:none_allowed`. The first two count even outside the fewest and the most. The first negative weight in the list is reported, or if there's none, the first entry that repeats an earlier length.
 - A free number of parts that aren't distinct needs a `most` whenever their lowest value is at most 0 and their highest is at least 0, even for a total that they can't reach. A request by weight never needs one.
-- Evenly or by weight, a length whose splits are all left out is passed over, like one that can't reach the total, and the rest share its chance.
-- The split for given bits depends on which splits are left out, and not on their order or on how many calls left them out.
+- A reachable total that doesn't fit in an Int isn't offered as the nearest.
+
+**Leaving splits out**
+- Repeats, and entries that aren't splits of the request, are ignored. Interchangeable values may be listed in any order.
+- The new request has the same total, parts, options and spread, and shares what was prepared, so that work isn't repeated. It has its own `enough_bytes()`, which may be more.
+- The split for given bits depends on which splits are left out, and not on their order or on how many calls left them out. So a list that leaves nothing out changes no answer or draw, and nor does it change the speed.
