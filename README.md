@@ -97,7 +97,7 @@ The proofs about `draw` are checked with this package's own sources of bits, and
 - Requests keep to the bounds of time and memory in NOTES.md. Most of those are tested, on chosen requests and on random ones that are like them. The other sizes were only measured.
 
 ## Working on the package
-Run `stet prove --thorough` and then `stet test --thorough --scripts`. Two scripts take too long for that, a minute or so each, so run them by hand:
+Run `stet prove --thorough` and then `stet test --thorough --scripts`. Two slow scripts are left out of that, and take up to a minute or so each. Run them by hand:
 
 ```sh
 stet build slow/long.stet -o tmp/long && tmp/long
